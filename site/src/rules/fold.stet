@@ -1,0 +1,64 @@
+// Where a tube folds, and when the fold moves. A fold is at a joint of the spine, and it shuts the
+// neck there. So the cell below it swells, until that pushes the fold up to the next joint.
+import ./air { Pressure }
+import ./anatomy { cell_count, crown }
+
+// The pressure that pushes a fold up a joint.
+pub const swollen = 9000
+
+pub type Joint = Int where 1 <= it <= crown
+
+// A puff of wind that shoves one joint.
+pub data Gust { joint: Joint, force: Pressure }
+
+// The pressure that a joint needs under it, just to carry the fabric above.
+fn weight_on(joint: Joint) -> Int { 3400 - 200 * joint }
+
+fn gives_way(cells: [Int; cell_count], joint: Joint, gust: Gust?) -> Bool {
+  shove = if gust is some(wind) and wind.joint == joint { wind.force } else { 0 }
+  cells[joint - 1] < weight_on(joint) + shove
+}
+
+// The lowest joint that hasn't the pressure to stay straight, looking no higher than `highest`.
+fn weakest(cells: [Int; cell_count], highest: Int, gust: Gust?) -> Joint? {
+  require highest <= crown
+
+  for joint in 1..=highest {
+    if gives_way(cells, joint, gust) { return joint }
+  }
+
+  none
+}
+
+// Returns where the fold is after one tick, or none if the tube is straight.
+pub fn next(fold: Joint?, cells: [Int; cell_count], gust: Gust?) -> Joint? {
+  // A straight tube folds just when some joint lacks pressure, and then at the lowest such joint.
+  claim if fold is none {
+    (result is none) == (every joint in 1..=crown { not gives_way(cells, joint, gust) })
+  }
+
+  claim if fold is none and result is some(to) {
+    gives_way(cells, to, gust) and (every joint in 1..to { not gives_way(cells, joint, gust) })
+  }
+
+  // A fold only climbs when it's swollen from below, and then by one joint. The only way to be rid
+  // of it is over the top.
+  claim if fold is some(from) {
+    match result {
+      some(to) => to <= from or (to == from + 1 and cells[from - 1] >= swollen)
+      none => from == crown and cells[from - 1] >= swollen
+    }
+  }
+
+  // It never sticks or slips back while all that's below it is swollen.
+  claim if fold is some(from) and (every cell in 0..from { cells[cell] >= swollen }) {
+    result == (if from == crown { none } else { some(from + 1) })
+  }
+
+  current = fold else return weakest(cells, crown, gust)
+
+  // A folded tube lies out of the wind, so only its own weight can bring it lower.
+  if weakest(cells, current - 1, none) is some(lower) { return lower }
+  if cells[current - 1] < swollen { return current }
+  Joint.of(current + 1)
+}

@@ -1,0 +1,114 @@
+// Who is waving, and who has waved back. Dancers are known by their seats, which count from the
+// left. A wave lasts for as long as an arm stays up, whether or not the dancer means it.
+import ./anatomy { Side }
+
+pub const seat_count = 7
+
+// It takes this many ticks to notice a wave for each seat that it's away.
+pub const ticks_to_notice = 45
+
+// By this age the whole row has noticed a wave, so it stops counting.
+const oldest = ticks_to_notice * seat_count
+
+pub type Age = Int where 0 <= it <= oldest
+pub type Seat = Int where 0 <= it < seat_count
+
+pub type Wave { pub readonly age: Age, pub readonly answered_by: List<Seat> }
+  // Nobody answers the same wave twice.
+  claim every later in 0..@answered_by.size {
+    every earlier in 0..later { @answered_by[earlier] != @answered_by[later] }
+  }
+
+pub type Waves { pub readonly by_seat: [Wave?; seat_count] }
+
+pub fn Waves.new() -> Waves { Waves { by_seat: [none; seat_count] } }
+
+// Call this for each seat at every tick.
+pub fn Waves.observe(edit self, seat: Seat, is_arm_up: Bool) {
+  claim (@by_seat[seat] is not none) == is_arm_up
+
+  // A wave remembers its answers for as long as it lasts, and a new one has none.
+  claim if @by_seat[seat] is some(wave) {
+    match old @by_seat[seat] {
+      some(before) =>
+        wave.answered_by == before.answered_by and wave.age == min(before.age + 1, oldest)
+      none => wave.answered_by.is_empty() and wave.age == 0
+    }
+  }
+
+  claim every other in 0..seat_count { other == seat or @by_seat[other] == old @by_seat[other] }
+
+  if not is_arm_up {
+    @by_seat[seat] = none
+  } else if edit @by_seat[seat] is some(wave) {
+    wave.age = min(wave.age + 1, oldest)
+  } else {
+    @by_seat[seat] = Wave { age: 0, answered_by: [] }
+  }
+}
+
+// Whether `other` is waving in front of `seat`, with nobody else waving in between.
+spec fn is_nearest(waves: Waves, seat: Seat, facing: Side, other: Seat) -> Bool {
+  waves.by_seat[other] is not none and match facing {
+    :left => other < seat and (every between in other + 1..seat { waves.by_seat[between] is none })
+    :right => seat < other and (every between in seat + 1..other { waves.by_seat[between] is none })
+  }
+}
+
+// Whether `seat` has had time to notice a wave from `other`, and has yet to answer it.
+spec fn is_owed(waves: Waves, seat: Seat, other: Seat) -> Bool {
+  waves.by_seat[other] is some(wave)
+    and not wave.answered_by.has(seat)
+    and wave.age >= ticks_to_notice * (other - seat).abs()
+}
+
+fn Waves.nearest(self, seat: Seat, facing: Side) -> Seat? {
+  if facing == :left {
+    for other in reverse 0..seat {
+      if @by_seat[other] is not none { return other }
+    }
+  } else {
+    for other in seat + 1..seat_count {
+      if @by_seat[other] is not none { return other }
+    }
+  }
+
+  none
+}
+
+// Has a dancer look ahead, and returns whose wave it answers, if anyone's. A wave that it has
+// already answered still hides those that are further off.
+pub fn Waves.answer(edit self, seat: Seat, facing: Side) -> Seat? {
+  claim every other in 0..seat_count {
+    (result == other)
+      == (is_nearest(old self, seat, facing, other) and is_owed(old self, seat, other))
+  }
+
+  // The answer is written on that wave, and nothing else changes.
+  claim if result is some(waver) {
+    old @by_seat[waver] is some(before)
+      and @by_seat[waver] is some(after)
+      and after.answered_by == before.answered_by + [seat]
+      and after.age == before.age
+  }
+
+  claim every other in 0..seat_count { result == other or @by_seat[other] == old @by_seat[other] }
+
+  waver = try @nearest(seat, facing)
+  edit wave = @by_seat[waver] else return none
+  if wave.age < ticks_to_notice * (waver - seat).abs() or wave.answered_by.has(seat) { return none }
+  wave.answered_by.push(seat)
+  waver
+}
+
+fn is_fooled_twice(start: Waves, seat: Seat, facing: Side, then_facing: Side) -> Bool {
+  var waves = start
+  waver = waves.answer(seat, facing) else return false
+  waves.observe(waver, true)
+  waves.answer(seat, then_facing) == waver
+}
+
+// Nobody is fooled twice by an arm that stays up, whichever way they turn.
+pub proof fn one_reply_is_enough(waves: Waves, seat: Seat, facing: Side, then_facing: Side) {
+  claim not is_fooled_twice(waves, seat, facing, then_facing)
+}

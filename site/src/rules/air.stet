@@ -36,7 +36,7 @@ pub fn Air.new() -> Air {
 }
 
 // The air that has got past a neck: what's beyond it now, and what has left from there.
-spec fn past(air: Air, neck: Neck) -> Int {
+pub spec fn past(air: Air, neck: Neck) -> Int {
   air.cells[neck..branch_end(neck)].sum() + air.let_out[neck..branch_end(neck)].sum()
 }
 

@@ -6,7 +6,7 @@ pub const spine_size = 14
 pub const arm_size = 4
 pub const cell_count = spine_size + 2 * arm_size
 
-pub const waist = 5
+pub const waist = 4
 pub const shoulder = 9
 pub const crown = spine_size - 1
 

@@ -21,12 +21,15 @@ const ground_drag = 0.15
 const top_speed = 22.0
 const length_passes = 5
 
-// A bend that's sharper than this, in radians, is a kink.
-const sharpest_bend = 1.25
-
 // Which way a cell would like to point, and how full it is, from 0 for limp to about 1 for firm.
-// The cell at a fold is a hinge, whose neck doesn't resist being bent.
-pub data Pose { angle: F64 = 0.0, firmness: F64 = 0.0, is_hinge: Bool = false }
+// The cell at a fold is a hinge, whose neck doesn't resist being bent. A limp cell can be thrown
+// toward its angle, but has no air to hold it up.
+pub data Pose {
+  angle: F64 = 0.0,
+  firmness: F64 = 0.0,
+  is_hinge: Bool = false,
+  is_limp: Bool = false,
+}
 
 // A hand that holds a neck, and pulls it toward a point.
 pub data Pull { neck: Neck, to: Vector }
@@ -54,18 +57,16 @@ pub fn Body.tip(self, cell: Cell) -> Vector { @tips[cell] }
 
 pub fn Body.angle(self, cell: Cell) -> F64 { (@tips[cell] - @root(cell)).angle() }
 
-fn Body.bend(self, joint: Neck) -> F64 { turn_between(@angle(joint - 1), @angle(joint)) }
+pub fn Body.bend(self, joint: Neck) -> F64 { turn_between(@angle(joint - 1), @angle(joint)) }
 
 // How far a hand is above the shoulders.
 pub fn Body.hand_lift(self, side: Side) -> F64 { @tips[shoulder].y - @tips[side.hand].y }
 
-// The lowest joint of the spine that's bent sharply enough to shut it.
-pub fn Body.kink(self) -> Neck? {
-  for joint in 1..=crown {
-    if @bend(joint).abs() > sharpest_bend { return joint }
-  }
-
-  none
+// The joint of the spine that's bent the most, of those between the fan and a neck.
+pub fn Body.sharpest_joint(self, before: Neck) -> Neck? {
+  last = if before > crown { shoulder } else { before - 1 }
+  joints: List<Neck> = List.filled_by(last, index => index + 1)
+  joints.max_by(joint => @bend(joint).abs())
 }
 
 pub fn Body.tick(edit self, poses: [Pose; cell_count], pulls: [Pull]) {
@@ -86,7 +87,8 @@ fn Body.forces(self, poses: [Pose; cell_count]) -> [Vector; cell_count] {
   var forces = [Vector {}; cell_count]
   for cell, twist in @twists(poses) {
     push = heading(@angle(cell)).turned() * twist
-    forces[cell] += push + Vector { y: gravity - lift * poses[cell].firmness }
+    support = if poses[cell].is_limp { 0.0 } else { lift * poses[cell].firmness }
+    forces[cell] += push + Vector { y: gravity - support }
     if cell > 0 { forces[cell_before(cell)] -= push * share_of_root(cell) }
   }
 

@@ -16,7 +16,7 @@ fn keeps_its_length(body: Body) -> Bool {
 test "a firm body stands up straight" {
   body = settled(upright)
   expect body.tip(crown).distance_to(Vector { y: -14.0 * cell_length }) < 15.0
-  expect body.kink() is none and keeps_its_length(body)
+  expect keeps_its_length(body)
 }
 
 test "a limp body lies on the ground, and no lower" {
@@ -34,7 +34,7 @@ test "a hand that's out of reach doesn't tear the fabric" (neck: Neck) {
   expect keeps_its_length(settled(upright, [Pull { neck, to: Vector { x: 5000.0, y: -3000.0 } }]))
 }
 
-test "bending a body double kinks it" {
+test "bending a body double bends it most in the middle" {
   body = settled(upright, [Pull { neck: crown, to: Vector { x: 90.0, y: 0.0 } }])
-  expect body.kink() is some(joint) and 5 <= joint <= 8
+  expect body.sharpest_joint(crown) is some(joint) and 5 <= joint <= 8
 }

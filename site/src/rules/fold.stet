@@ -3,7 +3,7 @@
 import ./air { Pressure }
 import ./anatomy { cell_count, crown }
 
-// The pressure that pushes a fold up a joint.
+// A fold is pushed up a joint by this much more pressure below it than above.
 pub const swollen = 9000
 
 pub type Joint = Int where 1 <= it <= crown
@@ -45,13 +45,14 @@ pub fn next(fold: Joint?, cells: [Int; cell_count], gust: Gust?) -> Joint? {
   // of it is over the top.
   claim if fold is some(from) {
     match result {
-      some(to) => to <= from or (to == from + 1 and cells[from - 1] >= swollen)
-      none => from == crown and cells[from - 1] >= swollen
+      some(to) => to <= from or (to == from + 1 and cells[from - 1] - cells[from] >= swollen)
+      none => from == crown and cells[from - 1] - cells[from] >= swollen
     }
   }
 
-  // It never sticks or slips back while all that's below it is swollen.
-  claim if fold is some(from) and (every cell in 0..from { cells[cell] >= swollen }) {
+  // It never sticks or slips back while all that's below it is that much fuller than the cell
+  // above.
+  claim if fold is some(from) and (every cell in 0..from { cells[cell] - cells[from] >= swollen }) {
     result == (if from == crown { none } else { some(from + 1) })
   }
 
@@ -59,6 +60,6 @@ pub fn next(fold: Joint?, cells: [Int; cell_count], gust: Gust?) -> Joint? {
 
   // A folded tube lies out of the wind, so only its own weight can bring it lower.
   if weakest(cells, current - 1, none) is some(lower) { return lower }
-  if cells[current - 1] < swollen { return current }
+  if cells[current - 1] - cells[current] < swollen { return current }
   Joint.of(current + 1)
 }

@@ -24,6 +24,8 @@ test "a fold waits until the cell below it is swollen" {
   expect next(6, filled(9000, up_to: 6), none) == 7
 }
 
+test "a fold waits for the air above it to drain" { expect next(6, filled(firm), none) == 6 }
+
 test "a fold at the top pops off" { expect next(crown, filled(firm, up_to: crown), none) is none }
 
 test "a fold sinks when the air below it runs out" {

@@ -1,0 +1,125 @@
+// One dancer: its air, its fabric, the hands that hold it, and whether it's saying hello.
+import random { Rng }
+import ../rules/air { Percent }
+import ../rules/anatomy { Neck, Side, shoulder }
+import ../rules/fold { Gust }
+import ../rules/settings { Settings }
+import ../rules/tube { Conditions, Pinch, Tube }
+import ./body { Body, Pull, ticks_per_second }
+import ./dance { Cue }
+import ./vector { Vector }
+
+pub const greeting_ticks = 2 * ticks_per_second + 30
+
+// A dancer gets its breath back after a greeting. Otherwise two who face each other would answer
+// each other's answers for ever.
+pub const resting_ticks = 3 * ticks_per_second
+
+const gusts_per_second = 3.0
+const strongest_gust = 5800
+const squeeze_per_tick = 4
+
+// An arm is up once its hand is this far above the shoulders, until it sinks below the second
+// height. The gap stops one wobbly wave from counting as several.
+const raised_height = 78.0
+const lowered_height = 30.0
+
+// In the same way, a held spine kinks at this many radians, and stays so until it's nearly
+// straight.
+const kinked_bend = 0.62
+const unkinked_bend = 0.4
+
+pub type Mood = idle | greeting(ticks_left: Int) | resting(ticks_left: Int)
+
+// A finger or a mouse that has hold of a neck.
+pub data Grip { pointer: Int, neck: Neck, at: Vector, tightness: Percent = 0 }
+
+pub type Dancer {
+  pub settings: Settings,
+  pub grips: List<Grip> = [],
+  pub readonly tube: Tube = Tube(),
+  pub readonly body: Body,
+  pub readonly mood: Mood = :idle,
+  pub readonly raised_arm: Side? = none,
+  // Where a hand has bent the spine until it buckled.
+  pub readonly kink: Neck? = none,
+  // Each dancer's clock starts somewhere different, so that no two move in step.
+  pub readonly seconds: F64,
+  lean: Side,
+  rng: Rng,
+}
+
+pub fn Dancer.new(settings: Settings, seed: Int) -> Dancer {
+  var rng = random.new(seed)
+  lean = pick_side(edit rng)
+  seconds = rng.float() * 1000.0
+  Dancer { settings, body: Body(lean), seconds, lean, rng }
+}
+
+fn pick_side(edit rng: Rng) -> Side {
+  if rng.chance(0.5) { :left } else { :right }
+}
+
+pub fn Dancer.is_greeting(self) -> Bool { @mood is :greeting(_) }
+
+pub fn Dancer.can_answer(self) -> Bool { @mood == :idle and @settings.fan > 0 }
+
+pub fn Dancer.greet(edit self) { @mood = :greeting(greeting_ticks) }
+
+// A kink that a hand has bent into the spine shuts it as surely as a pinch does.
+pub fn Dancer.conditions(self) -> Conditions {
+  var pinches = @grips.map(grip => Pinch { neck: grip.neck, tightness: grip.tightness })
+  if @kink is some(neck) { pinches.push(Pinch { neck, tightness: 100 }) }
+  Conditions { settings: @settings, pinches, is_puffing: @is_greeting() }
+}
+
+pub fn Dancer.tick(edit self) {
+  @seconds += 1.0 / F64(ticks_per_second)
+  for edit grip in @grips { grip.tightness = min(grip.tightness + squeeze_per_tick, 100) }
+  gust = @next_gust()
+  @tube.tick(Conditions { ..@conditions(), gust })
+  if @tube.fold is none { @lean = pick_side(edit @rng) }
+  pulls = @grips.map(grip => Pull { neck: grip.neck, to: grip.at })
+  @body.tick(dance.poses(@tube, @cue()), pulls)
+  @kink = @find_kink()
+  @raised_arm = @find_raised_arm()
+  @mood = mood_after_tick(@mood)
+}
+
+fn Dancer.next_gust(edit self) -> Gust? {
+  if not @rng.chance(gusts_per_second / F64(ticks_per_second)) { return none }
+  Gust { joint: 2 + @rng.below(7), force: @rng.below(strongest_gust) }
+}
+
+fn Dancer.cue(self) -> Cue {
+  Cue {
+    seconds: @seconds,
+    lean: @lean,
+    kink: @kink,
+    chest_angle: @body.angle(shoulder),
+    waving_arm: if @is_greeting() { @settings.facing } else { none },
+  }
+}
+
+fn Dancer.find_kink(self) -> Neck? {
+  furthest = try @grips.map(grip => grip.neck).max()
+  if @kink is some(joint) and joint < furthest and @body.bend(joint).abs() > unkinked_bend {
+    return joint
+  }
+
+  sharpest = try @body.sharpest_joint(furthest)
+  if @body.bend(sharpest).abs() > kinked_bend { sharpest } else { none }
+}
+
+fn Dancer.find_raised_arm(self) -> Side? {
+  higher = if @body.hand_lift(:left) > @body.hand_lift(:right) { Side.left } else { Side.right }
+  needed = if @raised_arm is none { raised_height } else { lowered_height }
+  if @body.hand_lift(higher) > needed { higher } else { none }
+}
+
+table mood_after_tick(mood: Mood) -> Mood {
+  :greeting(1)         => :resting(resting_ticks)
+  :greeting(left)      => :greeting(left - 1)
+  :resting(1) or :idle => :idle
+  :resting(left)       => :resting(left - 1)
+}

@@ -1,0 +1,82 @@
+import ../rules/anatomy { crown }
+import ../rules/waves { ticks_to_notice }
+
+fn run(edit dancer: Dancer, seconds: Int) {
+  for _ in 0..seconds * ticks_per_second { dancer.tick() }
+}
+
+fn standing() -> Dancer {
+  var dancer = Dancer(Settings { fan: 100 }, 1)
+  run(edit dancer, 4)
+  dancer
+}
+
+fn height(dancer: Dancer) -> F64 { -dancer.body.tip(crown).y }
+
+// How many times the dancer whips straight, and how many times an arm stays up for long enough to
+// be noticed, in a minute.
+fn antics(fan: Percent, seed: Int) -> (Int, Int) {
+  var dancer = Dancer(Settings { fan }, seed), whips = 0, waves = 0, ticks_up = 0
+  for _ in 0..60 * ticks_per_second {
+    was_folded = dancer.tube.fold is not none
+    dancer.tick()
+    if was_folded and dancer.tube.fold is none { whips += 1 }
+    ticks_up = if dancer.raised_arm is none { 0 } else { ticks_up + 1 }
+    if ticks_up == ticks_to_notice { waves += 1 }
+  }
+
+  (whips, waves)
+}
+
+test "at the usual fan, a dancer keeps folding and whipping straight, and throws an arm up now and then" {
+  (whips, waves) = antics(60, each(1, 2, 3))
+  expect 12 <= whips <= 40
+  expect 3 <= waves <= 20
+}
+
+test "at full fan it gets up once and stays up, and at a low one it never gets up" {
+  expect antics(100, 1).0 == 1
+  expect antics(20, 1) == (0, 0)
+  expect height(standing()) > 330.0
+}
+
+test "a held dancer hangs limp above the hand, and gets up when it's let go" {
+  var dancer = standing()
+  dancer.grips.push(Grip { pointer: 1, neck: 5, at: Vector { y: -140.0 } })
+  run(edit dancer, 3)
+  expect height(dancer) < 100.0
+  dancer.grips.clear()
+  run(edit dancer, 3)
+  expect height(dancer) > 330.0
+}
+
+test "bending a dancer double traps air between the kink and the hand" {
+  var dancer = standing()
+  dancer.grips.push(Grip { pointer: 1, neck: crown, at: Vector { x: 90.0, y: -20.0 } })
+  run(edit dancer, 2)
+  joint = dancer.kink else panic("there's no kink")
+  expect dancer.tube.neck_widths(dancer.conditions())[joint] == 0
+  expect dancer.tube.air.cells[joint - 1] > 2 * dancer.tube.air.cells[joint]
+}
+
+test "a dancer who's held still doesn't kink" {
+  var dancer = Dancer(Settings {}, each(1, 2, 3))
+  run(edit dancer, 3)
+  dancer.grips.push(Grip { pointer: 1, neck: 7, at: Vector { y: -196.0 } })
+  run(edit dancer, 3)
+  expect dancer.kink is none and dancer.tube.fold == 8
+}
+
+test "a greeting raises the arm on the side that the dancer faces, and then it rests" (
+  facing: Side,
+) {
+  var dancer = standing()
+  dancer.settings.facing = facing
+  dancer.greet()
+  run(edit dancer, 1)
+  expect dancer.raised_arm == facing
+  run(edit dancer, 2)
+  expect not dancer.is_greeting() and not dancer.can_answer()
+  run(edit dancer, 3)
+  expect dancer.can_answer()
+}

@@ -41,6 +41,8 @@ pub type Dancer {
   pub readonly body: Body,
   pub readonly mood: Mood = :idle,
   pub readonly raised_arm: Side? = none,
+  // Whether the raised arm is a real greeting.
+  pub readonly means_it: Bool = false,
   // Where a hand has bent the spine until it buckled.
   pub readonly kink: Neck? = none,
   // Each dancer's clock starts somewhere different, so that no two move in step.
@@ -64,6 +66,8 @@ pub fn Dancer.is_greeting(self) -> Bool { @mood is :greeting(_) }
 
 pub fn Dancer.can_answer(self) -> Bool { @mood == :idle and @settings.fan > 0 }
 
+pub fn Dancer.can_greet(self) -> Bool { not @is_greeting() and @settings.fan > 0 }
+
 pub fn Dancer.greet(edit self) { @mood = :greeting(greeting_ticks) }
 
 // A kink that a hand has bent into the spine shuts it as surely as a pinch does.
@@ -83,6 +87,7 @@ pub fn Dancer.tick(edit self) {
   @body.tick(dance.poses(@tube, @cue()), pulls)
   @kink = @find_kink()
   @raised_arm = @find_raised_arm()
+  @means_it = @raised_arm is not none and (@means_it or @is_greeting())
   @mood = mood_after_tick(@mood)
 }
 

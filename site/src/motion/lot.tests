@@ -1,0 +1,102 @@
+import ../rules/air { Percent }
+import ../rules/anatomy { Side }
+import ./body { ticks_per_second }
+
+fn row(facings: [Side], fan: Percent = 85) -> Lot {
+  var lot = Lot()
+  for seat, facing in facings { lot.add(Settings { fan, facing }, seat) }
+  lot
+}
+
+fn replies_in(events: [Event]) -> List<Reply> {
+  events.filter_map(event => if event is :replied(reply) { reply } else { none })
+}
+
+fn run(edit lot: Lot, seconds: Int) -> List<Reply> {
+  var replies = List<Reply>()
+  for _ in 0..seconds * ticks_per_second { replies.append(replies_in(lot.tick())) }
+  replies
+}
+
+// Waits until nobody is waving or out of breath.
+fn settle(edit lot: Lot) {
+  _ = run(edit lot, 3)
+  while not lot.dancers.all(dancer => dancer.can_answer() and dancer.raised_arm is none) {
+    _ = lot.tick()
+  }
+}
+
+test "a hello is passed down a row that all faces one way" {
+  var lot = row([:left, :left, :left, :left])
+  settle(edit lot)
+  lot.greet(0)
+  expect run(edit lot, 3) == [
+    Reply { from: 1, to: 0, cause: :greeting },
+    Reply { from: 2, to: 1, cause: :greeting },
+    Reply { from: 3, to: 2, cause: :greeting },
+  ]
+}
+
+test "two who face each other don't answer each other's answers for ever" {
+  var lot = row([:right, :left])
+  settle(edit lot)
+  lot.greet(0)
+  expect run(edit lot, 6) == [Reply { from: 1, to: 0, cause: :greeting }]
+}
+
+test "an arm that's held up for a long time earns one reply from each side" {
+  var lot = row([:right, :left, :left])
+  settle(edit lot)
+  lot.adjust(1, Settings { fan: 0 })
+  lot.grab(1, 1, Side.left.hand, position(1) + Vector { y: -500.0 })
+  expect run(edit lot, 20)
+    == [Reply { from: 0, to: 1, cause: :held }, Reply { from: 2, to: 1, cause: :held }]
+}
+
+test "left to themselves, dancers mistake flailing for a wave" {
+  var lot = row([:right, :left], fan: 60)
+  expect run(edit lot, 30).any(reply => reply.cause == :flailing)
+}
+
+test "a dancer whose fan is off doesn't wave, and nor does one who faces away" {
+  var lot = row([:right, :left, :right])
+  settle(edit lot)
+  lot.adjust(0, Settings { fan: 0, facing: :right })
+  lot.greet(0)
+  lot.greet(1)
+  expect not lot.dancers[0].is_greeting()
+  expect run(edit lot, 5).all(reply => reply.from == 1)
+}
+
+test "nobody answers a dancer who has left in the middle of a wave" {
+  var lot = row([:right, :right])
+  settle(edit lot)
+  lot.greet(1)
+  while lot.dancers[1].raised_arm is none { _ = lot.tick() }
+  lot.remove_last()
+  expect run(edit lot, 2).is_empty()
+}
+
+// This watches the arms for itself, and knows nothing of how Waves keeps its books.
+test "in any row, each reply is the first to the nearest raised arm ahead" (
+  facings: [Side; 5],
+  seed: u8,
+) {
+  var lot = Lot(), answered = Set<(Int, Int)>()
+  for seat, facing in facings { lot.add(Settings { facing }, seed + seat * 256) }
+  for _ in 0..8 * ticks_per_second {
+    replies = replies_in(lot.tick())
+    raised =
+      List.filled_by(5, seat => seat).filter(seat => lot.dancers[seat].raised_arm is not none)
+    answered = Set.of(answered.keys().filter(((_, waver)) => raised.has(waver)))
+    for reply in replies {
+      nearest = match facings[reply.from] {
+        :left => raised.last_where(seat => seat < reply.from)
+        :right => raised.first_where(seat => seat > reply.from)
+      }
+
+      expect nearest == reply.to and not answered.has((reply.from, reply.to))
+      answered.add((reply.from, reply.to))
+    }
+  }
+}

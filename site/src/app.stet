@@ -1,5 +1,15 @@
-import ./rules/air
+import browser
+import ./stage
 
 view Page() {
-  <h1>"The Waving Tube People"</h1>
+  <main>
+    <div class="lot">
+      <canvas
+        role="img"
+        aria-label="A row of tube dancers"
+        on.mount={await stage.run(element)}
+      ></canvas>
+      <h1>"The Waving Tube People"</h1>
+    </div>
+  </main>
 }

@@ -1,10 +1,10 @@
-import test_tabs { css, open_tab, wait }
+import test_tabs { TestColor, css, open_tab, wait }
 
 with test_tabs
 
-test "the dancers stand up by themselves" {
+test "the middle dancer's tube comes out of its fan" {
   tab = open_tab("/")
-  wait(3s)
+  wait(500ms)
   expect tab.is_visible("The Waving Tube People")
-  expect tab.color_at(css("canvas"), 640.0, 650.0).b > 200
+  expect tab.color_at(css("canvas"), 640.0, 650.0) == TestColor { r: 26, g: 79, b: 180, a: 255 }
 }

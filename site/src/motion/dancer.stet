@@ -47,6 +47,7 @@ pub type Dancer {
   pub readonly kink: Neck? = none,
   // Each dancer's clock starts somewhere different, so that no two move in step.
   pub readonly seconds: F64,
+  pub readonly fan_turns: F64 = 0.0,
   lean: Side,
   rng: Rng,
 }
@@ -79,6 +80,7 @@ pub fn Dancer.conditions(self) -> Conditions {
 
 pub fn Dancer.tick(edit self) {
   @seconds += 1.0 / F64(ticks_per_second)
+  @fan_turns += F64(@settings.fan) * (if @is_greeting() { 0.0005 } else { 0.0003 })
   for edit grip in @grips { grip.tightness = min(grip.tightness + squeeze_per_tick, 100) }
   gust = @next_gust()
   @tube.tick(Conditions { ..@conditions(), gust })

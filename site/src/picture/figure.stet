@@ -3,23 +3,58 @@ import browser
 import ../cast { Color }
 import ../motion/dancer { Dancer }
 import ../motion/vector { Vector }
-import ../rules/anatomy { Side }
+import ../rules/anatomy { Cell, Side, crown, waist }
+import ../rules/settings { Vent }
+import ./face
 import ./outline { Rib, ribs_per_cell }
 import ./pen { Pen, polygon, stroke }
+import ./trimmings { Fringe }
+
+const eye_rib = 12 * ribs_per_cell + 2
+const mouth_rib = 11 * ribs_per_cell + 2
 
 pub fn draw(pen: Pen, dancer: Dancer, color: Color) {
   for side in Side.all {
     arm = outline.arm(dancer, side)
+    draw_end(pen, dancer, arm, side.hand, Fringe { count: 4, length: 24.0, color: color.trim })
     draw_fabric(pen, arm, color)
-    polygon(pen, strip(arm[arm.size - 3..]), color.trim)
+    polygon(pen, strip(arm[arm.size - 2..]), color.trim)
   }
 
   // The part above a fold is drawn last, so that it hangs in front of the rest.
   spine = outline.spine(dancer)
   crease = (dancer.tube.fold else 0) * ribs_per_cell
-  if crease > 0 { draw_fabric(pen, spine[..=crease], color) }
-  draw_fabric(pen, spine[crease..], color)
+  draw_trunk(pen, dancer, color, spine, 0, crease)
+  draw_end(pen, dancer, spine, crown, Fringe { count: 7, length: 46.0, color: color.trim })
+  draw_trunk(pen, dancer, color, spine, crease, spine.size - 1)
   polygon(pen, strip(spine[spine.size - 2..]), color.trim)
+  face.draw(pen, dancer, spine[eye_rib], spine[mouth_rib])
+}
+
+fn draw_end(pen: Pen, dancer: Dancer, ribs: [Rib], cell: Cell, fringe: Fringe) {
+  force = trimmings.blast(dancer.tube.air.cells[cell])
+  trimmings.draw_fringe(pen, fringe, ribs[ribs.size - 1], force, dancer.seconds)
+}
+
+// Draws the spine between two ribs, with the vents and the belt that are on that part.
+fn draw_trunk(pen: Pen, dancer: Dancer, color: Color, spine: [Rib], from: Int, to: Int) {
+  if from == to { return }
+  draw_fabric(pen, spine[from..=to], color)
+  for index, vent in Vent.all {
+    rib = vent.cell * ribs_per_cell + ribs_per_cell / 2
+    if not from <= rib < to { continue }
+    if dancer.settings.open_vents.has(vent) {
+      force = trimmings.blast(dancer.tube.air.cells[vent.cell])
+      side = if index % 2 == 0 { 1.0 } else { -1.0 }
+      trimmings.draw_open_vent(pen, spine[rib], color.trim, force, dancer.seconds, side)
+    } else {
+      trimmings.draw_shut_vent(pen, spine[rib], color.trim)
+    }
+  }
+
+  if dancer.settings.belt > 0 and from <= waist * ribs_per_cell <= to {
+    trimmings.draw_belt(pen, spine[waist * ribs_per_cell], dancer.settings.belt)
+  }
 }
 
 fn draw_fabric(pen: Pen, ribs: [Rib], color: Color) {

@@ -6,6 +6,7 @@ import ./motion/lot { Lot }
 import ./motion/vector { Vector }
 import ./picture/camera { Camera }
 import ./picture/scene
+import ./picture/sky { Hour }
 
 // A hidden tab gets no frames, so a long gap counts as a short one.
 const longest_frame_seconds = 0.1
@@ -41,5 +42,6 @@ fn paint(canvas: HTMLCanvasElement) {
 
   pen.reset_transform()
   pen.scale(sharpness, sharpness)
-  scene.draw(pen, Camera(size, F64(@members.size)), @row, @members)
+  hour = if Window.matches_media("(prefers-color-scheme: dark)") { Hour.night } else { Hour.day }
+  scene.draw(pen, Camera(size, F64(@members.size)), @row, @members, hour)
 }

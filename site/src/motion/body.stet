@@ -5,12 +5,12 @@ import ../rules/anatomy { Cell, Neck, Side, cell_before, cell_count, crown, shou
 import ./vector { Vector, heading, turn_between }
 
 pub const ticks_per_second = 120
+pub const tick_seconds = 1.0 / F64(ticks_per_second)
 pub const cell_length = 28.0
 
 // The ground is this far below the mouth of the fan.
 pub const fan_height = 62.0
 
-const tick_seconds = 1.0 / F64(ticks_per_second)
 const gravity = 1300.0
 const lift = 2200.0
 const pose_strength = 22_000.0

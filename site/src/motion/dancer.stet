@@ -5,7 +5,7 @@ import ../rules/anatomy { Neck, Side, shoulder }
 import ../rules/fold { Gust }
 import ../rules/settings { Settings }
 import ../rules/tube { Conditions, Pinch, Tube }
-import ./body { Body, Pull, ticks_per_second }
+import ./body { Body, Pull, tick_seconds, ticks_per_second }
 import ./dance { Cue }
 import ./vector { Vector }
 
@@ -79,7 +79,7 @@ pub fn Dancer.conditions(self) -> Conditions {
 }
 
 pub fn Dancer.tick(edit self) {
-  @seconds += 1.0 / F64(ticks_per_second)
+  @seconds += tick_seconds
   @fan_turns += F64(@settings.fan) * (if @is_greeting() { 0.0005 } else { 0.0003 })
   for edit grip in @grips { grip.tightness = min(grip.tightness + squeeze_per_tick, 100) }
   gust = @next_gust()
@@ -94,7 +94,7 @@ pub fn Dancer.tick(edit self) {
 }
 
 fn Dancer.next_gust(edit self) -> Gust? {
-  if not @rng.chance(gusts_per_second / F64(ticks_per_second)) { return none }
+  if not @rng.chance(gusts_per_second * tick_seconds) { return none }
   Gust { joint: 2 + @rng.below(7), force: @rng.below(strongest_gust) }
 }
 

@@ -2,6 +2,7 @@
 import ../rules/anatomy { Neck }
 import ../rules/settings { Settings }
 import ../rules/waves { Seat, Waves, seat_count }
+import ./body { tick_seconds }
 import ./dancer { Dancer, Grip }
 import ./vector { Vector }
 
@@ -13,7 +14,7 @@ pub type Cause = flailing | held | greeting
 pub data Reply { from: Seat, to: Seat, cause: Cause }
 pub type Event = replied(Reply) | whipped_straight(Seat)
 
-pub type Lot { pub readonly dancers: List<Dancer>, waves: Waves }
+pub type Lot { pub readonly dancers: List<Dancer>, pub readonly seconds: F64 = 0.0, waves: Waves }
   claim @dancers.size <= seat_count
 
 pub fn Lot.new() -> Lot { Lot { dancers: [], waves: Waves() } }
@@ -56,6 +57,7 @@ pub fn Lot.release(edit self, pointer: Int) {
 
 // Every dancer moves before any of them looks, so that they all see the same row.
 pub fn Lot.tick(edit self) -> List<Event> {
+  @seconds += tick_seconds
   var events = List<Event>()
   for seat in 0..@dancers.size {
     was_folded = @dancers[seat].tube.fold is not none

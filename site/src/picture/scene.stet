@@ -3,17 +3,19 @@ import browser
 import ../cast { Member }
 import ../motion/lot { Lot }
 import ./camera { Camera }
+import ./car_lot
 import ./fan
 import ./figure
 import ./pen { Pen, placed }
+import ./sky { Hour }
 
-pub fn draw(pen: Pen, camera: Camera, row: Lot, members: [Member]) {
+pub fn draw(pen: Pen, camera: Camera, row: Lot, members: [Member], hour: Hour) {
   pen.line_cap = :round
   pen.line_join = :round
-  pen.fill_style = "#bfe6ff"
-  pen.fill_rect(0, 0, camera.size.x, camera.size.y)
   pen.translate(camera.origin.x, camera.origin.y)
   pen.scale(camera.scale, camera.scale)
+  sky.draw(pen, camera, hour, row.seconds)
+  car_lot.draw(pen, camera, hour, row.seconds)
   for seat, dancer in row.dancers {
     placed(pen, lot.position(seat), 0.0, () => figure.draw(pen, dancer, members[seat].color))
   }

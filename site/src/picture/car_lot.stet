@@ -7,7 +7,8 @@ import ./camera { Camera }
 import ./pen { Pen, disc, letter, line, oval, placed, polygon, slab }
 import ./sky { Hour, horizon, repeat }
 
-const car_paints = ["#e9a9a0", "#9fc3e6", "#f2dc9b", "#a9d6bd", "#cdb9e6", "#eef1f6"]
+const day_paints = ["#e9a9a0", "#9fc3e6", "#f2dc9b", "#a9d6bd", "#cdb9e6", "#eef1f6"]
+const night_paints = ["#96647a", "#6277ad", "#a08c78", "#63898c", "#7e6aad", "#908fb3"]
 const car_tags = ["$999", "RUNS!", "$1,250", "AS IS", "WOW", "$799", "1 OWNER"]
 const flag_colors = ["#ff8f85", "#ffffff", "#ffe07a", "#7fb8ff"]
 
@@ -100,17 +101,15 @@ fn draw_bunting(pen: Pen, pole_x: F64, hour: Hour, seconds: F64) {
 }
 
 fn draw_car(pen: Pen, index: Int, hour: Hour) {
-  paint = car_paints[index.floor_mod(car_paints.size)]
+  paints = if hour == :day { day_paints } else { night_paints }
+  glass = if hour == :day { "#5f7899" } else { "#332f5c" }
+  paint = paints[index.floor_mod(paints.size)]
   roof_end = if index.floor_mod(3) == 1 { 70.0 } else { 44.0 }
   oval(pen, 0.0, 1.0, 82.0, 6.0, "rgb(0 0 0 / 0.16)")
   slab(pen, -40.0, -66.0, roof_end + 40.0, 44.0, paint, corner: 17.0)
   slab(pen, -76.0, -39.0, 152.0, 29.0, paint, corner: 11.0)
-  slab(pen, -33.0, -60.0, roof_end + 26.0, 21.0, "#5f7899", corner: 9.0)
+  slab(pen, -33.0, -60.0, roof_end + 26.0, 21.0, glass, corner: 9.0)
   slab(pen, -77.0, -33.0, 9.0, 8.0, "#fff6cf", corner: 3.0)
-  if hour == :night {
-    slab(pen, -76.0, -39.0, 152.0, 29.0, "rgb(40 30 90 / 0.35)", corner: 11.0)
-  }
-
   letter(
     pen,
     car_tags[index.floor_mod(car_tags.size)],

@@ -9,7 +9,17 @@ view Page() {
         aria-label="A row of tube dancers"
         on.mount={await stage.run(element)}
       ></canvas>
-      <h1>"The Waving Tube People"</h1>
+      <header><h1>"The Waving Tube People"</h1></header>
     </div>
+    <Ticker/>
   </main>
+}
+
+view Ticker() {
+  <div class="ticker">
+    <p class="headline">{stage.chatter.headline else "The fans are starting up."}</p>
+    <p class="tally">
+      "{stage.chatter.replies.with_noun("wave", "waves")} returned, {stage.chatter.mistakes} by mistake"
+    </p>
+  </div>
 }

@@ -13,6 +13,11 @@ pub table Color | label: Str | swatch: Literal | light: Literal | dark: Literal 
 
 pub data Member { name: Text, color: Color, settings: Settings }
 
+// What to call a dancer, even while its name is blank.
+pub fn Member.title(self) -> Text {
+  if @name.is_blank() { @color.label } else { @name.trim() }
+}
+
 pub const regulars: List<Member> = [
   Member { name: "Gus", color: :red, settings: Settings { fan: 60, facing: :right } },
   Member { name: "Rita", color: :yellow, settings: Settings { fan: 70, facing: :left } },

@@ -1,6 +1,7 @@
 // The show as it runs: the row, and the loop that moves and draws it.
 import browser
 import ./cast { Member }
+import ./gossip { Gossip }
 import ./motion/body { ticks_per_second }
 import ./motion/lot { Lot }
 import ./motion/vector { Vector }
@@ -13,6 +14,7 @@ const longest_frame_seconds = 0.1
 
 var members: List<Member> = cast.regulars[..5]
 var row = Lot()
+pub var chatter = Gossip()
 
 pub fn run(canvas: HTMLCanvasElement) {
   for member in @members { @row.add(member.settings, Random.below(1_000_000)) }
@@ -22,11 +24,17 @@ pub fn run(canvas: HTMLCanvasElement) {
     ticks_owed += min((now - last_frame) / 1000.0, longest_frame_seconds) * F64(ticks_per_second)
     last_frame = now
     while ticks_owed >= 1.0 {
-      _ = @row.tick()
+      tick()
       ticks_owed -= 1.0
     }
 
     paint(canvas)
+  }
+}
+
+fn tick() {
+  for event in @row.tick() {
+    if event is :replied(reply) { @chatter.hear(reply, @members, @row.seconds) }
   }
 }
 
@@ -43,5 +51,5 @@ fn paint(canvas: HTMLCanvasElement) {
   pen.reset_transform()
   pen.scale(sharpness, sharpness)
   hour = if Window.matches_media("(prefers-color-scheme: dark)") { Hour.night } else { Hour.day }
-  scene.draw(pen, Camera(size, F64(@members.size)), @row, @members, hour)
+  scene.draw(pen, Camera(size, F64(@members.size)), @row, @members, @chatter, hour)
 }

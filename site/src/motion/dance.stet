@@ -14,6 +14,7 @@ pub data Cue {
   kink: Neck?,
   chest_angle: F64,
   waving_arm: Side?,
+  seconds_waving: F64,
 }
 
 pub fn poses(tube: Tube, cue: Cue) -> [Pose; cell_count] {
@@ -54,8 +55,11 @@ fn spine_pose(tube: Tube, cell: Cell, cue: Cue) -> Pose {
   ripple =
     0.62 * (cue.seconds * 6.5 - height * 0.62).sin() * (0.7 + 0.3 * wobble(cue.seconds * 0.9))
   sway = 0.42 * wobble(cue.seconds * 1.7 - height * 0.12)
+
+  // A dancer who's waving tips its head out of the way of its arm.
+  tilt = if cue.waving_arm is some(side) and cell > shoulder { -0.3 * side.sign } else { 0.0 }
   Pose {
-    angle: (ripple + sway) * looseness,
+    angle: (ripple + sway) * looseness + tilt,
     firmness: firmness(tube, cell),
     is_hinge: cue.kink == cell,
   }
@@ -66,17 +70,19 @@ fn spine_pose(tube: Tube, cell: Cell, cue: Cue) -> Pose {
 fn arm_pose(tube: Tube, side: Side, along: Int, cue: Cue) -> Pose {
   lag = F64(along) * 0.7
   time = cue.seconds + 11.0 * side.sign
-  from_chest = if cue.waving_arm == side {
-    0.5 + 0.55 * (time * 13.0 - lag).sin()
-  } else if cue.waving_arm is not none {
+  fullness = firmness(tube, side.upper_arm + along)
+  if cue.waving_arm == side {
+    // The arm shoots up first, and then swings.
+    swing = max((cue.seconds_waving - 0.3) * 13.0 - lag, 0.0)
+    return Pose { angle: (0.66 - 0.4 * swing.cos()) * side.sign, firmness: fullness * 1.3 }
+  }
+
+  from_chest = if cue.waving_arm is not none {
     2.1 + 0.3 * (time * 8.0 - lag).sin()
   } else {
     rise = min(pressure(tube, shoulder), 1.0) * 1.9 * max(wobble(time * 0.7) - 0.15, 0.0)
     2.1 - rise + 0.45 * (time * 8.0 - lag * 1.4).sin()
   }
 
-  Pose {
-    angle: cue.chest_angle + from_chest * side.sign,
-    firmness: firmness(tube, side.upper_arm + along) * 0.7,
-  }
+  Pose { angle: cue.chest_angle + from_chest * side.sign, firmness: fullness * 0.7 }
 }

@@ -13,7 +13,7 @@ pub const greeting_ticks = 2 * ticks_per_second + 30
 
 // A dancer gets its breath back after a greeting. Otherwise two who face each other would answer
 // each other's answers for ever.
-pub const resting_ticks = 3 * ticks_per_second
+pub const resting_ticks = 5 * ticks_per_second
 
 const gusts_per_second = 3.0
 const strongest_gust = 5800
@@ -71,6 +71,10 @@ pub fn Dancer.can_greet(self) -> Bool { not @is_greeting() and @settings.fan > 0
 
 pub fn Dancer.greet(edit self) { @mood = :greeting(greeting_ticks) }
 
+pub fn Dancer.perk_up(edit self) {
+  if @mood is :resting(_) { @mood = :idle }
+}
+
 // A kink that a hand has bent into the spine shuts it as surely as a pinch does.
 pub fn Dancer.conditions(self) -> Conditions {
   var pinches = @grips.map(grip => Pinch { neck: grip.neck, tightness: grip.tightness })
@@ -105,6 +109,11 @@ fn Dancer.cue(self) -> Cue {
     kink: @kink,
     chest_angle: @body.angle(shoulder),
     waving_arm: if @is_greeting() { @settings.facing } else { none },
+    seconds_waving: if @mood is :greeting(left) {
+      F64(greeting_ticks - left) * tick_seconds
+    } else {
+      0.0
+    },
   }
 }
 

@@ -67,6 +67,14 @@ test "a dancer who's held still doesn't kink" {
   expect dancer.kink is none and dancer.tube.fold == 8
 }
 
+test "a standing dancer's arm is up before the next along would notice the first wave" {
+  var dancer = Dancer(Settings { fan: 85 }, each(0..20))
+  run(edit dancer, 4)
+  dancer.greet()
+  for _ in 1..ticks_to_notice { dancer.tick() }
+  expect dancer.raised_arm is not none
+}
+
 test "a greeting raises the arm on the side that the dancer faces, and then it rests" (
   facing: Side,
 ) {
@@ -77,6 +85,6 @@ test "a greeting raises the arm on the side that the dancer faces, and then it r
   expect dancer.raised_arm == facing
   run(edit dancer, 2)
   expect not dancer.is_greeting() and not dancer.can_answer()
-  run(edit dancer, 3)
+  run(edit dancer, 5)
   expect dancer.can_answer()
 }

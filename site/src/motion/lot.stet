@@ -35,11 +35,19 @@ pub fn Lot.adjust(edit self, seat: Seat, settings: Settings) { @dancers[seat].se
 
 // Has a dancer say hello unprompted. It can't while its fan is off, or while it's already waving.
 pub fn Lot.greet(edit self, seat: Seat) {
-  if @dancers[seat].can_greet() { @dancers[seat].greet() }
+  if not @dancers[seat].can_greet() { return }
+  @perk_up()
+  @dancers[seat].greet()
+}
+
+// When a person joins in, nobody is too out of breath to answer.
+fn Lot.perk_up(edit self) {
+  for edit dancer in @dancers { dancer.perk_up() }
 }
 
 pub fn Lot.grab(edit self, pointer: Int, seat: Seat, neck: Neck, at: Vector) {
   @release(pointer)
+  @perk_up()
   @dancers[seat].grips.push(Grip { pointer, neck, at: at - position(seat) })
 }
 

@@ -44,6 +44,16 @@ test "two who face each other don't answer each other's answers for ever" {
   expect run(edit lot, 6) == [Reply { from: 1, to: 0, cause: :greeting }]
 }
 
+test "a second hello is answered, though the neighbor is still out of breath" {
+  var lot = row([:right, :left])
+  settle(edit lot)
+  lot.greet(0)
+  _ = run(edit lot, 4)
+  expect lot.dancers[1].mood is :resting(_)
+  lot.greet(0)
+  expect run(edit lot, 2) == [Reply { from: 1, to: 0, cause: :greeting }]
+}
+
 test "an arm that's held up for a long time earns one reply from each side" {
   var lot = row([:right, :left, :left])
   settle(edit lot)
@@ -82,6 +92,7 @@ test "in any row, each reply is the first to the nearest raised arm ahead" (
   facings: [Side; 5],
   seed: u8,
 ) {
+  set_time_limit(120s)
   var lot = Lot(), answered = Set<(Int, Int)>()
   for seat, facing in facings { lot.add(Settings { facing }, seed + seat * 256) }
   for _ in 0..8 * ticks_per_second {

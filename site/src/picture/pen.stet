@@ -7,8 +7,7 @@ pub type Pen = CanvasRenderingContext2D
 
 pub const ink = "#1d1b2e"
 
-pub const typeface =
-  "ui-rounded, \"Arial Rounded MT Bold\", \"Trebuchet MS\", system-ui, sans-serif"
+const typeface = "ui-rounded, \"Arial Rounded MT Bold\", \"Trebuchet MS\", system-ui, sans-serif"
 
 pub fn trace(pen: Pen, points: [Vector]) {
   pen.begin_path()
@@ -51,9 +50,11 @@ pub fn slab(pen: Pen, x: F64, y: F64, width: F64, height: F64, color: Str, corne
   pen.fill()
 }
 
+pub fn set_font(pen: Pen, size: F64) { pen.font = "800 {size}px {typeface}" }
+
 // Writes bold text that's centered on a point, and squeezed if it's too wide.
 pub fn letter(pen: Pen, text: Str, x: F64, y: F64, size: F64, color: Str, widest: F64 = 1000.0) {
-  pen.font = "800 {size}px {typeface}"
+  set_font(pen, size)
   pen.text_align = :center
   pen.text_baseline = :middle
   pen.fill_style = color

@@ -1,7 +1,9 @@
 // Draws one frame, from back to front.
 import browser
 import ../cast { Member }
+import ../gossip { Gossip }
 import ../motion/lot { Lot }
+import ./bubbles
 import ./camera { Camera }
 import ./car_lot
 import ./fan
@@ -9,7 +11,7 @@ import ./figure
 import ./pen { Pen, placed }
 import ./sky { Hour }
 
-pub fn draw(pen: Pen, camera: Camera, row: Lot, members: [Member], hour: Hour) {
+pub fn draw(pen: Pen, camera: Camera, row: Lot, members: [Member], gossip: Gossip, hour: Hour) {
   pen.line_cap = :round
   pen.line_join = :round
   pen.translate(camera.origin.x, camera.origin.y)
@@ -26,5 +28,9 @@ pub fn draw(pen: Pen, camera: Camera, row: Lot, members: [Member], hour: Hour) {
       fan.draw(pen, members[seat], dancer.fan_turns)
       fan.draw_plate(pen, members[seat], false)
     })
+  }
+
+  for remark in gossip.showing(row.seconds, row.dancers.size) {
+    bubbles.draw(pen, camera, row, remark)
   }
 }

@@ -5,7 +5,7 @@ import ./anatomy { Side }
 pub const seat_count = 7
 
 // It takes this many ticks to notice a wave for each seat that it's away.
-pub const ticks_to_notice = 45
+pub const ticks_to_notice = 56
 
 // By this age the whole row has noticed a wave, so it stops counting.
 const oldest = ticks_to_notice * seat_count

@@ -1,14 +1,61 @@
 @import "stet/look";
 
-@palette { color: #e0372d }
+@palette { color: #d92f26 }
 
-main { display: grid; grid-template-rows: minmax(0, 1fr) auto auto; height: 100dvh }
+:root {
+  --font-heading: ui-rounded, "Arial Rounded MT Bold", "Trebuchet MS", system-ui, sans-serif;
+  --radius: 10px;
+  --ink: #1d1b2e;
+  --gutter: 1.1rem;
+}
 
-.lot { position: relative; overflow: hidden }
+main { display: grid; grid-template: minmax(15rem, 1fr) auto auto / minmax(0, 1fr); height: 100dvh }
+
+/* The lot, and the title that floats over it */
+
+.lot { position: relative; overflow: hidden; background: #3aa5ee }
 .lot canvas { position: absolute; inset: 0; width: 100%; height: 100% }
-.lot header { position: absolute; inset: 0 0 auto; padding: 0.9rem 1.1rem; color: white; pointer-events: none }
+.lot header { position: absolute; inset: 0 0 auto; padding: 0.7rem var(--gutter); pointer-events: none }
 
-.ticker { display: flex; justify-content: space-between; gap: 1rem; padding: 0.35rem 1.1rem; background: #1d1b2e; color: white }
+h1 {
+  margin: 0;
+  color: white;
+  font-size: clamp(1.15rem, 2.6vw, 1.9rem);
+  font-weight: 900;
+  -webkit-text-stroke: 0.2em var(--ink);
+  paint-order: stroke;
+  rotate: -1.5deg;
+  width: fit-content;
+}
+
+/* The strip of news under it */
+
+.ticker { display: flex; justify-content: space-between; gap: 1rem; padding: 0.35rem var(--gutter); background: var(--ink); color: white }
 .ticker p { margin: 0; white-space: nowrap }
 .headline { overflow: hidden; text-overflow: ellipsis }
 .tally { color: #ffd93b; font-variant-numeric: tabular-nums }
+
+/* The controls */
+
+.deck { padding: 0.2rem var(--gutter) 0.8rem }
+.deck > * { max-width: 66rem; margin-inline: auto }
+.lineup { display: flex; align-items: center; gap: 0.25rem }
+.lineup [role=tablist] { min-width: 0; margin: 0; overflow-x: auto }
+.lineup button { flex: none }
+.dot { width: 0.75em; height: 0.75em; border-radius: 50%; display: inline-block }
+
+.knobs { display: grid; grid-template-columns: 1fr 1fr auto auto auto; gap: 0.5rem 1.5rem; align-items: end; padding: 0.6rem 0 0 }
+.knob { display: grid; gap: 0.2rem; min-width: 0 }
+.knob > span { display: flex; justify-content: space-between; font-size: 0.85rem; font-weight: 600 }
+.knob input { width: 100%; height: 2.25rem; margin: 0; accent-color: inherit }
+.reading { font-weight: 400; font-variant-numeric: tabular-nums }
+
+@media (max-width: 720px) {
+  :root { --gutter: 0.75rem }
+  .ticker { flex-direction: column; gap: 0; font-size: 0.85rem }
+  .knobs { grid-template-columns: repeat(10, 1fr); column-gap: 0.75rem }
+  .knobs > * { grid-column: span 5 }
+  .knobs > :nth-child(3) { grid-column: span 6 }
+  .knobs > :nth-child(4) { grid-column: span 4 }
+  .knobs > .hello { grid-column: 1 / -1 }
+}

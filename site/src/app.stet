@@ -1,4 +1,6 @@
 import browser
+import widgets/tooltips
+import ./deck { Deck }
 import ./stage
 
 view Page() {
@@ -12,6 +14,8 @@ view Page() {
       <header><h1>"The Waving Tube People"</h1></header>
     </div>
     <Ticker/>
+    <Deck/>
+    <tooltips.Tooltips/>
   </main>
 }
 

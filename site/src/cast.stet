@@ -1,5 +1,6 @@
 // Who is in the row: each dancer's name, color and settings.
 import ./rules/settings { Settings }
+import ./rules/waves { Seat, seat_count }
 
 pub table Color | label: Str | swatch: Literal | light: Literal | dark: Literal | trim: Literal {
   red           | "Red"      | "#f0453a"       | "#ff8a76"      | "#b5241f"     | "#ffd93b"
@@ -27,3 +28,26 @@ pub const regulars: List<Member> = [
   Member { name: "Lou", color: :orange, settings: Settings { fan: 60, facing: :right } },
   Member { name: "Vern", color: :purple, settings: Settings { fan: 70, facing: :left } },
 ]
+
+pub type Lineup { pub readonly members: List<Member> }
+  claim 1 <= @members.size <= seat_count
+
+pub fn Lineup.new(count: Int) -> Lineup {
+  var lineup = Lineup { members: [regulars[0]] }
+  for _ in 1..count { lineup.add() }
+  lineup
+}
+
+// Brings on the first regular whose color nobody is wearing, unless the row is full.
+pub fn Lineup.add(edit self) {
+  if @members.size == seat_count { return }
+  newcomer = regulars.first_where(regular => @members.all(member => member.color != regular.color))
+  @members.push(newcomer else panic("there are as many colors as seats"))
+}
+
+// The last dancer stays, so that there's always someone to play with.
+pub fn Lineup.remove_last(edit self) {
+  if @members.size > 1 { _ = @members.pop() }
+}
+
+pub fn Lineup.replace(edit self, seat: Seat, take member: Member) { @members[seat] = member }

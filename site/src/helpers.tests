@@ -1,7 +1,16 @@
-import test_tabs { BrowserTab, TestColor, css }
+import test_tabs { BrowserTab, TestColor, css, open_blank_tab }
 import ./motion/lot
 import ./motion/vector { Vector }
 import ./picture/camera { Camera }
+
+// Every frame has to be painted, so the window is small and the frames are few.
+pub fn open_lot() -> BrowserTab {
+  tab = open_blank_tab()
+  tab.resize(900, 560)
+  tab.set_frame_rate(10)
+  tab.visit("/")
+  tab
+}
 
 // The pixel of the canvas that's this far from the mouth of a seat's fan.
 pub fn pixel(tab: BrowserTab, seat: Int, x: F64, y: F64, seats: Int = 5) -> Vector {
@@ -14,3 +23,6 @@ pub fn color_at(tab: BrowserTab, seat: Int, x: F64, y: F64, seats: Int = 5) -> T
   at = pixel(tab, seat, x, y, seats: seats)
   tab.color_at(css("canvas"), at.x, at.y)
 }
+
+// Whether this is Gus's fabric, lit or shaded.
+pub fn is_red(color: TestColor) -> Bool { color.r > 170 and color.r > color.g + 100 }

@@ -1,40 +1,64 @@
 // The show as it runs: the row, and the loop that moves and draws it.
 import browser
-import ./cast { Member }
-import ./gossip { Gossip }
-import ./motion/body { ticks_per_second }
+import ./gossip { Gossip, Remark }
+import ./motion/body { tick_seconds }
 import ./motion/lot { Lot }
 import ./motion/vector { Vector }
 import ./picture/camera { Camera }
-import ./picture/scene
+import ./picture/scene { Showing }
 import ./picture/sky { Hour }
+import ./roster
 
 // A hidden tab gets no frames, so a long gap counts as a short one.
 const longest_frame_seconds = 0.1
 
-var members: List<Member> = cast.regulars[..5]
 var row = Lot()
 pub var chatter = Gossip()
 
+// This trails the number of dancers, so that the camera glides when one comes or goes.
+var seats_in_view = F64(roster.members.size)
+
 pub fn run(canvas: HTMLCanvasElement) {
-  for member in @members { @row.add(member.settings, Random.below(1_000_000)) }
-  var last_frame = await Window.next_frame(), ticks_owed = 0.0
+  var last_frame = await Window.next_frame(), seconds_owed = 0.0
   loop {
     now = await Window.next_frame()
-    ticks_owed += min((now - last_frame) / 1000.0, longest_frame_seconds) * F64(ticks_per_second)
+    seconds = min((now - last_frame) / 1000.0, longest_frame_seconds)
     last_frame = now
-    while ticks_owed >= 1.0 {
+    follow_roster()
+    @seats_in_view += (F64(roster.members.size) - @seats_in_view) * seconds * 8.0
+    seconds_owed += seconds
+    while seconds_owed >= tick_seconds {
       tick()
-      ticks_owed -= 1.0
+      seconds_owed -= tick_seconds
     }
 
     paint(canvas)
   }
 }
 
+fn follow_roster() {
+  while @row.dancers.size > roster.members.size { @row.remove_last() }
+  for seat, member in roster.members {
+    if seat == @row.dancers.size { @row.add(member.settings, Random.below(1_000_000)) }
+    @row.adjust(seat, member.settings)
+  }
+}
+
 fn tick() {
   for event in @row.tick() {
-    if event is :replied(reply) { @chatter.hear(reply, @members, @row.seconds) }
+    if event is :replied(reply) { @chatter.hear(reply, roster.members, @row.seconds) }
+  }
+}
+
+// Has the chosen dancer wave on purpose.
+pub fn greet() {
+  follow_roster()
+  if @row.greet(roster.chosen_seat) {
+    @chatter.say(Remark {
+      seat: roster.chosen_seat,
+      words: "Hello, everybody!",
+      starts_at: @row.seconds,
+    })
   }
 }
 
@@ -51,5 +75,6 @@ fn paint(canvas: HTMLCanvasElement) {
   pen.reset_transform()
   pen.scale(sharpness, sharpness)
   hour = if Window.matches_media("(prefers-color-scheme: dark)") { Hour.night } else { Hour.day }
-  scene.draw(pen, Camera(size, F64(@members.size)), @row, @members, @chatter, hour)
+  showing = Showing { hour, chosen_seat: roster.chosen_seat }
+  scene.draw(pen, Camera(size, @seats_in_view), @row, roster.members, @chatter, showing)
 }

@@ -33,11 +33,12 @@ pub fn Lot.remove_last(edit self) {
 
 pub fn Lot.adjust(edit self, seat: Seat, settings: Settings) { @dancers[seat].settings = settings }
 
-// Has a dancer say hello unprompted. It can't while its fan is off, or while it's already waving.
-pub fn Lot.greet(edit self, seat: Seat) {
-  if not @dancers[seat].can_greet() { return }
+// Has a dancer say hello unprompted. Returns false if its fan is off, or it's already waving.
+pub fn Lot.greet(edit self, seat: Seat) -> ignorable Bool {
+  if not @dancers[seat].can_greet() { return false }
   @perk_up()
   @dancers[seat].greet()
+  true
 }
 
 // When a person joins in, nobody is too out of breath to answer.

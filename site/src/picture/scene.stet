@@ -11,13 +11,23 @@ import ./figure
 import ./pen { Pen, placed }
 import ./sky { Hour }
 
-pub fn draw(pen: Pen, camera: Camera, row: Lot, members: [Member], gossip: Gossip, hour: Hour) {
+// The choices that change how the row is shown.
+pub data Showing { hour: Hour, chosen_seat: Int }
+
+pub fn draw(
+  pen: Pen,
+  camera: Camera,
+  row: Lot,
+  members: [Member],
+  gossip: Gossip,
+  showing: Showing,
+) {
   pen.line_cap = :round
   pen.line_join = :round
   pen.translate(camera.origin.x, camera.origin.y)
   pen.scale(camera.scale, camera.scale)
-  sky.draw(pen, camera, hour, row.seconds)
-  car_lot.draw(pen, camera, hour, row.seconds)
+  sky.draw(pen, camera, showing.hour, row.seconds)
+  car_lot.draw(pen, camera, showing.hour, row.seconds)
   for seat, dancer in row.dancers {
     placed(pen, lot.position(seat), 0.0, () => figure.draw(pen, dancer, members[seat].color))
   }
@@ -26,7 +36,7 @@ pub fn draw(pen: Pen, camera: Camera, row: Lot, members: [Member], gossip: Gossi
   for seat, dancer in row.dancers {
     placed(pen, lot.position(seat), 0.0, () => {
       fan.draw(pen, members[seat], dancer.fan_turns)
-      fan.draw_plate(pen, members[seat], false)
+      fan.draw_plate(pen, members[seat], seat == showing.chosen_seat)
     })
   }
 

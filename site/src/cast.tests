@@ -1,0 +1,17 @@
+fn names(lineup: Lineup) -> Text { lineup.members.map(member => member.title()).join(" ") }
+
+test "a row has from one to seven dancers" {
+  var lineup = Lineup(3)
+  expect names(lineup) == "Gus Rita Otis"
+  for _ in 0..10 { lineup.add() }
+  expect names(lineup) == "Gus Rita Otis Mabel Dot Lou Vern"
+  for _ in 0..10 { lineup.remove_last() }
+  expect names(lineup) == "Gus"
+}
+
+test "a newcomer wears a color that's free, and a dancer with no name goes by its color" {
+  var lineup = Lineup(1)
+  lineup.replace(0, Member { name: " ", color: :yellow, settings: Settings {} })
+  lineup.add()
+  expect names(lineup) == "Yellow Gus"
+}

@@ -1,0 +1,41 @@
+import test_tabs { css, role, wait }
+import ./helpers { color_at, is_red, open_lot }
+
+with test_tabs
+
+test "each dancer keeps its own settings" {
+  tab = open_lot()
+  tab.type("Fan", "0")
+  tab.type("Belt", "100")
+  tab.click("Belly")
+  expect tab.texts(css(".reading")) == ["Off", "Pinched shut"] and tab.is_disabled("Wave hello")
+  tab.click(role(:tab, "Rita"))
+  expect tab.texts(css(".reading")) == ["70%", "Off"]
+  expect tab.texts(css(".knob [aria-pressed=true]")) == ["Left"]
+  tab.click(role(:tab, "Gus"))
+  expect tab.texts(css(".knob [aria-pressed=true]")) == ["Belly", "Right"]
+}
+
+test "dancers can be added up to seven, and removed down to one, even the chosen one" {
+  tab = open_lot()
+  for _ in 0..2 { tab.click("Add a dancer") }
+  expect tab.texts(role(:tab)) == ["Gus", "Rita", "Otis", "Mabel", "Dot", "Lou", "Vern"]
+  expect tab.is_disabled("Add a dancer") and tab.texts(css("[aria-selected=true]")) == ["Vern"]
+  tab.click("Wave hello")
+  for _ in 0..6 { tab.click("Remove the last dancer") }
+  expect tab.is_disabled("Remove the last dancer")
+    and tab.texts(css("[aria-selected=true]")) == ["Gus"]
+  wait(2s)
+  collar = color_at(tab, 0, 0.0, -3.0, seats: 1)
+  expect (collar.r, collar.g, collar.b) == (181, 36, 31)
+}
+
+test "a dancer falls when its fan is switched off" {
+  tab = open_lot()
+  tab.type("Fan", "100")
+  wait(3s)
+  expect is_red(color_at(tab, 0, 0.0, -50.0))
+  tab.type("Fan", "0")
+  wait(4s)
+  expect not is_red(color_at(tab, 0, 0.0, -50.0))
+}

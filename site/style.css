@@ -14,7 +14,7 @@ main { display: grid; grid-template: minmax(15rem, 1fr) auto auto / minmax(0, 1f
 /* The lot, and the title that floats over it */
 
 .lot { position: relative; overflow: hidden; background: #3aa5ee }
-.lot canvas { position: absolute; inset: 0; width: 100%; height: 100% }
+.lot canvas { position: absolute; inset: 0; width: 100%; height: 100%; touch-action: none; user-select: none; -webkit-user-select: none }
 .lot header { position: absolute; inset: 0 0 auto; padding: 0.7rem var(--gutter); pointer-events: none }
 
 h1 {

@@ -1,6 +1,7 @@
 import browser
 import widgets/tooltips
 import ./deck { Deck }
+import ./hands
 import ./stage
 
 view Page() {
@@ -9,6 +10,11 @@ view Page() {
       <canvas
         role="img"
         aria-label="A row of tube dancers"
+        style.cursor={hands.cursor}
+        on.pointerdown={hands.press(event)}
+        on.pointermove={hands.move(event)}
+        on.pointerup={hands.lift(event)}
+        on.pointercancel={hands.let_go(event.id)}
         on.mount={await stage.run(element)}
       ></canvas>
       <header><h1>"The Waving Tube People"</h1></header>

@@ -7,7 +7,10 @@ import ./motion/vector { Vector }
 import ./picture/camera { Camera }
 import ./picture/scene { Showing }
 import ./picture/sky { Hour }
+import ./reach { Target }
 import ./roster
+import ./rules/anatomy { Neck }
+import ./rules/waves { Seat }
 
 // A hidden tab gets no frames, so a long gap counts as a short one.
 const longest_frame_seconds = 0.1
@@ -62,6 +65,17 @@ pub fn greet() {
   }
 }
 
+pub fn camera(size: Vector) -> Camera { Camera(size, @seats_in_view) }
+
+pub fn target_at(point: Vector) -> Target? {
+  follow_roster()
+  reach.target_at(@row, point)
+}
+
+pub fn grab(pointer: Int, seat: Seat, neck: Neck, at: Vector) { @row.grab(pointer, seat, neck, at) }
+pub fn drag(pointer: Int, to: Vector) { @row.drag(pointer, to) }
+pub fn release(pointer: Int) { @row.release(pointer) }
+
 fn paint(canvas: HTMLCanvasElement) {
   pen = canvas.get_context("2d") else return
   size = Vector { x: F64(canvas.client_width), y: F64(canvas.client_height) }
@@ -76,5 +90,5 @@ fn paint(canvas: HTMLCanvasElement) {
   pen.scale(sharpness, sharpness)
   hour = if Window.matches_media("(prefers-color-scheme: dark)") { Hour.night } else { Hour.day }
   showing = Showing { hour, chosen_seat: roster.chosen_seat }
-  scene.draw(pen, Camera(size, @seats_in_view), @row, roster.members, @chatter, showing)
+  scene.draw(pen, camera(size), @row, roster.members, @chatter, showing)
 }

@@ -1,7 +1,9 @@
 // The fabric of one dancer, as a chain of beads with one at the far end of each cell. It knows
 // nothing of air: it's told which way each cell would like to point, and how firmly.
 // Positions are measured from the mouth of the fan.
-import ../rules/anatomy { Cell, Neck, Side, cell_before, cell_count, crown, shoulder, spine_size }
+import ../rules/anatomy {
+  Cell, Neck, Side, arm_of, cell_before, cell_count, crown, shoulder, spine_size,
+}
 import ./vector { Vector, heading, turn_between }
 
 pub const ticks_per_second = 120
@@ -54,6 +56,8 @@ pub fn Body.root(self, cell: Cell) -> Vector {
 }
 
 pub fn Body.tip(self, cell: Cell) -> Vector { @tips[cell] }
+
+pub fn Body.middle(self, cell: Cell) -> Vector { @root(cell).toward(@tips[cell], 0.5) }
 
 pub fn Body.angle(self, cell: Cell) -> F64 { (@tips[cell] - @root(cell)).angle() }
 
@@ -147,8 +151,7 @@ fn Body.follow(edit self, pull: Pull) {
 }
 
 fn cells_from_fan(cell: Cell) -> Int {
-  if cell < spine_size { return cell + 1 }
-  side = if cell <= Side.left.hand { Side.left } else { Side.right }
+  side = arm_of(cell) else return cell + 1
   shoulder + 2 + cell - side.upper_arm
 }
 

@@ -3,7 +3,7 @@ import browser
 import ../cast { Color }
 import ../motion/dancer { Dancer }
 import ../motion/vector { Vector }
-import ../rules/anatomy { Cell, Side, crown, waist }
+import ../rules/anatomy { Cell, Neck, Side, arm_of, crown, waist }
 import ../rules/settings { Vent }
 import ./face
 import ./outline { Rib, ribs_per_cell }
@@ -29,6 +29,14 @@ pub fn draw(pen: Pen, dancer: Dancer, color: Color) {
   draw_trunk(pen, dancer, color, spine, crease, spine.size - 1)
   polygon(pen, strip(spine[spine.size - 2..]), color.trim)
   face.draw(pen, dancer, spine[eye_rib], spine[mouth_rib])
+  for grip in dancer.grips {
+    trimmings.draw_fingers(pen, rib_at(dancer, spine, grip.neck))
+  }
+}
+
+fn rib_at(dancer: Dancer, spine: [Rib], neck: Neck) -> Rib {
+  side = arm_of(neck) else return spine[neck * ribs_per_cell]
+  outline.arm(dancer, side)[(neck - side.upper_arm) * ribs_per_cell]
 }
 
 fn draw_end(pen: Pen, dancer: Dancer, ribs: [Rib], cell: Cell, fringe: Fringe) {

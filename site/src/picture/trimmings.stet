@@ -1,4 +1,4 @@
-// Draws what's sewn or strapped on to a dancer: its streamers, its vents and its belt.
+// Draws what's on a dancer: its streamers, its vents, its belt and any fingers that pinch it.
 import browser
 import math { pi }
 import ../motion/body { fan_height }
@@ -62,5 +62,16 @@ pub fn draw_belt(pen: Pen, rib: Rib, tightness: Percent) {
     pen.stroke_style = "#ffd86b"
     pen.line_width = 2.5
     pen.stroke_rect(-5, -6, 10, 12)
+  })
+}
+
+// A gloved finger and thumb, which close in as the neck narrows.
+pub fn draw_fingers(pen: Pen, rib: Rib) {
+  gap = rib.across.length()
+  placed(pen, rib.middle, rib.along().angle(), () => {
+    for x in [-gap - 30.0, gap - 2.0] {
+      slab(pen, x, -10.0, 32.0, 20.0, "#ffffff", corner: 10.0)
+      stroke(pen, ink, 2.5)
+    }
   })
 }

@@ -24,6 +24,11 @@ pub fn Side.opposite(self) -> Side {
   if self == :left { :right } else { :left }
 }
 
+// The arm that a cell is in, or none if it's in the spine.
+pub fn arm_of(cell: Cell) -> Side? {
+  Side.all.first_where(side => side.upper_arm <= cell <= side.hand)
+}
+
 // The cell on the fan's side of a neck.
 pub fn cell_before(neck: Neck) -> Cell {
   if neck == Side.left.upper_arm or neck == Side.right.upper_arm { shoulder } else { neck - 1 }

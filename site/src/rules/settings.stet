@@ -16,6 +16,8 @@ pub data Settings {
   facing: Side = :right,
 }
 
+pub fn Settings.turn_round(edit self) { @facing = @facing.opposite() }
+
 pub fn Settings.toggle(edit self, vent: Vent) {
   if @open_vents.has(vent) {
     @open_vents.retain(other => other != vent)

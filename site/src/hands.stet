@@ -1,0 +1,95 @@
+// What a mouse or fingers do on the canvas. Each finger acts by itself.
+import ./motion/vector { Vector }
+import ./reach { Target }
+import ./roster
+import ./rules/air { Percent }
+import ./stage
+
+// A press is a tap if it's shorter than this, and strays less than this.
+const tap_milliseconds = 350.0
+const tap_pixels = 10.0
+
+const pixels_per_notch = 1.5
+
+data Press {
+  target: Target,
+  from: Vector,
+  started_at: F64,
+  fan_before: Percent,
+  has_moved: Bool = false,
+}
+
+var presses = Map<Int, Press>()
+var hovered: reach.Part? = none
+
+pub live cursor: Literal = match @hovered {
+  some(:fabric(_, _)) if @presses.size > 0 => "grabbing"
+  some(:fabric(_, none)) => "grab"
+  some(:fan) => "ns-resize"
+  some(_) => "pointer"
+  none => "default"
+}
+
+fn pixel_of(event: PointerEvent) -> Vector { Vector { x: event.x, y: event.y } }
+
+fn point_of(event: PointerEvent) -> Vector {
+  stage.camera(Vector { x: event.width, y: event.height }).to_lot(pixel_of(event))
+}
+
+pub fn press(event: PointerEvent) {
+  if event.button != 0 { return }
+  target = stage.target_at(point_of(event)) else return
+  @hovered = target.part
+  roster.choose(target.seat)
+  fan_before = roster.chosen.settings.fan
+  @presses[event.id] = Press {
+    target,
+    from: pixel_of(event),
+    started_at: event.time_stamp,
+    fan_before,
+  }
+
+  if target.part is :fabric(neck, _) { stage.grab(event.id, target.seat, neck, point_of(event)) }
+}
+
+pub fn move(event: PointerEvent) {
+  edit held = @presses.get(event.id) else {
+    @hovered = stage.target_at(point_of(event))?.part
+    return
+  }
+
+  travel = pixel_of(event) - held.from
+  if travel.length() > tap_pixels { held.has_moved = true }
+  if held.target.part == :fan {
+    fan = (F64(held.fan_before) - travel.y / pixels_per_notch).round().to_int_clamped(0, 100)
+    roster.change(held.target.seat, (edit member) => member.settings.fan = fan)
+  } else {
+    stage.drag(event.id, point_of(event))
+  }
+}
+
+pub fn lift(event: PointerEvent) {
+  held = @presses.get(event.id) else return
+  let_go(event.id)
+  if held.has_moved { return }
+  match held.target.part {
+    :plate => roster.change(held.target.seat, (edit member) => member.settings.turn_round())
+    :fabric(_, some(vent)) if event.time_stamp - held.started_at < tap_milliseconds => {
+      roster.change(held.target.seat, (edit member) => member.settings.toggle(vent))
+    }
+    else => return
+  }
+}
+
+pub fn let_go(pointer: Int) {
+  _ = @presses.swap_remove(pointer)
+  stage.release(pointer)
+}
+
+// A button that's let go in another window is never reported.
+task let_go_on_leaving {
+  loop {
+    await Window.wait_for(["blur", "visibilitychange"])
+    for pointer in @presses.keys() { let_go(pointer) }
+  }
+}

@@ -1,0 +1,112 @@
+import test_tabs { BrowserTab, css, role, wait }
+import ./helpers { color_at, is_red, open_lot, pixel }
+
+with test_tabs
+
+fn point_at(tab: BrowserTab, seat: Int, x: F64, y: F64) {
+  at = pixel(tab, seat, x, y)
+  tab.point_at(css("canvas"), at.x, at.y)
+}
+
+fn touch(tab: BrowserTab, seat: Int, x: F64, y: F64, finger: Int = 1) {
+  at = pixel(tab, seat, x, y)
+  tab.finger_down(css("canvas"), at.x, at.y, finger: finger)
+}
+
+// At full fan, Gus stands nearly still.
+fn with_gus_standing() -> BrowserTab {
+  tab = open_lot()
+  tab.type("Fan", "100")
+  wait(3s)
+  tab
+}
+
+fn is_gus_up(tab: BrowserTab) -> Bool {
+  any step in -4..=4 { is_red(color_at(tab, 0, F64(step) * 20.0, -250.0)) }
+}
+
+fn pressed(tab: BrowserTab) -> List<Text> { tab.texts(css(".knob [aria-pressed=true]")) }
+
+test "holding a dancer pinches it until it's let go, and leaves the vent under the finger shut" {
+  tab = with_gus_standing()
+  expect is_gus_up(tab)
+  point_at(tab, 0, 0.0, -70.0)
+  tab.pointer_down()
+  wait(3s)
+  expect not is_gus_up(tab)
+  tab.pointer_up()
+  wait(2s)
+  expect is_gus_up(tab) and pressed(tab) == ["Right"]
+}
+
+test "a pinch ends if the touch is interrupted, or the tab is hidden" {
+  tab = with_gus_standing()
+  touch(tab, 0, 0.0, -110.0)
+  wait(2s)
+  expect not is_gus_up(tab)
+  if each(true, false) {
+    tab.cancel_touch()
+  } else {
+    tab.hide()
+    tab.show()
+  }
+
+  wait(2s)
+  expect is_gus_up(tab)
+}
+
+test "two fingers hold two dancers, and lifting one doesn't free the other" {
+  tab = with_gus_standing()
+  touch(tab, 0, 0.0, -110.0)
+  touch(tab, 2, 0.0, -30.0, finger: 2)
+  expect tab.texts(css("[aria-selected=true]")) == ["Otis"]
+  wait(1s)
+  tab.finger_up(finger: 2)
+  wait(2s)
+  expect not is_gus_up(tab)
+}
+
+test "a tap on a vent opens it, and another shuts it" {
+  tab = with_gus_standing()
+  for expected in [["Knee", "Right"].join(" "), "Right"] {
+    point_at(tab, 0, 0.0, -70.0)
+    tab.pointer_down()
+    tab.pointer_up()
+    expect pressed(tab).join(" ") == expected
+  }
+}
+
+test "dragging a fan turns it up and down, as far as it goes" {
+  tab = open_lot()
+  hub = pixel(tab, 1, 0.0, 34.0)
+  point_at(tab, 1, 0.0, 34.0)
+  tab.pointer_down()
+  for (rise, reading) in [(30.0, "90%"), (200.0, "100%"), (-60.0, "30%"), (-130.0, "Off")] {
+    tab.point_at(css("canvas"), hub.x, hub.y - rise)
+    expect tab.texts(css(".reading"))[0] == reading
+  }
+
+  tab.pointer_up()
+  tab.click(role(:tab, "Gus"))
+  expect tab.texts(css(".reading"))[0] == "60%"
+}
+
+test "a click on a name plate turns that dancer round, and a right click doesn't" {
+  tab = open_lot()
+  point_at(tab, 1, 0.0, 102.0)
+  tab.pointer_down()
+  tab.pointer_up()
+  expect tab.texts(css("[aria-selected=true]")) == ["Rita"] and pressed(tab) == ["Right"]
+  tab.right_click(css("canvas"))
+  expect pressed(tab) == ["Right"]
+}
+
+test "a dancer can be removed while a finger is on its fan" {
+  tab = open_lot()
+  touch(tab, 4, 0.0, 34.0)
+  tab.press_in("Remove the last dancer", "enter")
+  tab.finger_move(css("canvas"), 700.0, 100.0)
+  tab.finger_up()
+  expect tab.texts(css("[aria-selected=true]")) == ["Mabel"]
+    and tab.texts(css(".reading"))[0] == "75%"
+}

@@ -15,7 +15,41 @@ main { display: grid; grid-template: minmax(15rem, 1fr) auto auto / minmax(0, 1f
 
 .lot { position: relative; overflow: hidden; background: #3aa5ee }
 .lot canvas { position: absolute; inset: 0; width: 100%; height: 100%; touch-action: none; user-select: none; -webkit-user-select: none }
-.lot header { position: absolute; inset: 0 0 auto; padding: 0.7rem var(--gutter); pointer-events: none }
+.lot header {
+  position: absolute;
+  inset: 0 0 auto;
+  display: grid;
+  grid-template-columns: 1fr auto;
+  gap: 0.4rem 0.75rem;
+  align-items: center;
+  padding: 0.7rem var(--gutter);
+  pointer-events: none;
+}
+
+.toolbar { display: flex; justify-content: end; gap: 0.35rem; pointer-events: auto }
+.toolbar button { border: 2px solid var(--ink); border-radius: 50%; background: white; color: var(--ink) }
+.toolbar button[aria-pressed=true] { background: #ffd93b }
+
+.pressure-key {
+  grid-area: 2 / 2;
+  display: flex;
+  align-items: center;
+  gap: 0.4rem;
+  margin: 0;
+  padding: 0.15rem 0.6rem;
+  border-radius: 1rem;
+  background: var(--ink);
+  color: white;
+  font-size: 0.75rem;
+}
+
+.pressure-key span {
+  flex: 1;
+  min-width: 3rem;
+  height: 0.5rem;
+  border-radius: 0.25rem;
+  background: linear-gradient(to right, rgb(36 40 100), rgb(40 150 235), rgb(120 240 200), rgb(255 225 70), rgb(255 80 50));
+}
 
 h1 {
   margin: 0;
@@ -39,10 +73,15 @@ h1 {
 
 .deck { padding: 0.2rem var(--gutter) 0.8rem }
 .deck > * { max-width: 66rem; margin-inline: auto }
-.lineup { display: flex; align-items: center; gap: 0.25rem }
-.lineup [role=tablist] { min-width: 0; margin: 0; overflow-x: auto }
+.lineup { display: flex; flex-wrap: wrap; align-items: center; gap: 0.25rem }
+.lineup [role=tablist] { max-width: calc(100% - 8rem); margin: 0; overflow-x: auto }
 .lineup button { flex: none }
 .dot { width: 0.75em; height: 0.75em; border-radius: 50%; display: inline-block }
+
+.gauge { display: flex; gap: 0.75rem; margin: 0 0 0 auto; font-size: 0.85rem; white-space: nowrap }
+.gauge div { display: flex; align-items: baseline; gap: 0.3rem }
+.gauge dd { min-width: 4.4em; margin: 0; font-weight: 600; font-variant-numeric: tabular-nums }
+.gauge .badge { min-width: 6em; justify-content: center }
 
 .knobs { display: grid; grid-template-columns: 1fr 1fr auto auto auto; gap: 0.5rem 1.5rem; align-items: end; padding: 0.6rem 0 0 }
 .knob { display: grid; gap: 0.2rem; min-width: 0 }
@@ -53,6 +92,7 @@ h1 {
 @media (max-width: 720px) {
   :root { --gutter: 0.75rem }
   .ticker { flex-direction: column; gap: 0; font-size: 0.85rem }
+  .gauge { width: 100%; justify-content: space-between; gap: 0.25rem }
   .knobs { grid-template-columns: repeat(10, 1fr); column-gap: 0.75rem }
   .knobs > * { grid-column: span 5 }
   .knobs > :nth-child(3) { grid-column: span 6 }

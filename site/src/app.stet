@@ -1,8 +1,11 @@
 import browser
 import widgets/tooltips
 import ./deck { Deck }
+import ./gauge { PressureKey }
 import ./hands
 import ./stage
+import ./toolbar { Toolbar }
+import ./viewing
 
 view Page() {
   <main>
@@ -17,7 +20,11 @@ view Page() {
         on.pointercancel={hands.let_go(event.id)}
         on.mount={await stage.run(element)}
       ></canvas>
-      <header><h1>"The Waving Tube People"</h1></header>
+      <header>
+        <h1>"The Waving Tube People"</h1>
+        <Toolbar/>
+        if viewing.shows_air { <PressureKey/> }
+      </header>
     </div>
     <Ticker/>
     <Deck/>

@@ -1,6 +1,7 @@
 // The controls under the lot, which work on one dancer at a time.
 import icons { Icon }
 import widgets/tabs
+import ./gauge { Gauge }
 import ./roster
 import ./rules/air { Percent }
 import ./rules/anatomy { Side }
@@ -43,6 +44,7 @@ pub view Deck() {
       >
         <Icon name={icons.minus}/>
       </button>
+      <Gauge/>
     </div>
     <tabs.Panel id="dancers" class="knobs"><Knobs/></tabs.Panel>
   </section>

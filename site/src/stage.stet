@@ -1,6 +1,7 @@
 // The show as it runs: the row, and the loop that moves and draws it.
 import browser
 import ./gossip { Gossip, Remark }
+import ./meter { Meter }
 import ./motion/body { tick_seconds }
 import ./motion/lot { Lot }
 import ./motion/vector { Vector }
@@ -11,11 +12,13 @@ import ./reach { Target }
 import ./roster
 import ./rules/anatomy { Neck }
 import ./rules/waves { Seat }
+import ./viewing
 
 // A hidden tab gets no frames, so a long gap counts as a short one.
 const longest_frame_seconds = 0.1
 
 var row = Lot()
+pub var meters = List<Meter>()
 pub var chatter = Gossip()
 
 // This trails the number of dancers, so that the camera glides when one comes or goes.
@@ -41,8 +44,13 @@ pub fn run(canvas: HTMLCanvasElement) {
 
 fn follow_roster() {
   while @row.dancers.size > roster.members.size { @row.remove_last() }
+  @meters.truncate(@row.dancers.size)
   for seat, member in roster.members {
-    if seat == @row.dancers.size { @row.add(member.settings, Random.below(1_000_000)) }
+    if seat == @row.dancers.size {
+      @row.add(member.settings, Random.below(1_000_000))
+      @meters.push(Meter())
+    }
+
     @row.adjust(seat, member.settings)
   }
 }
@@ -51,6 +59,8 @@ fn tick() {
   for event in @row.tick() {
     if event is :replied(reply) { @chatter.hear(reply, roster.members, @row.seconds) }
   }
+
+  for seat, dancer in @row.dancers { @meters[seat].watch(dancer) }
 }
 
 // Has the chosen dancer wave on purpose.
@@ -89,6 +99,6 @@ fn paint(canvas: HTMLCanvasElement) {
   pen.reset_transform()
   pen.scale(sharpness, sharpness)
   hour = if Window.matches_media("(prefers-color-scheme: dark)") { Hour.night } else { Hour.day }
-  showing = Showing { hour, chosen_seat: roster.chosen_seat }
+  showing = Showing { hour, chosen_seat: roster.chosen_seat, shows_air: viewing.shows_air }
   scene.draw(pen, camera(size), @row, roster.members, @chatter, showing)
 }

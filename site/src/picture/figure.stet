@@ -2,23 +2,24 @@
 import browser
 import ../cast { Color }
 import ../motion/dancer { Dancer }
-import ../motion/vector { Vector }
 import ../rules/anatomy { Cell, Neck, Side, arm_of, crown, waist }
 import ../rules/settings { Vent }
 import ./face
-import ./outline { Rib, ribs_per_cell }
+import ./outline { Rib, ribs_per_cell, strip }
 import ./pen { Pen, polygon, stroke }
 import ./trimmings { Fringe }
+import ./xray
 
 const eye_rib = 12 * ribs_per_cell + 2
 const mouth_rib = 11 * ribs_per_cell + 2
 
-pub fn draw(pen: Pen, dancer: Dancer, color: Color) {
+pub fn draw(pen: Pen, dancer: Dancer, color: Color, shows_air: Bool) {
   for side in Side.all {
     arm = outline.arm(dancer, side)
     draw_end(pen, dancer, arm, side.hand, Fringe { count: 4, length: 24.0, color: color.trim })
     draw_fabric(pen, arm, color)
     polygon(pen, strip(arm[arm.size - 2..]), color.trim)
+    if shows_air { xray.draw(pen, dancer, arm, side.upper_arm) }
   }
 
   // The part above a fold is drawn last, so that it hangs in front of the rest.
@@ -28,6 +29,11 @@ pub fn draw(pen: Pen, dancer: Dancer, color: Color) {
   draw_end(pen, dancer, spine, crown, Fringe { count: 7, length: 46.0, color: color.trim })
   draw_trunk(pen, dancer, color, spine, crease, spine.size - 1)
   polygon(pen, strip(spine[spine.size - 2..]), color.trim)
+  if shows_air {
+    xray.draw(pen, dancer, spine, 0)
+    draw_fittings(pen, dancer, color, spine, 0, spine.size - 1)
+  }
+
   face.draw(pen, dancer, spine[eye_rib], spine[mouth_rib])
   for grip in dancer.grips {
     trimmings.draw_fingers(pen, rib_at(dancer, spine, grip.neck))
@@ -48,6 +54,10 @@ fn draw_end(pen: Pen, dancer: Dancer, ribs: [Rib], cell: Cell, fringe: Fringe) {
 fn draw_trunk(pen: Pen, dancer: Dancer, color: Color, spine: [Rib], from: Int, to: Int) {
   if from == to { return }
   draw_fabric(pen, spine[from..=to], color)
+  draw_fittings(pen, dancer, color, spine, from, to)
+}
+
+fn draw_fittings(pen: Pen, dancer: Dancer, color: Color, spine: [Rib], from: Int, to: Int) {
   for index, vent in Vent.all {
     rib = vent.cell * ribs_per_cell + ribs_per_cell / 2
     if not from <= rib < to { continue }
@@ -72,9 +82,4 @@ fn draw_fabric(pen: Pen, ribs: [Rib], color: Color) {
   pen.global_alpha = 0.4
   polygon(pen, strip(ribs, from: 0.55), color.dark)
   pen.global_alpha = 1.0
-}
-
-// The edge of a stripe that runs along a tube, between two places on each rib.
-fn strip(ribs: [Rib], from: F64 = -1.0, to: F64 = 1.0) -> List<Vector> {
-  ribs.map(rib => rib.at(from)) + ribs.reversed().map(rib => rib.at(to))
 }

@@ -17,6 +17,11 @@ pub fn Rib.at(self, side: F64) -> Vector { @middle + @across * side }
 // The way that the air goes.
 pub fn Rib.along(self) -> Vector { @across.turned() / -@across.length() }
 
+// The edge of a stripe that runs along a tube, between two places on each rib.
+pub fn strip(ribs: [Rib], from: F64 = -1.0, to: F64 = 1.0) -> List<Vector> {
+  ribs.map(rib => rib.at(from)) + ribs.reversed().map(rib => rib.at(to))
+}
+
 pub fn spine(dancer: Dancer) -> List<Rib> { ribs(dancer, 0, spine_size, spine_radius) }
 
 pub fn arm(dancer: Dancer, side: Side) -> List<Rib> {

@@ -12,7 +12,7 @@ import ./pen { Pen, placed }
 import ./sky { Hour }
 
 // The choices that change how the row is shown.
-pub data Showing { hour: Hour, chosen_seat: Int }
+pub data Showing { hour: Hour, chosen_seat: Int, shows_air: Bool }
 
 pub fn draw(
   pen: Pen,
@@ -28,8 +28,14 @@ pub fn draw(
   pen.scale(camera.scale, camera.scale)
   sky.draw(pen, camera, showing.hour, row.seconds)
   car_lot.draw(pen, camera, showing.hour, row.seconds)
+  if showing.shows_air { dim(pen, camera) }
   for seat, dancer in row.dancers {
-    placed(pen, lot.position(seat), 0.0, () => figure.draw(pen, dancer, members[seat].color))
+    placed(
+      pen,
+      lot.position(seat),
+      0.0,
+      () => figure.draw(pen, dancer, members[seat].color, showing.shows_air),
+    )
   }
 
   // The fans are in front, so that a fallen dancer never hides its controls.
@@ -43,4 +49,11 @@ pub fn draw(
   for remark in gossip.showing(row.seconds, row.dancers.size) {
     bubbles.draw(pen, camera, row, remark)
   }
+}
+
+// The colors of the air would be lost against the sky.
+fn dim(pen: Pen, camera: Camera) {
+  (corner, size) = (camera.top_left(), camera.size / camera.scale)
+  pen.fill_style = "rgb(70 70 95 / 0.8)"
+  pen.fill_rect(corner.x, corner.y, size.x, size.y)
 }

@@ -1,0 +1,30 @@
+import test_tabs { css, role, wait }
+import ./helpers { color_at, open_lot }
+
+with test_tabs
+
+test "the gauge shows that a full pinch stops the air, and follows the chosen dancer" {
+  tab = open_lot()
+  tab.type("Belt", "100")
+  tab.click(role(:tab, "Rita"))
+  tab.type("Fan", "0")
+  wait(4s)
+  expect tab.texts(css(".gauge dd"))[..2] == ["Asleep", "0 L/s"]
+  tab.click(role(:tab, "Gus"))
+  expect tab.texts(css(".gauge dd")) == ["Pinched", "0 L/s", "360 L", "0 L/s"]
+}
+
+// At 60%, the fan fills the first cells to 18,000, which is three fifths of the way from yellow to
+// red.
+test "the air view colors a cell by its pressure" {
+  tab = open_lot()
+  tab.type("Belt", "100")
+  expect not tab.is_visible(css(".pressure-key"))
+  tab.click("Show the air")
+  wait(3s)
+  expect tab.is_visible(css(".pressure-key"))
+  expect any step in -3..=3 {
+    color = color_at(tab, 0, F64(step) * 8.0, -17.0)
+    (color.r, color.g, color.b) == (255, 138, 58)
+  }
+}

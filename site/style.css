@@ -62,6 +62,8 @@ h1 {
   width: fit-content;
 }
 
+.resume { position: absolute; top: 4rem; left: 50%; translate: -50% }
+
 /* The strip of news under it */
 
 .ticker { display: flex; justify-content: space-between; gap: 1rem; padding: 0.35rem var(--gutter); background: var(--ink); color: white }
@@ -88,6 +90,12 @@ h1 {
 .knob > span { display: flex; justify-content: space-between; font-size: 0.85rem; font-weight: 600 }
 .knob input { width: 100%; height: 2.25rem; margin: 0; accent-color: inherit }
 .reading { font-weight: 400; font-variant-numeric: tabular-nums }
+
+/* The dialogs */
+
+.help { width: min(36rem, 100% - 2rem) }
+.help h2 { outline: none }
+.help ul { margin: 0; padding-inline-start: 1.2rem }
 
 @media (max-width: 720px) {
   :root { --gutter: 0.75rem }

@@ -3,12 +3,14 @@ import widgets/tooltips
 import ./deck { Deck }
 import ./gauge { PressureKey }
 import ./hands
+import ./help { Help }
+import ./keys
 import ./stage
 import ./toolbar { Toolbar }
 import ./viewing
 
 view Page() {
-  <main>
+  <main on.keydown={keys.press(event)}>
     <div class="lot">
       <canvas
         role="img"
@@ -25,9 +27,13 @@ view Page() {
         <Toolbar/>
         if viewing.shows_air { <PressureKey/> }
       </header>
+      if viewing.is_paused {
+        <button class="primary resume" on.click={viewing.resume()}>"Resume"</button>
+      }
     </div>
     <Ticker/>
     <Deck/>
+    if viewing.is_helping { <Help/> }
     <tooltips.Tooltips/>
   </main>
 }

@@ -4,6 +4,7 @@ import ./reach { Target }
 import ./roster
 import ./rules/air { Percent }
 import ./stage
+import ./viewing
 
 // A press is a tap if it's shorter than this, and strays less than this.
 const tap_milliseconds = 350.0
@@ -39,6 +40,7 @@ fn point_of(event: PointerEvent) -> Vector {
 pub fn press(event: PointerEvent) {
   if event.button != 0 { return }
   target = stage.target_at(point_of(event)) else return
+  viewing.resume()
   @hovered = target.part
   roster.choose(target.seat)
   fan_before = roster.chosen.settings.fan

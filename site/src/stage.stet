@@ -16,6 +16,7 @@ import ./viewing
 
 // A hidden tab gets no frames, so a long gap counts as a short one.
 const longest_frame_seconds = 0.1
+const seconds_to_stand = 3.0
 
 var row = Lot()
 pub var meters = List<Meter>()
@@ -24,20 +25,21 @@ pub var chatter = Gossip()
 // This trails the number of dancers, so that the camera glides when one comes or goes.
 var seats_in_view = F64(roster.members.size)
 
+// Time that has passed, but is too little for a tick.
+var seconds_owed = 0.0
+
 pub fn run(canvas: HTMLCanvasElement) {
-  var last_frame = await Window.next_frame(), seconds_owed = 0.0
+  // A show that starts paused would otherwise be a row of heaps.
+  follow_roster()
+  if viewing.is_paused { advance(seconds_to_stand) }
+  var last_frame = await Window.next_frame()
   loop {
     now = await Window.next_frame()
     seconds = min((now - last_frame) / 1000.0, longest_frame_seconds)
     last_frame = now
     follow_roster()
     @seats_in_view += (F64(roster.members.size) - @seats_in_view) * seconds * 8.0
-    seconds_owed += seconds
-    while seconds_owed >= tick_seconds {
-      tick()
-      seconds_owed -= tick_seconds
-    }
-
+    advance(seconds * viewing.speed)
     paint(canvas)
   }
 }
@@ -55,6 +57,14 @@ fn follow_roster() {
   }
 }
 
+fn advance(seconds: F64) {
+  @seconds_owed += seconds
+  while @seconds_owed >= tick_seconds {
+    tick()
+    @seconds_owed -= tick_seconds
+  }
+}
+
 fn tick() {
   for event in @row.tick() {
     if event is :replied(reply) { @chatter.hear(reply, roster.members, @row.seconds) }
@@ -65,6 +75,7 @@ fn tick() {
 
 // Has the chosen dancer wave on purpose.
 pub fn greet() {
+  viewing.resume()
   follow_roster()
   if @row.greet(roster.chosen_seat) {
     @chatter.say(Remark {

@@ -7,6 +7,13 @@ pub view Toolbar() {
     <Tool label="Show the air" is_on={viewing.shows_air} on.use={viewing.toggle_air()}>
       <Icon name={icons.wind}/>
     </Tool>
+    <Tool label="Slow motion" is_on={viewing.is_slow} on.use={viewing.toggle_slow()}>
+      <Icon name={icons.snail}/>
+    </Tool>
+    <Tool label="Pause" is_on={viewing.is_paused} on.use={viewing.toggle_pause()}>
+      <Icon name={icons.pause}/>
+    </Tool>
+    <Tool label="How to play" on.use={viewing.toggle_help()}><b>"?"</b></Tool>
   </div>
 }
 

@@ -18,6 +18,12 @@ pub data Settings {
 
 pub fn Settings.turn_round(edit self) { @facing = @facing.opposite() }
 
+pub fn Settings.turn_fan(edit self, change: Int) { @fan = (@fan + change).clamp(0, 100) }
+
+pub fn Settings.toggle_belt(edit self) {
+  @belt = if @belt == 100 { 0 } else { 100 }
+}
+
 pub fn Settings.toggle(edit self, vent: Vent) {
   if @open_vents.has(vent) {
     @open_vents.retain(other => other != vent)

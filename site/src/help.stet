@@ -1,0 +1,33 @@
+// The dialog that explains the lot.
+import widgets/dialog
+import widgets/shortcuts
+import ./keys
+import ./viewing
+
+pub view Help() {
+  <dialog.Dialog class="help" aria-label="How to play" on.close={viewing.toggle_help()}>
+    <h2 tabindex="-1" autofocus>"How to play"</h2>
+    <ul>
+      <li><b>"Press and hold"</b> " a dancer to pinch it. Drag to bend it, or to lift an arm."</li>
+      <li><b>"Tap a button"</b> " on its front to open that vent."</li>
+      <li><b>"Drag its fan"</b> " up or down for more or less air."</li>
+      <li><b>"Tap its name"</b> " to turn it round."</li>
+    </ul>
+    <p>
+      "Air comes in only at the fan, and leaves only through openings. A tube folds where its "
+      "pressure is low. The fold blocks the air, swells from below, and climbs until the dancer "
+      "whips straight."
+    </p>
+    <p>
+      "A dancer takes any raised arm for a wave. It answers the nearest one in the direction it "
+      "faces, just once, and then needs a few seconds to get its breath back."
+    </p>
+    <details>
+      <summary>"Keyboard shortcuts"</summary>
+      <shortcuts.Sheet commands={keys.commands}/>
+    </details>
+    <footer>
+      <button class="primary" on.click={viewing.toggle_help()}>"Back to the lot"</button>
+    </footer>
+  </dialog.Dialog>
+}

@@ -1,0 +1,65 @@
+import test_tabs { css, open_blank_tab, role, wait }
+import ./helpers { open_lot }
+
+with test_tabs
+
+test "the keys work on the chosen dancer, and the fan stops at its ends" {
+  tab = open_lot()
+  for key in ["n", "t", "b", "1", "3", "1", "f", "f", "f", "f", "d"] { tab.press(key) }
+  expect tab.texts(css("[aria-selected=true]")) == ["Rita"]
+  expect tab.texts(css(".reading")) == ["90%", "Pinched shut"]
+  expect tab.texts(css(".knob [aria-pressed=true]")) == ["Chest", "Right"]
+  for _ in 0..4 { tab.press("n") }
+  for _ in 0..7 { tab.press("d") }
+  expect tab.texts(css("[aria-selected=true]")) == ["Gus"]
+  expect tab.texts(css(".reading")) == ["Off", "Off"]
+}
+
+test "a pause stops the air, and waving ends the pause" {
+  tab = open_lot()
+  wait(1s)
+  tab.press("p")
+  before = tab.texts(css(".gauge dd"))
+  wait(1s)
+  expect tab.texts(css(".gauge dd")) == before and tab.is_visible("Resume")
+  tab.click("Wave hello")
+  wait(1s)
+  expect tab.texts(css(".gauge dd"))[0] == "Waving" and not tab.is_visible("Resume")
+}
+
+test "slow motion makes a wave last four times as long" {
+  tab = open_lot()
+  tab.click("Slow motion")
+  tab.press("w")
+  wait(8s)
+  expect tab.texts(css(".gauge dd"))[0] == "Waving"
+  wait(3s)
+  expect tab.texts(css(".gauge dd"))[0] != "Waving"
+}
+
+test "someone who asks for less motion finds the dancers up, and still" {
+  tab = open_blank_tab()
+  tab.set_reduced_motion(true)
+  tab.set_frame_rate(10)
+  tab.visit("/")
+  wait(300ms)
+  before = tab.texts(css(".gauge dd"))
+  wait(1s)
+  expect tab.texts(css(".gauge dd")) == before and before[2] != "0 L"
+  tab.click("Resume")
+  wait(1s)
+  expect tab.texts(css(".gauge dd")) != before
+}
+
+test "the help opens by its key, and closes by its button or Escape" {
+  tab = open_lot()
+  tab.press("?")
+  tab.click("Keyboard shortcuts")
+  expect tab.has_text(role(:dialog), "Turn round")
+  tab.click("Back to the lot")
+  expect not tab.is_visible(role(:dialog))
+  tab.click("How to play")
+  expect tab.is_visible(role(:dialog))
+  tab.press("escape")
+  expect not tab.is_visible(role(:dialog))
+}

@@ -74,9 +74,9 @@ h1 {
 /* The controls */
 
 .deck { padding: 0.2rem var(--gutter) 0.8rem }
-.deck > * { max-width: 66rem; margin-inline: auto }
+.deck > div { max-width: 66rem; margin-inline: auto }
 .lineup { display: flex; flex-wrap: wrap; align-items: center; gap: 0.25rem }
-.lineup [role=tablist] { max-width: calc(100% - 8rem); margin: 0; overflow-x: auto }
+.lineup [role=tablist] { max-width: calc(100% - 10rem); margin: 0; overflow-x: auto }
 .lineup button { flex: none }
 .dot { width: 0.75em; height: 0.75em; border-radius: 50%; display: inline-block }
 
@@ -88,10 +88,16 @@ h1 {
 .knobs { display: grid; grid-template-columns: 1fr 1fr auto auto auto; gap: 0.5rem 1.5rem; align-items: end; padding: 0.6rem 0 0 }
 .knob { display: grid; gap: 0.2rem; min-width: 0 }
 .knob > span { display: flex; justify-content: space-between; font-size: 0.85rem; font-weight: 600 }
-.knob input { width: 100%; height: 2.25rem; margin: 0; accent-color: inherit }
+.knob input { width: 100%; height: 2.25rem; margin: 0 }
 .reading { font-weight: 400; font-variant-numeric: tabular-nums }
 
-/* The dialogs */
+/* The dialogs and the toasts */
+
+.toasts { --toasts-inset: 3.75rem var(--gutter) auto auto }
+
+.swatches { display: flex; flex-wrap: wrap; gap: 0.6rem }
+.swatches button { width: 2.1rem; height: 2.1rem; border-radius: 50% }
+.swatches [aria-pressed=true] { box-shadow: 0 0 0 2px Canvas, 0 0 0 4px CanvasText }
 
 .help { width: min(36rem, 100% - 2rem) }
 .help h2 { outline: none }

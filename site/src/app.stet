@@ -1,4 +1,5 @@
 import browser
+import widgets/toasts
 import widgets/tooltips
 import ./deck { Deck }
 import ./gauge { PressureKey }
@@ -34,6 +35,7 @@ view Page() {
     <Ticker/>
     <Deck/>
     if viewing.is_helping { <Help/> }
+    <toasts.ToastList/>
     <tooltips.Tooltips/>
   </main>
 }

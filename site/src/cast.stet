@@ -1,4 +1,5 @@
 // Who is in the row: each dancer's name, color and settings.
+import json { Json }
 import ./rules/settings { Settings }
 import ./rules/waves { Seat, seat_count }
 
@@ -13,6 +14,7 @@ pub table Color | label: Str | swatch: Literal | light: Literal | dark: Literal 
 }
 
 pub data Member { name: Text, color: Color, settings: Settings }
+pub Member is Json
 
 // What to call a dancer, even while its name is blank.
 pub fn Member.title(self) -> Text {
@@ -32,6 +34,8 @@ pub const regulars: List<Member> = [
 pub type Lineup { pub readonly members: List<Member> }
   claim 1 <= @members.size <= seat_count
 
+pub Lineup is Json
+
 pub fn Lineup.new(count: Int) -> Lineup {
   var lineup = Lineup { members: [regulars[0]] }
   for _ in 1..count { lineup.add() }
@@ -50,4 +54,6 @@ pub fn Lineup.remove_last(edit self) {
   if @members.size > 1 { _ = @members.pop() }
 }
 
-pub fn Lineup.replace(edit self, seat: Seat, take member: Member) { @members[seat] = member }
+pub fn Lineup.replace(edit self, seat: Seat, take member: Member) {
+  if seat < @members.size { @members[seat] = member }
+}

@@ -8,9 +8,12 @@ import ./rules/anatomy { Side }
 import ./rules/settings { Vent }
 import ./rules/waves { seat_count }
 import ./stage
+import ./wardrobe { Wardrobe }
 
 pub view Deck() {
-  <section class="deck" aria-label="Controls" style.accent-color={roster.chosen.color.swatch}>
+  var is_dressing = false
+
+  <section class="deck" aria-label="Controls">
     <div class="lineup">
       <tabs.Tabs
         id="dancers"
@@ -26,28 +29,43 @@ pub view Deck() {
           }
         }
       </tabs.Tabs>
-      <button
-        class="ghost icon"
-        aria-label="Add a dancer"
-        data-tip="Add a dancer"
-        disabled={roster.members.size == seat_count}
-        on.click={roster.add()}
+      <RowButton
+        label="Add a dancer"
+        is_disabled={roster.members.size == seat_count}
+        on.use={roster.add()}
       >
         <Icon name={icons.plus}/>
-      </button>
-      <button
-        class="ghost icon"
-        aria-label="Remove the last dancer"
-        data-tip="Remove the last dancer"
-        disabled={roster.members.size == 1}
-        on.click={roster.remove_last()}
+      </RowButton>
+      <RowButton
+        label="Remove the last dancer"
+        is_disabled={roster.members.size == 1}
+        on.use={roster.remove_last()}
       >
         <Icon name={icons.minus}/>
-      </button>
+      </RowButton>
+      <RowButton label="Name and color" on.use={@is_dressing = true}>
+        <Icon name={icons.pencil}/>
+      </RowButton>
+      <RowButton label="Start over" on.use={roster.start_over()}>
+        <Icon name={icons.rotate_ccw}/>
+      </RowButton>
       <Gauge/>
     </div>
     <tabs.Panel id="dancers" class="knobs"><Knobs/></tabs.Panel>
+    if @is_dressing { <Wardrobe on.close={@is_dressing = false}/> }
   </section>
+}
+
+view RowButton(label: Str, is_disabled: Bool = false, children: view(), on.use) {
+  <button
+    class="ghost icon"
+    aria-label={label}
+    data-tip={label}
+    disabled={is_disabled}
+    on.click={on.use()}
+  >
+    children()
+  </button>
 }
 
 view Knobs() {

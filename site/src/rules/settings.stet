@@ -1,4 +1,5 @@
 // What a person can set on one dancer.
+import json { Json }
 import ./air { Percent }
 import ./anatomy { Cell, Side }
 
@@ -15,6 +16,8 @@ pub data Settings {
   open_vents: List<Vent> = [],
   facing: Side = :right,
 }
+
+pub Settings is Json
 
 pub fn Settings.turn_round(edit self) { @facing = @facing.opposite() }
 

@@ -1,0 +1,67 @@
+import test_tabs { css, role, wait }
+import ./helpers { color_at, open_lot }
+
+with test_tabs
+
+const first_names: List<Text> = ["Gus", "Rita", "Otis", "Mabel", "Dot"]
+
+test "names, colors and settings outlast a reload" {
+  tab = open_lot()
+  tab.click("Remove the last dancer")
+  tab.click("Name and color")
+  tab.type("Name", "Wanda")
+  tab.click("Purple")
+  tab.click("Done")
+  tab.type("Fan", "35")
+  tab.click("Chest")
+  tab.reload()
+  expect tab.texts(role(:tab)) == ["Wanda", "Rita", "Otis", "Mabel"]
+
+  // Her name has shortcuts in it, and typing it ran none of them.
+  expect tab.texts(css(".reading")) == ["35%", "Off"]
+  expect tab.texts(css(".knob [aria-pressed=true]")) == ["Chest", "Right"]
+  wait(300ms)
+  collar = color_at(tab, 0, 0.0, -3.0, seats: 4)
+  expect (collar.r, collar.g, collar.b) == (97, 48, 181)
+}
+
+test "a dancer whose name is left blank goes by its color" {
+  tab = open_lot()
+  tab.click("Name and color")
+  tab.type("Name", "")
+  tab.press("escape")
+  expect tab.texts(role(:tab))[0] == "Red"
+}
+
+test "starting over can be undone" {
+  tab = open_lot()
+  tab.click("Add a dancer")
+  tab.click("Start over")
+  expect tab.texts(role(:tab)) == first_names
+  tab.click("Undo")
+  expect tab.texts(role(:tab)) == first_names + ["Lou"]
+}
+
+test "a saved row that makes no sense is replaced by the first one" {
+  tab = open_lot()
+  tab.store(:local, "lineup", each("oops", `{"members":[]}`))
+  tab.reload()
+  expect tab.texts(role(:tab)) == first_names
+}
+
+test "a second tab can shrink the row under the first" {
+  (tab, other) = (open_lot(), open_lot())
+  tab.click(role(:tab, "Dot"))
+  tab.click("Wave hello")
+  other.click("Remove the last dancer")
+  wait(1s)
+  expect tab.texts(css("[aria-selected=true]")) == ["Mabel"]
+}
+
+test "the controls still work when nothing can be saved" {
+  tab = open_lot()
+  tab.set_storage_full(true)
+  tab.press("f")
+  tab.press("b")
+  expect tab.texts(css(".reading")) == ["70%", "Pinched shut"]
+}

@@ -19,19 +19,40 @@ main { display: grid; grid-template: minmax(15rem, 1fr) auto auto / minmax(0, 1f
   position: absolute;
   inset: 0 0 auto;
   display: grid;
-  grid-template-columns: 1fr auto;
+  grid-template: "title hint tools" ". . key" / auto 1fr auto;
   gap: 0.4rem 0.75rem;
   align-items: center;
   padding: 0.7rem var(--gutter);
   pointer-events: none;
 }
 
-.toolbar { display: flex; justify-content: end; gap: 0.35rem; pointer-events: auto }
+.coach { grid-area: hint; justify-self: center }
+
+.hint {
+  margin: 0;
+  padding: 0.3rem 0.9rem;
+  border: 2px solid var(--ink);
+  border-radius: 1.1rem;
+  background: #fff7d1;
+  color: var(--ink);
+  font-weight: 600;
+}
+
+.hint.lesson { background: #c9f7d4 }
+.hint b { margin-inline-end: 0.3rem; color: #c0261e }
+
+@media (prefers-reduced-motion: no-preference) {
+  .hint { animation: pop 0.35s ease-out }
+}
+
+@keyframes pop { from { scale: 0.6; opacity: 0 } }
+
+.toolbar { grid-area: tools; display: flex; justify-content: end; gap: 0.35rem; pointer-events: auto }
 .toolbar button { border: 2px solid var(--ink); border-radius: 50%; background: white; color: var(--ink) }
 .toolbar button[aria-pressed=true] { background: #ffd93b }
 
 .pressure-key {
-  grid-area: 2 / 2;
+  grid-area: key;
   display: flex;
   align-items: center;
   gap: 0.4rem;
@@ -52,6 +73,7 @@ main { display: grid; grid-template: minmax(15rem, 1fr) auto auto / minmax(0, 1f
 }
 
 h1 {
+  grid-area: title;
   margin: 0;
   color: white;
   font-size: clamp(1.15rem, 2.6vw, 1.9rem);
@@ -102,6 +124,10 @@ h1 {
 .help { width: min(36rem, 100% - 2rem) }
 .help h2 { outline: none }
 .help ul { margin: 0; padding-inline-start: 1.2rem }
+
+@media (max-width: 860px) {
+  .lot header { grid-template: "title tools" "hint hint" ". key" / 1fr auto }
+}
 
 @media (max-width: 720px) {
   :root { --gutter: 0.75rem }

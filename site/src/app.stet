@@ -1,6 +1,7 @@
 import browser
 import widgets/toasts
 import widgets/tooltips
+import ./coach { Hint }
 import ./deck { Deck }
 import ./gauge { PressureKey }
 import ./hands
@@ -25,6 +26,7 @@ view Page() {
       ></canvas>
       <header>
         <h1>"The Waving Tube People"</h1>
+        <Hint/>
         <Toolbar/>
         if viewing.shows_air { <PressureKey/> }
       </header>

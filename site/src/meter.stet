@@ -38,10 +38,7 @@ fn liters(air: Int) -> Int { (air + air_per_liter / 2) / air_per_liter }
 fn describe(dancer: Dancer) -> Text {
   if dancer.settings.fan == 0 { return "Asleep" }
   if dancer.kink is not none { return "Kinked" }
-  if dancer.settings.belt == 100 or dancer.grips.any(grip => grip.tightness == 100) {
-    return "Pinched"
-  }
-
+  if dancer.is_pinched() { return "Pinched" }
   if dancer.is_greeting() { return "Waving" }
   if dancer.tube.fold is none { "Standing" } else { "Folded" }
 }

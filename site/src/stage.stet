@@ -1,5 +1,6 @@
 // The show as it runs: the row, and the loop that moves and draws it.
 import browser
+import ./coach
 import ./gossip { Gossip, Remark }
 import ./meter { Meter }
 import ./motion/body { tick_seconds }
@@ -66,7 +67,9 @@ fn advance(seconds: F64) {
 }
 
 fn tick() {
-  for event in @row.tick() {
+  events = @row.tick()
+  coach.watch(@row, events)
+  for event in events {
     if event is :replied(reply) { @chatter.hear(reply, roster.members, @row.seconds) }
   }
 

@@ -63,8 +63,10 @@ pub fn Body.angle(self, cell: Cell) -> F64 { (@tips[cell] - @root(cell)).angle()
 
 pub fn Body.bend(self, joint: Neck) -> F64 { turn_between(@angle(joint - 1), @angle(joint)) }
 
-// How far a hand is above the shoulders.
-pub fn Body.hand_lift(self, side: Side) -> F64 { @tips[shoulder].y - @tips[side.hand].y }
+// How far a hand is above the shoulders, or its wrist if the hand is drooping.
+pub fn Body.hand_lift(self, side: Side) -> F64 {
+  @tips[shoulder].y - min(@tips[side.hand].y, @root(side.hand).y)
+}
 
 // The joint of the spine that's bent the most, of those between the fan and a neck.
 pub fn Body.sharpest_joint(self, before: Neck) -> Neck? {

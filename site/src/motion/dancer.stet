@@ -1,7 +1,7 @@
 // One dancer: its air, its fabric, the hands that hold it, and whether it's saying hello.
 import random { Rng }
 import ../rules/air { Percent }
-import ../rules/anatomy { Neck, Side, shoulder }
+import ../rules/anatomy { Neck, Side, arm_of, shoulder }
 import ../rules/fold { Gust }
 import ../rules/settings { Settings }
 import ../rules/tube { Conditions, Pinch, Tube }
@@ -23,6 +23,9 @@ const squeeze_per_tick = 4
 // height. The gap stops one wobbly wave from counting as several.
 const raised_height = 78.0
 const lowered_height = 30.0
+
+// A person who lifts an arm needn't get it as high.
+const lifted_height = 45.0
 
 // In the same way, a held spine kinks at this many radians, and stays so until it's nearly
 // straight.
@@ -64,6 +67,10 @@ fn pick_side(edit rng: Rng) -> Side {
 }
 
 pub fn Dancer.is_greeting(self) -> Bool { @mood is :greeting(_) }
+
+pub fn Dancer.is_pinched(self) -> Bool {
+  @settings.belt == 100 or @grips.any(grip => grip.tightness == 100)
+}
 
 pub fn Dancer.can_answer(self) -> Bool { @mood == :idle and @settings.fan > 0 }
 
@@ -129,7 +136,15 @@ fn Dancer.find_kink(self) -> Neck? {
 
 fn Dancer.find_raised_arm(self) -> Side? {
   higher = if @body.hand_lift(:left) > @body.hand_lift(:right) { Side.left } else { Side.right }
-  needed = if @raised_arm is none { raised_height } else { lowered_height }
+  is_held = @grips.any(grip => arm_of(grip.neck) == higher)
+  needed = if @raised_arm is not none {
+    lowered_height
+  } else if is_held {
+    lifted_height
+  } else {
+    raised_height
+  }
+
   if @body.hand_lift(higher) > needed { higher } else { none }
 }
 

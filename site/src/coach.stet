@@ -1,0 +1,35 @@
+// Suggests one trick at a time, and remembers those that have been done.
+import storage
+import ./motion/lot { Event, Lot }
+import ./tricks { Trick }
+
+live done = storage.slot("tricks", List<Trick>())
+live to_do = Trick.all.filter(trick => not @done.value.has(trick))
+
+var just_done: Trick? = none
+
+pub fn watch(row: Lot, events: [Event]) {
+  trick = @to_do.first_where(trick => tricks.is_performed(trick, row, events)) else return
+  @done.change(list => list.push(trick))
+  praise(trick)
+}
+
+action praise(trick: Trick) {
+  queue if running
+
+  @just_done = trick
+  await sleep(4s)
+  @just_done = none
+}
+
+pub view Hint() {
+  <div class="coach" role="status">
+    if @just_done is some(trick) {
+      <p class="hint lesson" key={trick}>{trick.lesson}</p>
+    } else if @to_do.first() is some(trick) {
+      <p class="hint">
+        <b>"{Trick.all.size - @to_do.size + 1}/{Trick.all.size}"</b> " {trick.hint}"
+      </p>
+    }
+  </div>
+}

@@ -1,0 +1,47 @@
+import ./motion/vector { Vector }
+import ./rules/anatomy { Side, crown }
+import ./rules/settings { Settings }
+
+// Runs the row for some seconds, and returns the tricks that were spotted.
+fn spotted(edit row: Lot, seconds: Int) -> List<Trick> {
+  var seen = Set<Trick>()
+  for _ in 0..seconds * 120 {
+    events = row.tick()
+    for trick in Trick.all {
+      if is_performed(trick, row, events) { seen.add(trick) }
+    }
+  }
+
+  Trick.all.filter(trick => seen.has(trick))
+}
+
+fn standing(facings: [Side]) -> Lot {
+  var row = Lot()
+  for seat, facing in facings { row.add(Settings { fan: 85, facing }, seat) }
+  _ = spotted(edit row, 6)
+  row
+}
+
+test "a row that's left alone performs no tricks" {
+  var row = standing([:right, :left, :left])
+  row.greet(0)
+  expect spotted(edit row, 20).is_empty()
+}
+
+test "dragging a head down is a pinch and a bend" {
+  var row = standing([:right])
+  row.grab(1, 0, crown, Vector { x: 120.0, y: -60.0 })
+  expect spotted(edit row, 2) == [:pinch, :bend]
+}
+
+test "an arm that's lifted part of the way is enough to fool a neighbor" (side: Side) {
+  var row = standing([:right, :left])
+  row.grab(1, 0, side.hand, Vector { x: 60.0 * side.sign, y: -345.0 })
+  expect spotted(edit row, 2).has(:prank)
+}
+
+test "a hello from the front reaches the end of the line" (facing: Side) {
+  var row = standing([facing, facing, facing, facing])
+  row.greet(if facing == :left { 0 } else { 3 })
+  expect spotted(edit row, 4) == [:relay]
+}

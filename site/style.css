@@ -7,9 +7,10 @@
   --radius: 10px;
   --ink: #1d1b2e;
   --gutter: 1.1rem;
+  --least-lot: 20rem;
 }
 
-main { display: grid; grid-template: minmax(15rem, 1fr) auto auto / minmax(0, 1fr); height: 100dvh }
+main { display: grid; grid-template: minmax(var(--least-lot), 1fr) auto auto / minmax(0, 1fr); min-height: 100dvh }
 
 /* The lot, and the title that floats over it */
 
@@ -19,7 +20,7 @@ main { display: grid; grid-template: minmax(15rem, 1fr) auto auto / minmax(0, 1f
   position: absolute;
   inset: 0 0 auto;
   display: grid;
-  grid-template: "title hint tools" ". . key" / auto 1fr auto;
+  grid-template: "title hint tools" / auto 1fr auto;
   gap: 0.4rem 0.75rem;
   align-items: center;
   padding: 0.7rem var(--gutter);
@@ -35,6 +36,7 @@ main { display: grid; grid-template: minmax(15rem, 1fr) auto auto / minmax(0, 1f
   border-radius: 1.1rem;
   background: #fff7d1;
   color: var(--ink);
+  font-size: clamp(0.8rem, 1.4vw, 1rem);
   font-weight: 600;
 }
 
@@ -50,27 +52,6 @@ main { display: grid; grid-template: minmax(15rem, 1fr) auto auto / minmax(0, 1f
 .toolbar { grid-area: tools; display: flex; justify-content: end; gap: 0.35rem; pointer-events: auto }
 .toolbar button { border: 2px solid var(--ink); border-radius: 50%; background: white; color: var(--ink) }
 .toolbar button[aria-pressed=true] { background: #ffd93b }
-
-.pressure-key {
-  grid-area: key;
-  display: flex;
-  align-items: center;
-  gap: 0.4rem;
-  margin: 0;
-  padding: 0.15rem 0.6rem;
-  border-radius: 1rem;
-  background: var(--ink);
-  color: white;
-  font-size: 0.75rem;
-}
-
-.pressure-key span {
-  flex: 1;
-  min-width: 3rem;
-  height: 0.5rem;
-  border-radius: 0.25rem;
-  background: linear-gradient(to right, rgb(36 40 100), rgb(40 150 235), rgb(120 240 200), rgb(255 225 70), rgb(255 80 50));
-}
 
 h1 {
   grid-area: title;
@@ -93,10 +74,19 @@ h1 {
 .headline { overflow: hidden; text-overflow: ellipsis }
 .tally { color: #ffd93b; font-variant-numeric: tabular-nums }
 
+.pressure-key { display: flex; align-items: center; gap: 0.5rem }
+.pressure-key span { height: 0.55rem; border: 1px solid white; border-radius: 0.3rem }
+.pressure-key .bar { width: 1.4rem; margin-inline-start: 0.75rem; background: #e5174d }
+
+.pressure-key .heat {
+  width: 6rem;
+  background: linear-gradient(to right, rgb(36 40 100), rgb(40 150 235), rgb(120 240 200), rgb(255 225 70), rgb(255 80 50));
+}
+
 /* The controls */
 
 .deck { padding: 0.2rem var(--gutter) 0.8rem }
-.deck > div { max-width: 66rem; margin-inline: auto }
+.deck > div { max-width: 72rem; margin-inline: auto }
 .lineup { display: flex; flex-wrap: wrap; align-items: center; gap: 0.25rem }
 .lineup [role=tablist] { max-width: calc(100% - 10rem); margin: 0; overflow-x: auto }
 .lineup button { flex: none }
@@ -108,31 +98,31 @@ h1 {
 .gauge .badge { min-width: 6em; justify-content: center }
 
 .knobs { display: grid; grid-template-columns: 1fr 1fr auto auto auto; gap: 0.5rem 1.5rem; align-items: end; padding: 0.6rem 0 0 }
-.knob { display: grid; gap: 0.2rem; min-width: 0 }
-.knob > span { display: flex; justify-content: space-between; font-size: 0.85rem; font-weight: 600 }
-.knob input { width: 100%; height: 2.25rem; margin: 0 }
+.knob { display: grid; align-content: end; gap: 0.2rem; min-width: 0 }
+.knob > span { display: flex; gap: 0.5rem; font-size: 0.85rem; font-weight: 600 }
+.knob input { width: 100%; height: 2rem; margin: 0 }
 .reading { font-weight: 400; font-variant-numeric: tabular-nums }
 
 /* The dialogs and the toasts */
 
 .toasts { --toasts-inset: 3.75rem var(--gutter) auto auto }
 
-.swatches { display: flex; flex-wrap: wrap; gap: 0.6rem }
+.swatches { display: flex; justify-content: space-between; gap: 0.3rem }
 .swatches button { width: 2.1rem; height: 2.1rem; border-radius: 50% }
 .swatches [aria-pressed=true] { box-shadow: 0 0 0 2px Canvas, 0 0 0 4px CanvasText }
 
 .help { width: min(36rem, 100% - 2rem) }
 .help h2 { outline: none }
-.help ul { margin: 0; padding-inline-start: 1.2rem }
-
-@media (max-width: 860px) {
-  .lot header { grid-template: "title tools" "hint hint" ". key" / 1fr auto }
-}
+.help .shortcuts { columns: 13rem; display: block; column-gap: 2rem }
+.help .shortcuts > * { break-inside: avoid }
+.help ul { margin: 0 0 1rem; padding-inline-start: 1.2rem }
 
 @media (max-width: 720px) {
-  :root { --gutter: 0.75rem }
+  :root { --gutter: 0.75rem; --least-lot: 28rem }
+  .lot header { grid-template: "title tools" "hint hint" / 1fr auto }
   .ticker { flex-direction: column; gap: 0; font-size: 0.85rem }
-  .gauge { width: 100%; justify-content: space-between; gap: 0.25rem }
+  .gauge { width: 100%; padding-top: 0.3rem; justify-content: space-between; align-items: center; gap: 0.25rem }
+  .gauge div { flex-direction: column; gap: 0; line-height: 1.2 }
   .knobs { grid-template-columns: repeat(10, 1fr); column-gap: 0.75rem }
   .knobs > * { grid-column: span 5 }
   .knobs > :nth-child(3) { grid-column: span 6 }

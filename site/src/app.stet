@@ -28,7 +28,6 @@ view Page() {
         <h1>"The Waving Tube People"</h1>
         <Hint/>
         <Toolbar/>
-        if viewing.shows_air { <PressureKey/> }
       </header>
       if viewing.is_paused {
         <button class="primary resume" on.click={viewing.resume()}>"Resume"</button>
@@ -44,7 +43,11 @@ view Page() {
 
 view Ticker() {
   <div class="ticker">
-    <p class="headline">{stage.chatter.headline else "The fans are starting up."}</p>
+    if viewing.shows_air {
+      <PressureKey/>
+    } else {
+      <p class="headline">{stage.chatter.headline else "No misunderstandings yet."}</p>
+    }
     <p class="tally">
       "{stage.chatter.replies.with_noun("wave", "waves")} returned, {stage.chatter.mistakes} by mistake"
     </p>

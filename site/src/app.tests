@@ -1,4 +1,4 @@
-import test_tabs { TestColor, becomes_true, css, wait }
+import test_tabs { TestColor, becomes_true, css, open_blank_tab, role, wait }
 import ./helpers { color_at, open_lot }
 
 with test_tabs
@@ -24,4 +24,17 @@ test "the dancers start misunderstanding each other with no help" {
   expect tab.texts(css(".tally")) == ["0 waves returned, 0 by mistake"]
   expect becomes_true(15s, () => tab.has_text(css(".headline"), "who was only flailing."))
   expect not tab.has_text(css(".tally"), ", 0 by mistake")
+}
+
+test "a phone gets three dancers, and even seven don't push anything off its screen" {
+  tab = open_blank_tab()
+  tab.resize(360, 700)
+  tab.set_frame_rate(10)
+  tab.visit("/")
+  expect tab.texts(role(:tab)) == ["Gus", "Rita", "Otis"]
+  for _ in 0..4 { tab.click("Add a dancer") }
+  tab.click("Show the air")
+  wait(2s)
+  expect not tab.overflows_horizontally(css("html"))
+  expect not tab.bounding_box(css("h1")).overlaps(tab.bounding_box(css(".toolbar")))
 }

@@ -15,5 +15,7 @@ pub view Gauge() {
 }
 
 pub view PressureKey() {
-  <p class="pressure-key">"Empty" <span></span> "Swollen"</p>
+  <p class="pressure-key">
+    "Empty" <span class="heat"></span> "Swollen" <span class="bar"></span> "Blocked"
+  </p>
 }

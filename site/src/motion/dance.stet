@@ -52,6 +52,7 @@ fn spine_pose(tube: Tube, cell: Cell, cue: Cue) -> Pose {
   // Ripples run up the tube with the air. They grow with height, and high pressure irons them out.
   height = F64(cell)
   looseness = (1.45 - pressure(tube, cell)).clamp(0.3, 1.0) * min(0.25 + height / 6.0, 1.2)
+  poise = if cue.waving_arm is none { 1.0 } else { 0.55 }
   ripple =
     0.62 * (cue.seconds * 6.5 - height * 0.62).sin() * (0.7 + 0.3 * wobble(cue.seconds * 0.9))
   sway = 0.42 * wobble(cue.seconds * 1.7 - height * 0.12)
@@ -59,7 +60,7 @@ fn spine_pose(tube: Tube, cell: Cell, cue: Cue) -> Pose {
   // A dancer who's waving tips its head out of the way of its arm.
   tilt = if cue.waving_arm is some(side) and cell > shoulder { -0.3 * side.sign } else { 0.0 }
   Pose {
-    angle: (ripple + sway) * looseness + tilt,
+    angle: (ripple + sway) * looseness * poise + tilt,
     firmness: firmness(tube, cell),
     is_hinge: cue.kink == cell,
   }
@@ -74,7 +75,8 @@ fn arm_pose(tube: Tube, side: Side, along: Int, cue: Cue) -> Pose {
   if cue.waving_arm == side {
     // The arm shoots up first, and then swings.
     swing = max((cue.seconds_waving - 0.3) * 13.0 - lag, 0.0)
-    return Pose { angle: (0.66 - 0.4 * swing.cos()) * side.sign, firmness: fullness * 1.3 }
+    angle = if swing == 0.0 { 0.35 } else { 0.8 - 0.27 * swing.cos() }
+    return Pose { angle: angle * side.sign, firmness: fullness * 1.3 }
   }
 
   from_chest = if cue.waving_arm is not none {

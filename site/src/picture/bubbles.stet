@@ -22,7 +22,13 @@ pub fn draw(pen: Pen, camera: Camera, row: Lot, remark: Remark) {
 
   // A bubble follows only part of its dancer's sway, so that it can be read.
   above_fan = lot.position(remark.seat) + Vector { y: -400.0 }
-  draw_bubble(pen, camera, remark, above_fan.toward(head, 0.3) + Vector { y: -62.0 }, age)
+  draw_bubble(
+    pen,
+    camera,
+    remark,
+    Vector { x: above_fan.toward(head, 0.3).x, y: above_fan.toward(head, 0.6).y - 62.0 },
+    age,
+  )
 }
 
 fn draw_glance(pen: Pen, eyes: Vector, hand: Vector, age: F64) {

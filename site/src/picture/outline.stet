@@ -6,6 +6,7 @@ import ../rules/anatomy { Cell, Side, arm_size, spine_size }
 
 pub const ribs_per_cell = 4
 pub const spine_radius = 25.0
+const hem_radius = 29.0
 const arm_radius = 11.5
 
 // A slice through a tube. `across` goes from its middle to its right edge.
@@ -22,7 +23,17 @@ pub fn strip(ribs: [Rib], from: F64 = -1.0, to: F64 = 1.0) -> List<Vector> {
   ribs.map(rib => rib.at(from)) + ribs.reversed().map(rib => rib.at(to))
 }
 
-pub fn spine(dancer: Dancer) -> List<Rib> { ribs(dancer, 0, spine_size, spine_radius) }
+pub fn spine(dancer: Dancer) -> List<Rib> {
+  var all = ribs(dancer, 0, spine_size, spine_radius)
+
+  // The hem is tied round the fan's collar, however the tube leans or swells.
+  hem = Vector { x: hem_radius }
+  for index in 0..ribs_per_cell {
+    all[index].across = hem.toward(all[index].across, F64(index) / F64(ribs_per_cell))
+  }
+
+  all
+}
 
 pub fn arm(dancer: Dancer, side: Side) -> List<Rib> {
   ribs(dancer, side.upper_arm, arm_size, arm_radius)

@@ -29,13 +29,13 @@ pub fn draw(
   sky.draw(pen, camera, showing.hour, row.seconds)
   car_lot.draw(pen, camera, showing.hour, row.seconds)
   if showing.shows_air { dim(pen, camera) }
-  for seat, dancer in row.dancers {
-    placed(
-      pen,
-      lot.position(seat),
-      0.0,
-      () => figure.draw(pen, dancer, members[seat].color, showing.shows_air),
-    )
+
+  // The chosen dancer is drawn last, so that its neighbors never hide it.
+  seats = List.filled_by(row.dancers.size, seat => seat)
+  for seat in seats.sorted_by(seat => seat == showing.chosen_seat) {
+    placed(pen, lot.position(seat), 0.0, () => {
+      figure.draw(pen, row.dancers[seat], members[seat].color, showing.shows_air)
+    })
   }
 
   // The fans are in front, so that a fallen dancer never hides its controls.

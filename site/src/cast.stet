@@ -45,8 +45,8 @@ pub fn Lineup.new(count: Int) -> Lineup {
 // Brings on the first regular whose color nobody is wearing, unless the row is full.
 pub fn Lineup.add(edit self) {
   if @members.size == seat_count { return }
-  newcomer = regulars.first_where(regular => @members.all(member => member.color != regular.color))
-  @members.push(newcomer else panic("there are as many colors as seats"))
+  free = regulars.find_where(regular => @members.all(member => member.color != regular.color))
+  @members.push(regulars[free else panic("there are as many colors as seats")])
 }
 
 // The last dancer stays, so that there's always someone to play with.

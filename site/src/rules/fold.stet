@@ -1,6 +1,6 @@
 // Where a tube folds, and when the fold moves. A fold is at a joint of the spine, and it shuts the
 // neck there. So the cell below it swells, until that pushes the fold up to the next joint.
-import ./air { Pressure }
+import ./air { Pressure, firm }
 import ./anatomy { cell_count, crown }
 
 // A fold is pushed up a joint by this much more pressure below it than above.
@@ -32,6 +32,14 @@ fn weakest(cells: [Int; cell_count], highest: Int, gust: Gust?) -> Joint? {
 
 // Returns where the fold is after one tick, or none if the tube is straight.
 pub fn next(fold: Joint?, cells: [Int; cell_count], gust: Gust?) -> Joint? {
+  proved require every amount in cells { amount >= 0 }
+
+  // An empty tube never stands, and a firm one never folds in still air.
+  claim if fold is none and (any cell in 0..crown { cells[cell] == 0 }) { result is not none }
+  claim if fold is none and gust is none and (every amount in cells { amount >= firm }) {
+    result is none
+  }
+
   // A straight tube folds just when some joint lacks pressure, and then at the lowest such joint.
   claim if fold is none {
     (result is none) == (every joint in 1..=crown { not gives_way(cells, joint, gust) })

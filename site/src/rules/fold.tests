@@ -1,5 +1,3 @@
-import ./air { firm }
-
 // A tube that has this pressure up to a joint, and is empty from there on.
 fn filled(pressure: Int, up_to: Int = cell_count) -> [Int; cell_count] {
   var cells = [0; cell_count]

@@ -2,6 +2,7 @@
 import widgets/shortcuts { Command }
 import ./roster
 import ./rules/settings { Vent }
+import ./sound
 import ./stage
 import ./viewing
 
@@ -17,6 +18,7 @@ pub type Action =
   | air
   | slow
   | pause
+  | sound
   | help
 
 pub const commands: List<Command<Action>> = [
@@ -32,6 +34,7 @@ pub const commands: List<Command<Action>> = [
   Command { id: :air, label: "Show the air", keys: "a" },
   Command { id: :slow, label: "Slow motion", keys: "s" },
   Command { id: :pause, label: "Pause", keys: "p" },
+  Command { id: :sound, label: "Sound", keys: "m" },
   Command { id: :help, label: "How to play", keys: "?" },
 ]
 
@@ -49,6 +52,7 @@ pub fn press(event: KeyEvent) {
     :air => viewing.toggle_air()
     :slow => viewing.toggle_slow()
     :pause => viewing.toggle_pause()
+    :sound => sound.toggle()
     :help => viewing.toggle_help()
   }
 }

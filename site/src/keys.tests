@@ -63,3 +63,13 @@ test "the help opens by its key, and closes by its button or Escape" {
   tab.press("escape")
   expect not tab.is_visible(role(:dialog))
 }
+
+test "the sound is off until it's asked for, and the show goes on with it" {
+  tab = open_lot()
+  expect tab.attribute("Sound", "aria-pressed") == "false"
+  tab.press("m")
+  tab.press("w")
+  wait(3s)
+  expect tab.attribute("Sound", "aria-pressed") == "true"
+  expect not tab.has_text(css(".tally"), "0 waves returned")
+}

@@ -13,6 +13,7 @@ import ./reach { Target }
 import ./roster
 import ./rules/anatomy { Neck }
 import ./rules/waves { Seat }
+import ./sound
 import ./viewing
 
 // A hidden tab gets no frames, so a long gap counts as a short one.
@@ -70,6 +71,7 @@ fn tick() {
   events = @row.tick()
   coach.watch(@row, events)
   for event in events {
+    sound.play(event)
     if event is :replied(reply) { @chatter.hear(reply, roster.members, @row.seconds) }
   }
 
@@ -81,6 +83,7 @@ pub fn greet() {
   viewing.resume()
   follow_roster()
   if @row.greet(roster.chosen_seat) {
+    sound.hello(roster.chosen_seat)
     @chatter.say(Remark {
       seat: roster.chosen_seat,
       words: "Hello, everybody!",

@@ -1,5 +1,6 @@
 // The buttons that float over the sky.
 import icons { Icon }
+import ./sound
 import ./viewing
 
 pub view Toolbar() {
@@ -12,6 +13,9 @@ pub view Toolbar() {
     </Tool>
     <Tool label="Pause" is_on={viewing.is_paused} on.use={viewing.toggle_pause()}>
       <Icon name={icons.pause}/>
+    </Tool>
+    <Tool label="Sound" is_on={sound.is_on} on.use={sound.toggle()}>
+      <Icon name={if sound.is_on { icons.volume_2 } else { icons.volume_x }}/>
     </Tool>
     <Tool label="How to play" on.use={viewing.toggle_help()}><b>"?"</b></Tool>
   </div>

@@ -1,4 +1,4 @@
-import test_tabs { TestColor, becomes_true, css, open_blank_tab, role, wait }
+import test_tabs { BrowserTab, TestColor, becomes_true, css, open_blank_tab, role, wait }
 import ./helpers { color_at, open_lot }
 
 with test_tabs
@@ -24,6 +24,49 @@ test "the dancers start misunderstanding each other with no help" {
   expect tab.texts(css(".tally")) == ["0 waves returned, 0 by mistake"]
   expect becomes_true(15s, () => tab.has_text(css(".headline"), "who was only flailing."))
   expect not tab.has_text(css(".tally"), ", 0 by mistake")
+}
+
+// The hello comes before the fans have had time to set anyone flailing.
+test "the tally counts each neighbor who's facing a hello, and nobody else" {
+  tab = open_lot()
+  tab.press("p")
+  for _ in 0..2 { tab.click("Remove the last dancer") }
+
+  // Gus faces Rita to begin with, and so does Otis.
+  (turned, tally) = each((0, "2 waves"), (1, "1 wave"), (2, "0 waves"))
+  for name in ["Gus", "Otis"][..turned] {
+    tab.click(role(:tab, name))
+    tab.press("t")
+  }
+
+  tab.click(role(:tab, "Rita"))
+  tab.click("Wave hello")
+  wait(1700ms)
+  expect tab.texts(css(".tally")) == ["{tally} returned, 0 by mistake"]
+}
+
+test "a dancer's hello is drawn in a bubble over its head" {
+  tab = open_lot()
+  tab.type("Fan", "100")
+  tab.click("Show the air")
+  wait(6s)
+  expect not has_bubble(tab)
+  tab.click("Wave hello")
+  wait(1s)
+  expect has_bubble(tab)
+}
+
+// The air view dims the clouds, so nothing else up there is white.
+fn has_bubble(tab: BrowserTab) -> Bool {
+  any step in 0..6 {
+    color_at(tab, 0, -60.0, -430.0 - F64(step) * 12.0)
+      == TestColor { r: 255, g: 255, b: 255, a: 255 }
+  }
+}
+
+test "random clicks and keys don't break the page" {
+  set_time_limit(3m)
+  open_lot().run_random_steps(40)
 }
 
 test "a phone gets three dancers, and even seven don't push anything off its screen" {

@@ -42,6 +42,9 @@ var listener = shortcuts.Listener()
 
 pub fn press(event: KeyEvent) {
   chosen = @listener.press(event, commands) else return
+
+  // A key that's held down keeps turning the fan, but doesn't keep flipping a switch.
+  if event.repeat and chosen is not :fan(_) { return }
   match chosen {
     :next => roster.choose((roster.chosen_seat + 1) % roster.members.size)
     :wave => stage.greet()

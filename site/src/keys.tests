@@ -15,6 +15,14 @@ test "the keys work on the chosen dancer, and the fan stops at its ends" {
   expect tab.texts(css(".reading")) == ["Off", "Off"]
 }
 
+test "a held key flips its switch once" {
+  tab = open_lot()
+  tab.key_down("b")
+  tab.key_repeat("b")
+  tab.key_up("b")
+  expect tab.texts(css(".reading")) == ["60%", "Pinched shut"]
+}
+
 test "a pause stops the air, and waving ends the pause" {
   tab = open_lot()
   wait(1s)

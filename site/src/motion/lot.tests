@@ -1,5 +1,5 @@
 import ../rules/air { Percent }
-import ../rules/anatomy { Side }
+import ../rules/anatomy { Side, cell_count }
 import ./body { ticks_per_second }
 
 fn row(facings: [Side], fan: Percent = 85) -> Lot {
@@ -108,6 +108,32 @@ test "in any row, each reply is the first to the nearest raised arm ahead" (
 
       expect nearest == reply.to and not answered.has((reply.from, reply.to))
       answered.add((reply.from, reply.to))
+    }
+  }
+}
+
+type Step =
+  | grab(seat: u8, neck: Neck, x: i16, y: i16)
+  | release(u8)
+  | adjust(seat: u8, settings: Settings)
+  | greet(u8)
+
+test "whatever is done to them, dancers stay whole and within reach of their fans" (
+  steps: [Step; 6],
+) {
+  set_time_limit(120s)
+  var lot = row([:right, :left])
+  for index, step in steps {
+    match step {
+      :grab(seat, neck, x, y) => lot.grab(index, seat % 2, neck, Vector { x: F64(x), y: F64(y) })
+      :release(pointer) => lot.release(pointer % 6)
+      :adjust(seat, settings) => lot.adjust(seat % 2, settings)
+      :greet(seat) => lot.greet(seat % 2)
+    }
+
+    _ = run(edit lot, 1)
+    for dancer in lot.dancers {
+      expect every cell in 0..cell_count { dancer.body.tip(cell).length() < 450.0 }
     }
   }
 }

@@ -21,7 +21,7 @@ pub fn scatter(index: Int, salt: F64) -> F64 {
 // row.
 pub fn repeat(camera: Camera, spacing: F64, offset: F64, draw: fn(Int, F64)) {
   first = ((camera.top_left().x - offset) / spacing).floor().to_int_clamped(-1_000_000, 1_000_000)
-  count = (camera.size.x / camera.scale / spacing).ceil().to_int_clamped(0, 200)
+  count = (camera.size.x / camera.scale / spacing).ceil().to_int_clamped(0, 500)
   for index in first..=first + count + 1 { draw(index, F64(index) * spacing + offset) }
 }
 

@@ -39,3 +39,22 @@ test "a dancer falls when its fan is switched off" {
   wait(4s)
   expect not is_red(color_at(tab, 0, 0.0, -50.0))
 }
+
+test "the dial on the fan fills past its top at more than half power" {
+  tab = open_lot()
+  for (fan, is_filled) in [("40", false), ("60", true)] {
+    tab.type("Fan", fan)
+    wait(300ms)
+    expect is_red(color_at(tab, 0, 0.0, 8.0)) == is_filled
+  }
+}
+
+// An arrow has corners at its tail, and none at its nose.
+test "the name plate points the way that the dancer faces" {
+  tab = open_lot()
+  for (facing, tail) in [("Left", 46.0), ("Right", -46.0)] {
+    tab.click(facing)
+    wait(300ms)
+    expect color_at(tab, 0, tail, 92.0).g > 240 and color_at(tab, 0, -tail * 1.15, 89.0).g < 200
+  }
+}

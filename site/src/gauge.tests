@@ -28,3 +28,13 @@ test "the air view colors a cell by its pressure" {
     (color.r, color.g, color.b) == (255, 138, 58)
   }
 }
+
+test "just after the fan stops, air is still going out but none is coming in" {
+  tab = open_lot()
+  tab.type("Fan", "100")
+  wait(2s)
+  tab.type("Fan", "0")
+  wait(600ms)
+  figures = tab.texts(css(".gauge dd"))
+  expect figures[1] == "0 L/s" and figures[3] != "0 L/s"
+}

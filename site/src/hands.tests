@@ -110,3 +110,13 @@ test "a dancer can be removed while a finger is on its fan" {
   expect tab.texts(css("[aria-selected=true]")) == ["Mabel"]
     and tab.texts(css(".reading"))[0] == "75%"
 }
+
+test "a dancer is pulled along by a drag" {
+  tab = with_gus_standing()
+  expect not is_red(color_at(tab, 0, -90.0, -45.0))
+  point_at(tab, 0, 0.0, -168.0)
+  tab.pointer_down()
+  point_at(tab, 0, -200.0, -100.0)
+  wait(1s)
+  expect is_red(color_at(tab, 0, -90.0, -45.0))
+}

@@ -88,3 +88,11 @@ test "a greeting raises the arm on the side that the dancer faces, and then it r
   run(edit dancer, 5)
   expect dancer.can_answer()
 }
+
+test "a dancer puffs up to wave" {
+  var dancer = standing()
+  before = dancer.tube.air.cells.sum()
+  dancer.greet()
+  run(edit dancer, 2)
+  expect dancer.tube.air.cells.sum() > before * 5 / 4
+}

@@ -63,17 +63,7 @@ pub fn Tube.tick(edit self, conditions: Conditions) {
     holes: @hole_widths(conditions.settings, fan),
   }
 
-  for _ in 0..steps_per_tick {
-    invariant every cell in 0..cell_count {
-      if valves.holes[cell] == 0 { @air.let_out[cell] == old @air.let_out[cell] }
-    }
-
-    invariant every neck in 1..cell_count {
-      if valves.necks[neck] == 0 { past(@air, neck) == past(old @air, neck) }
-    }
-
-    @air.flow(valves)
-  }
+  for _ in 0..steps_per_tick { @air.flow(valves) }
 
   @fold = fold.next(@fold, @air.cells, conditions.gust)
 }

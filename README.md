@@ -8,8 +8,8 @@ for a wave.
   hold a different one.
 - **Tap a button** on its front to open a vent, **drag its fan** up or down, and **tap its name** to
   turn it round.
-- The controls underneath do those jobs from a keyboard too, with a belt in place of your fingers.
-  They also add, remove, name and color dancers. The browser remembers your row.
+- The controls underneath do all but the bending from a keyboard, with a belt in place of your
+  fingers. They also add, remove, name and color dancers. The browser remembers your row.
 - The buttons in the sky show the air inside, slow the show, pause it and turn on sound. `?` lists
   the shortcuts. In dark mode it's night.
 
@@ -34,7 +34,8 @@ is the air that gets past a partial one.
 **A tube folds where its pressure is low, and the fold travels upward.** Proved: an empty tube never
 stays straight, and a firm one never folds without a gust. A fold climbs only when it's swollen from
 below, one joint at a time, and only ends by going over the top. It does climb when everything below
-it is swollen. How the fabric moves is only tested.
+it is swollen. That it sinks again if the air below runs out is only tested, and so is how
+the fabric moves.
 
 **A dancer answers the nearest wave in the direction it faces.** Proved: a dancer who looks ahead
 answers just when the nearest wave is old enough to notice and it hasn't answered that one yet. It

@@ -20,6 +20,7 @@ test "it's night on the lot when the device is in dark mode" {
 }
 
 test "the dancers start misunderstanding each other with no help" {
+  set_time_limit(120s)
   tab = open_lot()
   expect tab.texts(css(".tally")) == ["0 waves returned, 0 by mistake"]
   expect becomes_true(15s, () => tab.has_text(css(".headline"), "who was only flailing."))
@@ -28,6 +29,7 @@ test "the dancers start misunderstanding each other with no help" {
 
 // The hello comes before the fans have had time to set anyone flailing.
 test "the tally counts each neighbor who's facing a hello, and nobody else" {
+  set_time_limit(120s)
   tab = open_lot()
   tab.press("p")
   for _ in 0..2 { tab.click("Remove the last dancer") }

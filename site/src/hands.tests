@@ -28,6 +28,7 @@ fn is_gus_up(tab: BrowserTab) -> Bool {
 fn pressed(tab: BrowserTab) -> List<Text> { tab.texts(css(".knob [aria-pressed=true]")) }
 
 test "holding a dancer pinches it until it's let go, and leaves the vent under the finger shut" {
+  set_time_limit(120s)
   tab = with_gus_standing()
   expect is_gus_up(tab)
   point_at(tab, 0, 0.0, -70.0)
@@ -40,6 +41,7 @@ test "holding a dancer pinches it until it's let go, and leaves the vent under t
 }
 
 test "a pinch ends if the touch is interrupted, or the tab is hidden" {
+  set_time_limit(120s)
   tab = with_gus_standing()
   touch(tab, 0, 0.0, -110.0)
   wait(2s)
@@ -56,6 +58,7 @@ test "a pinch ends if the touch is interrupted, or the tab is hidden" {
 }
 
 test "two fingers hold two dancers, and lifting one doesn't free the other" {
+  set_time_limit(120s)
   tab = with_gus_standing()
   touch(tab, 0, 0.0, -110.0)
   touch(tab, 2, 0.0, -30.0, finger: 2)

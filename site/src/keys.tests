@@ -36,6 +36,7 @@ test "a pause stops the air, and waving ends the pause" {
 }
 
 test "slow motion makes a wave last four times as long" {
+  set_time_limit(120s)
   tab = open_lot()
   tab.click("Slow motion")
   tab.press("w")

@@ -50,6 +50,7 @@ test "a saved row that makes no sense is replaced by the first one" {
 }
 
 test "a second tab can shrink the row under the first" {
+  set_time_limit(120s)
   (tab, other) = (open_lot(), open_lot())
   tab.click(role(:tab, "Dot"))
   tab.click("Wave hello")

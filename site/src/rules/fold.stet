@@ -30,6 +30,15 @@ fn weakest(cells: [Int; cell_count], highest: Int, gust: Gust?) -> Joint? {
   none
 }
 
+// What a person who watches a fold may see it do in one tick, however the wind blows.
+pub spec fn is_fair_move(before: Joint?, after: Joint?, cells: [Int; cell_count]) -> Bool {
+  from = before else return true
+  one_up: Int? = if from == crown { none } else { some(from + 1) }
+  if every cell in 0..from { cells[cell] - cells[from] >= swollen } { return after == one_up }
+  (after is some(to) and to <= from)
+    or (after == one_up and cells[from - 1] - cells[from] >= swollen)
+}
+
 // Returns where the fold is after one tick, or none if the tube is straight.
 pub fn next(fold: Joint?, cells: [Int; cell_count], gust: Gust?) -> Joint? {
   proved require every amount in cells { amount >= 0 }
@@ -62,6 +71,15 @@ pub fn next(fold: Joint?, cells: [Int; cell_count], gust: Gust?) -> Joint? {
   // above.
   claim if fold is some(from) and (every cell in 0..from { cells[cell] - cells[from] >= swollen }) {
     result == (if from == crown { none } else { some(from + 1) })
+  }
+
+  // It sinks just when a joint below it lacks pressure, and then to the lowest such joint.
+  claim if fold is some(from) {
+    every joint in 1..from {
+      (result == joint)
+        == (gives_way(cells, joint, none)
+          and (every lower in 1..joint { not gives_way(cells, lower, none) }))
+    }
   }
 
   current = fold else return weakest(cells, crown, gust)

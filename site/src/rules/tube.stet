@@ -27,6 +27,10 @@ pub data Conditions {
 }
 
 pub type Tube { pub readonly air: Air, pub readonly fold: Joint? }
+  // A tube never stands straight on an empty cell.
+  claim if @fold is none {
+    every cell in 0..crown { @air.cells[cell] > 0 }
+  }
 
 pub fn Tube.new() -> Tube { Tube { air: Air(), fold: 1 } }
 
@@ -55,6 +59,12 @@ pub fn Tube.tick(edit self, conditions: Conditions) {
 
   claim if settings.belt == 100 { past(@air, waist) == past(old @air, waist) }
   claim if old @fold is some(joint) { past(@air, joint) == past(old @air, joint) }
+
+  // The fold goes where its own rules say, by the air as it is once that has moved.
+  claim @fold == fold.next(old @fold, @air.cells, conditions.gust)
+
+  // So it never skips a joint, vanishes on the way up, or sticks while it's swollen.
+  claim fold.is_fair_move(old @fold, @fold, @air.cells)
 
   fan = fan_pressure(conditions.settings.fan, conditions.is_puffing)
   valves = Valves {

@@ -11,14 +11,25 @@ fn standing(settings: Settings = Settings {}) -> Tube {
 }
 
 test "as a tube fills, its fold visits every joint in turn, and then it's straight" {
+  conditions = Conditions {
+    settings: Settings { fan: each(60, 100) },
+    is_puffing: each(false, true),
+  }
+
   var tube = Tube(), visited: List<Int> = [1]
   for _ in 0..600 {
-    tube.tick(Conditions { settings: Settings {} })
+    tube.tick(conditions)
     if tube.fold is some(joint) and visited.last() != joint { visited.push(joint) }
   }
 
   expect visited == [1, 2, 3, 4, 5, 6, 7, 8, 9, 10, 11, 12, 13]
   expect tube.fold is none
+}
+
+test "a gust folds a standing tube where it strikes" {
+  var tube = standing()
+  tube.tick(Conditions { settings: Settings {}, gust: Gust { joint: 7, force: 5700 } })
+  expect tube.fold == 7
 }
 
 test "with the fan off, a tube empties and lies down" {

@@ -55,6 +55,11 @@ pub fn Air.flow(edit self, valves: Valves) {
     if valves.holes[cell] == 0 { @let_out[cell] == old @let_out[cell] }
   }
 
+  // An open one does let air out, for as long as its cell has any.
+  claim every cell in 0..cell_count {
+    if valves.holes[cell] > 0 and @cells[cell] > 0 { @let_out[cell] > old @let_out[cell] }
+  }
+
   // Nothing crosses a shut neck, in either direction.
   claim every neck in 1..cell_count {
     if valves.necks[neck] == 0 { past(self, neck) == past(old self, neck) }

@@ -50,5 +50,8 @@ claim every neck in 1..cell_count {
   }
 }
 
+// And it does lead in: its own cell is in the branch, and the cell before it isn't.
+claim every neck in 1..cell_count { cell_before(neck) < neck < branch_end(neck) }
+
 expect Side.left.upper_arm == spine_size and Side.right.hand == cell_count - 1
 expect Side.all.all(side => side.hand - side.upper_arm + 1 == arm_size)

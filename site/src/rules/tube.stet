@@ -52,6 +52,18 @@ pub fn Tube.tick(edit self, conditions: Conditions) {
     is_opening(cell, settings) or @air.let_out[cell] == old @air.let_out[cell]
   }
 
+  // A fan that's on does blow, and the grille spills nothing while the fan can hold the air in.
+  spec push = settings.fan * pressure_per_notch
+  claim if old @air.cells[0] < push { @air.blown_in > old @air.blown_in }
+  claim if old @air.cells[0] <= push { @air.let_out[0] == old @air.let_out[0] }
+
+  // Every other opening does let air out, for as long as it has any.
+  claim every cell in 1..cell_count {
+    if is_opening(cell, settings) and @air.cells[cell] > 0 {
+      @air.let_out[cell] > old @air.let_out[cell]
+    }
+  }
+
   // No air crosses a full pinch, a belt that's fully tight, or a fold.
   claim every pinch in conditions.pinches {
     if pinch.tightness == 100 { past(@air, pinch.neck) == past(old @air, pinch.neck) }
@@ -89,6 +101,14 @@ pub fn Tube.neck_widths(self, conditions: Conditions) -> [Percent; cell_count] {
   claim result[waist] <= width_under(conditions.settings.belt)
   claim if @fold is some(joint) { result[joint] == 0 }
 
+  // Nothing else shuts a neck, so a pinch that's less than full leaves a gap.
+  claim every neck in 1..cell_count {
+    result[neck] > 0
+      or @fold == neck
+      or (neck == waist and conditions.settings.belt == 100)
+      or (any pinch in conditions.pinches { pinch.neck == neck and pinch.tightness == 100 })
+  }
+
   var necks: [Percent; cell_count] = [100; cell_count]
   necks[waist] = width_under(conditions.settings.belt)
   for pinch in conditions.pinches {
@@ -108,6 +128,8 @@ fn width_under(tightness: Percent) -> Percent {
 
 fn Tube.hole_widths(self, settings: Settings, fan: Pressure) -> [Percent; cell_count] {
   claim every cell in 0..cell_count { result[cell] == 0 or is_opening(cell, settings) }
+  claim every cell in 1..cell_count { result[cell] > 0 or not is_opening(cell, settings) }
+  claim (result[0] > 0) == (@air.cells[0] > fan)
 
   var holes: [Percent; cell_count] = [0; cell_count]
   holes[crown] = crown_width

@@ -1,10 +1,10 @@
 // One dancer: its air, its fabric, the hands that hold it, and whether it's saying hello.
 import random { Rng }
-import ../rules/air { Percent }
-import ../rules/anatomy { Neck, Side, arm_of, shoulder }
+import ../rules/air { Percent, firm, past }
+import ../rules/anatomy { Neck, Side, arm_of, cell_count, shoulder, waist }
 import ../rules/fold { Gust }
 import ../rules/settings { Settings }
-import ../rules/tube { Conditions, Pinch, Tube }
+import ../rules/tube { Conditions, Pinch, Tube, is_opening }
 import ./body { Body, Pull, tick_seconds, ticks_per_second }
 import ./dance { Cue }
 import ./vector { Vector }
@@ -54,6 +54,8 @@ pub type Dancer {
   lean: Side,
   rng: Rng,
 }
+  // Air and folds move only with time.
+  claim every method except [tick] { @tube == old @tube }
 
 pub fn Dancer.new(settings: Settings, seed: Int) -> Dancer {
   var rng = random.new(seed)
@@ -84,12 +86,65 @@ pub fn Dancer.perk_up(edit self) {
 
 // A kink that a hand has bent into the spine shuts it as surely as a pinch does.
 pub fn Dancer.conditions(self) -> Conditions {
+  claim result.settings == @settings and result.is_puffing == (@mood is :greeting(_))
+
+  // The pinches are the hands and the kink, wherever on the body they are, and nothing else.
+  claim every pinch: Pinch {
+    result.pinches.has(pinch)
+      == ((any grip in @grips {
+        grip.neck == pinch.neck and grip.tightness == pinch.tightness
+      }) or (@kink == pinch.neck and pinch.tightness == 100))
+  }
+
   var pinches = @grips.map(grip => Pinch { neck: grip.neck, tightness: grip.tightness })
   if @kink is some(neck) { pinches.push(Pinch { neck, tightness: 100 }) }
   Conditions { settings: @settings, pinches, is_puffing: @is_greeting() }
 }
 
+// A hand squeezes harder at each tick, until it's a full pinch, and never slips.
+pub spec fn hands_squeeze(before: Dancer, after: Dancer) -> Bool {
+  after.grips.size == before.grips.size and every i, grip in before.grips {
+    after.grips[i].pointer == grip.pointer
+      and after.grips[i].neck == grip.neck
+      and after.grips[i].tightness == min(grip.tightness + squeeze_per_tick, 100)
+  }
+}
+
+// No air crosses a hand that's fully closed, a kink, a tight belt or a fold.
+pub spec fn pinches_block(before: Dancer, after: Dancer) -> Bool {
+  every neck in 1..cell_count {
+    is_shut = (any grip in after.grips { grip.neck == neck and grip.tightness == 100 })
+      or before.kink == neck
+      or (neck == waist and before.settings.belt == 100)
+      or before.tube.fold == neck
+    not is_shut or past(after.tube.air, neck) == past(before.tube.air, neck)
+  }
+}
+
+// No air comes in while the fan is off, and it leaves only through openings.
+pub spec fn is_airtight(before: Dancer, after: Dancer) -> Bool {
+  (was, now) = (before.tube.air, after.tube.air)
+  now.blown_in >= was.blown_in
+    and (before.settings.fan > 0 or now.blown_in == was.blown_in)
+    and every cell in 0..cell_count {
+      now.let_out[cell] == was.let_out[cell]
+        or (now.let_out[cell] > was.let_out[cell] and is_opening(cell, before.settings))
+    }
+}
+
 pub fn Dancer.tick(edit self) {
+  claim @settings == old @settings
+  claim hands_squeeze(old self, self)
+  claim pinches_block(old self, self)
+  claim is_airtight(old self, self)
+  claim fold.is_fair_move(old @tube.fold, @tube.fold, @tube.air.cells)
+
+  // A kink doesn't outlast the hand that bent it, and no gust is enough to fold a firm tube.
+  claim if @grips.is_empty() { @kink is none }
+  claim if old @tube.fold is none and (every amount in @tube.air.cells { amount >= firm }) {
+    @tube.fold is none
+  }
+
   @seconds += tick_seconds
   @fan_turns += F64(@settings.fan) * (if @is_greeting() { 0.0005 } else { 0.0003 })
   for edit grip in @grips { grip.tightness = min(grip.tightness + squeeze_per_tick, 100) }
@@ -105,6 +160,8 @@ pub fn Dancer.tick(edit self) {
 }
 
 fn Dancer.next_gust(edit self) -> Gust? {
+  claim if result is some(gust) { gust.force < strongest_gust }
+
   if not @rng.chance(gusts_per_second * tick_seconds) { return none }
   Gust { joint: 2 + @rng.below(7), force: @rng.below(strongest_gust) }
 }

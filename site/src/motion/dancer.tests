@@ -50,6 +50,28 @@ test "a held dancer hangs limp above the hand, and gets up when it's let go" {
   expect height(dancer) > 330.0
 }
 
+// The air that a neck has let through, worked out from the shape of a dancer and not from `past`.
+fn air_beyond(dancer: Dancer, neck: Neck) -> Int {
+  air = dancer.tube.air
+  last = if neck <= 9 { 21 } else if neck <= 13 { 13 } else if neck <= 17 { 17 } else { 21 }
+  air.cells[neck..=last].sum() + air.let_out[neck..=last].sum()
+}
+
+test "a hand shuts any neck of the spine or an arm in a quarter of a second, until it's let go" {
+  var dancer = standing()
+  neck = each(1..cell_count)
+  dancer.grips.push(Grip { pointer: 1, neck, at: dancer.body.root(neck) })
+  at_first = air_beyond(dancer, neck)
+  for _ in 0..ticks_per_second / 4 { dancer.tick() }
+  once_shut = air_beyond(dancer, neck)
+  expect once_shut > at_first
+  run(edit dancer, 1)
+  expect air_beyond(dancer, neck) == once_shut
+  dancer.grips.clear()
+  run(edit dancer, 1)
+  expect air_beyond(dancer, neck) > once_shut
+}
+
 test "bending a dancer double traps air between the kink and the hand" {
   var dancer = standing()
   dancer.grips.push(Grip { pointer: 1, neck: crown, at: Vector { x: 90.0, y: -20.0 } })

@@ -35,7 +35,7 @@ pub type Tube { pub readonly air: Air, pub readonly fold: Joint? }
 pub fn Tube.new() -> Tube { Tube { air: Air(), fold: 1 } }
 
 // The top of the head, the cuffs and the fan's grille are openings, and so is a vent that's open.
-spec fn is_opening(cell: Cell, settings: Settings) -> Bool {
+pub spec fn is_opening(cell: Cell, settings: Settings) -> Bool {
   cell == crown
     or cell == Side.left.hand
     or cell == Side.right.hand
@@ -51,6 +51,10 @@ pub fn Tube.tick(edit self, conditions: Conditions) {
   claim every cell in 0..cell_count {
     is_opening(cell, settings) or @air.let_out[cell] == old @air.let_out[cell]
   }
+
+  // The fan never sucks, and an opening never lets air in.
+  claim @air.blown_in >= old @air.blown_in
+  claim every cell in 0..cell_count { @air.let_out[cell] >= old @air.let_out[cell] }
 
   // A fan that's on does blow, and the grille spills nothing while the fan can hold the air in.
   spec push = settings.fan * pressure_per_notch

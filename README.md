@@ -50,8 +50,9 @@ checks how the sound sounds.
 
 ## Where the brief was silent
 
-- A wave is any arm that's raised, and lasts until it comes down. A reply is a wave too, so a hello
-  can pass down the row.
+- A wave begins when either arm is raised. Two arms up together are one wave, which lasts until both
+  are down. So a hello from a dancer whose other arm is still up earns no second reply.
+- A reply is a wave too, so a hello can pass down the row.
 - Every other dancer is a neighbor. A wave takes about half a second to notice for each place that
   it's away. While it lasts it hides those behind it, even once it's been answered.
 - A dancer doesn't answer while its fan is off, while it's waving, or for five seconds afterward.

@@ -43,6 +43,7 @@ pub type Dancer {
   pub readonly tube: Tube = Tube(),
   pub readonly body: Body,
   pub readonly mood: Mood = :idle,
+  // A dancer has one wave, however many arms are up.
   pub readonly raised_arm: Side? = none,
   // Whether the raised arm is a real greeting.
   pub readonly means_it: Bool = false,
@@ -132,11 +133,27 @@ pub spec fn is_airtight(before: Dancer, after: Dancer) -> Bool {
     }
 }
 
+// A wave begins when either arm is raised, and lasts until both are down.
+pub spec fn shows_wave(body: Body, grips: [Grip], was_waving: Bool) -> Bool {
+  opaque
+
+  any side: Side {
+    lift = body.hand_lift(side)
+    is_held = any grip in grips { side.upper_arm <= grip.neck <= side.hand }
+    if was_waving {
+      lift > lowered_height
+    } else {
+      lift > raised_height or (is_held and lift > lifted_height)
+    }
+  }
+}
+
 pub fn Dancer.tick(edit self) {
   claim @settings == old @settings
   claim hands_squeeze(old self, self)
   claim pinches_block(old self, self)
   claim is_airtight(old self, self)
+  claim (@raised_arm is not none) == shows_wave(@body, @grips, old @raised_arm is not none)
   claim fold.is_fair_move(old @tube.fold, @tube.fold, @tube.air.cells)
 
   // A kink doesn't outlast the hand that bent it, and no gust is enough to fold a firm tube.
@@ -191,9 +208,19 @@ fn Dancer.find_kink(self) -> Neck? {
   if @body.bend(sharpest).abs() > kinked_bend { sharpest } else { none }
 }
 
+// If both arms are up, this is the higher one.
 fn Dancer.find_raised_arm(self) -> Side? {
+  claim (result is not none) == shows_wave(@body, @grips, @raised_arm is not none)
+
   higher = if @body.hand_lift(:left) > @body.hand_lift(:right) { Side.left } else { Side.right }
-  is_held = @grips.any(grip => arm_of(grip.neck) == higher)
+  if @is_up(higher) { return higher }
+
+  // The lower arm can be up when the higher one isn't, if a person is lifting it.
+  if @is_up(higher.opposite()) { higher.opposite() } else { none }
+}
+
+fn Dancer.is_up(self, side: Side) -> Bool {
+  is_held = @grips.any(grip => arm_of(grip.neck) == side)
   needed = if @raised_arm is not none {
     lowered_height
   } else if is_held {
@@ -202,7 +229,7 @@ fn Dancer.find_raised_arm(self) -> Side? {
     raised_height
   }
 
-  if @body.hand_lift(higher) > needed { higher } else { none }
+  @body.hand_lift(side) > needed
 }
 
 table mood_after_tick(mood: Mood) -> Mood {

@@ -118,3 +118,17 @@ test "a dancer puffs up to wave" {
   run(edit dancer, 2)
   expect dancer.tube.air.cells.sum() > before * 5 / 4
 }
+
+// The other arm flails as it likes, and is often the higher of the two without being raised.
+test "an arm that's lifted counts at once, wherever the other one is" (side: Side) {
+  var dancer = Dancer(Settings { fan: 85 }, each(0..20))
+  run(edit dancer, 4)
+  dancer.grips.push(Grip { pointer: 1, neck: side.hand, at: Vector {} })
+  for _ in 0..10 * ticks_per_second {
+    // The hand bobs between the shoulders and a little above the height that counts.
+    rise = 30.0 + 30.0 * (dancer.seconds * 2.0).sin()
+    dancer.grips[0].at = dancer.body.tip(shoulder) + Vector { x: 60.0 * side.sign, y: -rise }
+    dancer.tick()
+    if dancer.body.hand_lift(side) > 45.0 { expect dancer.raised_arm is not none }
+  }
+}

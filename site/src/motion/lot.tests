@@ -63,6 +63,25 @@ test "an arm that's held up for a long time earns one reply from each side" {
     == [Reply { from: 0, to: 1, cause: :held }, Reply { from: 2, to: 1, cause: :held }]
 }
 
+test "two arms up together are one wave, which lasts until both are down" {
+  var lot = row([:left, :left], fan: 100)
+  settle(edit lot)
+  lot.grab(1, 0, Side.right.hand, Vector { x: 30.0, y: -500.0 })
+  expect run(edit lot, 9) == [Reply { from: 1, to: 0, cause: :held }]
+
+  // The left arm joins the right, which is then let go and drops.
+  lot.greet(0)
+  expect run(edit lot, 1).is_empty()
+  expect Side.all.all(side => lot.dancers[0].body.hand_lift(side) > 45.0)
+  lot.release(1)
+  expect run(edit lot, 1).is_empty() and lot.dancers[1].can_answer()
+  expect lot.dancers[0].body.hand_lift(:right) < 0.0 and lot.dancers[0].raised_arm == :left
+
+  while lot.dancers[0].raised_arm is not none { expect replies_in(lot.tick()).is_empty() }
+  lot.greet(0)
+  expect run(edit lot, 2) == [Reply { from: 1, to: 0, cause: :greeting }]
+}
+
 test "left to themselves, dancers mistake flailing for a wave" {
   var lot = row([:right, :left], fan: 60)
   expect run(edit lot, 30).any(reply => reply.cause == :flailing)

@@ -1,7 +1,7 @@
 // The row of dancers, and what passes between them.
 import ../rules/anatomy { Neck }
 import ../rules/settings { Settings }
-import ../rules/waves { Seat, Waves, seat_count }
+import ../rules/waves { Seat, Waves, has_answered, seat_count }
 import ./body { tick_seconds }
 import ./dancer { Dancer, Grip }
 import ./vector { Vector }
@@ -16,6 +16,33 @@ pub type Event = replied(Reply) | whipped_straight(Seat)
 
 pub type Lot { pub readonly dancers: List<Dancer>, pub readonly seconds: F64 = 0.0, waves: Waves }
   claim @dancers.size <= seat_count
+  // There's a wave on the books for each dancer who has an arm up, and for nobody else.
+  claim every seat in 0..seat_count {
+    (@waves.by_seat[seat] is not none) == is_waving(@dancers, seat)
+  }
+  // Whatever is done to the row, an answer is remembered for as long as the wave lasts.
+  claim every method {
+    every waver in 0..seat_count {
+      every seat in 0..seat_count {
+        if has_answered(old @waves, seat, waver) and is_waving(@dancers, waver) {
+          has_answered(@waves, seat, waver)
+        }
+      }
+    }
+  }
+  // Only time moves the air, the folds and the arms, or makes a wave older.
+  claim every method except [tick] {
+    every seat in 0..min(@dancers.size, old @dancers.size) {
+      @dancers[seat].tube == old @dancers[seat].tube
+        and @dancers[seat].kink == old @dancers[seat].kink
+        and @dancers[seat].raised_arm == old @dancers[seat].raised_arm
+        and @waves.by_seat[seat] == old @waves.by_seat[seat]
+    }
+  }
+
+spec fn is_waving(dancers: [Dancer], seat: Int) -> Bool {
+  0 <= seat < dancers.size and dancers[seat].raised_arm is not none
+}
 
 pub fn Lot.new() -> Lot { Lot { dancers: [], waves: Waves() } }
 

@@ -63,6 +63,28 @@ test "an arm that's held up for a long time earns one reply from each side" {
     == [Reply { from: 0, to: 1, cause: :held }, Reply { from: 2, to: 1, cause: :held }]
 }
 
+test "nothing that a person does to the row earns a second reply to an arm that's still up" {
+  var lot = row([:left, :left, :left])
+  settle(edit lot)
+  lot.grab(1, 0, Side.right.hand, Vector { x: 30.0, y: -500.0 })
+  expect run(edit lot, 12).count(reply => reply.from == 1 and reply.to == 0) == 1
+  match each("grab", "hello", "turn", "rejoin") {
+    "grab" => lot.grab(2, 2, 3, position(2) + Vector { y: -84.0 })
+    "hello" => lot.greet(2)
+    "turn" => for facing in [Side.right, :left] {
+      lot.adjust(1, Settings { fan: 85, facing })
+      _ = lot.tick()
+    }
+    else => {
+      for _ in 0..2 { lot.remove_last() }
+      lot.add(Settings { fan: 85, facing: :left }, 1)
+    }
+  }
+
+  expect run(edit lot, 9).count(reply => reply.from == 1) == 0
+  expect lot.dancers[0].raised_arm is not none and lot.dancers[1].can_answer()
+}
+
 test "two arms up together are one wave, which lasts until both are down" {
   var lot = row([:left, :left], fan: 100)
   settle(edit lot)

@@ -23,6 +23,11 @@ pub type Waves { pub readonly by_seat: [Wave?; seat_count] }
 
 pub fn Waves.new() -> Waves { Waves { by_seat: [none; seat_count] } }
 
+// Whether `seat` has answered the wave that `waver` has up now.
+pub spec fn has_answered(waves: Waves, seat: Seat, waver: Seat) -> Bool {
+  waves.by_seat[waver] is some(wave) and wave.answered_by.has(seat)
+}
+
 // Call this for each seat at every tick.
 pub fn Waves.observe(edit self, seat: Seat, is_arm_up: Bool) {
   claim (@by_seat[seat] is not none) == is_arm_up

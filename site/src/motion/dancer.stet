@@ -55,6 +55,8 @@ pub type Dancer {
   lean: Side,
   rng: Rng,
 }
+  claim if @mood is :greeting(left) { 1 <= left <= greeting_ticks }
+  claim if @mood is :resting(left) { 1 <= left <= resting_ticks }
   // Air and folds move only with time.
   claim every method except [tick] { @tube == old @tube }
 
@@ -69,6 +71,15 @@ fn pick_side(edit rng: Rng) -> Side {
   if rng.chance(0.5) { :left } else { :right }
 }
 
+// How many ticks it is until a dancer has finished waving, and has had five seconds' rest.
+pub spec fn ticks_busy(dancer: Dancer) -> Int {
+  match dancer.mood {
+    :idle => 0
+    :greeting(left) => left + 5 * ticks_per_second
+    :resting(left) => left
+  }
+}
+
 pub fn Dancer.is_greeting(self) -> Bool { @mood is :greeting(_) }
 
 pub fn Dancer.is_pinched(self) -> Bool {
@@ -79,7 +90,11 @@ pub fn Dancer.can_answer(self) -> Bool { @mood == :idle and @settings.fan > 0 }
 
 pub fn Dancer.can_greet(self) -> Bool { not @is_greeting() and @settings.fan > 0 }
 
-pub fn Dancer.greet(edit self) { @mood = :greeting(greeting_ticks) }
+pub fn Dancer.greet(edit self) {
+  claim every before: Dancer { has_ticked(before, self) == has_ticked(before, old self) }
+
+  @mood = :greeting(greeting_ticks)
+}
 
 pub fn Dancer.perk_up(edit self) {
   if @mood is :resting(_) { @mood = :idle }
@@ -148,16 +163,26 @@ pub spec fn shows_wave(body: Body, grips: [Grip], was_waving: Bool) -> Bool {
   }
 }
 
-pub fn Dancer.tick(edit self) {
-  claim @settings == old @settings
-  claim hands_squeeze(old self, self)
-  claim pinches_block(old self, self)
-  claim is_airtight(old self, self)
-  claim (@raised_arm is not none) == shows_wave(@body, @grips, old @raised_arm is not none)
-  claim fold.is_fair_move(old @tube.fold, @tube.fold, @tube.air.cells)
+// All that one tick has to do to a dancer, apart from its mood.
+pub spec fn has_ticked(before: Dancer, after: Dancer) -> Bool {
+  opaque
 
-  // A kink doesn't outlast the hand that bent it, and no gust is enough to fold a firm tube.
-  claim if @grips.is_empty() { @kink is none }
+  after.settings == before.settings
+    and hands_squeeze(before, after)
+    and pinches_block(before, after)
+    and (after.kink is none or not after.grips.is_empty())
+    and is_airtight(before, after)
+    and fold.is_fair_move(before.tube.fold, after.tube.fold, after.tube.air.cells)
+    and (after.raised_arm is not none)
+      == shows_wave(after.body, after.grips, before.raised_arm is not none)
+}
+
+pub fn Dancer.tick(edit self) {
+  claim has_ticked(old self, self)
+  claim @settings == old @settings
+  claim ticks_busy(self) == max(ticks_busy(old self) - 1, 0)
+
+  // No gust is enough to fold a firm tube.
   claim if old @tube.fold is none and (every amount in @tube.air.cells { amount >= firm }) {
     @tube.fold is none
   }

@@ -1,10 +1,12 @@
 // The row of dancers, and what passes between them.
 import ../rules/anatomy { Neck }
 import ../rules/settings { Settings }
-import ../rules/waves { Seat, Waves, has_answered, seat_count }
+import ../rules/waves { Seat, Waves, has_answered, oldest, seat_count, ticks_to_notice, ticks_up }
 import ./body { tick_seconds }
-import ./dancer { Dancer, Grip }
+import ./dancer { Dancer, Grip, greeting_ticks, has_ticked, ticks_busy }
 import ./vector { Vector }
+
+part proofs/lot
 
 pub const seat_width = 230.0
 
@@ -91,18 +93,91 @@ pub fn Lot.release(edit self, pointer: Int) {
   for edit dancer in @dancers { dancer.grips.retain(grip => grip.pointer != pointer) }
 }
 
+spec fn has_reply(events: [Event], from: Int, to: Int) -> Bool {
+  any event in events {
+    event is :replied(reply) and reply.from == from and reply.to == to
+  }
+}
+
+spec fn replies_from(events: [Event], seat: Int) -> Int {
+  events.count(event => event is :replied(reply) and reply.from == seat)
+}
+
+// Whether `waver` has the nearest raised arm in the direction that `seat` faces.
+spec fn is_nearest_ahead(dancers: [Dancer], seat: Seat, waver: Seat) -> Bool {
+  (left, right) = (min(seat, waver), max(seat, waver))
+  seat < dancers.size
+    and waver != seat
+    and is_waving(dancers, waver)
+    and (dancers[seat].settings.facing == :left) == (waver < seat)
+    and every between in left + 1..right { not is_waving(dancers, between) }
+}
+
+// Whether `seat` owes `waver` a reply, in the tick that leads from one row to the other.
+spec fn is_reply_due(before: Lot, after: Lot, seat: Seat, waver: Seat) -> Bool {
+  is_nearest_ahead(after.dancers, seat, waver)
+    and seat < before.dancers.size
+    and before.dancers[seat].settings.fan > 0
+    and ticks_busy(before.dancers[seat]) <= 1
+    and ticks_up(after.waves, waver) >= ticks_to_notice * (waver - seat).abs()
+    and not has_answered(before.waves, seat, waver)
+}
+
 // Every dancer moves before any of them looks, so that they all see the same row.
 pub fn Lot.tick(edit self) -> List<Event> {
+  claim @dancers.size == old @dancers.size
+  claim every seat in 0..@dancers.size { has_ticked(old @dancers[seat], @dancers[seat]) }
+
+  // Every reply that's due is given, and no other.
+  claim every seat in 0..seat_count {
+    every waver in 0..seat_count {
+      has_reply(result, seat, waver) == is_reply_due(old self, self, seat, waver)
+    }
+  }
+
+  // A wave's answers are the replies that it has had, so one that's given now is never due again.
+  claim every seat in 0..seat_count {
+    every waver in 0..seat_count {
+      has_answered(@waves, seat, waver)
+        == (has_reply(result, seat, waver)
+          or (has_answered(old @waves, seat, waver) and is_waving(@dancers, waver)))
+    }
+  }
+
+  // A wave grows older, so a reply does fall due.
+  claim every waver in 0..seat_count {
+    if is_waving(@dancers, waver) {
+      ticks_up(@waves, waver) == min(ticks_up(old @waves, waver) + 1, oldest)
+    }
+  }
+
+  // A dancer replies once at most, and then starts to wave. Any other gets on with its wave or its
+  // rest.
+  claim every seat in 0..@dancers.size {
+    match replies_from(result, seat) {
+      0 => ticks_busy(@dancers[seat]) == max(ticks_busy(old @dancers[seat]) - 1, 0)
+      1 => @dancers[seat].mood == :greeting(greeting_ticks)
+      else => false
+    }
+  }
+
   @seconds += tick_seconds
   var events = List<Event>()
   for seat in 0..@dancers.size {
+    invariant have_moved(old self, self, events, seat)
+
     was_folded = @dancers[seat].tube.fold is not none
     @dancers[seat].tick()
     if was_folded and @dancers[seat].tube.fold is none { events.push(:whipped_straight(seat)) }
     @waves.observe(seat, @dancers[seat].raised_arm is not none)
   }
 
+  spec moved = self
   for seat in 0..@dancers.size {
+    invariant looks_the_same(old self, moved, self)
+    invariant have_replied(old self, moved, self, events, seat)
+    invariant have_begun_waving(moved, self, events, seat)
+
     if not @dancers[seat].can_answer() { continue }
     waver = @waves.answer(seat, @dancers[seat].settings.facing) else continue
     @dancers[seat].greet()

@@ -8,7 +8,7 @@ pub const seat_count = 7
 pub const ticks_to_notice = 56
 
 // By this age the whole row has noticed a wave, so it stops counting.
-const oldest = ticks_to_notice * seat_count
+pub const oldest = ticks_to_notice * seat_count
 
 pub type Age = Int where 0 <= it <= oldest
 pub type Seat = Int where 0 <= it < seat_count
@@ -27,6 +27,9 @@ pub fn Waves.new() -> Waves { Waves { by_seat: [none; seat_count] } }
 pub spec fn has_answered(waves: Waves, seat: Seat, waver: Seat) -> Bool {
   waves.by_seat[waver] is some(wave) and wave.answered_by.has(seat)
 }
+
+// The age of the wave that `waver` has up now, or -1 if it has none.
+pub spec fn ticks_up(waves: Waves, waver: Seat) -> Int { waves.by_seat[waver]?.age else -1 }
 
 // Call this for each seat at every tick.
 pub fn Waves.observe(edit self, seat: Seat, is_arm_up: Bool) {

@@ -1,4 +1,5 @@
 // The row of dancers, and what passes between them.
+import ../rules/air { Percent }
 import ../rules/anatomy { Neck }
 import ../rules/settings { Settings }
 import ../rules/waves { Seat, Waves, has_answered, oldest, seat_count, ticks_to_notice, ticks_up }
@@ -41,6 +42,38 @@ pub type Lot { pub readonly dancers: List<Dancer>, pub readonly seconds: F64 = 0
         and @waves.by_seat[seat] == old @waves.by_seat[seat]
     }
   }
+  // A hand keeps its hold until it lets go, and settings stay as they're set.
+  claim every method except [grab, release, tick] {
+    every seat in 0..min(@dancers.size, old @dancers.size) {
+      holds(@dancers[seat].grips) == holds(old @dancers[seat].grips)
+    }
+  }
+  claim every method except [adjust] {
+    every seat in 0..min(@dancers.size, old @dancers.size) {
+      @dancers[seat].settings == old @dancers[seat].settings
+    }
+  }
+  // Only a hello or a grab cuts a rest short.
+  claim every method except [greet, grab, perk_up, tick] {
+    every seat in 0..min(@dancers.size, old @dancers.size) {
+      @dancers[seat].mood == old @dancers[seat].mood
+    }
+  }
+  claim every method except [add, remove_last] { @dancers.size == old @dancers.size }
+
+// Which pointer holds which neck, and how tightly.
+spec fn holds(grips: [Grip]) -> [(Int, Neck, Percent)] {
+  grips.map(grip => (grip.pointer, grip.neck, grip.tightness))
+}
+
+spec fn without(grips: [Grip], pointer: Int) -> [Grip] {
+  grips.filter(grip => grip.pointer != pointer)
+}
+
+// A rest is over, and a wave goes on.
+spec fn is_perked_up(before: Dancer, after: Dancer) -> Bool {
+  after.mood == (if before.mood is :resting(_) { :idle } else { before.mood })
+}
 
 spec fn is_waving(dancers: [Dancer], seat: Int) -> Bool {
   0 <= seat < dancers.size and dancers[seat].raised_arm is not none
@@ -60,10 +93,28 @@ pub fn Lot.remove_last(edit self) {
   if @dancers.pop() is not none { @waves.observe(@dancers.size, false) }
 }
 
-pub fn Lot.adjust(edit self, seat: Seat, settings: Settings) { @dancers[seat].settings = settings }
+pub fn Lot.adjust(edit self, seat: Seat, settings: Settings) {
+  claim every other, dancer in @dancers {
+    dancer.settings == (if other == seat { settings } else { old @dancers[other].settings })
+  }
+
+  @dancers[seat].settings = settings
+}
 
 // Has a dancer say hello unprompted. Returns false if its fan is off, or it's already waving.
 pub fn Lot.greet(edit self, seat: Seat) -> ignorable Bool {
+  claim result
+    == (old @dancers[seat].settings.fan > 0 and old @dancers[seat].mood is not :greeting(_))
+  claim every other, dancer in @dancers {
+    if not result {
+      dancer.mood == old @dancers[other].mood
+    } else if other == seat {
+      dancer.mood == :greeting(greeting_ticks)
+    } else {
+      is_perked_up(old @dancers[other], dancer)
+    }
+  }
+
   if not @dancers[seat].can_greet() { return false }
   @perk_up()
   @dancers[seat].greet()
@@ -72,10 +123,20 @@ pub fn Lot.greet(edit self, seat: Seat) -> ignorable Bool {
 
 // When a person joins in, nobody is too out of breath to answer.
 fn Lot.perk_up(edit self) {
+  claim every seat, dancer in @dancers { is_perked_up(old @dancers[seat], dancer) }
+
   for edit dancer in @dancers { dancer.perk_up() }
 }
 
 pub fn Lot.grab(edit self, pointer: Int, seat: Seat, neck: Neck, at: Vector) {
+  claim every other, dancer in @dancers { is_perked_up(old @dancers[other], dancer) }
+
+  // The pointer now holds this neck and no other, and every other hand keeps its hold.
+  claim every other, dancer in @dancers {
+    kept = holds(without(old @dancers[other].grips, pointer))
+    holds(dancer.grips) == (if other == seat { kept + [(pointer, neck, 0)] } else { kept })
+  }
+
   @release(pointer)
   @perk_up()
   @dancers[seat].grips.push(Grip { pointer, neck, at: at - position(seat) })
@@ -90,6 +151,10 @@ pub fn Lot.drag(edit self, pointer: Int, to: Vector) {
 }
 
 pub fn Lot.release(edit self, pointer: Int) {
+  claim every seat, dancer in @dancers {
+    holds(dancer.grips) == holds(without(old @dancers[seat].grips, pointer))
+  }
+
   for edit dancer in @dancers { dancer.grips.retain(grip => grip.pointer != pointer) }
 }
 

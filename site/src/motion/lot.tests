@@ -1,4 +1,3 @@
-import ../rules/air { Percent }
 import ../rules/anatomy { Side, cell_count }
 import ./body { ticks_per_second }
 
@@ -52,6 +51,19 @@ test "a second hello is answered, though the neighbor is still out of breath" {
   expect lot.dancers[1].mood is :resting(_)
   lot.greet(0)
   expect run(edit lot, 2) == [Reply { from: 1, to: 0, cause: :greeting }]
+}
+
+test "a grab ends everyone's rest, and doesn't cut a wave short" {
+  var lot = row([:right, :left, :right])
+  settle(edit lot)
+  lot.greet(0)
+  _ = run(edit lot, 4)
+  expect lot.dancers[..2].all(dancer => dancer.mood is :resting(_))
+  lot.grab(1, 2, 3, position(2))
+  expect lot.dancers.all(dancer => dancer.can_answer())
+  lot.greet(0)
+  lot.grab(2, 2, 5, position(2))
+  expect lot.dancers[0].is_greeting()
 }
 
 test "an arm that's held up for a long time earns one reply from each side" {

@@ -53,6 +53,30 @@ test "a second hello is answered, though the neighbor is still out of breath" {
   expect run(edit lot, 2) == [Reply { from: 1, to: 0, cause: :greeting }]
 }
 
+// Those in between have their fans off, so they neither answer nor wave.
+test "in a row of seven, each answers each of the others, after about half a second for each place" {
+  (seat, waver) = (each(0..7), each(0..7))
+  if seat == waver { return }
+  var lot = Lot()
+  for place in 0..7 {
+    facing = if waver < place { Side.left } else { Side.right }
+    lot.add(Settings { fan: if place == seat { 100 } else { 0 }, facing }, place)
+  }
+
+  _ = run(edit lot, 4)
+  lot.grab(1, waver, Side.left.hand, position(waver) + Vector { y: -500.0 })
+  while lot.dancers[waver].raised_arm is none { _ = lot.tick() }
+  var ticks = 0, replies = List<Reply>()
+  while replies.is_empty() and ticks < 4 * ticks_per_second {
+    replies = replies_in(lot.tick())
+    ticks += 1
+  }
+
+  expect replies == [Reply { from: seat, to: waver, cause: :held }]
+  seconds_a_place = F64(ticks) * tick_seconds / F64((seat - waver).abs())
+  expect 0.45 < seconds_a_place < 0.55
+}
+
 test "a grab ends everyone's rest, and doesn't cut a wave short" {
   var lot = row([:right, :left, :right])
   settle(edit lot)

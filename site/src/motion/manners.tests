@@ -1,0 +1,165 @@
+// A plain model of the row's manners, written from README.md. It's told what the person does, and
+// sees only how high each hand is. Its numbers are its own, and not the row's constants.
+import ../rules/air { Percent }
+import ../rules/anatomy { Side }
+import ../rules/settings { Settings }
+import ../rules/waves { Seat }
+import ./body { ticks_per_second }
+import ./dancer { Dancer }
+import ./lot { Cause, Lot, Reply, position }
+import ./vector { Vector }
+
+data Watched {
+  facing: Side,
+  fan: Percent,
+  // Ticks until it has finished waving and resting.
+  busy: Int = 0,
+  // How long it has had an arm up, whether it meant to, and who has answered.
+  ticks_up: Int? = none,
+  means_it: Bool = false,
+  answered_by: List<Int> = [],
+}
+
+data Hold { finger: Int, seat: Int, arm: Side? }
+data Model { row: List<Watched> = [], holds: List<Hold> = [] }
+
+const model_rest = 600
+const model_wave = 270
+
+fn Model.end_rests(edit self) {
+  for edit watched in @row {
+    if watched.busy <= model_rest { watched.busy = 0 }
+  }
+}
+
+fn Model.watch_arms(edit self, seat: Int, dancer: Dancer) {
+  was_up = @row[seat].ticks_up is not none
+  is_up = Side.all.any(side => {
+    is_held = @holds.any(hold => hold.seat == seat and hold.arm == side)
+    dancer.body.hand_lift(side) > (if was_up { 30.0 } else if is_held { 45.0 } else { 78.0 })
+  })
+
+  edit watched = @row[seat]
+  watched.ticks_up = if is_up { (watched.ticks_up else -1) + 1 } else { none }
+  watched.means_it = is_up and (watched.means_it or watched.busy > model_rest)
+  if not is_up { watched.answered_by.clear() }
+  watched.busy = max(watched.busy - 1, 0)
+}
+
+fn Model.reply_from(edit self, seat: Int) -> Reply? {
+  if @row[seat].busy > 0 or @row[seat].fan == 0 { return none }
+  wavers = List.filled_by(@row.size, other => other).filter(other => {
+    is_ahead = if @row[seat].facing == :left { other < seat } else { other > seat }
+    is_ahead and @row[other].ticks_up is not none
+  })
+
+  waver = try wavers.min_by(other => (other - seat).abs())
+  has_noticed = (try @row[waver].ticks_up) >= 56 * (waver - seat).abs()
+  if not has_noticed or @row[waver].answered_by.has(seat) { return none }
+  @row[waver].answered_by.push(seat)
+  @row[seat].busy = model_wave + model_rest
+  is_held = @holds.any(hold => hold.seat == waver)
+  cause = if @row[waver].means_it { Cause.greeting } else if is_held { :held } else { :flailing }
+  Reply { from: seat, to: waver, cause }
+}
+
+fn Model.tick(edit self, dancers: [Dancer]) -> List<Reply> {
+  for seat, dancer in dancers { @watch_arms(seat, dancer) }
+  var replies = List<Reply>()
+  for seat in 0..@row.size {
+    if @reply_from(seat) is some(reply) { replies.push(reply) }
+  }
+
+  replies
+}
+
+type Finger = Int where 1 <= it <= 3
+
+type Move =
+  | lift(Finger, Seat, Side)
+  | pinch(Finger, Seat)
+  | let_go(Finger)
+  | hello(Seat)
+  | turn(Seat)
+  | switch_fan(Seat)
+  | add(Side)
+  | remove
+
+fn play(move: Move, edit lot: Lot, edit model: Model) {
+  size = model.row.size
+  match move {
+    :lift(finger, seat, side) =>
+      hold(Hold { finger, seat: seat % size, arm: side }, edit lot, edit model)
+    :pinch(finger, seat) =>
+      hold(Hold { finger, seat: seat % size, arm: none }, edit lot, edit model)
+    :let_go(finger) => {
+      lot.release(finger)
+      model.holds.retain(held => held.finger != finger)
+    }
+    :hello(seat) => {
+      lot.greet(seat % size)
+      if model.row[seat % size].fan > 0 and model.row[seat % size].busy <= model_rest {
+        model.end_rests()
+        model.row[seat % size].busy = model_wave + model_rest
+      }
+    }
+    :turn(seat) => {
+      edit watched = model.row[seat % size]
+      watched.facing = if watched.facing == :left { :right } else { :left }
+    }
+    :switch_fan(seat) => {
+      edit watched = model.row[seat % size]
+      watched.fan = if watched.fan == 0 { 85 } else { 0 }
+    }
+    :add(facing) => {
+      lot.add(Settings { facing }, size)
+      if size < 7 { model.row.push(Watched { facing, fan: 60 }) }
+    }
+    :remove => if size > 1 {
+      lot.remove_last()
+      _ = model.row.pop()
+      model.holds.retain(held => held.seat != size - 1)
+    }
+  }
+
+  for seat, watched in model.row {
+    lot.adjust(seat, Settings { fan: watched.fan, facing: watched.facing })
+  }
+}
+
+fn hold(held: Hold, edit lot: Lot, edit model: Model) {
+  (neck, height) = if held.arm is some(side) { (side.hand, 500.0) } else { (6, 168.0) }
+  lot.grab(held.finger, held.seat, neck, position(held.seat) + Vector { y: -height })
+  model.end_rests()
+  model.holds.retain(other => other.finger != held.finger)
+  model.holds.push(held)
+}
+
+test "whatever three fingers do to a row of seven, its replies are the model's, tick for tick" (
+  facings: [Side; 7],
+  seed: u8,
+  moves: [Move; 10],
+) {
+  set_time_limit(120s)
+  var lot = Lot(), model = Model {}
+  for seat, facing in facings {
+    fan = 60 + 5 * ((seed + seat * 3) % 8)
+    lot.add(Settings { fan, facing }, seed + seat * 256)
+    model.row.push(Watched { facing, fan })
+  }
+
+  for move in moves {
+    agree(edit lot, edit model, 1)
+    play(move, edit lot, edit model)
+  }
+
+  // This is long enough for a rest to run out.
+  agree(edit lot, edit model, 8)
+}
+
+fn agree(edit lot: Lot, edit model: Model, seconds: Int) {
+  for _ in 0..seconds * ticks_per_second {
+    replies = lot.tick().filter_map(event => if event is :replied(reply) { reply } else { none })
+    expect replies == model.tick(lot.dancers)
+  }
+}

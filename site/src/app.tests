@@ -47,6 +47,26 @@ test "the tally counts each neighbor who's facing a hello, and nobody else" {
   expect tab.texts(css(".tally")) == ["{tally} returned, 0 by mistake"]
 }
 
+// Lou and Vern face each other. The first five have their fans off.
+test "the sixth and seventh dancers answer too" {
+  set_time_limit(120s)
+  tab = open_lot()
+  tab.press("p")
+  for name in ["Gus", "Rita", "Otis", "Mabel", "Dot"] {
+    tab.click(role(:tab, name))
+    tab.type("Fan", "0")
+  }
+
+  for _ in 0..2 { tab.click("Add a dancer") }
+  (waver, neighbor) = each(("Lou", "Vern"), ("Vern", "Lou"))
+  tab.click(role(:tab, waver))
+  tab.click("Wave hello")
+  tab.click(role(:tab, neighbor))
+  wait(2s)
+  expect tab.texts(css(".tally")) == ["1 wave returned, 0 by mistake"]
+  expect tab.texts(css(".gauge dd"))[0] == "Waving"
+}
+
 test "a dancer's hello is drawn in a bubble over its head" {
   tab = open_lot()
   tab.type("Fan", "100")

@@ -3,8 +3,8 @@ import ./helpers { color_at, is_red, open_lot, pixel }
 
 with test_tabs
 
-fn point_at(tab: BrowserTab, seat: Int, x: F64, y: F64) {
-  at = pixel(tab, seat, x, y)
+fn point_at(tab: BrowserTab, seat: Int, x: F64, y: F64, seats: Int = 5) {
+  at = pixel(tab, seat, x, y, seats: seats)
   tab.point_at(css("canvas"), at.x, at.y)
 }
 
@@ -122,4 +122,39 @@ test "a dancer is pulled along by a drag" {
   point_at(tab, 0, -200.0, -100.0)
   wait(1s)
   expect is_red(color_at(tab, 0, -90.0, -45.0))
+}
+
+fn tally(tab: BrowserTab) -> Text { tab.texts(css(".tally"))[0] }
+
+// Gus and Rita face each other, so he answers her answer.
+test "Rita answers Gus's left arm once, and not his hello as well, until both his arms are down" {
+  set_time_limit(3m)
+  tab = open_lot()
+  tab.press("p")
+  for _ in 0..3 { tab.click("Remove the last dancer") }
+  for name in ["Rita", "Gus"] {
+    tab.click(role(:tab, name))
+    tab.type("Fan", "100")
+  }
+
+  tab.click("Resume")
+  wait(2s)
+  expect tally(tab) == "0 waves returned, 0 by mistake"
+  point_at(tab, 0, -95.0, -230.0, seats: 2)
+  tab.pointer_down()
+  point_at(tab, 0, -40.0, -450.0, seats: 2)
+  wait(4s)
+  expect tab.texts(css(".headline")) == ["Rita waved back at Gus, but that was your doing."]
+  expect tally(tab) == "2 waves returned, 1 by mistake"
+  expect tab.texts(css(".gauge dd"))[0] == "Pinched"
+
+  // The hello ends her rest, so it's only her memory of the wave that stops her.
+  tab.press("w")
+  wait(3s)
+  expect tally(tab) == "2 waves returned, 1 by mistake"
+  tab.pointer_up()
+  wait(2s)
+  tab.press("w")
+  wait(1500ms)
+  expect tally(tab) == "3 waves returned, 1 by mistake"
 }

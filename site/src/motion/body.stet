@@ -68,10 +68,11 @@ pub fn Body.hand_lift(self, side: Side) -> F64 {
   @tips[shoulder].y - min(@tips[side.hand].y, @root(side.hand).y)
 }
 
-// The joint of the spine that's bent the most, of those between the fan and a neck.
+// The joint of the spine that's bent the most, of those between the fan and one of its necks.
 pub fn Body.sharpest_joint(self, before: Neck) -> Neck? {
-  last = if before > crown { shoulder } else { before - 1 }
-  joints: List<Neck> = List.filled_by(last, index => index + 1)
+  require before <= crown
+
+  joints: List<Neck> = List.filled_by(before - 1, index => index + 1)
   joints.max_by(joint => @bend(joint).abs())
 }
 

@@ -1,7 +1,7 @@
 // One dancer: its air, its fabric, the hands that hold it, and whether it's saying hello.
 import random { Rng }
 import ../rules/air { Percent, firm, past }
-import ../rules/anatomy { Neck, Side, arm_of, cell_count, shoulder, waist }
+import ../rules/anatomy { Neck, Side, arm_of, cell_count, crown, shoulder, waist }
 import ../rules/fold { Gust }
 import ../rules/settings { Settings }
 import ../rules/tube { Conditions, Pinch, Tube, is_opening }
@@ -137,6 +137,13 @@ pub spec fn pinches_block(before: Dancer, after: Dancer) -> Bool {
   }
 }
 
+// Whether a joint of the spine lies between the fan and some hand.
+pub spec fn is_below_a_hand(joint: Neck, grips: [Grip]) -> Bool {
+  any grip in grips {
+    joint < grip.neck and (grip.neck <= crown or joint <= shoulder)
+  }
+}
+
 // No air comes in while the fan is off, and it leaves only through openings.
 pub spec fn is_airtight(before: Dancer, after: Dancer) -> Bool {
   (was, now) = (before.tube.air, after.tube.air)
@@ -170,7 +177,7 @@ pub spec fn has_ticked(before: Dancer, after: Dancer) -> Bool {
   after.settings == before.settings
     and hands_squeeze(before, after)
     and pinches_block(before, after)
-    and (after.kink is none or not after.grips.is_empty())
+    and (if after.kink is some(joint) { is_below_a_hand(joint, after.grips) } else { true })
     and is_airtight(before, after)
     and fold.is_fair_move(before.tube.fold, after.tube.fold, after.tube.air.cells)
     and (after.raised_arm is not none)
@@ -224,7 +231,11 @@ fn Dancer.cue(self) -> Cue {
 }
 
 fn Dancer.find_kink(self) -> Neck? {
-  furthest = try @grips.map(grip => grip.neck).max()
+  claim if result is some(joint) { is_below_a_hand(joint, @grips) }
+
+  // An arm's number is higher than the head's, but it only pulls on the spine as far as the
+  // shoulders.
+  furthest = try @grips.map(grip => if grip.neck > crown { shoulder + 1 } else { grip.neck }).max()
   if @kink is some(joint) and joint < furthest and @body.bend(joint).abs() > unkinked_bend {
     return joint
   }

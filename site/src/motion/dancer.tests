@@ -81,6 +81,57 @@ test "bending a dancer double traps air between the kink and the hand" {
   expect dancer.tube.air.cells[joint - 1] > 2 * dancer.tube.air.cells[joint]
 }
 
+// Keeps a hand on each of these necks for two seconds, and returns whether the spine ever kinked.
+// At each tick, it looks at the joints between the fan and any of the hands.
+fn kinks_where_bent(edit dancer: Dancer, hands: [(Neck, Vector)]) -> Bool {
+  dancer.grips = hands.map(((neck, at)) => Grip { pointer: neck, neck, at })
+  joints = List.filled_by(crown, index => index + 1).filter(joint => {
+    hands.any(((neck, _)) => joint < neck and (neck <= crown or joint <= shoulder))
+  })
+
+  var has_kinked = false
+  for _ in 0..2 * ticks_per_second {
+    dancer.tick()
+    if dancer.kink is some(joint) {
+      expect joints.has(joint) and dancer.body.bend(joint).abs() > 0.4
+      has_kinked = true
+    } else {
+      expect joints.all(joint => dancer.body.bend(joint).abs() <= 0.62)
+    }
+  }
+
+  has_kinked
+}
+
+test "a sharp bend either way is a kink, until it's pulled straight" (side: Side) {
+  var dancer = standing()
+  expect kinks_where_bent(edit dancer, [(crown, Vector { x: 90.0 * side.sign, y: -20.0 })])
+  _ = kinks_where_bent(edit dancer, [(crown, Vector { y: -500.0 })])
+  expect dancer.kink is none
+}
+
+test "pulling an arm down kinks the spine" (side: Side) {
+  var dancer = standing()
+  expect kinks_where_bent(edit dancer, [(side.hand, Vector { x: 40.0 * side.sign, y: 60.0 })])
+}
+
+test "a bend above the shoulders is a kink, though another hand has an arm" (side: Side) {
+  var dancer = standing()
+  expect kinks_where_bent(edit dancer, [
+    (side.hand, Vector { x: 60.0 * side.sign, y: -400.0 }),
+    (crown, Vector { x: -20.0 * side.sign, y: -250.0 }),
+  ])
+}
+
+test "wherever two hands pull, the spine kinks where it's sharply bent below either" (
+  hands: [(Neck, i8, i8); 2],
+) {
+  var dancer = standing()
+  pulls = hands.map(((neck, x, y)) => (neck, Vector { x: F64(x), y: 1.5 * F64(y) - 180.0 }))
+  _ = kinks_where_bent(edit dancer, pulls)
+  _ = kinks_where_bent(edit dancer, pulls[..1])
+}
+
 test "a dancer who's held still doesn't kink" {
   var dancer = Dancer(Settings {}, each(1, 2, 3))
   run(edit dancer, 3)

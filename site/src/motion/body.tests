@@ -38,3 +38,15 @@ test "bending a body double bends it most in the middle" {
   body = settled(upright, [Pull { neck: crown, to: Vector { x: 90.0, y: 0.0 } }])
   expect body.sharpest_joint(crown) is some(joint) and 5 <= joint <= 8
 }
+
+test "a hand's lift is its height above the shoulders, or its wrist's if it droops" (side: Side) {
+  var body = Body(:right)
+  body.tips[shoulder] = Vector { y: -280.0 }
+  body.tips[side.hand - 1] = Vector { x: 50.0, y: -340.0 }
+  for (hand, height) in [(-365.0, 85.0), (-320.0, 60.0)] {
+    body.tips[side.hand] = Vector { x: 60.0, y: hand }
+    expect body.hand_lift(side) == height
+  }
+
+  expect body.hand_lift(side.opposite()) < 0.0
+}

@@ -189,6 +189,11 @@ pub fn Dancer.tick(edit self) {
   claim @settings == old @settings
   claim ticks_busy(self) == max(ticks_busy(old self) - 1, 0)
 
+  // The tube gets the person's own settings, and puffs up just while its dancer waves.
+  claim before Tube.tick(_, given) {
+    given.settings == old @settings and given.is_puffing == (old @mood is :greeting(_))
+  }
+
   // No gust is enough to fold a firm tube.
   claim if old @tube.fold is none and (every amount in @tube.air.cells { amount >= firm }) {
     @tube.fold is none

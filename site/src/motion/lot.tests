@@ -77,6 +77,19 @@ test "in a row of seven, each answers each of the others, after about half a sec
   expect 0.45 < seconds_a_place < 0.55
 }
 
+test "each finger drags its own dancer, and only its own" {
+  var lot = row([:right, :right, :right])
+  for seat in 0..3 {
+    lot.grab(seat, seat, 6, position(seat) + Vector { y: -150.0 })
+  }
+
+  lot.drag(1, Vector { x: 300.0, y: -100.0 })
+  _ = run(edit lot, 2)
+  for seat, at in [Vector { y: -150.0 }, Vector { x: 70.0, y: -100.0 }, Vector { y: -150.0 }] {
+    expect lot.dancers[seat].body.root(6).distance_to(at) < 10.0
+  }
+}
+
 test "a grab ends everyone's rest, and doesn't cut a wave short" {
   var lot = row([:right, :left, :right])
   settle(edit lot)

@@ -4,7 +4,7 @@ import ../rules/air { Percent, firm, past }
 import ../rules/anatomy { Neck, Side, arm_of, cell_count, crown, shoulder, waist }
 import ../rules/fold { Gust }
 import ../rules/settings { Settings }
-import ../rules/tube { Conditions, Pinch, Tube, is_opening }
+import ../rules/tube { Conditions, Pinch, Tube, is_opening, push_of_fan }
 import ./body { Body, Pull, tick_seconds, ticks_per_second }
 import ./dance { Cue }
 import ./vector { Vector }
@@ -155,6 +155,19 @@ pub spec fn is_airtight(before: Dancer, after: Dancer) -> Bool {
     }
 }
 
+// The fan does blow, and harder for a dancer who's waving, and the openings do let air out.
+pub spec fn air_flows(before: Dancer, after: Dancer) -> Bool {
+  (was, now) = (before.tube.air, after.tube.air)
+  push = push_of_fan(before.settings, before.mood is :greeting(_))
+  (was.cells[0] >= push or now.blown_in > was.blown_in)
+    and (was.cells[0] > push or now.let_out[0] == was.let_out[0])
+    and every cell in 1..cell_count {
+      not is_opening(cell, before.settings)
+        or now.cells[cell] == 0
+        or now.let_out[cell] > was.let_out[cell]
+    }
+}
+
 // A wave begins when either arm is raised, and lasts until both are down.
 pub spec fn shows_wave(body: Body, grips: [Grip], was_waving: Bool) -> Bool {
   opaque
@@ -179,6 +192,7 @@ pub spec fn has_ticked(before: Dancer, after: Dancer) -> Bool {
     and pinches_block(before, after)
     and (if after.kink is some(joint) { is_below_a_hand(joint, after.grips) } else { true })
     and is_airtight(before, after)
+    and air_flows(before, after)
     and fold.is_fair_move(before.tube.fold, after.tube.fold, after.tube.air.cells)
     and (after.raised_arm is not none)
       == shows_wave(after.body, after.grips, before.raised_arm is not none)
@@ -188,11 +202,6 @@ pub fn Dancer.tick(edit self) {
   claim has_ticked(old self, self)
   claim @settings == old @settings
   claim ticks_busy(self) == max(ticks_busy(old self) - 1, 0)
-
-  // The tube gets the person's own settings, and puffs up just while its dancer waves.
-  claim before Tube.tick(_, given) {
-    given.settings == old @settings and given.is_puffing == (old @mood is :greeting(_))
-  }
 
   // No gust is enough to fold a firm tube.
   claim if old @tube.fold is none and (every amount in @tube.air.cells { amount >= firm }) {

@@ -1,4 +1,5 @@
 import ../rules/anatomy { crown }
+import ../rules/settings { Vent }
 import ../rules/waves { ticks_to_notice }
 
 fn run(edit dancer: Dancer, seconds: Int) {
@@ -70,6 +71,28 @@ test "a hand shuts any neck of the spine or an arm in a quarter of a second, unt
   dancer.grips.clear()
   run(edit dancer, 1)
   expect air_beyond(dancer, neck) > once_shut
+}
+
+test "the tighter a belt is, the less air gets past it, and none at all only when it's full" {
+  flows = [0, 60, 80, 99, 100].map(belt => {
+    var dancer = Dancer(Settings { fan: 100, belt }, 1)
+    run(edit dancer, 4)
+    air_beyond(dancer, waist)
+  })
+
+  expect every i in 1..flows.size { flows[i] < flows[i - 1] * 9 / 10 }
+  expect flows[3] > 0 and flows[4] == 0
+}
+
+test "a dancer's vent lets air out just while it's open" (vent: Vent) {
+  var dancer = standing()
+  expect dancer.tube.air.let_out[vent.cell] == 0
+  dancer.settings.toggle(vent)
+  run(edit dancer, 1)
+  lost = dancer.tube.air.let_out[vent.cell]
+  dancer.settings.toggle(vent)
+  run(edit dancer, 1)
+  expect lost > firm and dancer.tube.air.let_out[vent.cell] == lost
 }
 
 test "bending a dancer double traps air between the kink and the hand" {

@@ -43,6 +43,12 @@ pub spec fn is_opening(cell: Cell, settings: Settings) -> Bool {
     or (any vent in settings.open_vents { vent.cell == cell })
 }
 
+// The pressure that a fan can hold in the first cell.
+pub spec fn push_of_fan(settings: Settings, is_puffing: Bool) -> Int {
+  if settings.fan == 0 { return 0 }
+  settings.fan * pressure_per_notch + (if is_puffing { puff_pressure } else { 0 })
+}
+
 pub fn Tube.tick(edit self, conditions: Conditions) {
   spec settings = conditions.settings
 
@@ -57,7 +63,7 @@ pub fn Tube.tick(edit self, conditions: Conditions) {
   claim every cell in 0..cell_count { @air.let_out[cell] >= old @air.let_out[cell] }
 
   // A fan that's on does blow, and the grille spills nothing while the fan can hold the air in.
-  spec push = settings.fan * pressure_per_notch
+  spec push = push_of_fan(settings, conditions.is_puffing)
   claim if old @air.cells[0] < push { @air.blown_in > old @air.blown_in }
   claim if old @air.cells[0] <= push { @air.let_out[0] == old @air.let_out[0] }
 

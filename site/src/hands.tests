@@ -125,6 +125,7 @@ test "a dancer is pulled along by a drag" {
 }
 
 fn tally(tab: BrowserTab) -> Text { tab.texts(css(".tally"))[0] }
+fn activity(tab: BrowserTab) -> Text { tab.texts(css(".gauge dd"))[0] }
 
 // Gus and Rita face each other, so he answers her answer.
 test "Rita answers Gus's left arm once, and not his hello as well, until both his arms are down" {
@@ -146,7 +147,7 @@ test "Rita answers Gus's left arm once, and not his hello as well, until both hi
   wait(4s)
   expect tab.texts(css(".headline")) == ["Rita waved back at Gus, but that was your doing."]
   expect tally(tab) == "2 waves returned, 1 by mistake"
-  expect tab.texts(css(".gauge dd"))[0] == "Pinched"
+  expect activity(tab) == "Pinched"
 
   // The hello ends her rest, so it's only her memory of the wave that stops her.
   tab.press("w")
@@ -157,4 +158,22 @@ test "Rita answers Gus's left arm once, and not his hello as well, until both hi
   tab.press("w")
   wait(1500ms)
   expect tally(tab) == "3 waves returned, 1 by mistake"
+}
+
+test "a pinch and a fan's switch reach each of seven dancers" {
+  set_time_limit(3m)
+  tab = open_lot()
+  for _ in 0..2 { tab.click("Add a dancer") }
+  wait(1s)
+  for seat, name in ["Gus", "Rita", "Otis", "Mabel", "Dot", "Lou", "Vern"] {
+    point_at(tab, seat, 0.0, -28.0, seats: 7)
+    tab.pointer_down()
+    wait(700ms)
+    expect tab.texts(css("[aria-selected=true]")) == [name]
+    expect activity(tab) == "Pinched"
+    tab.pointer_up()
+    tab.type("Fan", "0")
+    wait(400ms)
+    expect activity(tab) == "Asleep"
+  }
 }

@@ -90,6 +90,21 @@ test "each finger drags its own dancer, and only its own" {
   }
 }
 
+test "a dancer is heard to whip straight once, as its fold goes over the top" {
+  var lot = row([:left, :right], fan: 100), whips = List<Seat>()
+  lot.adjust(0, Settings { fan: 0 })
+  for _ in 0..4 * ticks_per_second {
+    for event in lot.tick() {
+      if event is :whipped_straight(seat) {
+        expect lot.dancers[seat].tube.fold is none
+        whips.push(seat)
+      }
+    }
+  }
+
+  expect whips == [1]
+}
+
 test "a grab ends everyone's rest, and doesn't cut a wave short" {
   var lot = row([:right, :left, :right])
   settle(edit lot)

@@ -49,6 +49,9 @@ pub fn next(fold: Joint?, cells: [Int; cell_count], gust: Gust?) -> Joint? {
     result is none
   }
 
+  // Nor does one that's all but empty anywhere below its head.
+  claim if any cell in 0..crown { cells[cell] < firm / 20 } { result is not none }
+
   // A straight tube folds just when some joint lacks pressure, and then at the lowest such joint.
   claim if fold is none {
     (result is none) == (every joint in 1..=crown { not gives_way(cells, joint, gust) })

@@ -10,6 +10,15 @@ test "a firm tube stands, and an empty one folds at the fan" {
   expect next(none, filled(0), none) == 1
 }
 
+test "a joint needs less pressure the higher it is, since it has less to carry" {
+  (joint, needed) = each((1, 3200), (7, 2000), (11, 1200), (13, 800))
+  var cells = filled(firm)
+  cells[joint - 1] = needed
+  expect next(none, cells, none) is none
+  cells[joint - 1] = needed - 1
+  expect next(none, cells, none) == joint
+}
+
 test "a gust folds a soft tube where it strikes, but not a firm one" {
   gust = Gust { joint: 4, force: 4000 }
   expect next(none, filled(5000), none) is none

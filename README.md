@@ -21,32 +21,49 @@ It's written in Stet, whose pages are experimental. It has only been tried in Ch
 
 ## The rules that it keeps
 
+The proofs cover the whole row, of any size up to seven. They say what one tick does to it, and what
+a grab, a release, a drag, a hello, a new setting, or a dancer coming or going leaves alone. Nothing
+but a tick moves a dancer's air, its fold or its wave.
+
 **Air enters only at the fan, and leaves only through openings.** Proved: all the air that a fan has
 blown in is either inside its dancer or has left through an opening, and none comes in while the fan
 is off. The openings are the top of the head, the two cuffs, any vent that's open, and the fan's own
-grille. That air does spread and does leave, and that it only spills from the grille when the fan is
-too weak to hold it in, is only tested.
+grille. A fan does blow while it can outpush the air above it, and its grille spills nothing then.
+Each other opening does let air out while it has any. That air spreads along the tube, and that the
+grille does spill when the fan is too weak, is only tested.
 
-**A full pinch blocks the air completely.** Proved: no air crosses a full pinch, a fully tight belt
-or a fold, in either direction. Turning a finger or a sharp bend into a pinch is only tested, and so
-is the air that gets past a partial one.
+**A full pinch blocks the air completely.** Proved: no air crosses a hand that's fully closed, on the
+spine or on an arm, nor a fully tight belt, a kink or a fold, in either direction. A grab takes hold
+of the place that it's given, and keeps closing until it's let go. A kink is only ever between the
+fan and a hand. Only tested: that a hand closes within a quarter of a second, which bends are sharp
+enough to be kinks, and the air that gets past a partial pinch.
 
-**A tube folds where its pressure is low, and the fold travels upward.** Proved: an empty tube never
-stays straight, and a firm one never folds without a gust. A fold climbs only when it's swollen from
+**A tube folds where its pressure is low, and the fold travels upward.** Proved: a straight tube
+folds at the lowest joint that lacks the pressure to stand. One that's all but empty never stays
+straight, and a firm one never folds, even in a gust. A fold climbs only when it's swollen from
 below, one joint at a time, and only ends by going over the top. It does climb when everything below
-it is swollen. That it sinks again if the air below runs out is only tested, and so is how
-the fabric moves.
+it is swollen, and it sinks when a joint below it lacks pressure. Only tested: just how much pressure
+a joint needs or a swelling takes, that gusts do come, and how the fabric moves.
 
-**A dancer answers the nearest wave in the direction it faces.** Proved: a dancer who looks ahead
-answers just when the nearest wave is old enough to notice and it hasn't answered that one yet. It
-never answers any other. Spotting a raised arm, having each dancer look the way that it faces, and
-the puff and wave that follow are only tested.
+**A dancer answers the nearest wave in the direction it faces.** Proved: a dancer replies at a tick
+just when its fan is on, it isn't waving or resting, and the nearest wave ahead of it is old enough
+to notice and hasn't had its answer. It never answers any other. On replying it begins its own wave,
+and its fan blows harder. A wave grows older and a rest runs out, so a reply that's owed does come if
+nothing else changes. Only tested: that the delay is about half a second a place, that the arm does
+go up, and whether the tally calls the reply a mistake.
 
-**Each wave earns at most one reply from each neighbor.** Proved: a wave remembers who has answered
-it for as long as the arm is reported to be up, and nobody answers it twice, whichever way they turn.
+**Each wave earns at most one reply from each neighbor.** Proved: a wave begins when either hand is
+high enough, and lasts until both are down. For all that time it remembers who has answered it,
+whatever is done to the row, and nobody answers it twice, whichever way they turn. Reading a hand's
+height from the fabric is only tested, and so are the heights that count as up and down.
 
-The drawing, the gestures, the gauge, the tally and the saving are tested in a browser. Nothing
-checks how the sound sounds.
+**The proofs stop at the row.** That the page keeps one row, ticks it, and passes it the right
+fingers and settings is only tested, in a browser. So are the drawing, the gauge, the tally and the
+saving. Nothing checks how the sound sounds. No rule above relies on a check at run time. The proofs
+don't say that the code never panics, though generated rough handling tests that.
+
+motion/manners.tests also plays generated moves with three fingers on a row of seven, and compares
+the replies at every tick with those of a plain model that has its own numbers.
 
 ## Where the brief was silent
 
@@ -55,9 +72,11 @@ checks how the sound sounds.
 - A reply is a wave too, so a hello can pass down the row.
 - Every other dancer is a neighbor. A wave takes about half a second to notice for each place that
   it's away. While it lasts it hides those behind it, even once it's been answered.
+- A wave remembers its answers by place. So taking a dancer away and adding one again doesn't earn a
+  second reply to an arm that has stayed up.
 - A dancer doesn't answer while its fan is off, while it's waving, or for five seconds afterward.
-  Without that rest, two who face each other would never stop. Grabbing a dancer or pressing
-  "Wave hello" ends everyone's rest.
+  Without that rest, two who face each other would never stop. Grabbing a dancer, or starting one
+  waving with "Wave hello", ends everyone's rest.
 - A dancer puffs up by racing its own fan. So one that's pinched below the shoulders still says
   hello, but can't lift its arm.
 
@@ -67,8 +86,8 @@ In site/src:
 
 | | |
 |-|-|
-| rules/ | The air, the folds and the waves, in whole numbers. The rules above are proved here. |
-| motion/ | The fabric's physics, the choreography, and the row that ties them to the rules. |
+| rules/ | The air, the folds and the waves, in whole numbers, with the claims about each. |
+| motion/ | The fabric's physics, the choreography, and the row that ties them to the rules. The claims on Dancer and Lot carry the rules to the whole row. |
 | picture/ | Everything that's drawn on the canvas. |
 | stage, roster, hands, keys, viewing, coach, sound | The page's state, its frame loop and its input. |
 | app, deck, gauge, toolbar, help, wardrobe | The views. |

@@ -10,6 +10,9 @@ pub const ticks_to_notice = 56
 // By this age the whole row has noticed a wave, so it stops counting.
 pub const oldest = ticks_to_notice * seat_count
 
+// A wave gets old enough to be noticed from the far end of the row.
+claim oldest >= ticks_to_notice * (seat_count - 1)
+
 pub type Age = Int where 0 <= it <= oldest
 pub type Seat = Int where 0 <= it < seat_count
 

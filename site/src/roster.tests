@@ -1,4 +1,4 @@
-import test_tabs { css, role, wait }
+import test_tabs { BrowserTab, css, role, wait }
 import ./helpers { color_at, open_lot }
 
 with test_tabs
@@ -40,6 +40,46 @@ test "starting over can be undone" {
   expect tab.texts(role(:tab)) == first_names
   tab.click("Undo")
   expect tab.texts(role(:tab)) == first_names + ["Lou"]
+}
+
+fn rename(tab: BrowserTab, name: Str) {
+  tab.click("Name and color")
+  tab.type("Name", name)
+  tab.click("Done")
+}
+
+fn press_newest_undo(tab: BrowserTab) {
+  tab.press("f8")
+  tab.press("enter")
+}
+
+test "starting over twice is undone by one Undo" {
+  tab = open_lot()
+  rename(tab, "Wanda")
+  for _ in 0..2 { tab.click("Start over") }
+  press_newest_undo(tab)
+  expect tab.texts(role(:tab))[0] == "Wanda"
+}
+
+test "an Undo that takes away newer work, from either tab, can be undone too" {
+  (tab, other) = (open_lot(), open_lot())
+  rename(tab, "Wanda")
+  tab.click("Start over")
+  rename(each(tab, other), "Hank")
+  tab.click("Undo")
+  expect tab.texts(role(:tab))[0] == "Wanda"
+  tab.click("Undo")
+  expect tab.texts(role(:tab))[0] == "Hank"
+}
+
+test "turning a fan keeps a name from another tab that this one hasn't heard of yet" {
+  tab = open_lot()
+  tab.press("f")
+  text = tab.stored(:local, "lineup") else panic("the row wasn't saved")
+  tab.store(:local, "lineup", text.replace("Gus", "Wanda"), is_heard: false)
+  tab.press("f")
+  expect tab.texts(role(:tab))[0] == "Wanda"
+  expect tab.texts(css(".reading"))[0] == "80%"
 }
 
 test "a saved row that makes no sense is replaced by the first one" {

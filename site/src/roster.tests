@@ -82,6 +82,54 @@ test "turning a fan keeps a name from another tab that this one hasn't heard of 
   expect tab.texts(css(".reading"))[0] == "80%"
 }
 
+type Move = name_here | name_elsewhere | turn_fan | start_over | undo_oldest | undo_newest
+
+// The names as they're saved, which this tab may not have heard of.
+fn saved_text(tab: BrowserTab) -> Text { tab.stored(:local, "lineup") else "" }
+
+fn press_oldest_undo(tab: BrowserTab) {
+  tab.click(css(".toasts :first-child button", text: "Undo"))
+}
+
+// Each move has a dancer of its own, so that no name is ever typed over.
+test "whatever is started over or undone, every name that was given can still be got back" (
+  moves: [Move; 5],
+) {
+  set_time_limit(3m)
+  tab = open_lot()
+  tab.press("f")
+  var given = List<Text>()
+  for seat, move in moves {
+    (regular, name) = (first_names[seat], "Guest {seat}")
+    match move {
+      :name_here => {
+        tab.click(role(:tab, regular))
+        rename(tab, name)
+        given.push(name)
+      }
+      :name_elsewhere => {
+        tab.store(:local, "lineup", saved_text(tab).replace(regular, name), is_heard: false)
+        given.push(name)
+      }
+      :turn_fan => for _ in first_names {
+        tab.press("f")
+        tab.press("n")
+      }
+      :start_over => tab.click("Start over")
+      :undo_oldest => if tab.count("Undo") > 0 { press_oldest_undo(tab) }
+      :undo_newest => if tab.count("Undo") > 0 { press_newest_undo(tab) }
+    }
+  }
+
+  var seen = saved_text(tab)
+  for _ in 0..tab.count("Undo") {
+    press_oldest_undo(tab)
+    seen.add(saved_text(tab))
+  }
+
+  expect given.filter(name => not seen.contains(name)) == []
+}
+
 test "a saved row that makes no sense is replaced by the first one" {
   tab = open_lot()
   tab.store(:local, "lineup", each("oops", `{"members":[]}`))

@@ -54,6 +54,7 @@ pub fn Lineup.remove_last(edit self) {
   if @members.size > 1 { _ = @members.pop() }
 }
 
-pub fn Lineup.replace(edit self, seat: Seat, take member: Member) {
-  if seat < @members.size { @members[seat] = member }
+// A seat can be gone by now, since a finger may stay on a dancer that's been removed.
+pub fn Lineup.change(edit self, seat: Seat, make_change: pure fn(edit Member)) {
+  if seat < @members.size { make_change(edit @members[seat]) }
 }

@@ -17,14 +17,11 @@ pub live chosen = @members[@chosen_seat]
 
 pub fn choose(seat: Seat) { @last_chosen = seat }
 
-// A seat can be gone by now, since a finger may stay on a dancer that's been removed.
-pub fn change(seat: Seat, make_change: fn(edit Member)) {
-  var member = @members.get(seat) else return
-  make_change(edit member)
-  @saved.change(lineup => lineup.replace(seat, member))
+pub fn change(seat: Seat, make_change: pure fn(edit Member)) {
+  @saved.change(lineup => lineup.change(seat, make_change))
 }
 
-pub fn change_chosen(make_change: fn(edit Member)) { change(@chosen_seat, make_change) }
+pub fn change_chosen(make_change: pure fn(edit Member)) { change(@chosen_seat, make_change) }
 
 pub fn add() {
   @saved.change(lineup => lineup.add())
@@ -33,10 +30,16 @@ pub fn add() {
 
 pub fn remove_last() { @saved.change(lineup => lineup.remove_last()) }
 
-pub action start_over() {
+pub fn start_over() { replace_row(@first_lineup, "The row is back as it began.") }
+
+// Any row that a person made is offered back when it goes, even if it's an Undo that takes it away.
+action replace_row(next: Lineup, notice: Text) {
   overlap if running
 
-  before = @saved.value
-  @saved.set(@first_lineup)
-  if await toasts.show_with_button("The row is back as it began.", "Undo") { @saved.set(before) }
+  gone = @saved.change(lineup => replace(edit lineup, next))
+  if gone == next or gone == @first_lineup {
+    toasts.show(notice)
+  } else if await toasts.show_with_button(notice, "Undo") {
+    replace_row(gone, "Your row is back.")
+  }
 }

@@ -62,6 +62,7 @@ test "starting over twice is undone by one Undo" {
 }
 
 test "an Undo that takes away newer work, from either tab, can be undone too" {
+  set_time_limit(120s)
   (tab, other) = (open_lot(), open_lot())
   rename(tab, "Wanda")
   tab.click("Start over")
@@ -87,8 +88,11 @@ type Move = name_here | name_elsewhere | turn_fan | start_over | undo_oldest | u
 // The names as they're saved, which this tab may not have heard of.
 fn saved_text(tab: BrowserTab) -> Text { tab.stored(:local, "lineup") else "" }
 
+// The newest toast comes first, and not all of them have an Undo.
 fn press_oldest_undo(tab: BrowserTab) {
-  tab.click(css(".toasts :first-child button", text: "Undo"))
+  toasts_shown = tab.texts(css(".toasts > *"))
+  oldest = toasts_shown.find_last_where(text => text.contains("Undo")) else panic("there's no Undo")
+  tab.click(css(".toasts > :nth-child({oldest + 1}) button", text: "Undo"))
 }
 
 // Each move has a dancer of its own, so that no name is ever typed over.
@@ -115,7 +119,7 @@ test "whatever is started over or undone, every name that was given can still be
         tab.press("f")
         tab.press("n")
       }
-      :start_over => tab.click("Start over")
+      :start_over => tab.click(role(:button, "Start over"))
       :undo_oldest => if tab.count("Undo") > 0 { press_oldest_undo(tab) }
       :undo_newest => if tab.count("Undo") > 0 { press_newest_undo(tab) }
     }

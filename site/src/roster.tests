@@ -96,14 +96,12 @@ fn press_oldest_undo(tab: BrowserTab) {
 }
 
 // Each move has a dancer of its own, so that no name is ever typed over.
-test "whatever is started over or undone, every name that was given can still be got back" (
-  moves: [Move; 5],
-) {
+test "whatever is started over or undone, every name that was given can still be got back" {
   set_time_limit(3m)
   tab = open_lot()
   tab.press("f")
   var given = List<Text>()
-  for seat, move in moves {
+  for seat, move in [Move.name_here, :start_over, each(Move.all), each(Move.all)] {
     (regular, name) = (first_names[seat], "Guest {seat}")
     match move {
       :name_here => {

@@ -26,3 +26,13 @@ test "a finger finds the neck that it's on, and the vent if it's on one" {
       and found == vent
   }
 }
+
+test "a finger on the chest button of a fallen dancer finds that button" {
+  var row = Lot()
+  for seed in 0..2 { row.add(Settings { fan: 0 }, seed) }
+  for _ in 0..600 { _ = row.tick() }
+  seat = each(0, 1)
+  target = target_at(row, lot.position(seat) + row.dancers[seat].body.middle(Vent.chest.cell))
+  expect target?.seat == seat
+  expect target?.part is some(:fabric(_, vent)) and vent == :chest
+}

@@ -7,6 +7,8 @@ import ../rules/air { Percent, firm }
 import ./outline { Rib }
 import ./pen { Pen, disc, ink, line, oval, placed, slab, stroke }
 
+pub const vent_radius = 8.0
+
 const streamer_links = 5
 
 // How hard the air blows out of an opening that has this pressure behind it, from 0 to 1.
@@ -35,7 +37,7 @@ pub fn draw_fringe(pen: Pen, fringe: Fringe, opening: Rib, force: F64, seconds: 
 
 pub fn draw_shut_vent(pen: Pen, rib: Rib, color: Str) {
   placed(pen, rib.middle, rib.along().angle(), () => {
-    disc(pen, 0.0, 0.0, 8.0, color)
+    disc(pen, 0.0, 0.0, vent_radius, color)
     stroke(pen, "rgb(0 0 0 / 0.3)", 1.5)
     for x in [-2.4, 2.4] { disc(pen, x, 0.0, 1.3, "rgb(0 0 0 / 0.4)") }
   })
@@ -45,7 +47,7 @@ pub fn draw_shut_vent(pen: Pen, rib: Rib, color: Str) {
 pub fn draw_open_vent(pen: Pen, rib: Rib, color: Str, force: F64, seconds: F64, side: F64) {
   placed(pen, rib.middle, rib.along().angle(), () => {
     oval(pen, -13.0 * side, 5.0 + 2.0 * force * (seconds * 30.0).sin(), 4.0, 8.0, color)
-    disc(pen, 0.0, 0.0, 8.0, ink)
+    disc(pen, 0.0, 0.0, vent_radius, ink)
     stroke(pen, color, 2.5)
     for wisp in 0..9 {
       age = (seconds * 2.4 + F64(wisp) * 0.37).floor_mod(1.0)

@@ -40,6 +40,20 @@ test "an arm that's lifted part of the way is enough to fool a neighbor" (side: 
   expect spotted(edit row, 2).has(:prank)
 }
 
+test "an arm that flails while its dancer is only pinched isn't the person's doing" {
+  var row = standing([:right, :left]), causes = List<lot.Cause>()
+  row.grab(1, 0, crown, Vector { y: -370.0 })
+  for _ in 0..20 * 120 {
+    events = row.tick()
+    expect not is_performed(:prank, row, events)
+    for event in events {
+      if event is :replied(reply) and reply.to == 0 { causes.push(reply.cause) }
+    }
+  }
+
+  expect causes.has(:flailing)
+}
+
 test "a hello from the front reaches the end of the line" (facing: Side) {
   var row = standing([facing, facing, facing, facing])
   row.greet(if facing == :left { 0 } else { 3 })

@@ -14,9 +14,10 @@ data Watched {
   fan: Percent,
   // Ticks until it has finished waving and resting.
   busy: Int = 0,
-  // How long it has had an arm up, whether it meant to, and who has answered.
+  // How long it has had an arm up, whether it meant to or a finger has it, and who has answered.
   ticks_up: Int? = none,
   means_it: Bool = false,
+  is_lifted: Bool = false,
   answered_by: List<Int> = [],
 }
 
@@ -39,7 +40,12 @@ fn Model.watch_arms(edit self, seat: Int, dancer: Dancer) {
     dancer.body.hand_lift(side) > (if was_up { 30.0 } else if is_held { 45.0 } else { 78.0 })
   })
 
+  is_lifted = @holds.any(hold => {
+    hold.seat == seat and hold.arm is some(side) and dancer.body.hand_lift(side) > 30.0
+  })
+
   edit watched = @row[seat]
+  watched.is_lifted = is_lifted
   watched.ticks_up = if is_up { (watched.ticks_up else -1) + 1 } else { none }
   watched.means_it = is_up and (watched.means_it or watched.busy > model_rest)
   if not is_up { watched.answered_by.clear() }
@@ -58,7 +64,7 @@ fn Model.reply_from(edit self, seat: Int) -> Reply? {
   if not has_noticed or @row[waver].answered_by.has(seat) { return none }
   @row[waver].answered_by.push(seat)
   @row[seat].busy = model_wave + model_rest
-  is_held = @holds.any(hold => hold.seat == waver)
+  is_held = @row[waver].is_lifted
   cause = if @row[waver].means_it { Cause.greeting } else if is_held { :held } else { :flailing }
   Reply { from: seat, to: waver, cause }
 }
@@ -77,6 +83,7 @@ type Finger = Int where 1 <= it <= 3
 
 type Move =
   | lift(Finger, Seat, Side)
+  | lower(Finger, Seat, Side)
   | pinch(Finger, Seat)
   | let_go(Finger)
   | hello(Seat)
@@ -89,9 +96,11 @@ fn play(move: Move, edit lot: Lot, edit model: Model) {
   size = model.row.size
   match move {
     :lift(finger, seat, side) =>
-      hold(Hold { finger, seat: seat % size, arm: side }, edit lot, edit model)
+      hold(Hold { finger, seat: seat % size, arm: side }, 500.0, edit lot, edit model)
+    :lower(finger, seat, side) =>
+      hold(Hold { finger, seat: seat % size, arm: side }, 200.0, edit lot, edit model)
     :pinch(finger, seat) =>
-      hold(Hold { finger, seat: seat % size, arm: none }, edit lot, edit model)
+      hold(Hold { finger, seat: seat % size, arm: none }, 168.0, edit lot, edit model)
     :let_go(finger) => {
       lot.release(finger)
       model.holds.retain(held => held.finger != finger)
@@ -127,8 +136,8 @@ fn play(move: Move, edit lot: Lot, edit model: Model) {
   }
 }
 
-fn hold(held: Hold, edit lot: Lot, edit model: Model) {
-  (neck, height) = if held.arm is some(side) { (side.hand, 500.0) } else { (6, 168.0) }
+fn hold(held: Hold, height: F64, edit lot: Lot, edit model: Model) {
+  neck = held.arm?.hand else 6
   lot.grab(held.finger, held.seat, neck, position(held.seat) + Vector { y: -height })
   model.end_rests()
   model.holds.retain(other => other.finger != held.finger)

@@ -86,6 +86,10 @@ pub fn Dancer.is_pinched(self) -> Bool {
   @settings.belt == 100 or @grips.any(grip => grip.tightness == 100)
 }
 
+pub fn Dancer.has_arm_held_up(self) -> Bool {
+  @grips.any(grip => arm_of(grip.neck) is some(side) and @is_up(side))
+}
+
 pub fn Dancer.can_answer(self) -> Bool { @mood == :idle and @settings.fan > 0 }
 
 pub fn Dancer.can_greet(self) -> Bool { not @is_greeting() and @settings.fan > 0 }

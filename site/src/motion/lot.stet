@@ -253,5 +253,5 @@ pub fn Lot.tick(edit self) -> List<Event> {
 }
 
 fn cause_of_wave(dancer: Dancer) -> Cause {
-  if dancer.means_it { :greeting } else if dancer.grips.is_empty() { :flailing } else { :held }
+  if dancer.means_it { :greeting } else if dancer.has_arm_held_up() { :held } else { :flailing }
 }

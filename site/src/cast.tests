@@ -11,7 +11,19 @@ test "a row has from one to seven dancers" {
 
 test "a newcomer wears a color that's free, and a dancer with no name goes by its color" {
   var lineup = Lineup(1)
-  lineup.change(0, (edit member) => member = Member { name: " ", color: :yellow, settings: Settings {} })
+  lineup.change(0, (edit member) => member = Member {
+    name: " ",
+    color: :yellow,
+    settings: Settings {},
+  })
+
   lineup.add()
   expect names(lineup) == "Yellow Gus"
+}
+
+test "a dancer who changes color doesn't get a namesake" {
+  var lineup = Lineup(5)
+  lineup.change(0, (edit member) => member.color = :purple)
+  lineup.add()
+  expect names(lineup) == "Gus Rita Otis Mabel Dot Lou"
 }

@@ -44,6 +44,15 @@ pub fn Lineup.new(count: Int) -> Lineup {
 
 // Brings on the first regular whose color nobody is wearing, unless the row is full.
 pub fn Lineup.add(edit self) {
+  claim @members.size == min(old @members.size + 1, seat_count)
+
+  // A newcomer can't be mistaken for anyone who was already there.
+  claim every seat in old @members.size..@members.size {
+    every member in old @members {
+      member.title() != @members[seat].title() and member.color != @members[seat].color
+    }
+  }
+
   if @members.size == seat_count { return }
   free = regulars.find_where(regular => @members.all(member => member.color != regular.color))
   @members.push(regulars[free else panic("there are as many colors as seats")])

@@ -27,3 +27,18 @@ test "a dancer who changes color doesn't get a namesake" {
   lineup.add()
   expect names(lineup) == "Gus Rita Otis Mabel Dot Lou"
 }
+
+test "whatever the others are called and wear, there's a name and a color left for a newcomer" (
+  others: [(u8, Color); 6],
+) {
+  var lineup = Lineup(6)
+  for seat, (index, color) in others {
+    name = regulars[index % 7].name
+    lineup.change(seat, (edit member) => member = Member { name, color, settings: Settings {} })
+  }
+
+  lineup.add()
+  newcomer = lineup.members[6]
+  expect lineup.members.count(member => member.name == newcomer.name) == 1
+  expect lineup.members.count(member => member.color == newcomer.color) == 1
+}

@@ -42,7 +42,7 @@ pub fn Lineup.new(count: Int) -> Lineup {
   lineup
 }
 
-// Brings on the first regular whose color nobody is wearing, unless the row is full.
+// Brings on the first regular whose name is free, in a color that's free, unless the row is full.
 pub fn Lineup.add(edit self) {
   claim @members.size == min(old @members.size + 1, seat_count)
 
@@ -54,9 +54,20 @@ pub fn Lineup.add(edit self) {
   }
 
   if @members.size == seat_count { return }
-  free = regulars.find_where(regular => @members.all(member => member.color != regular.color))
-  @members.push(regulars[free else panic("there are as many colors as seats")])
+  regular = regulars.first_where(
+    regular => @members.all(member => member.title() != regular.title())
+  ) else panic("there are as many names as seats")
+  color = if @is_worn(regular.color) {
+    Color.all.first_where(color => not @is_worn(color))
+      else panic("there are as many colors as seats")
+  } else {
+    regular.color
+  }
+
+  @members.push(Member { ..regular, color })
 }
+
+fn Lineup.is_worn(self, color: Color) -> Bool { @members.any(member => member.color == color) }
 
 // The last dancer stays, so that there's always someone to play with.
 pub fn Lineup.remove_last(edit self) {

@@ -33,6 +33,18 @@ test "a dancer whose name is left blank goes by its color" {
   expect tab.texts(role(:tab))[0] == "Red"
 }
 
+// Which points across the first dancer's plate have lettering on them. The plate itself is white.
+fn lettering(tab: BrowserTab) -> List<Bool> {
+  wait(300ms)
+  List.filled_by(15, step => color_at(tab, 0, F64(step - 7) * 4.0, 104.0).g < 128)
+}
+
+test "the plate of a dancer with no name isn't blank" {
+  tab = open_lot()
+  rename(tab, "")
+  expect lettering(tab).has(true)
+}
+
 test "starting over can be undone" {
   tab = open_lot()
   tab.click("Add a dancer")

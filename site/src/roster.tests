@@ -45,6 +45,14 @@ test "the plate of a dancer with no name isn't blank" {
   expect lettering(tab).has(true)
 }
 
+test "however a name is typed, the plate reads the same as the tab" {
+  tab = open_lot()
+  rename(tab, each("", " ", "\u{3000}", "      Hank", "Hank      "))
+  as_typed = lettering(tab)
+  rename(tab, tab.texts(role(:tab))[0])
+  expect as_typed == lettering(tab) and as_typed.has(true)
+}
+
 test "starting over can be undone" {
   tab = open_lot()
   tab.click("Add a dancer")

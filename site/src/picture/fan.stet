@@ -65,7 +65,7 @@ pub fn draw_plate(pen: Pen, member: Member, is_chosen: Bool) {
   stroke(pen, member.color.swatch, 3.5)
   letter(
     pen,
-    member.name,
+    member.title(),
     -0.03 * nose,
     plate.y + 1.0,
     19.0,

@@ -103,3 +103,12 @@ test "a phone gets three dancers, and even seven don't push anything off its scr
   expect not tab.overflows_horizontally(css("html"))
   expect not tab.bounding_box(css("h1")).overlaps(tab.bounding_box(css(".toolbar")))
 }
+
+test "on a paused phone, the Resume button doesn't cover the hint" {
+  tab = open_blank_tab()
+  tab.resize(360, 700)
+  tab.set_reduced_motion(true)
+  tab.set_frame_rate(10)
+  tab.visit("/")
+  expect not tab.bounding_box("Resume").overlaps(tab.bounding_box(css(".hint")))
+}

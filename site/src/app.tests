@@ -112,3 +112,17 @@ test "on a paused phone, the Resume button doesn't cover the hint" {
   tab.visit("/")
   expect not tab.bounding_box("Resume").overlaps(tab.bounding_box(css(".hint")))
 }
+
+// The last hint is the longest.
+test "at any width, nothing that floats over the sky covers anything else" {
+  set_time_limit(120s)
+  tab = open_lot()
+  tab.store(:local, "tricks", `["pinch","bend","vent","gale","prank"]`)
+  tab.press("p")
+  for width in [320, 360, 500, 720, 721, 900, 1400] {
+    tab.resize(width, 700)
+    boxes = tab.bounding_boxes(css("h1, .hint, .lot button"))
+    expect boxes.size == 8
+    for index, box in boxes { expect not boxes[..index].any(other => other.overlaps(box)) }
+  }
+}

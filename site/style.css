@@ -65,7 +65,7 @@ h1 {
   width: fit-content;
 }
 
-.resume { position: absolute; top: 4rem; left: 50%; translate: -50% }
+.resume { grid-column: 1 / -1; justify-self: center; pointer-events: auto }
 
 /* The strip of news under it */
 

@@ -28,10 +28,10 @@ view Page() {
         <h1>"The Waving Tube People"</h1>
         <Hint/>
         <Toolbar/>
+        if viewing.is_paused {
+          <button class="primary resume" on.click={viewing.resume()}>"Resume"</button>
+        }
       </header>
-      if viewing.is_paused {
-        <button class="primary resume" on.click={viewing.resume()}>"Resume"</button>
-      }
     </div>
     <Ticker/>
     <Deck/>

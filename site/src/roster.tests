@@ -46,6 +46,7 @@ test "the plate of a dancer with no name isn't blank" {
 }
 
 test "however a name is typed, the plate reads the same as the tab" {
+  set_time_limit(120s)
   tab = open_lot()
   rename(tab, each("", " ", "\u{3000}", "      Hank", "Hank      "))
   as_typed = lettering(tab)

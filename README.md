@@ -19,6 +19,21 @@ It's written in Stet, whose pages are experimental. It has only been tried in Ch
     stet prove --thorough && stet test --thorough --scripts
     stet release        # writes the site to site/dist
 
+## Questions for the owner
+
+- **Should a hello reach the far end of a long row?** It lasts just over two seconds, and takes about
+  half a second a place to notice. So it's often missed from five places away, and all but always
+  from six. Capping the delay would have it answered.
+- **Should a dancer that can't lift its arm still reply?** One that's pinched below the shoulders, or
+  has a very weak fan and every vent open, says hello and is counted. It could stay silent.
+- **Is one kink to a dancer enough?** If it's bent sharply in two places, air gets past one of them.
+- **Should a newcomer answer an arm that the last dancer in its place has answered?** It doesn't.
+- **Should removing a dancer have an Undo?** Its name, color and settings go at once.
+- **Should the keyboard be able to bend a dancer and lift an arm?** It can't, so for someone with no
+  pointer the hints stop at "Drag a dancer's head down".
+- **Should a hint wait for the person to do it?** It's ticked off when its result is seen. So a row
+  that all faces one way soon passes a hello along by itself, and a pinch can happen to kink.
+
 ## The rules that it keeps
 
 The proofs cover the whole row, of any size up to seven. They say what one tick does to it, and what
@@ -47,15 +62,18 @@ a joint needs or a swelling takes, that gusts do come, and how the fabric moves.
 
 **A dancer answers the nearest wave in the direction it faces.** Proved: a dancer replies at a tick
 just when its fan is on, it isn't waving or resting, and the nearest wave ahead of it is old enough
-to notice and hasn't had its answer. It never answers any other. On replying it begins its own wave,
-and its fan blows harder. A wave grows older and a rest runs out, so a reply that's owed does come if
-nothing else changes. Only tested: that the delay is about half a second a place, that the arm does
-go up, and whether the tally calls the reply a mistake.
+to notice and hasn't had its answer. It never answers any other. On replying it tries to wave, and
+its fan blows harder. A wave grows older and a rest runs out, so the reply does come if the arm stays
+up for long enough. Only tested: that the delay is about half a second a place, that a dancer with
+enough air does get its arm up, and whether the tally calls the reply a mistake, and whose.
 
 **Each wave earns at most one reply from each neighbor.** Proved: a wave begins when either hand is
 high enough, and lasts until both are down. For all that time it remembers who has answered it,
 whatever is done to the row, and nobody answers it twice, whichever way they turn. Reading a hand's
 height from the fabric is only tested, and so are the heights that count as up and down.
+
+**A newcomer looks like nobody else.** Proved: a dancer that's added shares no name or color with
+those already there. That there's always one of each to spare is only tested.
 
 **The proofs stop at the row.** That the page keeps one row, ticks it, and passes it the right
 fingers and settings is only tested, in a browser. So are the drawing, the gauge, the tally and the
@@ -77,8 +95,11 @@ the replies at every tick with those of a plain model that has its own numbers.
 - A dancer doesn't answer while its fan is off, while it's waving, or for five seconds afterward.
   Without that rest, two who face each other would never stop. Grabbing a dancer, or starting one
   waving with "Wave hello", ends everyone's rest.
-- A dancer puffs up by racing its own fan. So one that's pinched below the shoulders still says
-  hello, but can't lift its arm.
+- A dancer puffs up by racing its own fan, so its arm goes up only if the air can reach it.
+- A wave is "your doing" only if you're holding up an arm. One that flails under a pinch is flailing.
+- A dancer with no name goes by its color.
+- "Start over" offers an Undo for ten seconds. If that Undo takes away newer changes, from any tab,
+  it offers those back in turn.
 
 ## The code
 

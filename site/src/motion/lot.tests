@@ -77,6 +77,26 @@ test "in a row of seven, each answers each of the others, after about half a sec
   expect 0.45 < seconds_a_place < 0.55
 }
 
+test "a hello from one end of a row of seven is answered from the other, in just under a second" {
+  var lot = Lot()
+  seed = each(0..5)
+  for seat, fan in [60, 0, 0, 0, 0, 0, 70] {
+    lot.add(Settings { fan, facing: if seat == 0 { :right } else { :left } }, seed * 7 + seat)
+  }
+
+  _ = run(edit lot, 3)
+  while not lot.dancers[6].can_answer()
+      or lot.dancers.any(dancer => dancer.is_greeting() or dancer.raised_arm is not none) {
+    _ = lot.tick()
+  }
+
+  lot.greet(0)
+  while lot.dancers[0].raised_arm is none { _ = lot.tick() }
+  for _ in 1..112 { expect replies_in(lot.tick()).all(reply => reply.from != 6) }
+  expect replies_in(lot.tick()) == [Reply { from: 6, to: 0, cause: :greeting }]
+  expect run(edit lot, 4).all(reply => reply.from != 6)
+}
+
 test "each finger drags its own dancer, and only its own" {
   var lot = row([:right, :right, :right])
   for seat in 0..3 {

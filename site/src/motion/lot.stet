@@ -184,8 +184,13 @@ spec fn is_reply_due(before: Lot, after: Lot, seat: Seat, waver: Seat) -> Bool {
     and seat < before.dancers.size
     and before.dancers[seat].settings.fan > 0
     and ticks_busy(before.dancers[seat]) <= 1
-    and ticks_up(after.waves, waver) >= ticks_to_notice * (waver - seat).abs()
+    and ticks_up(after.waves, waver) >= ticks_to_notice * min((waver - seat).abs(), 2)
     and not has_answered(before.waves, seat, waver)
+}
+
+// Nobody misses a hello for being far away: from any seat, it's noticed before it's half over.
+claim every seat: Seat {
+  every waver: Seat { waves.time_to_notice(seat, waver) < greeting_ticks / 2 }
 }
 
 // Every dancer moves before any of them looks, so that they all see the same row.

@@ -54,8 +54,8 @@ test "a second hello is answered, though the neighbor is still out of breath" {
 }
 
 // Those in between have their fans off, so they neither answer nor wave.
-test "in a row of seven, each answers each of the others, after about half a second for each place" {
-  (seat, waver) = (each(0..7), each(0..7))
+test "each of seven answers each other, in half a second from next door and a second from further" {
+  (seat, waver, cause) = (each(0..7), each(0..7), each(Cause.held, :greeting))
   if seat == waver { return }
   var lot = Lot()
   for place in 0..7 {
@@ -64,7 +64,13 @@ test "in a row of seven, each answers each of the others, after about half a sec
   }
 
   _ = run(edit lot, 4)
-  lot.grab(1, waver, Side.left.hand, position(waver) + Vector { y: -500.0 })
+  if cause == :held {
+    lot.grab(1, waver, Side.left.hand, position(waver) + Vector { y: -500.0 })
+  } else {
+    lot.adjust(waver, Settings { fan: 100 })
+    lot.greet(waver)
+  }
+
   while lot.dancers[waver].raised_arm is none { _ = lot.tick() }
   var ticks = 0, replies = List<Reply>()
   while replies.is_empty() and ticks < 4 * ticks_per_second {
@@ -72,9 +78,8 @@ test "in a row of seven, each answers each of the others, after about half a sec
     ticks += 1
   }
 
-  expect replies == [Reply { from: seat, to: waver, cause: :held }]
-  seconds_a_place = F64(ticks) * tick_seconds / F64((seat - waver).abs())
-  expect 0.45 < seconds_a_place < 0.55
+  expect replies == [Reply { from: seat, to: waver, cause }]
+  expect ticks == (if (seat - waver).abs() == 1 { 56 } else { 112 })
 }
 
 test "a hello from one end of a row of seven is answered from the other, in just under a second" {

@@ -60,7 +60,7 @@ fn Model.reply_from(edit self, seat: Int) -> Reply? {
   })
 
   waver = try wavers.min_by(other => (other - seat).abs())
-  has_noticed = (try @row[waver].ticks_up) >= 56 * (waver - seat).abs()
+  has_noticed = (try @row[waver].ticks_up) >= (if (waver - seat).abs() == 1 { 56 } else { 112 })
   if not has_noticed or @row[waver].answered_by.has(seat) { return none }
   @row[waver].answered_by.push(seat)
   @row[seat].busy = model_wave + model_rest

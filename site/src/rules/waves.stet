@@ -16,6 +16,9 @@ claim oldest >= ticks_to_notice * (seat_count - 1)
 pub type Age = Int where 0 <= it <= oldest
 pub type Seat = Int where 0 <= it < seat_count
 
+// How many ticks old a wave has to be before `seat` notices it.
+pub fn time_to_notice(seat: Seat, waver: Seat) -> Int { ticks_to_notice * (waver - seat).abs() }
+
 pub type Wave { pub readonly age: Age, pub readonly answered_by: List<Seat> }
   // Nobody answers the same wave twice.
   claim every later in 0..@answered_by.size {
@@ -70,7 +73,7 @@ spec fn is_nearest(waves: Waves, seat: Seat, facing: Side, other: Seat) -> Bool 
 spec fn is_owed(waves: Waves, seat: Seat, other: Seat) -> Bool {
   waves.by_seat[other] is some(wave)
     and not wave.answered_by.has(seat)
-    and wave.age >= ticks_to_notice * (other - seat).abs()
+    and wave.age >= time_to_notice(seat, other)
 }
 
 fn Waves.nearest(self, seat: Seat, facing: Side) -> Seat? {
@@ -107,7 +110,7 @@ pub fn Waves.answer(edit self, seat: Seat, facing: Side) -> Seat? {
 
   waver = try @nearest(seat, facing)
   edit wave = @by_seat[waver] else return none
-  if wave.age < ticks_to_notice * (waver - seat).abs() or wave.answered_by.has(seat) { return none }
+  if wave.age < time_to_notice(seat, waver) or wave.answered_by.has(seat) { return none }
   wave.answered_by.push(seat)
   waver
 }

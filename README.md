@@ -19,21 +19,6 @@ It's written in Stet, whose pages are experimental. It has only been tried in Ch
     stet prove --thorough && stet test --thorough --scripts
     stet release        # writes the site to site/dist
 
-## Questions for the owner
-
-- **Should a hello reach the far end of a long row?** It lasts just over two seconds, and takes about
-  half a second a place to notice. So it's often missed from five places away, and all but always
-  from six. Capping the delay would have it answered.
-- **Should a dancer that can't lift its arm still reply?** One that's pinched below the shoulders, or
-  has a very weak fan and every vent open, says hello and is counted. It could stay silent.
-- **Is one kink to a dancer enough?** If it's bent sharply in two places, air gets past one of them.
-- **Should a newcomer answer an arm that the last dancer in its place has answered?** It doesn't.
-- **Should removing a dancer have an Undo?** Its name, color and settings go at once.
-- **Should the keyboard be able to bend a dancer and lift an arm?** It can't, so for someone with no
-  pointer the hints stop at "Drag a dancer's head down".
-- **Should a hint wait for the person to do it?** It's ticked off when its result is seen. So a row
-  that all faces one way soon passes a hello along by itself, and a pinch can happen to kink.
-
 ## The rules that it keeps
 
 The proofs cover the whole row, of any size up to seven. They say what one tick does to it, and what
@@ -64,8 +49,9 @@ a joint needs or a swelling takes, that gusts do come, and how the fabric moves.
 just when its fan is on, it isn't waving or resting, and the nearest wave ahead of it is old enough
 to notice and hasn't had its answer. It never answers any other. On replying it tries to wave, and
 its fan blows harder. A wave grows older and a rest runs out, so the reply does come if the arm stays
-up for long enough. Only tested: that the delay is about half a second a place, that a dancer with
-enough air does get its arm up, and whether the tally calls the reply a mistake, and whose.
+up for long enough, which from any place is less than half the length of a hello. Only tested: that
+a dancer with enough air does get its arm up and keep it there, and whether the tally calls the reply
+a mistake, and whose.
 
 **Each wave earns at most one reply from each neighbor.** Proved: a wave begins when either hand is
 high enough, and lasts until both are down. For all that time it remembers who has answered it,
@@ -88,18 +74,25 @@ the replies at every tick with those of a plain model that has its own numbers.
 - A wave begins when either arm is raised. Two arms up together are one wave, which lasts until both
   are down. So a hello from a dancer whose other arm is still up earns no second reply.
 - A reply is a wave too, so a hello can pass down the row.
-- Every other dancer is a neighbor. A wave takes about half a second to notice for each place that
-  it's away. While it lasts it hides those behind it, even once it's been answered.
-- A wave remembers its answers by place. So taking a dancer away and adding one again doesn't earn a
-  second reply to an arm that has stayed up.
+- Every other dancer is a neighbor. A wave takes just under half a second to notice from the next
+  place, and twice that from any other. While it lasts it hides those behind it, even once it's been
+  answered.
+- A wave remembers its answers by place. So a newcomer, or a dancer that Undo brings back, doesn't
+  answer an arm that was answered from that place.
 - A dancer doesn't answer while its fan is off, while it's waving, or for five seconds afterward.
   Without that rest, two who face each other would never stop. Grabbing a dancer, or starting one
   waving with "Wave hello", ends everyone's rest.
-- A dancer puffs up by racing its own fan, so its arm goes up only if the air can reach it.
+- A dancer puffs up by racing its own fan, so its arm goes up only if the air can reach it. One
+  that can't get its arm up still replies, since the struggle is part of the fun.
 - A wave is "your doing" only if you're holding up an arm. One that flails under a pinch is flailing.
 - A dancer with no name goes by its color.
 - "Start over" offers an Undo for ten seconds. If that Undo takes away newer changes, from any tab,
   it offers those back in turn.
+
+## Limits
+
+- The keyboard can't bend a dancer or lift an arm. So for someone with no pointer, the hints stop at
+  "Drag a dancer's head down".
 
 ## The code
 

@@ -53,6 +53,19 @@ test "a second hello is answered, though the neighbor is still out of breath" {
   expect run(edit lot, 2) == [Reply { from: 1, to: 0, cause: :greeting }]
 }
 
+// Waits up to four seconds for `seat` to reply, and returns that and how long the arm had been up.
+// An arm can dip as a fold goes by, and then it's a new wave.
+fn await_reply(edit lot: Lot, seat: Seat, waver: Seat) -> (Reply, Int)? {
+  var ticks_up = -1
+  for _ in 0..4 * ticks_per_second {
+    replies = replies_in(lot.tick())
+    ticks_up = if lot.dancers[waver].raised_arm is none { -1 } else { ticks_up + 1 }
+    if replies.first_where(reply => reply.from == seat) is some(reply) { return (reply, ticks_up) }
+  }
+
+  none
+}
+
 // Those in between have their fans off, so they neither answer nor wave.
 test "each of seven answers each other, in half a second from next door and a second from further" {
   (seat, waver, cause) = (each(0..7), each(0..7), each(Cause.held, :greeting))
@@ -71,20 +84,13 @@ test "each of seven answers each other, in half a second from next door and a se
     lot.greet(waver)
   }
 
-  while lot.dancers[waver].raised_arm is none { _ = lot.tick() }
-  var ticks = 0, replies = List<Reply>()
-  while replies.is_empty() and ticks < 4 * ticks_per_second {
-    replies = replies_in(lot.tick())
-    ticks += 1
-  }
-
-  expect replies == [Reply { from: seat, to: waver, cause }]
-  expect ticks == (if (seat - waver).abs() == 1 { 56 } else { 112 })
+  delay = if (seat - waver).abs() == 1 { 56 } else { 112 }
+  expect await_reply(edit lot, seat, waver) == (Reply { from: seat, to: waver, cause }, delay)
 }
 
 test "a hello from one end of a row of seven is answered from the other, in just under a second" {
   var lot = Lot()
-  seed = each(0..5)
+  seed = each(0..40)
   for seat, fan in [60, 0, 0, 0, 0, 0, 70] {
     lot.add(Settings { fan, facing: if seat == 0 { :right } else { :left } }, seed * 7 + seat)
   }
@@ -96,9 +102,7 @@ test "a hello from one end of a row of seven is answered from the other, in just
   }
 
   lot.greet(0)
-  while lot.dancers[0].raised_arm is none { _ = lot.tick() }
-  for _ in 1..112 { expect replies_in(lot.tick()).all(reply => reply.from != 6) }
-  expect replies_in(lot.tick()) == [Reply { from: 6, to: 0, cause: :greeting }]
+  expect await_reply(edit lot, 6, 0) == (Reply { from: 6, to: 0, cause: :greeting }, 112)
   expect run(edit lot, 4).all(reply => reply.from != 6)
 }
 

@@ -4,20 +4,24 @@ import ./anatomy { Side }
 
 pub const seat_count = 7
 
-// It takes this many ticks to notice a wave for each seat that it's away.
+// It takes this many ticks to notice a wave from the next seat, and twice as many from any other.
 pub const ticks_to_notice = 56
 
 // By this age the whole row has noticed a wave, so it stops counting.
-pub const oldest = ticks_to_notice * seat_count
+pub const oldest = 2 * ticks_to_notice
 
-// A wave gets old enough to be noticed from the far end of the row.
-claim oldest >= ticks_to_notice * (seat_count - 1)
+// A wave gets old enough to be noticed from anywhere in the row.
+claim every seat: Seat {
+  every waver: Seat { time_to_notice(seat, waver) <= oldest }
+}
 
 pub type Age = Int where 0 <= it <= oldest
 pub type Seat = Int where 0 <= it < seat_count
 
 // How many ticks old a wave has to be before `seat` notices it.
-pub fn time_to_notice(seat: Seat, waver: Seat) -> Int { ticks_to_notice * (waver - seat).abs() }
+pub fn time_to_notice(seat: Seat, waver: Seat) -> Int {
+  ticks_to_notice * min((waver - seat).abs(), 2)
+}
 
 pub type Wave { pub readonly age: Age, pub readonly answered_by: List<Seat> }
   // Nobody answers the same wave twice.

@@ -45,10 +45,11 @@ test "an arm that comes down and goes up again is a new wave" {
   expect waves.answer(0, :right) == 1
 }
 
-test "a wave takes longer to notice from further off" {
+test "a wave takes twice as long to notice from anywhere but next door" {
+  seat = each(2..seat_count)
   var waves = waving([0], ticks: 2 * ticks_to_notice - 1)
   expect waves.answer(1, :left) == 0
-  expect waves.answer(2, :left) is none
+  expect waves.answer(seat, :left) is none
   waves.observe(0, true)
-  expect waves.answer(2, :left) == 0
+  expect waves.answer(seat, :left) == 0
 }

@@ -14,6 +14,9 @@ data Watched {
   fan: Percent,
   // Ticks until it has finished waving and resting.
   busy: Int = 0,
+  // Whether a hello is waiting, and how long it has waited since the wave before it finished.
+  is_waiting: Bool = false,
+  ticks_waited: Int = 0,
   // How long it has had an arm up, whether it meant to or a finger has it, and who has answered.
   ticks_up: Int? = none,
   means_it: Bool = false,
@@ -31,6 +34,20 @@ fn Model.end_rests(edit self) {
   for edit watched in @row {
     if watched.busy <= model_rest { watched.busy = 0 }
   }
+}
+
+fn Model.is_waving(self, seat: Int) -> Bool { @row[seat].busy > model_rest }
+
+fn Model.say_hello(edit self, seat: Int) {
+  @end_rests()
+  @row[seat].busy = model_wave + model_rest
+  @row[seat].is_waiting = false
+  @row[seat].ticks_waited = 0
+}
+
+fn Model.press_hello(edit self, seat: Int) {
+  if @row[seat].fan == 0 or @row[seat].is_waiting { return }
+  if @is_waving(seat) { @row[seat].is_waiting = true } else { @say_hello(seat) }
 }
 
 fn Model.watch_arms(edit self, seat: Int, dancer: Dancer) {
@@ -53,7 +70,7 @@ fn Model.watch_arms(edit self, seat: Int, dancer: Dancer) {
 }
 
 fn Model.reply_from(edit self, seat: Int) -> Reply? {
-  if @row[seat].busy > 0 or @row[seat].fan == 0 { return none }
+  if @row[seat].busy > 0 or @row[seat].fan == 0 or @row[seat].is_waiting { return none }
   wavers = List.filled_by(@row.size, other => other).filter(other => {
     is_ahead = if @row[seat].facing == :left { other < seat } else { other > seat }
     is_ahead and @row[other].ticks_up is not none
@@ -76,6 +93,15 @@ fn Model.tick(edit self, dancers: [Dancer]) -> List<Reply> {
     if @reply_from(seat) is some(reply) { replies.push(reply) }
   }
 
+  for seat in 0..@row.size {
+    if not @row[seat].is_waiting or @is_waving(seat) { continue }
+    if @row[seat].ticks_up is none or @row[seat].ticks_waited == 120 {
+      @say_hello(seat)
+    } else {
+      @row[seat].ticks_waited += 1
+    }
+  }
+
   replies
 }
 
@@ -87,6 +113,7 @@ type Move =
   | pinch(Finger, Seat)
   | let_go(Finger)
   | hello(Seat)
+  | hello_twice(Seat)
   | turn(Seat)
   | switch_fan(Seat)
   | add(Side)
@@ -107,11 +134,9 @@ fn play(move: Move, edit lot: Lot, edit model: Model) {
     }
     :hello(seat) => {
       lot.greet(seat % size)
-      if model.row[seat % size].fan > 0 and model.row[seat % size].busy <= model_rest {
-        model.end_rests()
-        model.row[seat % size].busy = model_wave + model_rest
-      }
+      model.press_hello(seat % size)
     }
+    :hello_twice(seat) => for _ in 0..2 { play(:hello(seat), edit lot, edit model) }
     :turn(seat) => {
       edit watched = model.row[seat % size]
       watched.facing = if watched.facing == :left { :right } else { :left }
@@ -119,6 +144,8 @@ fn play(move: Move, edit lot: Lot, edit model: Model) {
     :switch_fan(seat) => {
       edit watched = model.row[seat % size]
       watched.fan = if watched.fan == 0 { 85 } else { 0 }
+      watched.is_waiting = false
+      watched.ticks_waited = 0
     }
     :add(facing) => {
       lot.add(Settings { facing }, size)
@@ -144,7 +171,7 @@ fn hold(held: Hold, height: F64, edit lot: Lot, edit model: Model) {
   model.holds.push(held)
 }
 
-test "whatever three fingers do to a row of seven, its replies are the model's, tick for tick" (
+test "whatever three fingers do to a row of seven, its replies and hellos are the model's, tick for tick" (
   facings: [Side; 7],
   seed: u8,
   moves: [Move; 10],
@@ -170,5 +197,6 @@ fn agree(edit lot: Lot, edit model: Model, seconds: Int) {
   for _ in 0..seconds * ticks_per_second {
     replies = lot.tick().filter_map(event => if event is :replied(reply) { reply } else { none })
     expect replies == model.tick(lot.dancers)
+    for seat, dancer in lot.dancers { expect dancer.is_greeting() == model.is_waving(seat) }
   }
 }

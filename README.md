@@ -46,17 +46,23 @@ it is swollen, and it sinks when a joint below it lacks pressure. Only tested: j
 a joint needs or a swelling takes, that gusts do come, and how the fabric moves.
 
 **A dancer answers the nearest wave in the direction it faces.** Proved: a dancer replies at a tick
-just when its fan is on, it isn't waving or resting, and the nearest wave ahead of it is old enough
-to notice and hasn't had its answer. It never answers any other. On replying it tries to wave, and
-its fan blows harder. A wave grows older and a rest runs out, so the reply does come if the arm stays
-up for long enough, which from any place is less than half the length of a hello. Only tested: that
-a dancer with enough air does get its arm up and keep it there, and whether the tally calls the reply
-a mistake, and whose.
+just when its fan is on, it isn't waving, resting or about to say a waiting hello, and the nearest
+wave ahead of it is old enough to notice and hasn't had its answer. It never answers any other. On
+replying it tries to wave, and its fan blows harder. A wave grows older and a rest runs out, so the
+reply does come if the arm stays up for long enough, which from any place is less than half the
+length of a hello. Only tested: that a dancer with enough air does get its arm up and keep it there,
+and whether the tally calls the reply a mistake, and whose.
 
 **Each wave earns at most one reply from each neighbor.** Proved: a wave begins when either hand is
 high enough, and lasts until both are down. For all that time it remembers who has answered it,
 whatever is done to the row, and nobody answers it twice, whichever way they turn. Reading a hand's
 height from the fabric is only tested, and so are the heights that count as up and down.
+
+**"Wave hello" is never lost on a dancer that's already waving.** Proved: while the fan is on, a
+press either starts a hello or leaves one waiting, and a dancer keeps one at most. That's said once
+the wave has finished, as soon as the arms are down and within a second in any case, and it ends
+everyone's rest. It's dropped only if the fan goes off or the dancer leaves. Only tested: that the
+arms do come down, what the button shows, and that a waiting hello isn't saved.
 
 **A newcomer looks like nobody else.** Proved: a dancer that's added shares no name or color with
 those already there. That there's always one of each to spare is only tested.
@@ -67,7 +73,7 @@ saving. Nothing checks how the sound sounds. No rule above relies on a check at 
 don't say that the code never panics, though generated rough handling tests that.
 
 motion/manners.tests also plays generated moves with three fingers on a row of seven, and compares
-the replies at every tick with those of a plain model that has its own numbers.
+the replies and hellos at every tick with those of a plain model that has its own numbers.
 
 ## Where the brief was silent
 
@@ -82,6 +88,8 @@ the replies at every tick with those of a plain model that has its own numbers.
 - A dancer doesn't answer while its fan is off, while it's waving, or for five seconds afterward.
   Without that rest, two who face each other would never stop. Grabbing a dancer, or starting one
   waving with "Wave hello", ends everyone's rest.
+- A dancer whose hello is waiting answers nobody, even if its rest is ended before it has said it.
+  The button reads "Hello waiting" while that dancer is chosen, and more presses add nothing.
 - A dancer puffs up by racing its own fan, so its arm goes up only if the air can reach it. One
   that can't get its arm up still replies, since the struggle is part of the fun.
 - A wave is "your doing" only if you're holding up an arm. One that flails under a pinch is flailing.

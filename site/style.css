@@ -101,6 +101,7 @@ h1 {
 .knob { display: grid; align-content: end; gap: 0.2rem; min-width: 0 }
 .knob > span { display: flex; gap: 0.5rem; font-size: 0.85rem; font-weight: 600 }
 .knob input { width: 100%; height: 2rem; margin: 0 }
+.hello { min-width: 10.5em }
 .reading { font-weight: 400; font-variant-numeric: tabular-nums }
 
 /* The dialogs and the toasts */

@@ -1,5 +1,5 @@
 import test_tabs { BrowserTab, TestColor, becomes_true, css, open_blank_tab, role, wait }
-import ./helpers { color_at, open_lot }
+import ./helpers { color_at, has_bubble, open_lot }
 
 with test_tabs
 
@@ -76,14 +76,6 @@ test "a dancer's hello is drawn in a bubble over its head" {
   tab.click("Wave hello")
   wait(1s)
   expect has_bubble(tab)
-}
-
-// The air view dims the clouds, so nothing else up there is white.
-fn has_bubble(tab: BrowserTab) -> Bool {
-  any step in 0..6 {
-    color_at(tab, 0, -60.0, -430.0 - F64(step) * 12.0)
-      == TestColor { r: 255, g: 255, b: 255, a: 255 }
-  }
 }
 
 test "random clicks and keys don't break the page" {

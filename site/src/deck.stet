@@ -104,8 +104,17 @@ view Knobs() {
     }
   </Choices>
   <button class="primary hello" disabled={@settings.fan == 0} on.click={stage.greet()}>
-    <Icon name={icons.hand}/>"Wave hello"
+    if stage.is_hello_waiting {
+      <Icon name={icons.hourglass}/>"Hello waiting"
+    } else {
+      <Icon name={icons.hand}/>"Wave hello"
+    }
   </button>
+
+  // The button needn't have the focus, and a screen reader may not say that its name has changed.
+  <p class="sr-only" role="status">
+    if stage.is_hello_waiting { "{roster.chosen.title()} has a hello waiting." }
+  </p>
 }
 
 table fan_reading(fan: Percent) -> Text {

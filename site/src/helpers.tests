@@ -26,3 +26,11 @@ pub fn color_at(tab: BrowserTab, seat: Int, x: F64, y: F64, seats: Int = 5) -> T
 
 // Whether this is Gus's fabric, lit or shaded.
 pub fn is_red(color: TestColor) -> Bool { color.r > 170 and color.r > color.g + 100 }
+
+// Whether Gus is speaking. The air view dims the clouds, so nothing else up there is white then.
+pub fn has_bubble(tab: BrowserTab, seats: Int = 5) -> Bool {
+  any step in 0..6 {
+    color_at(tab, 0, -60.0, -430.0 - F64(step) * 12.0, seats: seats)
+      == TestColor { r: 255, g: 255, b: 255, a: 255 }
+  }
+}

@@ -20,6 +20,7 @@ pub fn toggle() {
 pub fn play(event: Event) {
   match event {
     :replied(reply) => hello(reply.from)
+    :said_waiting_hello(seat) => hello(seat)
     :whipped_straight(seat) => glide(voices[seat] * 0.8, voices[seat] * 0.2, 0.0, 0.12)
   }
 }

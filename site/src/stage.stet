@@ -24,6 +24,8 @@ var row = Lot()
 pub var meters = List<Meter>()
 pub var chatter = Gossip()
 
+pub live is_hello_waiting = @row.dancers.get(roster.chosen_seat)?.waiting_hello is not none
+
 // This trails the number of dancers, so that the camera glides when one comes or goes.
 var seats_in_view = F64(roster.members.size)
 
@@ -44,6 +46,14 @@ pub fn run(canvas: HTMLCanvasElement) {
     advance(seconds * viewing.speed)
     paint(canvas)
   }
+}
+
+// A fan that's off or a dancer who's gone has to drop its hello, even if it's back by the next
+// frame.
+task follow_each_change {
+  restart on roster.members
+
+  follow_roster()
 }
 
 fn follow_roster() {
@@ -73,6 +83,7 @@ fn tick() {
   for event in events {
     sound.play(event)
     if event is :replied(reply) { @chatter.hear(reply, roster.members, @row.seconds) }
+    if event is :said_waiting_hello(seat) { show_hello(seat) }
   }
 
   for seat, dancer in @row.dancers { @meters[seat].watch(dancer) }
@@ -84,12 +95,12 @@ pub fn greet() {
   follow_roster()
   if @row.greet(roster.chosen_seat) {
     sound.hello(roster.chosen_seat)
-    @chatter.say(Remark {
-      seat: roster.chosen_seat,
-      words: "Hello, everybody!",
-      starts_at: @row.seconds,
-    })
+    show_hello(roster.chosen_seat)
   }
+}
+
+fn show_hello(seat: Seat) {
+  @chatter.say(Remark { seat, words: "Hello, everybody!", starts_at: @row.seconds })
 }
 
 pub fn camera(size: Vector) -> Camera { Camera(size, @seats_in_view) }

@@ -15,6 +15,8 @@ pub data Cue {
   chest_angle: F64,
   waving_arm: Side?,
   seconds_waving: F64,
+  // Between a wave and a hello that's waiting, the arms don't fly up.
+  has_hello_waiting: Bool,
 }
 
 pub fn poses(tube: Tube, cue: Cue) -> [Pose; cell_count] {
@@ -79,7 +81,7 @@ fn arm_pose(tube: Tube, side: Side, along: Int, cue: Cue) -> Pose {
     return Pose { angle: angle * side.sign, firmness: fullness * 1.3 }
   }
 
-  from_chest = if cue.waving_arm is not none {
+  from_chest = if cue.waving_arm is not none or cue.has_hello_waiting {
     2.1 + 0.3 * (time * 8.0 - lag).sin()
   } else {
     rise = min(pressure(tube, shoulder), 1.0) * 1.9 * max(wobble(time * 0.7) - 0.15, 0.0)

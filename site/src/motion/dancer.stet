@@ -15,6 +15,9 @@ pub const greeting_ticks = 2 * ticks_per_second + 30
 // each other's answers for ever.
 pub const resting_ticks = 5 * ticks_per_second
 
+// A waiting hello gives the arms this long to come down, once the wave before it has finished.
+pub const lowering_ticks = ticks_per_second
+
 const gusts_per_second = 3.0
 const strongest_gust = 5800
 const squeeze_per_tick = 4
@@ -43,6 +46,8 @@ pub type Dancer {
   pub readonly tube: Tube = Tube(),
   pub readonly body: Body,
   pub readonly mood: Mood = :idle,
+  // If a hello is waiting, this is the most ticks that it still has to wait.
+  pub readonly waiting_hello: Int? = none,
   // A dancer has one wave, however many arms are up.
   pub readonly raised_arm: Side? = none,
   // Whether the raised arm is a real greeting.
@@ -57,6 +62,14 @@ pub type Dancer {
 }
   claim if @mood is :greeting(left) { 1 <= left <= greeting_ticks }
   claim if @mood is :resting(left) { 1 <= left <= resting_ticks }
+  // A waiting hello's time runs out a second after the wave finishes.
+  claim if @waiting_hello is some(wait) {
+    if @mood is :greeting(left) {
+      wait == left + lowering_ticks
+    } else {
+      0 <= wait <= lowering_ticks
+    }
+  }
   // Air and folds move only with time.
   claim every method except [tick] { @tube == old @tube }
 
@@ -80,6 +93,9 @@ pub spec fn ticks_busy(dancer: Dancer) -> Int {
   }
 }
 
+// How long a waiting hello may still wait, once another tick has gone by.
+pub spec fn wait_after_tick(dancer: Dancer) -> Int? { max((try dancer.waiting_hello) - 1, 0) }
+
 pub fn Dancer.is_greeting(self) -> Bool { @mood is :greeting(_) }
 
 pub fn Dancer.is_pinched(self) -> Bool {
@@ -90,17 +106,38 @@ pub fn Dancer.has_arm_held_up(self) -> Bool {
   @grips.any(grip => arm_of(grip.neck) is some(side) and @is_up(side))
 }
 
-pub fn Dancer.can_answer(self) -> Bool { @mood == :idle and @settings.fan > 0 }
+pub fn Dancer.can_answer(self) -> Bool {
+  @mood == :idle and @settings.fan > 0 and @waiting_hello is none
+}
 
-pub fn Dancer.can_greet(self) -> Bool { not @is_greeting() and @settings.fan > 0 }
+pub fn Dancer.can_greet(self) -> Bool {
+  not @is_greeting() and @settings.fan > 0 and @waiting_hello is none
+}
 
 pub fn Dancer.greet(edit self) {
   claim every before: Dancer { has_ticked(before, self) == has_ticked(before, old self) }
 
   @mood = :greeting(greeting_ticks)
+  @waiting_hello = none
+}
+
+// Keeps a hello for when the wave that's under way has finished.
+pub fn Dancer.keep_hello(edit self) {
+  if @mood is :greeting(left) and @settings.fan > 0 { @waiting_hello = left + lowering_ticks }
+}
+
+pub fn Dancer.is_hello_due(self) -> Bool {
+  @waiting_hello is some(wait) and not @is_greeting() and (wait == 0 or @raised_arm is none)
+}
+
+pub fn Dancer.adjust(edit self, settings: Settings) {
+  @settings = settings
+  if settings.fan == 0 { @waiting_hello = none }
 }
 
 pub fn Dancer.perk_up(edit self) {
+  claim every before: Dancer { has_ticked(before, self) == has_ticked(before, old self) }
+
   if @mood is :resting(_) { @mood = :idle }
 }
 
@@ -206,6 +243,7 @@ pub fn Dancer.tick(edit self) {
   claim has_ticked(old self, self)
   claim @settings == old @settings
   claim ticks_busy(self) == max(ticks_busy(old self) - 1, 0)
+  claim @waiting_hello == wait_after_tick(old self)
 
   // No gust is enough to fold a firm tube.
   claim if old @tube.fold is none and (every amount in @tube.air.cells { amount >= firm }) {
@@ -224,6 +262,7 @@ pub fn Dancer.tick(edit self) {
   @raised_arm = @find_raised_arm()
   @means_it = @raised_arm is not none and (@means_it or @is_greeting())
   @mood = mood_after_tick(@mood)
+  if @waiting_hello is some(wait) { @waiting_hello = max(wait - 1, 0) }
 }
 
 fn Dancer.next_gust(edit self) -> Gust? {
@@ -245,6 +284,7 @@ fn Dancer.cue(self) -> Cue {
     } else {
       0.0
     },
+    has_hello_waiting: @waiting_hello is not none,
   }
 }
 

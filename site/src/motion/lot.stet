@@ -4,7 +4,10 @@ import ../rules/anatomy { Neck }
 import ../rules/settings { Settings }
 import ../rules/waves { Seat, Waves, has_answered, oldest, seat_count, ticks_to_notice, ticks_up }
 import ./body { tick_seconds }
-import ./dancer { Dancer, Grip, greeting_ticks, has_ticked, ticks_busy }
+import ./dancer {
+  Dancer, Grip, greeting_ticks, has_ticked, lowering_ticks, resting_ticks, ticks_busy,
+  wait_after_tick,
+}
 import ./vector { Vector }
 
 part proofs/lot
@@ -15,7 +18,7 @@ pub const seat_width = 230.0
 pub type Cause = flailing | held | greeting
 
 pub data Reply { from: Seat, to: Seat, cause: Cause }
-pub type Event = replied(Reply) | whipped_straight(Seat)
+pub type Event = replied(Reply) | said_waiting_hello(Seat) | whipped_straight(Seat)
 
 pub type Lot { pub readonly dancers: List<Dancer>, pub readonly seconds: F64 = 0.0, waves: Waves }
   claim @dancers.size <= seat_count
@@ -54,9 +57,17 @@ pub type Lot { pub readonly dancers: List<Dancer>, pub readonly seconds: F64 = 0
     }
   }
   // Only a hello or a grab cuts a rest short.
-  claim every method except [greet, grab, perk_up, tick] {
+  claim every method except [greet, say_hello, grab, perk_up, tick] {
     every seat in 0..min(@dancers.size, old @dancers.size) {
       @dancers[seat].mood == old @dancers[seat].mood
+    }
+  }
+  // A hello keeps waiting until it's said, or the fan goes off.
+  claim every dancer in @dancers { dancer.waiting_hello is none or dancer.settings.fan > 0 }
+  claim every method except [greet, say_hello, tick] {
+    every seat in 0..min(@dancers.size, old @dancers.size) {
+      @dancers[seat].settings.fan == 0
+        or @dancers[seat].waiting_hello == old @dancers[seat].waiting_hello
     }
   }
   claim every method except [add, remove_last] { @dancers.size == old @dancers.size }
@@ -85,6 +96,8 @@ pub fn Lot.new() -> Lot { Lot { dancers: [], waves: Waves() } }
 pub fn position(seat: Int) -> Vector { Vector { x: F64(seat) * seat_width } }
 
 pub fn Lot.add(edit self, settings: Settings, seed: Int) {
+  claim every seat in old @dancers.size..@dancers.size { @dancers[seat].waiting_hello is none }
+
   if @dancers.size < seat_count { @dancers.push(Dancer(settings, seed)) }
 }
 
@@ -98,13 +111,22 @@ pub fn Lot.adjust(edit self, seat: Seat, settings: Settings) {
     dancer.settings == (if other == seat { settings } else { old @dancers[other].settings })
   }
 
-  @dancers[seat].settings = settings
+  @dancers[seat].adjust(settings)
 }
 
-// Has a dancer say hello unprompted. Returns false if its fan is off, or it's already waving.
+// Has a dancer say hello unprompted. Returns false if its fan is off, or if the hello has to wait.
 pub fn Lot.greet(edit self, seat: Seat) -> ignorable Bool {
+  spec was = old @dancers[seat]
   claim result
-    == (old @dancers[seat].settings.fan > 0 and old @dancers[seat].mood is not :greeting(_))
+    == (was.settings.fan > 0 and was.mood is not :greeting(_) and was.waiting_hello is none)
+
+  // No press is lost while the fan is on, and a press never puts off a hello that's waiting.
+  claim (@dancers[seat].waiting_hello is not none) == (was.settings.fan > 0 and not result)
+  claim every other, dancer in @dancers {
+    (other == seat and was.waiting_hello is none)
+      or dancer.waiting_hello == old @dancers[other].waiting_hello
+  }
+
   claim every other, dancer in @dancers {
     if not result {
       dancer.mood == old @dancers[other].mood
@@ -115,10 +137,18 @@ pub fn Lot.greet(edit self, seat: Seat) -> ignorable Bool {
     }
   }
 
-  if not @dancers[seat].can_greet() { return false }
+  if not @dancers[seat].can_greet() {
+    @dancers[seat].keep_hello()
+    return false
+  }
+
+  @say_hello(seat)
+  true
+}
+
+fn Lot.say_hello(edit self, seat: Seat) {
   @perk_up()
   @dancers[seat].greet()
-  true
 }
 
 // When a person joins in, nobody is too out of breath to answer.
@@ -184,8 +214,26 @@ spec fn is_reply_due(before: Lot, after: Lot, seat: Seat, waver: Seat) -> Bool {
     and seat < before.dancers.size
     and before.dancers[seat].settings.fan > 0
     and ticks_busy(before.dancers[seat]) <= 1
+    and before.dancers[seat].waiting_hello is none
     and ticks_up(after.waves, waver) >= ticks_to_notice * min((waver - seat).abs(), 2)
     and not has_answered(before.waves, seat, waver)
+}
+
+// Whether a hello that was waiting has to be said, in the tick that leads from one row to the
+// other. The wave before it has finished, and either the arms are down or they've had their second.
+spec fn is_hello_due(before: Lot, after: Lot, seat: Int) -> Bool {
+  0 <= seat < min(before.dancers.size, after.dancers.size)
+    and wait_after_tick(before.dancers[seat]) is some(wait)
+    and wait <= lowering_ticks
+    and (wait == 0 or not is_waving(after.dancers, seat))
+}
+
+spec fn has_hello(events: [Event], seat: Int) -> Bool {
+  any event in events { event is :said_waiting_hello(speaker) and speaker == seat }
+}
+
+spec fn has_any_hello(events: [Event]) -> Bool {
+  any event in events { event is :said_waiting_hello(_) }
 }
 
 // Nobody misses a hello for being far away: from any seat, it's noticed before it's half over.
@@ -221,11 +269,20 @@ pub fn Lot.tick(edit self) -> List<Event> {
     }
   }
 
-  // A dancer replies once at most, and then starts to wave. Any other gets on with its wave or its
-  // rest.
+  // A waiting hello is said just when it's due, and until then its time runs down.
   claim every seat in 0..@dancers.size {
-    match replies_from(result, seat) {
-      0 => ticks_busy(@dancers[seat]) == max(ticks_busy(old @dancers[seat]) - 1, 0)
+    has_hello(result, seat) == is_hello_due(old self, self, seat)
+      and @dancers[seat].waiting_hello
+        == (if has_hello(result, seat) { none } else { wait_after_tick(old @dancers[seat]) })
+  }
+
+  // A dancer replies once at most, or says hello, and then starts to wave. Any other gets on with
+  // its wave, or with its rest unless a hello has ended that.
+  claim every seat in 0..@dancers.size {
+    busy = max(ticks_busy(old @dancers[seat]) - 1, 0)
+    match replies_from(result, seat) + (if has_hello(result, seat) { 1 } else { 0 }) {
+      0 => ticks_busy(@dancers[seat])
+        == (if has_any_hello(result) and busy <= resting_ticks { 0 } else { busy })
       1 => @dancers[seat].mood == :greeting(greeting_ticks)
       else => false
     }
@@ -252,6 +309,16 @@ pub fn Lot.tick(edit self) -> List<Event> {
     waver = @waves.answer(seat, @dancers[seat].settings.facing) else continue
     @dancers[seat].greet()
     events.push(:replied(Reply { from: seat, to: waver, cause: cause_of_wave(@dancers[waver]) }))
+  }
+
+  for seat in 0..@dancers.size {
+    invariant looks_the_same(old self, moved, self)
+    invariant have_replied(old self, moved, self, events, @dancers.size)
+    invariant have_said_hello(old self, moved, self, events, seat)
+
+    if not @dancers[seat].is_hello_due() { continue }
+    @say_hello(seat)
+    events.push(:said_waiting_hello(seat))
   }
 
   events

@@ -197,6 +197,48 @@ test "two arms up together are one wave, which lasts until both are down" {
   expect run(edit lot, 2) == [Reply { from: 1, to: 0, cause: :greeting }]
 }
 
+test "a hello that has waited is said once the arm is down, as a new wave" {
+  var lot = Lot()
+  seed = each(0..150)
+  for seat, facing in [Side.right, :left] {
+    lot.add(Settings { fan: 100, facing }, seed * 2 + seat)
+  }
+
+  settle(edit lot)
+  lot.greet(0)
+  early = run(edit lot, 1)
+  for _ in 0..3 { lot.greet(0) }
+  expect early + run(edit lot, 1) == [Reply { from: 1, to: 0, cause: :greeting }]
+  var hellos = 0
+  for tick in 1..=8 * ticks_per_second {
+    if not lot.tick().has(:said_waiting_hello(0)) { continue }
+    expect 30 < tick <= 150 and lot.dancers[0].raised_arm is none
+    hellos += 1
+  }
+
+  expect hellos == 1
+}
+
+test "if an arm is held up, a waiting hello comes after a second, and earns no further reply" (
+  side: Side,
+) {
+  var lot = row([:right, :left], fan: 100), hellos = List<Int>()
+  settle(edit lot)
+  lot.grab(1, 0, side.hand, Vector { x: 30.0 * side.sign, y: -500.0 })
+  expect run(edit lot, 4).count(reply => reply.from == 1) == 1
+  expect lot.greet(0)
+  for tick in 1..=12 * ticks_per_second {
+    events = lot.tick()
+    expect replies_in(events).all(reply => reply.from != 1)
+    if events.has(:said_waiting_hello(0)) { hellos.push(tick) }
+
+    // The last press comes while the hello is waiting for the arm.
+    if tick == 120 or tick == 300 { lot.greet(0) }
+  }
+
+  expect hellos == [270 + 120] and lot.dancers[1].can_answer()
+}
+
 test "left to themselves, dancers mistake flailing for a wave" {
   var lot = row([:right, :left], fan: 60)
   expect run(edit lot, 30).any(reply => reply.cause == :flailing)

@@ -133,6 +133,31 @@ test "a sharp bend either way is a kink, until it's pulled straight" (side: Side
   expect dancer.kink is none
 }
 
+// The joints that are bent so sharply that they'd be a kink by themselves.
+fn sharp_joints(dancer: Dancer) -> List<Neck> {
+  List
+    .filled_by(crown - 1, index => Neck(index + 1))
+    .filter(joint => dancer.body.bend(joint).abs() > 0.62)
+}
+
+test "no air crosses either bend of a dancer who's crumpled in two places" {
+  var crumples = 0
+  for seed in 0..20 {
+    var dancer = Dancer(Settings {}, seed)
+    run(edit dancer, 4)
+    dancer.grips.push(Grip { pointer: 1, neck: crown, at: Vector { y: -112.0 } })
+    run(edit dancer, 2)
+    joints = sharp_joints(dancer)
+    if joints.size < 2 { continue }
+    crumples += 1
+    before = joints.map(joint => air_beyond(dancer, joint))
+    dancer.tick()
+    expect joints.map(joint => air_beyond(dancer, joint)) == before
+  }
+
+  expect crumples > 0
+}
+
 test "pulling an arm down kinks the spine" (side: Side) {
   var dancer = standing()
   expect kinks_where_bent(edit dancer, [(side.hand, Vector { x: 40.0 * side.sign, y: 60.0 })])

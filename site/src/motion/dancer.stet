@@ -185,6 +185,16 @@ pub spec fn is_below_a_hand(joint: Neck, grips: [Grip]) -> Bool {
   }
 }
 
+// Whether a joint is between the fan and a hand, and is bent sharply enough to become or stay a
+// kink. No other joint has a say in it.
+pub spec fn is_buckled(joint: Neck, body: Body, grips: [Grip], was_kink: Bool) -> Bool {
+  opaque
+
+  joint <= crown
+    and is_below_a_hand(joint, grips)
+    and body.bend(joint).abs() > (if was_kink { unkinked_bend } else { kinked_bend })
+}
+
 // No air comes in while the fan is off, and it leaves only through openings.
 pub spec fn is_airtight(before: Dancer, after: Dancer) -> Bool {
   (was, now) = (before.tube.air, after.tube.air)
@@ -290,6 +300,9 @@ fn Dancer.cue(self) -> Cue {
 
 fn Dancer.find_kink(self) -> Neck? {
   claim if result is some(joint) { is_below_a_hand(joint, @grips) }
+  claim every joint: Neck {
+    (result == joint) == is_buckled(joint, @body, @grips, @kink == joint)
+  }
 
   // An arm's number is higher than the head's, but it only pulls on the spine as far as the
   // shoulders.

@@ -105,7 +105,7 @@ test "bending a dancer double traps air between the kink and the hand" {
 }
 
 // Keeps a hand on each of these necks for two seconds, and returns whether the spine ever kinked.
-// At each tick, it looks at the joints between the fan and any of the hands.
+// At each tick, it checks that the kinks are just the sharp bends between the fan and a hand.
 fn kinks_where_bent(edit dancer: Dancer, hands: [(Neck, Vector)]) -> Bool {
   dancer.grips = hands.map(((neck, at)) => Grip { pointer: neck, neck, at })
   joints = List.filled_by(crown, index => index + 1).filter(joint => {
@@ -114,12 +114,13 @@ fn kinks_where_bent(edit dancer: Dancer, hands: [(Neck, Vector)]) -> Bool {
 
   var has_kinked = false
   for _ in 0..2 * ticks_per_second {
+    before = dancer.kink
     dancer.tick()
-    if dancer.kink is some(joint) {
-      expect joints.has(joint) and dancer.body.bend(joint).abs() > 0.4
-      has_kinked = true
-    } else {
-      expect joints.all(joint => dancer.body.bend(joint).abs() <= 0.62)
+    for joint in 1..cell_count {
+      limit = if before == joint { 0.4 } else { 0.62 }
+      is_kink = joints.has(joint) and dancer.body.bend(joint).abs() > limit
+      expect (dancer.kink == joint) == is_kink
+      if is_kink { has_kinked = true }
     }
   }
 

@@ -34,9 +34,10 @@ grille does spill when the fan is too weak, is only tested.
 
 **A full pinch blocks the air completely.** Proved: no air crosses a hand that's fully closed, on the
 spine or on an arm, nor a fully tight belt, a kink or a fold, in either direction. A grab takes hold
-of the place that it's given, and keeps closing until it's let go. A kink is only ever between the
-fan and a hand. Only tested: that a hand closes within a quarter of a second, which bends are sharp
-enough to be kinks, and the air that gets past a partial pinch.
+of the place that it's given, and keeps closing until it's let go. At each tick, the kinks are just
+those joints of the spine that are between the fan and a hand and are bent sharply enough, however
+many there are. Only tested: that a hand closes within a quarter of a second, reading a bend from the
+fabric and how sharp it has to be, and the air that gets past a partial pinch.
 
 **A tube folds where its pressure is low, and the fold travels upward.** Proved: a straight tube
 folds at the lowest joint that lacks the pressure to stand. One that's all but empty never stays
@@ -92,6 +93,7 @@ the replies and hellos at every tick with those of a plain model that has its ow
   The button reads "Hello waiting" while that dancer is chosen, and more presses add nothing.
 - A dancer puffs up by racing its own fan, so its arm goes up only if the air can reach it. One
   that can't get its arm up still replies, since the struggle is part of the fun.
+- Each kink lasts until its own joint is nearly straight, or no hand is beyond it. Arms don't kink.
 - A wave is "your doing" only if you're holding up an arm. One that flails under a pinch is flailing.
 - A dancer with no name goes by its color.
 - "Start over" offers an Undo for ten seconds. If that Undo takes away newer changes, from any tab,

@@ -37,7 +37,7 @@ fn liters(air: Int) -> Int { (air + air_per_liter / 2) / air_per_liter }
 
 fn describe(dancer: Dancer) -> Text {
   if dancer.settings.fan == 0 { return "Asleep" }
-  if dancer.kink is not none { return "Kinked" }
+  if not dancer.kinks.is_empty() { return "Kinked" }
   if dancer.is_pinched() { return "Pinched" }
   if dancer.is_greeting() { return "Waving" }
   if dancer.tube.fold is none { "Standing" } else { "Folded" }

@@ -16,7 +16,7 @@ pub Trick is Json
 pub fn is_performed(trick: Trick, row: Lot, events: [Event]) -> Bool {
   match trick {
     :pinch => row.dancers.any(dancer => dancer.is_pinched())
-    :bend => row.dancers.any(dancer => dancer.kink is not none)
+    :bend => row.dancers.any(dancer => not dancer.kinks.is_empty())
     :vent => row.dancers.any(dancer => not dancer.settings.open_vents.is_empty())
     :gale => row.dancers.any(dancer => dancer.settings.fan == 100)
     :prank => events.any(event => event is :replied(reply) and reply.cause == :held)

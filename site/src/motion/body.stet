@@ -68,14 +68,6 @@ pub fn Body.hand_lift(self, side: Side) -> F64 {
   @tips[shoulder].y - min(@tips[side.hand].y, @root(side.hand).y)
 }
 
-// The joint of the spine that's bent the most, of those between the fan and one of its necks.
-pub fn Body.sharpest_joint(self, before: Neck) -> Neck? {
-  require before <= crown
-
-  joints: List<Neck> = List.filled_by(before - 1, index => index + 1)
-  joints.max_by(joint => @bend(joint).abs())
-}
-
 pub fn Body.tick(edit self, poses: [Pose; cell_count], pulls: [Pull]) {
   @coast(@forces(poses))
   for _ in 0..length_passes {

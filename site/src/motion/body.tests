@@ -36,7 +36,8 @@ test "a hand that's out of reach doesn't tear the fabric" (neck: Neck) {
 
 test "bending a body double bends it most in the middle" {
   body = settled(upright, [Pull { neck: crown, to: Vector { x: 90.0, y: 0.0 } }])
-  expect body.sharpest_joint(crown) is some(joint) and 5 <= joint <= 8
+  joints = List.filled_by(crown - 1, index => Neck(index + 1))
+  expect joints.max_by(joint => body.bend(joint).abs()) is some(joint) and 5 <= joint <= 8
 }
 
 test "a hand's lift is its height above the shoulders, or its wrist's if it droops" (side: Side) {

@@ -11,7 +11,7 @@ pub data Cue {
   seconds: F64,
   // The way that a fold topples.
   lean: Side,
-  kink: Neck?,
+  kinks: List<Neck>,
   chest_angle: F64,
   waving_arm: Side?,
   seconds_waving: F64,
@@ -64,7 +64,7 @@ fn spine_pose(tube: Tube, cell: Cell, cue: Cue) -> Pose {
   Pose {
     angle: (ripple + sway) * looseness * poise + tilt,
     firmness: firmness(tube, cell),
-    is_hinge: cue.kink == cell,
+    is_hinge: cue.kinks.any(kink => kink == cell),
   }
 }
 

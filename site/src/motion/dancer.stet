@@ -53,7 +53,7 @@ pub type Dancer {
   // Whether the raised arm is a real greeting.
   pub readonly means_it: Bool = false,
   // Where a hand has bent the spine until it buckled.
-  pub readonly kink: Neck? = none,
+  pub readonly kinks: List<Neck> = [],
   // Each dancer's clock starts somewhere different, so that no two move in step.
   pub readonly seconds: F64,
   pub readonly fan_turns: F64 = 0.0,
@@ -145,16 +145,16 @@ pub fn Dancer.perk_up(edit self) {
 pub fn Dancer.conditions(self) -> Conditions {
   claim result.settings == @settings and result.is_puffing == (@mood is :greeting(_))
 
-  // The pinches are the hands and the kink, wherever on the body they are, and nothing else.
+  // The pinches are the hands and the kinks, wherever on the body they are, and nothing else.
   claim every pinch: Pinch {
     result.pinches.has(pinch)
       == ((any grip in @grips {
         grip.neck == pinch.neck and grip.tightness == pinch.tightness
-      }) or (@kink == pinch.neck and pinch.tightness == 100))
+      }) or (@kinks.has(pinch.neck) and pinch.tightness == 100))
   }
 
   var pinches = @grips.map(grip => Pinch { neck: grip.neck, tightness: grip.tightness })
-  if @kink is some(neck) { pinches.push(Pinch { neck, tightness: 100 }) }
+  for neck in @kinks { pinches.push(Pinch { neck, tightness: 100 }) }
   Conditions { settings: @settings, pinches, is_puffing: @is_greeting() }
 }
 
@@ -171,7 +171,7 @@ pub spec fn hands_squeeze(before: Dancer, after: Dancer) -> Bool {
 pub spec fn pinches_block(before: Dancer, after: Dancer) -> Bool {
   every neck in 1..cell_count {
     is_shut = (any grip in after.grips { grip.neck == neck and grip.tightness == 100 })
-      or before.kink == neck
+      or before.kinks.has(neck)
       or (neck == waist and before.settings.belt == 100)
       or before.tube.fold == neck
     not is_shut or past(after.tube.air, neck) == past(before.tube.air, neck)
@@ -241,7 +241,10 @@ pub spec fn has_ticked(before: Dancer, after: Dancer) -> Bool {
   after.settings == before.settings
     and hands_squeeze(before, after)
     and pinches_block(before, after)
-    and (if after.kink is some(joint) { is_below_a_hand(joint, after.grips) } else { true })
+    and (every joint in after.kinks { is_below_a_hand(joint, after.grips) })
+    and (every joint: Neck {
+      after.kinks.has(joint) == is_buckled(joint, after.body, after.grips, before.kinks.has(joint))
+    })
     and is_airtight(before, after)
     and air_flows(before, after)
     and fold.is_fair_move(before.tube.fold, after.tube.fold, after.tube.air.cells)
@@ -264,11 +267,23 @@ pub fn Dancer.tick(edit self) {
   @fan_turns += F64(@settings.fan) * (if @is_greeting() { 0.0005 } else { 0.0003 })
   for edit grip in @grips { grip.tightness = min(grip.tightness + squeeze_per_tick, 100) }
   gust = @next_gust()
-  @tube.tick(Conditions { ..@conditions(), gust })
+  conditions = Conditions { ..@conditions(), gust }
+  prove every neck in @kinks { conditions.pinches.has(Pinch { neck, tightness: 100 }) }
+  prove every grip in @grips {
+    conditions.pinches.has(Pinch { neck: grip.neck, tightness: grip.tightness })
+  }
+
+  @tube.tick(conditions)
+  prove every neck in @kinks { past(@tube.air, neck) == past(old @tube.air, neck) }
+  prove every grip in @grips {
+    grip.tightness < 100 or past(@tube.air, grip.neck) == past(old @tube.air, grip.neck)
+  }
+
+  prove pinches_block(old self, self)
   if @tube.fold is none { @lean = pick_side(edit @rng) }
   pulls = @grips.map(grip => Pull { neck: grip.neck, to: grip.at })
   @body.tick(dance.poses(@tube, @cue()), pulls)
-  @kink = @find_kink()
+  @kinks = @find_kinks()
   @raised_arm = @find_raised_arm()
   @means_it = @raised_arm is not none and (@means_it or @is_greeting())
   @mood = mood_after_tick(@mood)
@@ -286,7 +301,7 @@ fn Dancer.cue(self) -> Cue {
   Cue {
     seconds: @seconds,
     lean: @lean,
-    kink: @kink,
+    kinks: @kinks,
     chest_angle: @body.angle(shoulder),
     waving_arm: if @is_greeting() { @settings.facing } else { none },
     seconds_waving: if @mood is :greeting(left) {
@@ -298,21 +313,27 @@ fn Dancer.cue(self) -> Cue {
   }
 }
 
-fn Dancer.find_kink(self) -> Neck? {
-  claim if result is some(joint) { is_below_a_hand(joint, @grips) }
+fn Dancer.find_kinks(self) -> List<Neck> {
+  claim every joint in result { is_below_a_hand(joint, @grips) }
   claim every joint: Neck {
-    (result == joint) == is_buckled(joint, @body, @grips, @kink == joint)
+    result.has(joint) == is_buckled(joint, @body, @grips, @kinks.has(joint))
   }
 
   // An arm's number is higher than the head's, but it only pulls on the spine as far as the
   // shoulders.
-  furthest = try @grips.map(grip => if grip.neck > crown { shoulder + 1 } else { grip.neck }).max()
-  if @kink is some(joint) and joint < furthest and @body.bend(joint).abs() > unkinked_bend {
-    return joint
+  furthest = @grips.map(grip => if grip.neck > crown { shoulder + 1 } else { grip.neck }).max()
+    else return []
+  var kinks = List<Neck>()
+  for joint in 1..furthest {
+    invariant every other: Neck {
+      kinks.has(other) == (other < joint and is_buckled(other, @body, @grips, @kinks.has(other)))
+    }
+
+    needed = if @kinks.has(Neck(joint)) { unkinked_bend } else { kinked_bend }
+    if @body.bend(joint).abs() > needed { kinks.push(joint) }
   }
 
-  sharpest = try @body.sharpest_joint(furthest)
-  if @body.bend(sharpest).abs() > kinked_bend { sharpest } else { none }
+  kinks
 }
 
 // If both arms are up, this is the higher one.

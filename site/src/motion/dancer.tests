@@ -99,7 +99,7 @@ test "bending a dancer double traps air between the kink and the hand" {
   var dancer = standing()
   dancer.grips.push(Grip { pointer: 1, neck: crown, at: Vector { x: 90.0, y: -20.0 } })
   run(edit dancer, 2)
-  joint = dancer.kink else panic("there's no kink")
+  joint = dancer.kinks.first() else panic("there's no kink")
   expect dancer.tube.neck_widths(dancer.conditions())[joint] == 0
   expect dancer.tube.air.cells[joint - 1] > 2 * dancer.tube.air.cells[joint]
 }
@@ -114,12 +114,12 @@ fn kinks_where_bent(edit dancer: Dancer, hands: [(Neck, Vector)]) -> Bool {
 
   var has_kinked = false
   for _ in 0..2 * ticks_per_second {
-    before = dancer.kink
+    before = dancer.kinks
     dancer.tick()
     for joint in 1..cell_count {
-      limit = if before == joint { 0.4 } else { 0.62 }
+      limit = if before.has(joint) { 0.4 } else { 0.62 }
       is_kink = joints.has(joint) and dancer.body.bend(joint).abs() > limit
-      expect (dancer.kink == joint) == is_kink
+      expect dancer.kinks.has(joint) == is_kink
       if is_kink { has_kinked = true }
     }
   }
@@ -131,7 +131,7 @@ test "a sharp bend either way is a kink, until it's pulled straight" (side: Side
   var dancer = standing()
   expect kinks_where_bent(edit dancer, [(crown, Vector { x: 90.0 * side.sign, y: -20.0 })])
   _ = kinks_where_bent(edit dancer, [(crown, Vector { y: -500.0 })])
-  expect dancer.kink is none
+  expect dancer.kinks.is_empty()
 }
 
 // The joints that are bent so sharply that they'd be a kink by themselves.
@@ -157,6 +157,24 @@ test "no air crosses either bend of a dancer who's crumpled in two places" {
   }
 
   expect crumples > 0
+}
+
+// Each hand makes an arch in the fabric below it. There's no opening so far down.
+test "two kinks trap the air between them, and each ends by itself or when it's let go" {
+  var dancer = standing()
+  lower_hand = (Neck(5), Vector { x: 60.0, y: -30.0 })
+  expect kinks_where_bent(edit dancer, [lower_hand, (9, Vector { x: 110.0, y: -30.0 })])
+  [low, .., high] = copy dancer.kinks else panic("there aren't two kinks")
+  expect low < 5 < high
+  trapped = dancer.tube.air.cells[low..high].sum()
+  run(edit dancer, 1)
+  expect trapped > 0 and dancer.tube.air.cells[low..high].sum() == trapped
+
+  _ = kinks_where_bent(edit dancer, [lower_hand, (9, Vector { x: 180.0 })])
+  expect dancer.kinks.has(low) and not dancer.kinks.has(high)
+  dancer.grips.clear()
+  dancer.tick()
+  expect dancer.kinks.is_empty()
 }
 
 test "pulling an arm down kinks the spine" (side: Side) {
@@ -186,7 +204,7 @@ test "a dancer who's held still doesn't kink" {
   run(edit dancer, 3)
   dancer.grips.push(Grip { pointer: 1, neck: 7, at: Vector { y: -196.0 } })
   run(edit dancer, 3)
-  expect dancer.kink is none and dancer.tube.fold == 8
+  expect dancer.kinks.is_empty() and dancer.tube.fold == 8
 }
 
 test "a standing dancer's arm is up before the next along would notice the first wave" {

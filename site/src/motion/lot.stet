@@ -40,7 +40,7 @@ pub type Lot { pub readonly dancers: List<Dancer>, pub readonly seconds: F64 = 0
   claim every method except [tick] {
     every seat in 0..min(@dancers.size, old @dancers.size) {
       @dancers[seat].tube == old @dancers[seat].tube
-        and @dancers[seat].kink == old @dancers[seat].kink
+        and @dancers[seat].kinks == old @dancers[seat].kinks
         and @dancers[seat].raised_arm == old @dancers[seat].raised_arm
         and @waves.by_seat[seat] == old @waves.by_seat[seat]
     }

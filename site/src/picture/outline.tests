@@ -1,3 +1,4 @@
+import ../motion/dancer { Grip }
 import ../rules/anatomy { crown, waist }
 import ../rules/settings { Settings }
 
@@ -24,4 +25,16 @@ test "a tight belt is drawn as a waist, swollen below and flat above" {
   expect width_at(ribs, waist - 2) > spine_radius * 1.2
   expect width_at(ribs, waist) < spine_radius * 0.25
   expect width_at(ribs, waist + 4) < spine_radius * 0.6
+}
+
+test "every kink is drawn pinched in" {
+  var dancer = after_a_while(Settings { fan: 100 })
+  for (neck, x) in [(7, 60.0), (crown, 130.0)] {
+    dancer.grips.push(Grip { pointer: neck, neck, at: Vector { x, y: -40.0 } })
+  }
+
+  for _ in 0..240 { dancer.tick() }
+  ribs = spine(dancer)
+  expect dancer.kinks.size >= 2
+  expect dancer.kinks.all(joint => width_at(ribs, joint) < spine_radius * 0.35)
 }

@@ -74,6 +74,26 @@ fn press_newest_undo(tab: BrowserTab) {
   tab.press("enter")
 }
 
+test "a dancer who's removed is named in a notice, and Undo brings her back as she was" {
+  set_time_limit(120s)
+  tab = open_lot()
+  tab.click(role(:tab, "Dot"))
+  rename(tab, "Zed")
+  tab.type("Fan", "90")
+  tab.click("Knee")
+  tab.click("Remove the last dancer")
+  expect tab.texts(role(:tab)) == first_names[..4] and tab.is_visible("Zed has left the row.")
+  tab.click("Undo")
+  expect tab.is_visible("Your row is back.") and tab.count("Undo") == 0
+  if each(false, true) { tab.reload() }
+  expect tab.texts(role(:tab)) == ["Gus", "Rita", "Otis", "Mabel", "Zed"]
+  tab.click(role(:tab, "Zed"))
+  expect tab.texts(css(".reading")) == ["90%", "Off"]
+  expect tab.texts(css(".knob [aria-pressed=true]")) == ["Knee", "Left"]
+  tab.click("Name and color")
+  expect tab.attribute("Pink", "aria-pressed") == "true"
+}
+
 test "starting over twice is undone by one Undo" {
   tab = open_lot()
   rename(tab, "Wanda")

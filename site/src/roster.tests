@@ -164,13 +164,38 @@ test "whatever is started over or undone, every name that was given can still be
     }
   }
 
+  expect lost_names(tab, given) == []
+}
+
+// The names that no Undo brings back.
+fn lost_names(tab: BrowserTab, given: [Text]) -> List<Text> {
   var seen = saved_text(tab)
   for _ in 0..tab.count("Undo") {
     press_oldest_undo(tab)
     seen.add(saved_text(tab))
   }
 
-  expect given.filter(name => not seen.contains(name)) == []
+  given.filter(name => not seen.contains(name))
+}
+
+// This finds the buttons on the page, so it covers any that's added later.
+test "no button beside the tabs loses a name, even one that this tab hasn't heard of" {
+  set_time_limit(3m)
+  tab = open_lot()
+  tab.press("f")
+  button = css(".lineup > button:nth-of-type({each(1..=tab.count(css(".lineup > button")))})")
+  var given = List<Text>()
+  for regular in ["Dot", "Mabel", "Gus"] {
+    if not saved_text(tab).contains(regular) { continue }
+    name = "Guest {given.size}"
+    tab.store(:local, "lineup", saved_text(tab).replace(regular, name), is_heard: false)
+    given.push(name)
+    if not tab.is_disabled(button) { tab.press_in(button, "enter") }
+    if tab.is_visible(role(:dialog)) { tab.press("escape") }
+  }
+
+  if each(false, true) and tab.count("Undo") > 0 { press_newest_undo(tab) }
+  expect lost_names(tab, given) == []
 }
 
 test "a saved row that makes no sense is replaced by the first one" {

@@ -96,8 +96,10 @@ the replies and hellos at every tick with those of a plain model that has its ow
 - Each kink lasts until its own joint is nearly straight, or no hand is beyond it. Arms don't kink.
 - A wave is "your doing" only if you're holding up an arm. One that flails under a pinch is flailing.
 - A dancer with no name goes by its color.
-- "Start over" offers an Undo for ten seconds. If that Undo takes away newer changes, from any tab,
-  it offers those back in turn.
+- "Start over" and removing a dancer each offer an Undo for ten seconds, which brings back the whole
+  row as it was. If that takes away newer changes, from any tab, it offers those back in turn.
+- "Start over" and Undo change the dancers where they stand. So in a place that remains, a wave goes
+  on, and a waiting hello still comes.
 
 ## Limits
 

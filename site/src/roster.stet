@@ -5,6 +5,7 @@ import ./cast { Lineup, Member }
 import ./rules/waves { Seat }
 
 const narrow_window = 700
+const row_is_back = "Your row is back."
 
 var first_lineup = Lineup(if Window.size().0 < narrow_window { 3 } else { 5 })
 live saved = storage.slot("lineup", @first_lineup)
@@ -28,18 +29,33 @@ pub fn add() {
   choose(@members.size - 1)
 }
 
-pub fn remove_last() { @saved.change(lineup => lineup.remove_last()) }
+pub action remove_last() {
+  overlap if running
+
+  (before, after) = @saved.change(lineup => {
+    before = copy lineup
+    lineup.remove_last()
+    (before, lineup)
+  })
+
+  // Another tab may already have cut the row down to one.
+  gone = before.members.get(after.members.size) else return
+  if await toasts.show_with_button("{gone.title()} has left the row.", "Undo") {
+    replace_row(before, row_is_back, expected: after)
+  }
+}
 
 pub fn start_over() { replace_row(@first_lineup, "The row is back as it began.") }
 
 // Any row that a person made is offered back when it goes, even if it's an Undo that takes it away.
-action replace_row(next: Lineup, notice: Text) {
+// An Undo that finds the `expected` row takes nothing away.
+action replace_row(next: Lineup, notice: Text, expected: Lineup? = none) {
   overlap if running
 
   gone = @saved.change(lineup => replace(edit lineup, next))
-  if gone == next or gone == @first_lineup {
+  if gone == next or gone == expected or gone == @first_lineup {
     toasts.show(notice)
   } else if await toasts.show_with_button(notice, "Undo") {
-    replace_row(gone, "Your row is back.")
+    replace_row(gone, row_is_back)
   }
 }

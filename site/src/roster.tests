@@ -94,6 +94,27 @@ test "a dancer who's removed is named in a notice, and Undo brings her back as s
   expect tab.attribute("Pink", "aria-pressed") == "true"
 }
 
+test "removals from the first row can be undone one by one" {
+  tab = open_lot()
+  for _ in 0..2 { tab.click("Remove the last dancer") }
+  expect tab.is_visible("Dot has left the row.") and tab.is_visible("Mabel has left the row.")
+  for size in [4, 5] {
+    press_newest_undo(tab)
+    expect tab.texts(role(:tab)) == first_names[..size] and tab.count("Undo") == 5 - size
+  }
+}
+
+test "undoing a removal offers back any newer work that it takes away" {
+  set_time_limit(120s)
+  tab = open_lot()
+  tab.click("Remove the last dancer")
+  rename(tab, "Hank")
+  tab.click("Undo")
+  expect tab.texts(role(:tab)) == first_names
+  tab.click("Undo")
+  expect tab.texts(role(:tab)) == ["Hank", "Rita", "Otis", "Mabel"]
+}
+
 test "starting over twice is undone by one Undo" {
   tab = open_lot()
   rename(tab, "Wanda")

@@ -1,3 +1,4 @@
+import ./cast { regulars }
 import ./motion/vector { Vector }
 import ./rules/anatomy { Side, crown }
 import ./rules/settings { Settings }
@@ -58,4 +59,20 @@ test "a hello from the front reaches the end of the line" (facing: Side) {
   var row = standing([facing, facing, facing, facing])
   row.greet(if facing == :left { 0 } else { 3 })
   expect spotted(edit row, 4) == [:relay]
+}
+
+test "a row that faces one way doesn't do the relay by itself, and does when it's asked" {
+  var row = Lot()
+  seed = each(0..3)
+  for seat, member in regulars[..5] {
+    row.add(Settings { ..member.settings, facing: :left }, seed * 5 + seat)
+  }
+
+  expect spotted(edit row, 120).is_empty()
+  while row.dancers.any(dancer => dancer.is_greeting() or dancer.raised_arm is not none) {
+    _ = row.tick()
+  }
+
+  row.greet(0)
+  expect spotted(edit row, 5) == [:relay]
 }

@@ -76,3 +76,53 @@ test "a row that faces one way doesn't do the relay by itself, and does when it'
   row.greet(0)
   expect spotted(edit row, 5) == [:relay]
 }
+
+// A greeting that the person asked for, or that answers an earlier one or a stray arm.
+type Prompt = asked | answers(index: Int) | stray_arm
+data Greeting { seat: Int, prompt: Prompt }
+
+// The seat that the person asked, found by going back through the log a reply at a time.
+fn first_asked(log: [Greeting], index: Int) -> Int? {
+  match log[index].prompt {
+    :asked => log[index].seat
+    :answers(earlier) => first_asked(log, earlier)
+    :stray_arm => none
+  }
+}
+
+test "whoever is asked and when, the relay is just a reply at the back that leads to the front's hello" (
+  facing: Side,
+  seed: u8,
+  presses: [(u8, u8); 4],
+) {
+  set_time_limit(120s)
+  size = 2 + Int(seed) % 4
+  (front, back) = if facing == :left { (0, size - 1) } else { (size - 1, 0) }
+  var row = Lot(), log = List<Greeting>()
+  for seat in 0..size { row.add(Settings { facing }, seed + seat * 256) }
+  for (who, pause) in presses {
+    seat = Int(who) % size
+    if row.greet(seat) { log.push(Greeting { seat, prompt: :asked }) }
+    for _ in 0..60 + 4 * Int(pause) {
+      events = row.tick()
+      var is_relay = false
+      for event in events {
+        if event is :said_waiting_hello(speaker) {
+          log.push(Greeting { seat: speaker, prompt: :asked })
+        } else if event is :replied(reply) {
+          earlier = log.find_last_where(greeting => greeting.seat == reply.to)
+          prompt: Prompt = if reply.cause == :greeting and earlier is some(index) {
+            :answers(index)
+          } else {
+            :stray_arm
+          }
+
+          log.push(Greeting { seat: reply.from, prompt })
+          if reply.from == back and first_asked(log, log.size - 1) == front { is_relay = true }
+        }
+      }
+
+      expect is_performed(:relay, row, events) == is_relay
+    }
+  }
+}

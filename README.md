@@ -69,8 +69,8 @@ arms do come down, what the button shows, and that a waiting hello isn't saved.
 those already there. That there's always one of each to spare is only tested.
 
 **The proofs stop at the row.** That the page keeps one row, ticks it, and passes it the right
-fingers and settings is only tested, in a browser. So are the drawing, the gauge, the tally and the
-saving. Nothing checks how the sound sounds. No rule above relies on a check at run time. The proofs
+fingers and settings is only tested, in a browser. So are the drawing, the gauge, the tally, the
+hints, Undo and the saving. Nothing checks how the sound sounds. No rule above relies on a check at run time. The proofs
 don't say that the code never panics, though generated rough handling tests that.
 
 motion/manners.tests also plays generated moves with three fingers on a row of seven, and compares
@@ -95,6 +95,8 @@ the replies and hellos at every tick with those of a plain model that has its ow
   that can't get its arm up still replies, since the struggle is part of the fun.
 - Each kink lasts until its own joint is nearly straight, or no hand is beyond it. Arms don't kink.
 - A wave is "your doing" only if you're holding up an arm. One that flails under a pinch is flailing.
+- A hint is ticked off when its result is seen, except the last. That takes a reply at the back of a
+  row that all faces one way, which leads, reply by reply, to a hello that you asked of the front.
 - A dancer with no name goes by its color.
 - "Start over" and removing a dancer each offer an Undo for ten seconds, which brings back the whole
   row as it was. If that takes away newer changes, from any tab, it offers those back in turn.
@@ -105,6 +107,8 @@ the replies and hellos at every tick with those of a plain model that has its ow
 
 - The keyboard can't bend a dancer or lift an arm. So for someone with no pointer, the hints stop at
   "Drag a dancer's head down".
+- A hello stops short of the back if someone on the way is already waving, or answers a flail first.
+  So the last hint can take a few tries.
 
 ## The code
 

@@ -1,4 +1,4 @@
-import test_tabs { css, wait }
+import test_tabs { becomes_true, css, wait }
 import ./helpers { open_lot }
 
 with test_tabs
@@ -26,4 +26,23 @@ test "the hint goes when the last trick is done" {
   tab.type("Fan", "100")
   wait(5s)
   expect tab.count(css(".hint")) == 0
+}
+
+test "the last hint waits for the person to wave from the front" {
+  set_time_limit(3m)
+  tab = open_lot()
+  tab.store(:local, "tricks", `["pinch","bend","vent","gale","prank"]`)
+  for _ in 0..5 {
+    tab.click("Left")
+    tab.press("n")
+  }
+
+  wait(20s)
+  expect tab.texts(css(".hint")) == ["6/6 Turn everyone one way, then wave from the front."]
+
+  // A hello stops short if someone down the row is busy with a flail, so it can take a few tries.
+  expect any _ in 0..5 {
+    tab.press("w")
+    becomes_true(5s, () => tab.has_text(css(".hint"), "The hello reached the end of the line."))
+  }
 }

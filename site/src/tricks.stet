@@ -26,8 +26,9 @@ pub fn is_performed(trick: Trick, row: Lot, events: [Event]) -> Bool {
 
 fn ends_relay(row: Lot, reply: Reply) -> Bool {
   facing = row.dancers[reply.from].settings.facing
-  back_of_line = if facing == :left { row.dancers.size - 1 } else { 0 }
-  reply.cause == :greeting
-    and reply.from == back_of_line
+  last = row.dancers.size - 1
+  (front, back) = if facing == :left { (0, last) } else { (last, 0) }
+  reply.from == back
+    and row.dancers[back].asked_seat == front
     and row.dancers.all(dancer => dancer.settings.facing == facing)
 }

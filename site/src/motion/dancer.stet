@@ -5,6 +5,7 @@ import ../rules/anatomy { Neck, Side, arm_of, cell_count, crown, shoulder, waist
 import ../rules/fold { Gust }
 import ../rules/settings { Settings }
 import ../rules/tube { Conditions, Pinch, Tube, is_opening, push_of_fan }
+import ../rules/waves { Seat }
 import ./body { Body, Pull, tick_seconds, ticks_per_second }
 import ./dance { Cue }
 import ./vector { Vector }
@@ -52,6 +53,9 @@ pub type Dancer {
   pub readonly raised_arm: Side? = none,
   // Whether the raised arm is a real greeting.
   pub readonly means_it: Bool = false,
+  // If its latest greeting leads, reply by reply, to a hello that the person asked for, this is the
+  // seat that they asked.
+  pub readonly asked_seat: Seat? = none,
   // Where a hand has bent the spine until it buckled.
   pub readonly kinks: List<Neck> = [],
   // Each dancer's clock starts somewhere different, so that no two move in step.
@@ -114,11 +118,12 @@ pub fn Dancer.can_greet(self) -> Bool {
   not @is_greeting() and @settings.fan > 0 and @waiting_hello is none
 }
 
-pub fn Dancer.greet(edit self) {
+pub fn Dancer.greet(edit self, asked_seat: Seat? = none) {
   claim every before: Dancer { has_ticked(before, self) == has_ticked(before, old self) }
 
   @mood = :greeting(greeting_ticks)
   @waiting_hello = none
+  @asked_seat = asked_seat
 }
 
 // Keeps a hello for when the wave that's under way has finished.

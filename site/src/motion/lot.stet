@@ -148,7 +148,7 @@ pub fn Lot.greet(edit self, seat: Seat) -> ignorable Bool {
 
 fn Lot.say_hello(edit self, seat: Seat) {
   @perk_up()
-  @dancers[seat].greet()
+  @dancers[seat].greet(asked_seat: seat)
 }
 
 // When a person joins in, nobody is too out of breath to answer.
@@ -307,8 +307,10 @@ pub fn Lot.tick(edit self) -> List<Event> {
 
     if not @dancers[seat].can_answer() { continue }
     waver = @waves.answer(seat, @dancers[seat].settings.facing) else continue
-    @dancers[seat].greet()
-    events.push(:replied(Reply { from: seat, to: waver, cause: cause_of_wave(@dancers[waver]) }))
+    cause = cause_of_wave(@dancers[waver])
+    asked_seat = if cause == :greeting { @dancers[waver].asked_seat } else { none }
+    @dancers[seat].greet(asked_seat: asked_seat)
+    events.push(:replied(Reply { from: seat, to: waver, cause }))
   }
 
   for seat in 0..@dancers.size {

@@ -34,3 +34,13 @@ pub fn has_bubble(tab: BrowserTab, seats: Int = 5) -> Bool {
       == TestColor { r: 255, g: 255, b: 255, a: 255 }
   }
 }
+
+// A phone, on which dancers have been added until there are seven.
+pub fn open_full_phone() -> BrowserTab {
+  tab = open_blank_tab()
+  tab.resize(390, 800)
+  tab.set_frame_rate(10)
+  tab.visit("/")
+  for _ in 0..4 { tab.click("Add a dancer") }
+  tab
+}

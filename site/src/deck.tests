@@ -1,5 +1,5 @@
 import test_tabs { BrowserTab, css, role, wait }
-import ./helpers { color_at, is_red, open_full_phone, open_lot }
+import ./helpers { color_at, is_red, open_full_phone, open_lot, pixel }
 
 with test_tabs
 
@@ -76,4 +76,64 @@ test "on a phone, a newcomer's tab comes into view, and so does the next dancer'
   expect tab_in_view(tab) == "Vern"
   tab.press("n")
   expect tab_in_view(tab) == "Gus"
+}
+
+type Choice = next_key | end_key | finger | finger_again | undo | long_name | narrower
+
+fn touch_fan(tab: BrowserTab, seat: Int) {
+  at = pixel(tab, seat, 0.0, 34.0, seats: 7)
+  tab.finger_down(css("canvas"), at.x, at.y)
+  tab.finger_up()
+}
+
+test "however a dancer is chosen, and whatever then moves its tab, that's in view" {
+  set_time_limit(3m)
+  tab = open_full_phone()
+  wait(1s)
+  expected = match each(Choice.all) {
+    :next_key => {
+      for _ in 0..5 { tab.press("n") }
+      "Dot"
+    }
+    :end_key => {
+      for key in ["home", "end"] { tab.press_in(css("[aria-selected=true]"), key) }
+      "Vern"
+    }
+    :finger => {
+      touch_fan(tab, 1)
+      "Rita"
+    }
+    :finger_again => {
+      tab.scroll_by(css("[role=tablist]"), -600.0, 0.0)
+      touch_fan(tab, 6)
+      "Vern"
+    }
+    :undo => {
+      tab.click("Start over")
+      expect tab_in_view(tab) == "Otis"
+      tab.click("Undo")
+      "Vern"
+    }
+    :long_name => {
+      tab.click("Name and color")
+      tab.type("Name", "Bartholomew")
+      tab.click("Done")
+      "Bartholomew"
+    }
+    :narrower => {
+      tab.resize(320, 800)
+      "Vern"
+    }
+  }
+
+  expect tab_in_view(tab) == expected
+}
+
+test "choosing a dancer doesn't scroll the lot away from under a finger" {
+  tab = open_full_phone()
+  tab.resize(390, 400)
+  wait(1s)
+  tab.scroll_by(css("main"), 0.0, -1000.0)
+  touch_fan(tab, 0)
+  expect tab_in_view(tab) == "Gus" and tab.bounding_box(css("canvas")).y == 0.0
 }

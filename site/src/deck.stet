@@ -1,4 +1,5 @@
 // The controls under the lot, which work on one dancer at a time.
+import browser
 import icons { Icon }
 import widgets/tabs
 import ./gauge { Gauge }
@@ -12,6 +13,16 @@ import ./wardrobe { Wardrobe }
 
 pub view Deck() {
   var is_dressing = false
+
+  task keep_chosen_tab_in_view {
+    restart on roster.times_chosen, roster.members
+
+    loop {
+      await next_draw()
+      scroll_to_chosen_tab()
+      await Window.wait_for(["resize"])
+    }
+  }
 
   <section class="deck" aria-label="Controls">
     <div class="lineup">
@@ -54,6 +65,15 @@ pub view Deck() {
     <tabs.Panel id="dancers" class="knobs"><Knobs/></tabs.Panel>
     if @is_dressing { <Wardrobe on.close={@is_dressing = false}/> }
   </section>
+}
+
+// Only the tabs scroll. Window.scroll_into_view would move the page too, and the lot with it, under
+// the finger that has just chosen a dancer.
+fn scroll_to_chosen_tab() {
+  strip = document.query_selector(".lineup [role=tablist]") else return
+  chosen = strip.query_selector("[aria-selected=true]") else return
+  (outer, inner) = (strip.get_bounding_client_rect(), chosen.get_bounding_client_rect())
+  strip.scroll_left += min(max(inner.right - outer.right, 0.0), inner.left - outer.left)
 }
 
 view RowButton(label: Str, is_disabled: Bool = false, children: view(), on.use) {

@@ -12,11 +12,17 @@ live saved = storage.slot("lineup", @first_lineup)
 
 var last_chosen: Seat = 0
 
+// This goes up even when the same dancer is chosen again.
+pub var times_chosen = 0
+
 pub live members = @saved.value.members
 pub live chosen_seat: Seat = min(@last_chosen, @members.size - 1)
 pub live chosen = @members[@chosen_seat]
 
-pub fn choose(seat: Seat) { @last_chosen = seat }
+pub fn choose(seat: Seat) {
+  @last_chosen = seat
+  @times_chosen += 1
+}
 
 pub fn change(seat: Seat, make_change: pure fn(edit Member)) {
   @saved.change(lineup => lineup.change(seat, make_change))

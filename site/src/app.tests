@@ -1,5 +1,5 @@
 import test_tabs { BrowserTab, TestColor, becomes_true, css, open_blank_tab, role, wait }
-import ./helpers { color_at, has_bubble, open_lot }
+import ./helpers { color_at, has_bubble, open_full_phone, open_lot }
 
 with test_tabs
 
@@ -76,6 +76,40 @@ test "a dancer's hello is drawn in a bubble over its head" {
   tab.click("Wave hello")
   wait(1s)
   expect has_bubble(tab)
+}
+
+// How much of the sky has a bubble's paper on it, in sample points. The air view dims the clouds.
+fn paper_showing(tab: BrowserTab) -> Int {
+  var points = 0
+  for y in 100..310 by 5 {
+    for x in 3..390 by 13 {
+      if tab.color_at(css("canvas"), F64(x), F64(y)).r > 200 { points += 1 }
+    }
+  }
+
+  points
+}
+
+test "when all seven speak at once on a phone, all seven bubbles show" {
+  set_time_limit(3m)
+  tab = open_full_phone()
+  tab.click("Show the air")
+  for _ in 0..7 {
+    tab.type("Fan", "100")
+    tab.press("n")
+  }
+
+  wait(2s)
+  tab.press("w")
+  wait(300ms)
+  one = paper_showing(tab)
+  for _ in 0..6 {
+    tab.press("n")
+    tab.press("w")
+  }
+
+  wait(600ms)
+  expect one > 20 and paper_showing(tab) > 6 * one
 }
 
 test "random clicks and keys don't break the page" {

@@ -6,7 +6,9 @@ import ./meter { Meter }
 import ./motion/body { tick_seconds }
 import ./motion/lot { Lot }
 import ./motion/vector { Vector }
+import ./picture/bubbles
 import ./picture/camera { Camera }
+import ./picture/layout { Frame }
 import ./picture/scene { Showing }
 import ./picture/sky { Hour }
 import ./reach { Target }
@@ -128,5 +130,8 @@ fn paint(canvas: HTMLCanvasElement) {
   pen.scale(sharpness, sharpness)
   hour = if Window.matches_media("(prefers-color-scheme: dark)") { Hour.night } else { Hour.day }
   showing = Showing { hour, chosen_seat: roster.chosen_seat, shows_air: viewing.shows_air }
-  scene.draw(pen, camera(size), @row, roster.members, @chatter, showing)
+  remarks = @chatter.showing(@row.seconds, @row.dancers.size)
+  frame = Frame { width: canvas.client_width, height: canvas.client_height }
+  speech = bubbles.arrange(pen, camera(size), frame, @row, remarks)
+  scene.draw(pen, camera(size), @row, roster.members, speech, showing)
 }

@@ -4,31 +4,77 @@ import ../gossip { Remark, remark_seconds }
 import ../motion/lot { Lot }
 import ../motion/vector { Vector }
 import ../rules/anatomy { crown }
+import ../rules/waves { Seat }
 import ./camera { Camera }
+import ./layout { Area, Bubble, Frame, pixels }
 import ./pen { Pen, ink, letter, placed, polygon, set_font, slab, stroke }
 
 const glance_seconds = 1.1
 const text_size = 19.0
 const smallest_text_pixels = 13.0
 
-pub fn draw(pen: Pen, camera: Camera, row: Lot, remark: Remark) {
-  age = row.seconds - remark.starts_at
-  head = lot.position(remark.seat) + row.dancers[remark.seat].body.root(crown)
-  if remark.to is some(waver)
-      and row.dancers[waver].raised_arm is some(side)
-      and age < glance_seconds {
-    draw_glance(pen, head, lot.position(waver) + row.dancers[waver].body.tip(side.hand), age)
+// At the size of its text, a bubble is this tall, and this much wider than its words.
+const bubble_height = 38.0
+const padding = 28.0
+
+// Finds where each remark goes in this frame.
+pub fn arrange(
+  pen: Pen,
+  camera: Camera,
+  frame: Frame,
+  row: Lot,
+  remarks: [Remark],
+) -> List<Bubble> {
+  scale = max(camera.scale, smallest_text_pixels / text_size)
+  height = min(pixels(bubble_height * scale), frame.tallest_bubble())
+  set_font(pen, text_size)
+  wishes = remarks.sorted_by(remark => remark.starts_at).map(remark => {
+    width = pixels((pen.measure_text(remark.words).width + padding) * F64(height) / bubble_height)
+    at = camera.to_pixel(perch(row, remark.seat))
+    Bubble {
+      remark,
+      area: Area {
+        left: pixels(at.x) - width / 2,
+        top: pixels(at.y - 47.0 * scale),
+        width,
+        height,
+      },
+    }
+  })
+
+  layout.arrange(wishes, frame)
+}
+
+fn head_of(row: Lot, seat: Seat) -> Vector {
+  lot.position(seat) + row.dancers[seat].body.root(crown)
+}
+
+// A bubble sits just above this point. It follows only part of its dancer's sway, so that it can be
+// read.
+fn perch(row: Lot, seat: Seat) -> Vector {
+  (above_fan, head) = (lot.position(seat) + Vector { y: -400.0 }, head_of(row, seat))
+  Vector { x: above_fan.toward(head, 0.3).x, y: above_fan.toward(head, 0.6).y - 62.0 }
+}
+
+// The lines and tails go behind all the bubbles, so that they cover no words.
+pub fn draw(pen: Pen, camera: Camera, row: Lot, bubbles: [Bubble]) {
+  for bubble in bubbles {
+    age = row.seconds - bubble.remark.starts_at
+    if bubble.remark.to is some(waver)
+        and row.dancers[waver].raised_arm is some(side)
+        and age < glance_seconds {
+      hand = lot.position(waver) + row.dancers[waver].body.tip(side.hand)
+      draw_glance(pen, head_of(row, bubble.remark.seat), hand, age)
+    }
   }
 
-  // A bubble follows only part of its dancer's sway, so that it can be read.
-  above_fan = lot.position(remark.seat) + Vector { y: -400.0 }
-  draw_bubble(
-    pen,
-    camera,
-    remark,
-    Vector { x: above_fan.toward(head, 0.3).x, y: above_fan.toward(head, 0.6).y - 62.0 },
-    age,
-  )
+  for bubble in bubbles {
+    draw_tail(pen, camera, row, bubble)
+  }
+
+  for bubble in bubbles {
+    draw_bubble(pen, camera, row, bubble)
+  }
 }
 
 fn draw_glance(pen: Pen, eyes: Vector, hand: Vector, age: F64) {
@@ -43,21 +89,37 @@ fn draw_glance(pen: Pen, eyes: Vector, hand: Vector, age: F64) {
   pen.restore()
 }
 
-// The bubble pops up from the tip of its tail, and keeps within the canvas.
-fn draw_bubble(pen: Pen, camera: Camera, remark: Remark, tail: Vector, age: F64) {
-  zoom = max(smallest_text_pixels / (text_size * camera.scale), 1.0)
-  set_font(pen, text_size)
-  half = pen.measure_text(remark.words).width / 2.0 + 13.0
-  room_left = (tail.x - camera.top_left().x) / zoom - 4.0
-  room_right = (camera.bottom_right().x - tail.x) / zoom - 4.0
-  shift = max(half - room_left, 0.0) - max(half - room_right, 0.0)
-  size = zoom * min(min(age, remark_seconds - age) * 8.0, 1.0)
+// A bubble pops up from its middle, and shrinks away again.
+fn growth(row: Lot, remark: Remark) -> F64 {
+  age = row.seconds - remark.starts_at
+  min(min(age, remark_seconds - age) * 8.0, 1.0)
+}
+
+fn middle_of(area: Area, camera: Camera) -> Vector {
+  camera.to_lot(Vector {
+    x: F64(area.left) + F64(area.width) / 2.0,
+    y: F64(area.top) + F64(area.height) / 2.0,
+  })
+}
+
+fn draw_tail(pen: Pen, camera: Camera, row: Lot, bubble: Bubble) {
+  size = growth(row, bubble.remark)
+  root = Vector { x: perch(row, bubble.remark.seat).x, y: middle_of(bubble.area, camera).y }
+  tip = root + Vector { y: 0.75 * F64(bubble.area.height) * size / camera.scale }
+  half = Vector { x: 0.5 * F64(bubble.area.height) * size / camera.scale }
+  polygon(pen, [root - half, tip, root + half], "#ffffff")
+}
+
+fn draw_bubble(pen: Pen, camera: Camera, row: Lot, bubble: Bubble) {
+  (remark, area) = (bubble.remark, bubble.area)
+  zoom = F64(area.height) / bubble_height
+  size = zoom / camera.scale * growth(row, remark)
+  width = F64(area.width) / zoom
   paper = if remark.is_excuse { "#fff0a8" } else { "#ffffff" }
-  placed(pen, tail, 0.0, () => {
+  placed(pen, middle_of(area, camera), 0.0, () => {
     pen.scale(size, size)
-    slab(pen, shift - half, -46.0, 2.0 * half, 36.0, paper, corner: 15.0)
+    slab(pen, 1.0 - width / 2.0, -18.0, width - 2.0, 36.0, paper, corner: 15.0)
     stroke(pen, ink, 2.0)
-    polygon(pen, [Vector { x: -8.0, y: -12.0 }, Vector {}, Vector { x: 8.0, y: -12.0 }], paper)
-    letter(pen, remark.words, shift, -27.0, text_size, ink)
+    letter(pen, remark.words, 0.0, 1.0, text_size, ink, widest: width - padding + 2.0)
   })
 }

@@ -1,13 +1,13 @@
 // Draws one frame, from back to front.
 import browser
 import ../cast { Member }
-import ../gossip { Gossip }
 import ../motion/lot { Lot }
 import ./bubbles
 import ./camera { Camera }
 import ./car_lot
 import ./fan
 import ./figure
+import ./layout { Bubble }
 import ./pen { Pen, placed }
 import ./sky { Hour }
 
@@ -19,7 +19,7 @@ pub fn draw(
   camera: Camera,
   row: Lot,
   members: [Member],
-  gossip: Gossip,
+  speech: [Bubble],
   showing: Showing,
 ) {
   pen.line_cap = :round
@@ -46,9 +46,7 @@ pub fn draw(
     })
   }
 
-  for remark in gossip.showing(row.seconds, row.dancers.size) {
-    bubbles.draw(pen, camera, row, remark)
-  }
+  bubbles.draw(pen, camera, row, speech)
 }
 
 // The colors of the air would be lost against the sky.

@@ -14,8 +14,31 @@ pub fn pixels(length: F64) -> Int { length.round().to_int_clamped() }
 // last one wherever the rest are.
 pub fn Frame.tallest_bubble(self) -> Size { @height / (2 * seat_count - 1) }
 
+spec fn is_inside(area: Area, frame: Frame) -> Bool {
+  0 <= area.left <= frame.width - area.width and 0 <= area.top <= frame.height - area.height
+}
+
+spec fn are_apart(a: Area, b: Area) -> Bool {
+  a.left + a.width <= b.left
+    or b.left + b.width <= a.left
+    or a.top + a.height <= b.top
+    or b.top + b.height <= a.top
+}
+
 // Each wish is a bubble where it would be by itself.
 pub fn arrange(wishes: [Bubble], frame: Frame) -> List<Bubble> {
+  claim result.size == wishes.size
+  claim every i, bubble in result {
+    identical(bubble.remark, wishes[i].remark)
+      and bubble.area.width == min(wishes[i].area.width, frame.width)
+      and bubble.area.height == min(wishes[i].area.height, frame.tallest_bubble())
+      and is_inside(bubble.area, frame)
+  }
+
+  claim every later in 0..result.size {
+    every earlier in 0..later { are_apart(result[earlier].area, result[later].area) }
+  }
+
   wishes.map(wish => Bubble { ..wish, area: wish.area.moved_inside(frame) })
 }
 

@@ -68,7 +68,11 @@ arms do come down, what the button shows, and that a waiting hello isn't saved.
 **A newcomer looks like nobody else.** Proved: a dancer that's added shares no name or color with
 those already there. That there's always one of each to spare is only tested.
 
-**The proofs stop at the row.** That the page keeps one row, ticks it, and passes it the right
+**No speech bubble covers another, or leaves the picture.** Proved, of the box that each one is
+given. Only tested: that a box is always found, that the words are drawn inside it, and that it
+keeps clear of the hint, the buttons and any notice where there's room.
+
+**Otherwise the proofs stop at the row.** That the page keeps one row, ticks it, and passes it the right
 fingers and settings is only tested, in a browser. So are the drawing, the gauge, the tally, the
 hints, Undo and the saving. Nothing checks how the sound sounds. No rule above relies on a check at run time. The proofs
 don't say that the code never panics, though generated rough handling tests that.
@@ -98,6 +102,7 @@ the replies and hellos at every tick with those of a plain model that has its ow
 - A hint is ticked off when its result is seen, except the last. That takes a reply at the back of a
   row that all faces one way, which leads, reply by reply, to a hello that you asked of the front.
 - When the tabs don't all fit, they scroll sideways to show the chosen one. The page itself stays put.
+- A bubble that's in an older one's way moves up, or down if there's no sky left, and then holds still.
 - A dancer with no name goes by its color.
 - "Start over" and removing a dancer each offer an Undo for ten seconds, which brings back the whole
   row as it was. If that takes away newer changes, from any tab, it offers those back in turn.
@@ -119,7 +124,7 @@ In site/src:
 |-|-|
 | rules/ | The air, the folds and the waves, in whole numbers, with the claims about each. |
 | motion/ | The fabric's physics, the choreography, and the row that ties them to the rules. The claims on Dancer and Lot carry the rules to the whole row. |
-| picture/ | Everything that's drawn on the canvas. |
+| picture/ | Everything that's drawn on the canvas, and where the bubbles go. |
 | stage, roster, hands, keys, viewing, coach, sound | The page's state, its frame loop and its input. |
 | app, deck, gauge, toolbar, help, wardrobe | The views. |
 | cast, gossip, meter, reach, tricks | Plain logic for those. |

@@ -81,8 +81,8 @@ test "a dancer's hello is drawn in a bubble over its head" {
 // How much of the sky has a bubble's paper on it, in sample points. The air view dims the clouds.
 fn paper_showing(tab: BrowserTab) -> Int {
   var points = 0
-  for y in 100..310 by 5 {
-    for x in 3..390 by 13 {
+  for y in 100..310 by 2 {
+    for x in 3..390 by 7 {
       if tab.color_at(css("canvas"), F64(x), F64(y)).r > 200 { points += 1 }
     }
   }

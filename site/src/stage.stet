@@ -8,7 +8,7 @@ import ./motion/lot { Lot }
 import ./motion/vector { Vector }
 import ./picture/bubbles
 import ./picture/camera { Camera }
-import ./picture/layout { Frame }
+import ./picture/layout { Area, Bubble, Frame, pixels }
 import ./picture/scene { Showing }
 import ./picture/sky { Hour }
 import ./reach { Target }
@@ -25,6 +25,7 @@ const seconds_to_stand = 3.0
 var row = Lot()
 pub var meters = List<Meter>()
 pub var chatter = Gossip()
+var speech = List<Bubble>()
 
 pub live is_hello_waiting = @row.dancers.get(roster.chosen_seat)?.waiting_hello is not none
 
@@ -131,7 +132,22 @@ fn paint(canvas: HTMLCanvasElement) {
   hour = if Window.matches_media("(prefers-color-scheme: dark)") { Hour.night } else { Hour.day }
   showing = Showing { hour, chosen_seat: roster.chosen_seat, shows_air: viewing.shows_air }
   remarks = @chatter.showing(@row.seconds, @row.dancers.size)
-  frame = Frame { width: canvas.client_width, height: canvas.client_height }
-  speech = bubbles.arrange(pen, camera(size), frame, @row, remarks)
-  scene.draw(pen, camera(size), @row, roster.members, speech, showing)
+  @speech = bubbles.arrange(pen, camera(size), frame_of(canvas), @row, remarks, @speech)
+  scene.draw(pen, camera(size), @row, roster.members, @speech, showing)
+}
+
+fn frame_of(canvas: HTMLCanvasElement) -> Frame {
+  corner = canvas.get_bounding_client_rect()
+  var hidden = List<Area>()
+  for node in document.query_selector_all(".lot header > *, .toasts > *") {
+    box = (node.as<HTMLElement>() else continue).get_bounding_client_rect()
+    hidden.push(Area {
+      left: pixels(box.x - corner.x),
+      top: pixels(box.y - corner.y),
+      width: pixels(box.width),
+      height: pixels(box.height),
+    })
+  }
+
+  Frame { width: canvas.client_width, height: canvas.client_height, hidden }
 }

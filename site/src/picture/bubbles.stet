@@ -17,13 +17,14 @@ const smallest_text_pixels = 13.0
 const bubble_height = 38.0
 const padding = 28.0
 
-// Finds where each remark goes in this frame.
+// Finds where each remark goes in this frame, given where they were in the last.
 pub fn arrange(
   pen: Pen,
   camera: Camera,
   frame: Frame,
   row: Lot,
   remarks: [Remark],
+  before: [Bubble],
 ) -> List<Bubble> {
   scale = max(camera.scale, smallest_text_pixels / text_size)
   height = min(pixels(bubble_height * scale), frame.tallest_bubble())
@@ -42,7 +43,7 @@ pub fn arrange(
     }
   })
 
-  layout.arrange(wishes, frame)
+  layout.arrange(wishes, before, frame)
 }
 
 fn head_of(row: Lot, seat: Seat) -> Vector {

@@ -102,7 +102,8 @@ the replies and hellos at every tick with those of a plain model that has its ow
 - A hint is ticked off when its result is seen, except the last. That takes a reply at the back of a
   row that all faces one way, which leads, reply by reply, to a hello that you asked of the front.
 - When the tabs don't all fit, they scroll sideways to show the chosen one. The page itself stays put.
-- A bubble that's in an older one's way moves up, or down if there's no sky left, and then holds still.
+- A bubble has a rim in its speaker's color, and a tail that reaches to the speaker's head. One that's
+  in an older one's way moves up and holds still there, or goes down if there's no sky left.
 - A dancer with no name goes by its color.
 - "Start over" and removing a dancer each offer an Undo for ten seconds, which brings back the whole
   row as it was. If that takes away newer changes, from any tab, it offers those back in turn.

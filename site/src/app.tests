@@ -1,5 +1,5 @@
 import test_tabs { BrowserTab, TestColor, becomes_true, css, open_blank_tab, role, wait }
-import ./helpers { color_at, has_bubble, open_full_phone, open_lot }
+import ./helpers { color_at, has_bubble, open_full_phone, open_lot, pixel }
 
 with test_tabs
 
@@ -78,6 +78,11 @@ test "a dancer's hello is drawn in a bubble over its head" {
   expect has_bubble(tab)
 }
 
+const swatches = [
+  (240, 69, 58), (255, 200, 32), (47, 125, 246), (47, 193, 90), (255, 98, 171), (255, 138, 31),
+  (146, 87, 240),
+]
+
 // How much of the sky has a bubble's paper on it, in sample points. The air view dims the clouds.
 fn paper_showing(tab: BrowserTab) -> Int {
   var points = 0
@@ -90,7 +95,7 @@ fn paper_showing(tab: BrowserTab) -> Int {
   points
 }
 
-test "when all seven speak at once on a phone, all seven bubbles show" {
+test "when all seven speak at once on a phone, all seven bubbles show, each in its speaker's color" {
   set_time_limit(3m)
   tab = open_full_phone()
   tab.click("Show the air")
@@ -110,6 +115,14 @@ test "when all seven speak at once on a phone, all seven bubbles show" {
 
   wait(600ms)
   expect one > 20 and paper_showing(tab) > 6 * one
+
+  // Some of each one's rim is straight above its own dancer.
+  for seat, (r, g, b) in swatches {
+    x = pixel(tab, seat, 0.0, 0.0, seats: 7).x
+    expect any y in 100..300 {
+      tab.color_at(css("canvas"), x, F64(y)) == TestColor { r, g, b, a: 255 }
+    }
+  }
 }
 
 test "random clicks and keys don't break the page" {

@@ -1,5 +1,6 @@
 // Draws speech bubbles, and the dotted line from a dancer's eyes to the hand that it's answering.
 import browser
+import ../cast { Color, Member }
 import ../gossip { Remark, remark_seconds }
 import ../motion/lot { Lot }
 import ../motion/vector { Vector }
@@ -58,7 +59,7 @@ fn perch(row: Lot, seat: Seat) -> Vector {
 }
 
 // The lines and tails go behind all the bubbles, so that they cover no words.
-pub fn draw(pen: Pen, camera: Camera, row: Lot, bubbles: [Bubble]) {
+pub fn draw(pen: Pen, camera: Camera, row: Lot, members: [Member], bubbles: [Bubble]) {
   for bubble in bubbles {
     age = row.seconds - bubble.remark.starts_at
     if bubble.remark.to is some(waver)
@@ -70,11 +71,11 @@ pub fn draw(pen: Pen, camera: Camera, row: Lot, bubbles: [Bubble]) {
   }
 
   for bubble in bubbles {
-    draw_tail(pen, camera, row, bubble)
+    draw_tail(pen, camera, row, bubble, members[bubble.remark.seat].color)
   }
 
   for bubble in bubbles {
-    draw_bubble(pen, camera, row, bubble)
+    draw_bubble(pen, camera, row, bubble, members[bubble.remark.seat].color)
   }
 }
 
@@ -103,15 +104,19 @@ fn middle_of(area: Area, camera: Camera) -> Vector {
   })
 }
 
-fn draw_tail(pen: Pen, camera: Camera, row: Lot, bubble: Bubble) {
+// The tail reaches to the speaker's head, however far the bubble has had to go.
+fn draw_tail(pen: Pen, camera: Camera, row: Lot, bubble: Bubble, color: Color) {
+  seat = bubble.remark.seat
   size = growth(row, bubble.remark)
-  root = Vector { x: perch(row, bubble.remark.seat).x, y: middle_of(bubble.area, camera).y }
-  tip = root + Vector { y: 0.75 * F64(bubble.area.height) * size / camera.scale }
-  half = Vector { x: 0.5 * F64(bubble.area.height) * size / camera.scale }
-  polygon(pen, [root - half, tip, root + half], "#ffffff")
+  root = Vector { x: perch(row, seat).x, y: middle_of(bubble.area, camera).y }
+  head = head_of(row, seat)
+  tip = root.toward(head + (root - head).at_most(34.0), size)
+  half = Vector { x: 0.25 * F64(bubble.area.height) * size / camera.scale }
+  polygon(pen, [root - half, tip, root + half], color.swatch)
+  stroke(pen, ink, 1.0 / camera.scale)
 }
 
-fn draw_bubble(pen: Pen, camera: Camera, row: Lot, bubble: Bubble) {
+fn draw_bubble(pen: Pen, camera: Camera, row: Lot, bubble: Bubble, color: Color) {
   (remark, area) = (bubble.remark, bubble.area)
   zoom = F64(area.height) / bubble_height
   size = zoom / camera.scale * growth(row, remark)
@@ -119,8 +124,9 @@ fn draw_bubble(pen: Pen, camera: Camera, row: Lot, bubble: Bubble) {
   paper = if remark.is_excuse { "#fff0a8" } else { "#ffffff" }
   placed(pen, middle_of(area, camera), 0.0, () => {
     pen.scale(size, size)
-    slab(pen, 1.0 - width / 2.0, -18.0, width - 2.0, 36.0, paper, corner: 15.0)
-    stroke(pen, ink, 2.0)
+    slab(pen, 1.0 - width / 2.0, -18.0, width - 2.0, 36.0, color.swatch, corner: 15.0)
+    stroke(pen, ink, 1.5)
+    slab(pen, 5.0 - width / 2.0, -14.0, width - 10.0, 28.0, paper, corner: 11.0)
     letter(pen, remark.words, 0.0, 1.0, text_size, ink, widest: width - padding + 2.0)
   })
 }

@@ -46,7 +46,7 @@ pub fn draw(
     })
   }
 
-  bubbles.draw(pen, camera, row, speech)
+  bubbles.draw(pen, camera, row, members, speech)
 }
 
 // The colors of the air would be lost against the sky.

@@ -59,7 +59,7 @@ high enough, and lasts until both are down. For all that time it remembers who h
 whatever is done to the row, and nobody answers it twice, whichever way they turn. Reading a hand's
 height from the fabric is only tested, and so are the heights that count as up and down.
 
-**"Wave hello" is never lost on a dancer that's already waving.** Proved: while the fan is on, a
+**"Wave hello" waits for a dancer that's already waving.** Proved: while the fan is on, a
 press either starts a hello or leaves one waiting, and a dancer keeps one at most. That's said once
 the wave has finished, as soon as the arms are down and within a second in any case, and it ends
 everyone's rest. It's dropped only if the fan goes off or the dancer leaves. Only tested: that the
@@ -69,13 +69,15 @@ arms do come down, what the button shows, and that a waiting hello isn't saved.
 those already there. That there's always one of each to spare is only tested.
 
 **No speech bubble covers another, or leaves the picture.** Proved, of the box that each one is
-given. Only tested: that a box is always found, that the words are drawn inside it, and that it
-keeps clear of the hint, the buttons and any notice where there's room.
+given. That's because each box is checked against the others on every frame, and the search panics if
+none is clear. Only tested: that one always is, that the words are drawn inside it, and that it keeps
+out from behind the hint and the buttons where there's room.
 
-**Otherwise the proofs stop at the row.** That the page keeps one row, ticks it, and passes it the right
-fingers and settings is only tested, in a browser. So are the drawing, the gauge, the tally, the
-hints, Undo and the saving. Nothing checks how the sound sounds. No rule above relies on a check at run time. The proofs
-don't say that the code never panics, though generated rough handling tests that.
+**Otherwise the proofs stop at the row.** That the page keeps one row, ticks it, and passes it the
+right fingers and settings is only tested, in a browser. So are the drawing, the gauge, the tally,
+the hints, Undo, the tabs and the saving. Nothing checks how the sound sounds. Only the bubbles' rule
+relies on a check at run time. The proofs don't say that the code never panics, though generated
+rough handling tests that.
 
 motion/manners.tests also plays generated moves with three fingers on a row of seven, and compares
 the replies and hellos at every tick with those of a plain model that has its own numbers.

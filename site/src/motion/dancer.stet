@@ -273,6 +273,8 @@ pub fn Dancer.tick(edit self) {
   for edit grip in @grips { grip.tightness = min(grip.tightness + squeeze_per_tick, 100) }
   gust = @next_gust()
   conditions = Conditions { ..@conditions(), gust }
+
+  // The tube lets no air across a full pinch, and each kink and closed hand is given to it as one.
   prove every neck in @kinks { conditions.pinches.has(Pinch { neck, tightness: 100 }) }
   prove every grip in @grips {
     conditions.pinches.has(Pinch { neck: grip.neck, tightness: grip.tightness })
@@ -285,6 +287,7 @@ pub fn Dancer.tick(edit self) {
   }
 
   prove pinches_block(old self, self)
+
   if @tube.fold is none { @lean = pick_side(edit @rng) }
   pulls = @grips.map(grip => Pull { neck: grip.neck, to: grip.at })
   @body.tick(dance.poses(@tube, @cue()), pulls)

@@ -116,8 +116,8 @@ the replies and hellos at every tick with those of a plain model that has its ow
 
 - The keyboard can't bend a dancer or lift an arm. So for someone with no pointer, the hints stop at
   "Drag a dancer's head down".
-- A hello stops short of the back if someone on the way is already waving, or answers a flail first.
-  So the last hint can take a few tries.
+- A hello can stop short of the back if someone on the way is already waving, or answers a flail
+  first. So the last hint can take a few tries.
 
 ## The code
 

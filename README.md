@@ -82,6 +82,21 @@ rough handling tests that.
 motion/manners.tests also plays generated moves with three fingers on a row of seven, and compares
 the replies and hellos at every tick with those of a plain model that has its own numbers.
 
+## Clips and strings
+
+- The tool is Hand, Clip or String, and the page opens on Hand. Fans and name plates work with every
+  tool, but only Hand taps vents.
+- A clip goes on any joint that a hand can take. It's a full pinch from the moment it's on, and pulls
+  nothing, so it makes no kink.
+- The head and each wrist can have one string, which pulls as a hand does and doesn't pinch. A spot
+  that's underground or out of reach becomes the nearest that isn't. An interrupted drag ties nothing.
+- An arm that a string holds up is a wave, from the same height as one that you lift, and is your
+  doing. It's one wave, however long it's left.
+- Putting on a clip, or tying a new string, ends everyone's rest. A rigged dancer still replies.
+- Clips and strings are saved with the row, and stay until you change them or replace the row. "Set
+  free" removes the chosen dancer's, with an Undo. A newcomer has none.
+- The controls and the keyboard can do all of this, and finish all eight hints.
+
 ## Where the brief was silent
 
 - A wave begins when either arm is raised. Two arms up together are one wave, which lasts until both

@@ -103,7 +103,9 @@ pub spec fn wait_after_tick(dancer: Dancer) -> Int? { max((try dancer.waiting_he
 pub fn Dancer.is_greeting(self) -> Bool { @mood is :greeting(_) }
 
 pub fn Dancer.is_pinched(self) -> Bool {
-  @settings.belt == 100 or @grips.any(grip => grip.tightness == 100)
+  @settings.belt == 100
+    or not @settings.rig.clips.is_empty()
+    or @grips.any(grip => grip.tightness == 100)
 }
 
 pub fn Dancer.has_arm_held_up(self) -> Bool {
@@ -146,20 +148,25 @@ pub fn Dancer.perk_up(edit self) {
   if @mood is :resting(_) { @mood = :idle }
 }
 
+pub spec fn is_clipped(dancer: Dancer, neck: Neck) -> Bool {
+  any clip in dancer.settings.rig.clips { clip.neck == neck }
+}
+
 // A kink that a hand has bent into the spine shuts it as surely as a pinch does.
 pub fn Dancer.conditions(self) -> Conditions {
   claim result.settings == @settings and result.is_puffing == (@mood is :greeting(_))
 
-  // The pinches are the hands and the kinks, wherever on the body they are, and nothing else.
+  // The pinches are the hands, the kinks and the clips, wherever they are, and nothing else.
   claim every pinch: Pinch {
     result.pinches.has(pinch)
       == ((any grip in @grips {
         grip.neck == pinch.neck and grip.tightness == pinch.tightness
-      }) or (@kinks.has(pinch.neck) and pinch.tightness == 100))
+      }) or (pinch.tightness == 100 and (@kinks.has(pinch.neck) or is_clipped(self, pinch.neck))))
   }
 
   var pinches = @grips.map(grip => Pinch { neck: grip.neck, tightness: grip.tightness })
   for neck in @kinks { pinches.push(Pinch { neck, tightness: 100 }) }
+  for clip in @settings.rig.clips { pinches.push(Pinch { neck: clip.neck, tightness: 100 }) }
   Conditions { settings: @settings, pinches, is_puffing: @is_greeting() }
 }
 
@@ -172,10 +179,11 @@ pub spec fn hands_squeeze(before: Dancer, after: Dancer) -> Bool {
   }
 }
 
-// No air crosses a hand that's fully closed, a kink, a tight belt or a fold.
+// No air crosses a hand that's fully closed, a clip, a kink, a tight belt or a fold.
 pub spec fn pinches_block(before: Dancer, after: Dancer) -> Bool {
   every neck in 1..cell_count {
     is_shut = (any grip in after.grips { grip.neck == neck and grip.tightness == 100 })
+      or is_clipped(before, neck)
       or before.kinks.has(neck)
       or (neck == waist and before.settings.belt == 100)
       or before.tube.fold == neck

@@ -1,4 +1,5 @@
 import ../rules/anatomy { crown }
+import ../rules/rig { Place }
 import ../rules/settings { Vent }
 import ../rules/waves { ticks_to_notice }
 
@@ -249,4 +250,54 @@ test "an arm that's lifted counts at once, wherever the other one is" (side: Sid
     dancer.tick()
     if dancer.body.hand_lift(side) > 45.0 { expect dancer.raised_arm is not none }
   }
+}
+
+test "a clip shuts any place from its first tick, makes no kink, and lets air by once it's off" {
+  var dancer = standing()
+  place = each(Place.all)
+  at_first = air_beyond(dancer, place.neck)
+  dancer.settings.rig.set_clip(place, true)
+  for _ in 0..3 * ticks_per_second {
+    dancer.tick()
+    expect air_beyond(dancer, place.neck) == at_first and dancer.kinks.is_empty()
+  }
+
+  expect dancer.is_pinched()
+  dancer.settings.rig.set_clip(place, false)
+  run(edit dancer, 3)
+  expect air_beyond(dancer, place.neck) > at_first and height(dancer) > 330.0
+}
+
+test "two clips keep the air between them with the fan off, until the vent there is opened" {
+  var dancer = standing()
+  upper = each(Place.upper_belly, :ribs, :lower_chest)
+  lower = each(Place.thigh, :waist, :lower_belly)
+  for place in [upper, lower] {
+    dancer.settings.rig.set_clip(place, true)
+    run(edit dancer, 1)
+  }
+
+  trapped = dancer.tube.air.cells[lower.neck..upper.neck].sum()
+  dancer.settings.fan = 0
+  run(edit dancer, 30)
+  expect dancer.tube.air.cells[lower.neck..upper.neck].sum() == trapped
+  expect dancer.tube.air.cells[lower.neck..upper.neck].all(amount => amount > firm)
+  dancer.settings.toggle(:belly)
+  run(edit dancer, 5)
+  expect dancer.tube.air.cells[lower.neck..upper.neck].sum() < trapped / 10
+  expect dancer.settings.rig.clips == [upper, lower]
+}
+
+test "a clip holds when a hand and the belt come and go at the same joint" {
+  var dancer = standing()
+  dancer.settings.rig.set_clip(:waist, true)
+  dancer.settings.belt = 100
+  at_first = air_beyond(dancer, waist)
+  dancer.grips.push(Grip { pointer: 1, neck: waist, at: dancer.body.root(waist) })
+  run(edit dancer, 1)
+  dancer.grips.clear()
+  run(edit dancer, 1)
+  dancer.settings.belt = 0
+  run(edit dancer, 1)
+  expect air_beyond(dancer, waist) == at_first
 }

@@ -13,7 +13,10 @@ type Expression = asleep | squeezed | delighted | woozy | grinning
 
 fn expression(dancer: Dancer) -> Expression {
   if dancer.settings.fan == 0 { return :asleep }
-  if not dancer.grips.is_empty() or dancer.settings.belt >= 85 { return :squeezed }
+  if dancer.is_pinched() or not dancer.grips.is_empty() or dancer.settings.belt >= 85 {
+    return :squeezed
+  }
+
   if dancer.is_greeting() { return :delighted }
   if dancer.tube.fold is none { :grinning } else { :woozy }
 }

@@ -2,6 +2,7 @@
 import json { Json }
 import ./air { Percent }
 import ./anatomy { Cell, Side }
+import ./rig { Rig }
 
 pub table Vent | cell: Cell | label: Str {
   knee         | 2          | "Knee"
@@ -15,6 +16,7 @@ pub data Settings {
   belt: Percent = 0,
   open_vents: List<Vent> = [],
   facing: Side = :right,
+  rig: Rig = Rig {},
 }
 
 pub Settings is Json

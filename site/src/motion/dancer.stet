@@ -1,13 +1,16 @@
-// One dancer: its air, its fabric, the hands that hold it, and whether it's saying hello.
+// One dancer: its air, its fabric, the hands and strings that hold it, and whether it's saying
+// hello.
 import random { Rng }
 import ../rules/air { Percent, firm, past }
 import ../rules/anatomy { Neck, Side, arm_of, cell_count, crown, shoulder, waist }
 import ../rules/fold { Gust }
+import ../rules/rig { End, Strings }
 import ../rules/settings { Settings }
 import ../rules/tube { Conditions, Pinch, Tube, is_opening, push_of_fan }
 import ../rules/waves { Seat }
 import ./body { Body, Pull, tick_seconds, ticks_per_second }
 import ./dance { Cue }
+import ./tether
 import ./vector { Vector }
 
 pub const greeting_ticks = 2 * ticks_per_second + 30
@@ -56,7 +59,7 @@ pub type Dancer {
   // If its latest greeting leads, reply by reply, to a hello that the person asked for, this is the
   // seat that they asked.
   pub readonly asked_seat: Seat? = none,
-  // Where a hand has bent the spine until it buckled.
+  // Where a hand or a string has bent the spine until it buckled.
   pub readonly kinks: List<Neck> = [],
   // Each dancer's clock starts somewhere different, so that no two move in step.
   pub readonly seconds: F64,
@@ -108,8 +111,18 @@ pub fn Dancer.is_pinched(self) -> Bool {
     or @grips.any(grip => grip.tightness == 100)
 }
 
+pub fn Dancer.strings(self) -> Strings { @settings.rig.strings }
+
+fn Dancer.is_tied(self, side: Side) -> Bool {
+  End.all.any(end => end.place.neck == side.hand and @strings()[Int(end)] is not none)
+}
+
+fn Dancer.is_held(self, side: Side) -> Bool {
+  @is_tied(side) or @grips.any(grip => arm_of(grip.neck) == side)
+}
+
 pub fn Dancer.has_arm_held_up(self) -> Bool {
-  @grips.any(grip => arm_of(grip.neck) is some(side) and @is_up(side))
+  Side.all.any(side => @is_held(side) and @is_up(side))
 }
 
 pub fn Dancer.can_answer(self) -> Bool {
@@ -191,20 +204,32 @@ pub spec fn pinches_block(before: Dancer, after: Dancer) -> Bool {
   }
 }
 
-// Whether a joint of the spine lies between the fan and some hand.
-pub spec fn is_below_a_hand(joint: Neck, grips: [Grip]) -> Bool {
-  any grip in grips {
-    joint < grip.neck and (grip.neck <= crown or joint <= shoulder)
+// Whether a hand or a string has hold of a neck.
+pub spec fn is_pulled(neck: Neck, grips: [Grip], strings: Strings) -> Bool {
+  (any grip in grips { grip.neck == neck })
+    or (any end: End { end.place.neck == neck and strings[Int(end)] is not none })
+}
+
+// Whether a joint of the spine lies between the fan and some hand or string.
+pub spec fn is_below_a_pull(joint: Neck, grips: [Grip], strings: Strings) -> Bool {
+  any neck: Neck {
+    is_pulled(neck, grips, strings) and joint < neck and (neck <= crown or joint <= shoulder)
   }
 }
 
-// Whether a joint is between the fan and a hand, and is bent sharply enough to become or stay a
-// kink. No other joint has a say in it.
-pub spec fn is_buckled(joint: Neck, body: Body, grips: [Grip], was_kink: Bool) -> Bool {
+// Whether a joint is between the fan and a hand or a string, and is bent sharply enough to become
+// or stay a kink. No other joint has a say in it.
+pub spec fn is_buckled(
+  joint: Neck,
+  body: Body,
+  grips: [Grip],
+  strings: Strings,
+  was_kink: Bool,
+) -> Bool {
   opaque
 
   joint <= crown
-    and is_below_a_hand(joint, grips)
+    and is_below_a_pull(joint, grips, strings)
     and body.bend(joint).abs() > (if was_kink { unkinked_bend } else { kinked_bend })
 }
 
@@ -233,12 +258,15 @@ pub spec fn air_flows(before: Dancer, after: Dancer) -> Bool {
 }
 
 // A wave begins when either arm is raised, and lasts until both are down.
-pub spec fn shows_wave(body: Body, grips: [Grip], was_waving: Bool) -> Bool {
+pub spec fn shows_wave(body: Body, grips: [Grip], strings: Strings, was_waving: Bool) -> Bool {
   opaque
 
   any side: Side {
     lift = body.hand_lift(side)
-    is_held = any grip in grips { side.upper_arm <= grip.neck <= side.hand }
+    is_held = any neck: Neck {
+      side.upper_arm <= neck <= side.hand and is_pulled(neck, grips, strings)
+    }
+
     if was_waving {
       lift > lowered_height
     } else {
@@ -254,15 +282,16 @@ pub spec fn has_ticked(before: Dancer, after: Dancer) -> Bool {
   after.settings == before.settings
     and hands_squeeze(before, after)
     and pinches_block(before, after)
-    and (every joint in after.kinks { is_below_a_hand(joint, after.grips) })
+    and (every joint in after.kinks { is_below_a_pull(joint, after.grips, after.strings()) })
     and (every joint: Neck {
-      after.kinks.has(joint) == is_buckled(joint, after.body, after.grips, before.kinks.has(joint))
+      after.kinks.has(joint)
+        == is_buckled(joint, after.body, after.grips, after.strings(), before.kinks.has(joint))
     })
     and is_airtight(before, after)
     and air_flows(before, after)
     and fold.is_fair_move(before.tube.fold, after.tube.fold, after.tube.air.cells)
     and (after.raised_arm is not none)
-      == shows_wave(after.body, after.grips, before.raised_arm is not none)
+      == shows_wave(after.body, after.grips, after.strings(), before.raised_arm is not none)
 }
 
 pub fn Dancer.tick(edit self) {
@@ -297,13 +326,28 @@ pub fn Dancer.tick(edit self) {
   prove pinches_block(old self, self)
 
   if @tube.fold is none { @lean = pick_side(edit @rng) }
-  pulls = @grips.map(grip => Pull { neck: grip.neck, to: grip.at })
-  @body.tick(dance.poses(@tube, @cue()), pulls)
+  @body.tick(dance.poses(@tube, @cue()), @pulls())
   @kinks = @find_kinks()
   @raised_arm = @find_raised_arm()
   @means_it = @raised_arm is not none and (@means_it or @is_greeting())
   @mood = mood_after_tick(@mood)
   if @waiting_hello is some(wait) { @waiting_hello = max(wait - 1, 0) }
+}
+
+// A string pulls just as a hand does.
+fn Dancer.pulls(self) -> List<Pull> {
+  claim every neck: Neck {
+    result.any(pull => pull.neck == neck) == is_pulled(neck, @grips, @strings())
+  }
+
+  var pulls = @grips.map(grip => Pull { neck: grip.neck, to: grip.at })
+  for end in End.all {
+    if @strings()[Int(end)] is some(spot) {
+      pulls.push(Pull { neck: end.place.neck, to: tether.point_of(spot) })
+    }
+  }
+
+  pulls
 }
 
 fn Dancer.next_gust(edit self) -> Gust? {
@@ -330,19 +374,20 @@ fn Dancer.cue(self) -> Cue {
 }
 
 fn Dancer.find_kinks(self) -> List<Neck> {
-  claim every joint in result { is_below_a_hand(joint, @grips) }
+  claim every joint in result { is_below_a_pull(joint, @grips, @strings()) }
   claim every joint: Neck {
-    result.has(joint) == is_buckled(joint, @body, @grips, @kinks.has(joint))
+    result.has(joint) == is_buckled(joint, @body, @grips, @strings(), @kinks.has(joint))
   }
 
   // An arm's number is higher than the head's, but it only pulls on the spine as far as the
   // shoulders.
-  furthest = @grips.map(grip => if grip.neck > crown { shoulder + 1 } else { grip.neck }).max()
+  furthest = @pulls().map(pull => if pull.neck > crown { shoulder + 1 } else { pull.neck }).max()
     else return []
   var kinks = List<Neck>()
   for joint in 1..furthest {
     invariant every other: Neck {
-      kinks.has(other) == (other < joint and is_buckled(other, @body, @grips, @kinks.has(other)))
+      kinks.has(other)
+        == (other < joint and is_buckled(other, @body, @grips, @strings(), @kinks.has(other)))
     }
 
     needed = if @kinks.has(Neck(joint)) { unkinked_bend } else { kinked_bend }
@@ -354,7 +399,7 @@ fn Dancer.find_kinks(self) -> List<Neck> {
 
 // If both arms are up, this is the higher one.
 fn Dancer.find_raised_arm(self) -> Side? {
-  claim (result is not none) == shows_wave(@body, @grips, @raised_arm is not none)
+  claim (result is not none) == shows_wave(@body, @grips, @strings(), @raised_arm is not none)
 
   higher = if @body.hand_lift(:left) > @body.hand_lift(:right) { Side.left } else { Side.right }
   if @is_up(higher) { return higher }
@@ -364,10 +409,9 @@ fn Dancer.find_raised_arm(self) -> Side? {
 }
 
 fn Dancer.is_up(self, side: Side) -> Bool {
-  is_held = @grips.any(grip => arm_of(grip.neck) == side)
   needed = if @raised_arm is not none {
     lowered_height
-  } else if is_held {
+  } else if @is_held(side) {
     lifted_height
   } else {
     raised_height

@@ -1,5 +1,5 @@
 import ../rules/anatomy { crown }
-import ../rules/rig { Place }
+import ../rules/rig { Place, Spot }
 import ../rules/settings { Vent }
 import ../rules/waves { ticks_to_notice }
 
@@ -106,11 +106,14 @@ test "bending a dancer double traps air between the kink and the hand" {
 }
 
 // Keeps a hand on each of these necks for two seconds, and returns whether the spine ever kinked.
-// At each tick, it checks that the kinks are just the sharp bends between the fan and a hand.
+// At each tick, it checks that the kinks are just the sharp bends between the fan and a hand or a
+// string.
 fn kinks_where_bent(edit dancer: Dancer, hands: [(Neck, Vector)]) -> Bool {
   dancer.grips = hands.map(((neck, at)) => Grip { pointer: neck, neck, at })
+  tied = End.all.filter(end => dancer.settings.rig.string(end) is not none)
+  necks = hands.map(((neck, _)) => neck) + tied.map(end => end.place.neck)
   joints = List.filled_by(crown, index => index + 1).filter(joint => {
-    hands.any(((neck, _)) => joint < neck and (neck <= crown or joint <= shoulder))
+    necks.any(neck => joint < neck and (neck <= crown or joint <= shoulder))
   })
 
   var has_kinked = false
@@ -300,4 +303,69 @@ test "a clip holds when a hand and the belt come and go at the same joint" {
   dancer.settings.belt = 0
   run(edit dancer, 1)
   expect air_beyond(dancer, waist) == at_first
+}
+
+test "a string holds its end at the spot, whatever the fan does, and doesn't pinch" (end: End) {
+  var dancer = standing()
+  dancer.settings.rig.set_string(end, Spot { x: 60, y: -350 })
+  for fan in [100, 60, 0] {
+    dancer.settings.fan = fan
+    before = air_beyond(dancer, end.place.neck)
+    run(edit dancer, 3)
+    expect dancer.body.root(end.place.neck).distance_to(Vector { x: 60.0, y: -350.0 }) < 10.0
+    expect not dancer.is_pinched() and (fan < 100 or air_beyond(dancer, end.place.neck) > before)
+  }
+}
+
+test "wherever strings and a hand pull, the spine kinks where it's sharply bent below any" (
+  strings: Strings,
+  neck: Neck,
+) {
+  var dancer = standing()
+  dancer.settings.rig.strings = strings
+  _ = kinks_where_bent(edit dancer, [(neck, Vector { x: 80.0, y: -100.0 })])
+  _ = kinks_where_bent(edit dancer, [])
+}
+
+test "a head that's tied by the knee stays kinked when a hand lets go, until the string is cut" (
+  side: Side,
+) {
+  var dancer = standing()
+  dancer.settings.rig.set_string(:head, Spot { x: if side == :left { -60 } else { 60 }, y: -70 })
+  expect kinks_where_bent(edit dancer, [])
+  for _ in 0..ticks_per_second {
+    joints = copy dancer.kinks
+    before = joints.map(joint => air_beyond(dancer, joint))
+    dancer.tick()
+    expect not joints.is_empty() and joints.map(joint => air_beyond(dancer, joint)) == before
+  }
+
+  _ = kinks_where_bent(edit dancer, [(3, dancer.body.root(3))])
+  _ = kinks_where_bent(edit dancer, [])
+  expect not dancer.kinks.is_empty()
+  dancer.settings.rig.set_string(:head, none)
+  dancer.tick()
+  expect dancer.kinks.is_empty()
+  run(edit dancer, 3)
+  expect height(dancer) > 330.0
+}
+
+test "an arm that a string lifts is a wave from the same height as one that a hand does" {
+  (end, side) = each((End.left_wrist, Side.left), (:right_wrist, :right))
+  var dancer = standing()
+  for rise in 240..364 {
+    dancer.settings.rig.set_string(end, tether.spot_near(Vector {
+      x: 50.0 * side.sign,
+      y: F64(-rise),
+    }))
+
+    for _ in 0..4 {
+      dancer.tick()
+      if dancer.body.hand_lift(side) > 45.0 {
+        expect dancer.has_arm_held_up() and dancer.raised_arm is not none
+      }
+    }
+  }
+
+  expect dancer.raised_arm == side
 }

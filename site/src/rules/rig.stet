@@ -26,7 +26,28 @@ pub table Place   | neck: Neck | label: Str {
   right_wrist     | 21         | "Right wrist"
 }
 
-pub data Rig { clips: List<Place> = [] }
+// The parts that a string can be tied to.
+pub table End | place: Place {
+  head        | :head
+  left_wrist  | :left_wrist
+  right_wrist | :right_wrist
+}
+
+// How far each end can get from the mouth of the fan, and how far below that the ground is.
+pub const longest_reach = 364
+pub const ground = 62
+
+type Offset = Int where -longest_reach <= it <= longest_reach
+
+// Where a string holds its end. It's measured from the mouth of the fan, so it's the same in any
+// window, and y grows downward.
+pub data Spot { x: Offset, y: Offset }
+  where y <= ground and x * x + y * y <= longest_reach * longest_reach
+
+// Each end's spot, if it has a string.
+pub type Strings = [Spot?; 3]
+
+pub data Rig { clips: List<Place> = [], strings: Strings = [none; 3] }
 pub Rig is Json
 
 pub fn Rig.set_clip(edit self, place: Place, is_on: Bool) {
@@ -34,9 +55,24 @@ pub fn Rig.set_clip(edit self, place: Place, is_on: Bool) {
     @clips.has(other) == (if other == place { is_on } else { (old @clips).has(other) })
   }
 
+  claim @strings == old @strings
+
   if not is_on {
     @clips.retain(other => other != place)
   } else if not @clips.has(place) {
     @clips.push(place)
   }
+}
+
+pub fn Rig.string(self, end: End) -> Spot? { @strings[Int(end)] }
+
+// Ties a string or moves it, or cuts it if there's no spot.
+pub fn Rig.set_string(edit self, end: End, spot: Spot?) {
+  claim every other: End {
+    @string(other) == (if other == end { spot } else { old @string(other) })
+  }
+
+  claim @clips == old @clips
+
+  @strings[Int(end)] = spot
 }

@@ -34,6 +34,10 @@ const lowered_height = 30.0
 // A person who lifts an arm needn't get it as high.
 const lifted_height = 45.0
 
+// A dancer bobs under its string for as long as it's left, and would soon bob across the usual gap.
+// So an arm that's been tied up stays up until it sinks below the shoulders.
+const tied_down_height = 0.0
+
 // In the same way, a held spine kinks at this many radians, and stays so until it's nearly
 // straight.
 const kinked_bend = 0.62
@@ -54,6 +58,8 @@ pub type Dancer {
   pub readonly waiting_hello: Int? = none,
   // A dancer has one wave, however many arms are up.
   pub readonly raised_arm: Side? = none,
+  // The arms that a string is holding up.
+  pub readonly tied_up: List<Side> = [],
   // Whether the raised arm is a real greeting.
   pub readonly means_it: Bool = false,
   // If its latest greeting leads, reply by reply, to a hello that the person asked for, this is the
@@ -113,16 +119,8 @@ pub fn Dancer.is_pinched(self) -> Bool {
 
 pub fn Dancer.strings(self) -> Strings { @settings.rig.strings }
 
-fn Dancer.is_tied(self, side: Side) -> Bool {
-  End.all.any(end => end.place.neck == side.hand and @strings()[Int(end)] is not none)
-}
-
-fn Dancer.is_held(self, side: Side) -> Bool {
-  @is_tied(side) or @grips.any(grip => arm_of(grip.neck) == side)
-}
-
 pub fn Dancer.has_arm_held_up(self) -> Bool {
-  Side.all.any(side => @is_held(side) and @is_up(side))
+  not @tied_up.is_empty() or @grips.any(grip => arm_of(grip.neck) is some(side) and @is_up(side))
 }
 
 pub fn Dancer.can_answer(self) -> Bool {
@@ -257,21 +255,27 @@ pub spec fn air_flows(before: Dancer, after: Dancer) -> Bool {
     }
 }
 
+// Whether a string holds an arm up. That begins at the same height as with a hand.
+pub spec fn is_tied_up(side: Side, body: Body, strings: Strings, was_tied_up: Bool) -> Bool {
+  opaque
+
+  is_pulled(side.hand, [], strings)
+    and body.hand_lift(side) > (if was_tied_up { tied_down_height } else { lifted_height })
+}
+
 // A wave begins when either arm is raised, and lasts until both are down.
-pub spec fn shows_wave(body: Body, grips: [Grip], strings: Strings, was_waving: Bool) -> Bool {
+pub spec fn shows_wave(body: Body, grips: [Grip], tied_up: [Side], was_waving: Bool) -> Bool {
   opaque
 
   any side: Side {
     lift = body.hand_lift(side)
-    is_held = any neck: Neck {
-      side.upper_arm <= neck <= side.hand and is_pulled(neck, grips, strings)
-    }
-
-    if was_waving {
-      lift > lowered_height
-    } else {
-      lift > raised_height or (is_held and lift > lifted_height)
-    }
+    is_held = any grip in grips { side.upper_arm <= grip.neck <= side.hand }
+    tied_up.has(side)
+      or if was_waving {
+        lift > lowered_height
+      } else {
+        lift > raised_height or (is_held and lift > lifted_height)
+      }
   }
 }
 
@@ -290,8 +294,12 @@ pub spec fn has_ticked(before: Dancer, after: Dancer) -> Bool {
     and is_airtight(before, after)
     and air_flows(before, after)
     and fold.is_fair_move(before.tube.fold, after.tube.fold, after.tube.air.cells)
+    and (every side: Side {
+      after.tied_up.has(side)
+        == is_tied_up(side, after.body, after.strings(), before.tied_up.has(side))
+    })
     and (after.raised_arm is not none)
-      == shows_wave(after.body, after.grips, after.strings(), before.raised_arm is not none)
+      == shows_wave(after.body, after.grips, after.tied_up, before.raised_arm is not none)
 }
 
 pub fn Dancer.tick(edit self) {
@@ -328,8 +336,17 @@ pub fn Dancer.tick(edit self) {
   if @tube.fold is none { @lean = pick_side(edit @rng) }
   @body.tick(dance.poses(@tube, @cue()), @pulls())
   @kinks = @find_kinks()
+  was_waving = @raised_arm is not none
+  @tied_up = @find_tied_up()
   @raised_arm = @find_raised_arm()
-  @means_it = @raised_arm is not none and (@means_it or @is_greeting())
+  @means_it = @raised_arm is not none
+    and if @tied_up.is_empty() {
+      @means_it or @is_greeting()
+    } else {
+      // A string's wave is the person's doing, except during a greeting that began it.
+      @is_greeting() and (@means_it or not was_waving)
+    }
+
   @mood = mood_after_tick(@mood)
   if @waiting_hello is some(wait) { @waiting_hello = max(wait - 1, 0) }
 }
@@ -397,9 +414,20 @@ fn Dancer.find_kinks(self) -> List<Neck> {
   kinks
 }
 
+fn Dancer.find_tied_up(self) -> List<Side> {
+  claim every side: Side {
+    result.has(side) == is_tied_up(side, @body, @strings(), @tied_up.has(side))
+  }
+
+  Side.all.filter(side => {
+    needed = if @tied_up.has(side) { tied_down_height } else { lifted_height }
+    @strings()[Int(rig.wrist(side))] is not none and @body.hand_lift(side) > needed
+  })
+}
+
 // If both arms are up, this is the higher one.
 fn Dancer.find_raised_arm(self) -> Side? {
-  claim (result is not none) == shows_wave(@body, @grips, @strings(), @raised_arm is not none)
+  claim (result is not none) == shows_wave(@body, @grips, @tied_up, @raised_arm is not none)
 
   higher = if @body.hand_lift(:left) > @body.hand_lift(:right) { Side.left } else { Side.right }
   if @is_up(higher) { return higher }
@@ -409,15 +437,16 @@ fn Dancer.find_raised_arm(self) -> Side? {
 }
 
 fn Dancer.is_up(self, side: Side) -> Bool {
+  is_held = @grips.any(grip => arm_of(grip.neck) == side)
   needed = if @raised_arm is not none {
     lowered_height
-  } else if @is_held(side) {
+  } else if is_held {
     lifted_height
   } else {
     raised_height
   }
 
-  @body.hand_lift(side) > needed
+  @tied_up.has(side) or @body.hand_lift(side) > needed
 }
 
 table mood_after_tick(mood: Mood) -> Mood {

@@ -1,4 +1,5 @@
 import ../rules/anatomy { Side, cell_count }
+import ../rules/rig { End, Spot }
 import ./body { ticks_per_second }
 
 fn row(facings: [Side], fan: Percent = 85) -> Lot {
@@ -237,6 +238,65 @@ test "if an arm is held up, a waiting hello comes after a second, and earns no f
   }
 
   expect hellos == [270 + 120] and lot.dancers[1].can_answer()
+}
+
+fn tie(edit lot: Lot, seat: Seat, end: End, spot: Spot?) {
+  var settings = copy lot.dancers[seat].settings
+  settings.rig.set_string(end, spot)
+  lot.adjust(seat, settings)
+}
+
+const high_spot = Spot { x: 60, y: -355 }
+
+fn replies_of(replies: [Reply], seat: Seat) -> List<Reply> {
+  replies.filter(reply => reply.from == seat)
+}
+
+test "a tied arm earns one reply, and a hello no more, until it's cut and tied up again" {
+  var lot = row([:right, :left], fan: each(60, 100))
+  for _ in 0..2 {
+    settle(edit lot)
+    tie(edit lot, 0, :right_wrist, high_spot)
+    expect replies_of(run(edit lot, 60), 1) == [Reply { from: 1, to: 0, cause: :held }]
+    lot.greet(0)
+    expect replies_of(run(edit lot, 6), 1).is_empty()
+    tie(edit lot, 0, :right_wrist, none)
+  }
+}
+
+test "a tied arm hides a hello from further off" {
+  var lot = row([:left, :left, :left])
+  settle(edit lot)
+  tie(edit lot, 1, :left_wrist, high_spot)
+  expect replies_of(run(edit lot, 10), 2) == [Reply { from: 2, to: 1, cause: :held }]
+  lot.greet(0)
+  expect replies_of(run(edit lot, 5), 2).is_empty()
+}
+
+// The lowest of these spots is only just above a standing dancer's shoulders.
+test "an arm that's tied above the shoulders is one wave, however the dancer bobs, folds or waves" {
+  var lot = row([:right], fan: 0)
+  tie(edit lot, 0, :right_wrist, Spot { x: each(-60, 0, 120), y: each(-295, -310, -340) })
+  _ = run(edit lot, 3)
+  for fan in [100, 40, 60, 0, 80] {
+    lot.adjust(0, Settings { ..lot.dancers[0].settings, fan })
+    for tick in 0..10 * ticks_per_second {
+      if tick == 600 { lot.greet(0) }
+      _ = lot.tick()
+      expect lot.dancers[0].raised_arm is not none
+    }
+  }
+}
+
+test "a tied arm is the person's doing, though its dancer has since said hello" {
+  var lot = row([:right, :right])
+  settle(edit lot)
+  tie(edit lot, 0, :right_wrist, high_spot)
+  _ = run(edit lot, 2)
+  lot.greet(0)
+  _ = run(edit lot, each(1, 4))
+  lot.adjust(1, Settings { fan: 85, facing: :left })
+  expect replies_of(run(edit lot, 8), 1) == [Reply { from: 1, to: 0, cause: :held }]
 }
 
 test "left to themselves, dancers mistake flailing for a wave" {

@@ -2,6 +2,7 @@
 // sees only how high each hand is. Its numbers are its own, and not the row's constants.
 import ../rules/air { Percent }
 import ../rules/anatomy { Side }
+import ../rules/rig { End, Place, Rig, Spot }
 import ../rules/settings { Settings }
 import ../rules/waves { Seat }
 import ./body { ticks_per_second }
@@ -12,6 +13,7 @@ import ./vector { Vector }
 data Watched {
   facing: Side,
   fan: Percent,
+  rig: Rig = Rig {},
   // Ticks until it has finished waving and resting.
   busy: Int = 0,
   // Whether a hello is waiting, and how long it has waited since the wave before it finished.
@@ -21,6 +23,7 @@ data Watched {
   ticks_up: Int? = none,
   means_it: Bool = false,
   is_lifted: Bool = false,
+  tied_up: List<Side> = [],
   answered_by: List<Int> = [],
 }
 
@@ -50,21 +53,33 @@ fn Model.press_hello(edit self, seat: Int) {
   if @is_waving(seat) { @row[seat].is_waiting = true } else { @say_hello(seat) }
 }
 
+fn wrist_on(side: Side) -> End {
+  if side == :left { :left_wrist } else { :right_wrist }
+}
+
 fn Model.watch_arms(edit self, seat: Int, dancer: Dancer) {
   was_up = @row[seat].ticks_up is not none
-  is_up = Side.all.any(side => {
+  tied_up = Side.all.filter(side => {
+    @row[seat].rig.string(wrist_on(side)) is not none
+      and dancer.body.hand_lift(side) > (if @row[seat].tied_up.has(side) { 0.0 } else { 45.0 })
+  })
+
+  is_tied_up = not tied_up.is_empty()
+  is_up = is_tied_up or Side.all.any(side => {
     is_held = @holds.any(hold => hold.seat == seat and hold.arm == side)
     dancer.body.hand_lift(side) > (if was_up { 30.0 } else if is_held { 45.0 } else { 78.0 })
   })
 
-  is_lifted = @holds.any(hold => {
+  is_lifted = is_tied_up or @holds.any(hold => {
     hold.seat == seat and hold.arm is some(side) and dancer.body.hand_lift(side) > 30.0
   })
 
   edit watched = @row[seat]
   watched.is_lifted = is_lifted
   watched.ticks_up = if is_up { (watched.ticks_up else -1) + 1 } else { none }
-  watched.means_it = is_up and (watched.means_it or watched.busy > model_rest)
+  watched.tied_up = tied_up
+  if watched.busy > model_rest and not (was_up and is_tied_up) { watched.means_it = true }
+  if not is_up or (is_tied_up and watched.busy <= model_rest) { watched.means_it = false }
   if not is_up { watched.answered_by.clear() }
   watched.busy = max(watched.busy - 1, 0)
 }
@@ -112,6 +127,9 @@ type Move =
   | lower(Finger, Seat, Side)
   | pinch(Finger, Seat)
   | let_go(Finger)
+  | tie(Seat, Side, Spot)
+  | tie_high(Seat, Side)
+  | set_free(Seat)
   | hello(Seat)
   | hello_twice(Seat)
   | turn(Seat)
@@ -132,6 +150,9 @@ fn play(move: Move, edit lot: Lot, edit model: Model) {
       lot.release(finger)
       model.holds.retain(held => held.finger != finger)
     }
+    :tie(seat, side, spot) => model.row[seat % size].rig.set_string(wrist_on(side), spot)
+    :tie_high(seat, side) => play(:tie(seat, side, Spot { x: 0, y: -350 }), edit lot, edit model)
+    :set_free(seat) => model.row[seat % size].rig = Rig {}
     :hello(seat) => {
       lot.greet(seat % size)
       model.press_hello(seat % size)
@@ -159,7 +180,7 @@ fn play(move: Move, edit lot: Lot, edit model: Model) {
   }
 
   for seat, watched in model.row {
-    lot.adjust(seat, Settings { fan: watched.fan, facing: watched.facing })
+    lot.adjust(seat, Settings { fan: watched.fan, facing: watched.facing, rig: watched.rig })
   }
 }
 

@@ -1,6 +1,6 @@
 // What a person leaves on a dancer, which stays when they let go.
 import json { Json }
-import ./anatomy { Neck }
+import ./anatomy { Neck, Side }
 
 // The joints that a hand or a clip can take. Each arm's first is inside the shoulders, so it isn't
 // one. Left and right are as they look on the screen.
@@ -31,6 +31,12 @@ pub table End | place: Place {
   head        | :head
   left_wrist  | :left_wrist
   right_wrist | :right_wrist
+}
+
+pub fn wrist(side: Side) -> End {
+  claim result.place.neck == side.hand
+
+  if side == :left { :left_wrist } else { :right_wrist }
 }
 
 // How far each end can get from the mouth of the fan, and how far below that the ground is.

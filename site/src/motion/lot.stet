@@ -56,8 +56,8 @@ pub type Lot { pub readonly dancers: List<Dancer>, pub readonly seconds: F64 = 0
       @dancers[seat].settings == old @dancers[seat].settings
     }
   }
-  // Only a hello or a grab cuts a rest short.
-  claim every method except [greet, say_hello, grab, perk_up, tick] {
+  // Only a hello, a grab, or a new clip or string cuts a rest short.
+  claim every method except [greet, say_hello, grab, adjust, perk_up, tick] {
     every seat in 0..min(@dancers.size, old @dancers.size) {
       @dancers[seat].mood == old @dancers[seat].mood
     }
@@ -111,6 +111,16 @@ pub fn Lot.adjust(edit self, seat: Seat, settings: Settings) {
     dancer.settings == (if other == seat { settings } else { old @dancers[other].settings })
   }
 
+  // A new clip or string ends everyone's rest, and no other setting does.
+  claim every other, dancer in @dancers {
+    if settings.rig.adds_to(old @dancers[seat].settings.rig) {
+      is_perked_up(old @dancers[other], dancer)
+    } else {
+      dancer.mood == old @dancers[other].mood
+    }
+  }
+
+  if settings.rig.adds_to(@dancers[seat].settings.rig) { @perk_up() }
   @dancers[seat].adjust(settings)
 }
 

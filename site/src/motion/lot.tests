@@ -299,6 +299,38 @@ test "a tied arm is the person's doing, though its dancer has since said hello" 
   expect replies_of(run(edit lot, 8), 1) == [Reply { from: 1, to: 0, cause: :held }]
 }
 
+test "a new clip or string ends everyone's rest, and moving or removing one doesn't" {
+  var lot = row([:right, :left, :right]), settings = Settings { fan: 85 }
+  settings.rig.set_clip(:left_wrist, true)
+  settings.rig.set_string(:head, Spot { x: 0, y: -360 })
+  lot.adjust(2, settings)
+  settle(edit lot)
+  lot.greet(0)
+  _ = run(edit lot, 4)
+  change = each("clip", "tie", "unclip", "move", "cut")
+  match change {
+    "clip" => settings.rig.set_clip(:waist, true)
+    "tie" => settings.rig.set_string(:left_wrist, high_spot)
+    "unclip" => settings.rig.set_clip(:left_wrist, false)
+    "move" => settings.rig.set_string(:head, high_spot)
+    else => settings.rig.set_string(:head, none)
+  }
+
+  lot.adjust(2, settings)
+  expect lot.dancers[..2].all(dancer => dancer.can_answer() == (change is "clip" | "tie"))
+}
+
+test "a dancer who's clipped and tied down still replies" {
+  var lot = row([:right, :left]), settings = Settings { facing: :left }
+  settings.rig.set_clip(:waist, true)
+  settings.rig.set_string(:left_wrist, Spot { x: -100, y: 62 })
+  lot.adjust(1, settings)
+  settle(edit lot)
+  lot.greet(0)
+  expect run(edit lot, 2) == [Reply { from: 1, to: 0, cause: :greeting }]
+  expect lot.dancers[1].is_greeting() and lot.dancers[1].settings == settings
+}
+
 test "left to themselves, dancers mistake flailing for a wave" {
   var lot = row([:right, :left], fan: 60)
   expect run(edit lot, 30).any(reply => reply.cause == :flailing)

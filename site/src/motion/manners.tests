@@ -129,6 +129,7 @@ type Move =
   | let_go(Finger)
   | tie(Seat, Side, Spot)
   | tie_high(Seat, Side)
+  | clip(Seat, Place)
   | set_free(Seat)
   | hello(Seat)
   | hello_twice(Seat)
@@ -150,7 +151,15 @@ fn play(move: Move, edit lot: Lot, edit model: Model) {
       lot.release(finger)
       model.holds.retain(held => held.finger != finger)
     }
-    :tie(seat, side, spot) => model.row[seat % size].rig.set_string(wrist_on(side), spot)
+    :tie(seat, side, spot) => {
+      if model.row[seat % size].rig.string(wrist_on(side)) is none { model.end_rests() }
+      model.row[seat % size].rig.set_string(wrist_on(side), spot)
+    }
+    :clip(seat, place) => {
+      was_on = model.row[seat % size].rig.clips.has(place)
+      if not was_on { model.end_rests() }
+      model.row[seat % size].rig.set_clip(place, not was_on)
+    }
     :tie_high(seat, side) => play(:tie(seat, side, Spot { x: 0, y: -350 }), edit lot, edit model)
     :set_free(seat) => model.row[seat % size].rig = Rig {}
     :hello(seat) => {

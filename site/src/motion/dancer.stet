@@ -4,7 +4,7 @@ import random { Rng }
 import ../rules/air { Percent, firm, past }
 import ../rules/anatomy { Neck, Side, arm_of, cell_count, crown, shoulder, waist }
 import ../rules/fold { Gust }
-import ../rules/rig { End, Strings }
+import ../rules/rig { End, Spot, Strings }
 import ../rules/settings { Settings }
 import ../rules/tube { Conditions, Pinch, Tube, is_opening, push_of_fan }
 import ../rules/waves { Seat }
@@ -48,9 +48,14 @@ pub type Mood = idle | greeting(ticks_left: Int) | resting(ticks_left: Int)
 // A finger or a mouse that has hold of a neck.
 pub data Grip { pointer: Int, neck: Neck, at: Vector, tightness: Percent = 0 }
 
+// A string that a finger or a mouse is taking somewhere, and has yet to tie.
+pub data Lead { pointer: Int, spot: Spot }
+
 pub type Dancer {
   pub settings: Settings,
   pub grips: List<Grip> = [],
+  // These go by end, as the strings do.
+  pub leads: [Lead?; 3] = [none; 3],
   pub readonly tube: Tube = Tube(),
   pub readonly body: Body,
   pub readonly mood: Mood = :idle,
@@ -117,7 +122,14 @@ pub fn Dancer.is_pinched(self) -> Bool {
     or @grips.any(grip => grip.tightness == 100)
 }
 
-pub fn Dancer.strings(self) -> Strings { @settings.rig.strings }
+// Where each string is pulling now. One that's being led goes back to its spot if it's dropped.
+pub fn Dancer.strings(self) -> Strings {
+  [@string(:head), @string(:left_wrist), @string(:right_wrist)]
+}
+
+pub fn Dancer.string(self, end: End) -> Spot? {
+  if @leads[Int(end)] is some(lead) { lead.spot } else { @settings.rig.string(end) }
+}
 
 pub fn Dancer.has_arm_held_up(self) -> Bool {
   not @tied_up.is_empty() or @grips.any(grip => arm_of(grip.neck) is some(side) and @is_up(side))
@@ -359,7 +371,7 @@ fn Dancer.pulls(self) -> List<Pull> {
 
   var pulls = @grips.map(grip => Pull { neck: grip.neck, to: grip.at })
   for end in End.all {
-    if @strings()[Int(end)] is some(spot) {
+    if @string(end) is some(spot) {
       pulls.push(Pull { neck: end.place.neck, to: tether.point_of(spot) })
     }
   }
@@ -421,7 +433,7 @@ fn Dancer.find_tied_up(self) -> List<Side> {
 
   Side.all.filter(side => {
     needed = if @tied_up.has(side) { tied_down_height } else { lifted_height }
-    @strings()[Int(rig.wrist(side))] is not none and @body.hand_lift(side) > needed
+    @string(rig.wrist(side)) is not none and @body.hand_lift(side) > needed
   })
 }
 

@@ -1,13 +1,15 @@
 // The row of dancers, and what passes between them.
 import ../rules/air { Percent }
 import ../rules/anatomy { Neck }
+import ../rules/rig { End }
 import ../rules/settings { Settings }
 import ../rules/waves { Seat, Waves, has_answered, oldest, seat_count, ticks_to_notice, ticks_up }
 import ./body { tick_seconds }
 import ./dancer {
-  Dancer, Grip, greeting_ticks, has_ticked, lowering_ticks, resting_ticks, ticks_busy,
+  Dancer, Grip, Lead, greeting_ticks, has_ticked, lowering_ticks, resting_ticks, ticks_busy,
   wait_after_tick,
 }
+import ./tether
 import ./vector { Vector }
 
 part proofs/lot
@@ -182,10 +184,21 @@ pub fn Lot.grab(edit self, pointer: Int, seat: Seat, neck: Neck, at: Vector) {
   @dancers[seat].grips.push(Grip { pointer, neck, at: at - position(seat) })
 }
 
+// Has a pointer take a string, or take it over. Nothing is tied until the settings say so.
+pub fn Lot.lead(edit self, pointer: Int, seat: Seat, end: End, at: Vector) {
+  @dancers[seat].leads[Int(end)] = Lead { pointer, spot: tether.spot_near(at - position(seat)) }
+}
+
 pub fn Lot.drag(edit self, pointer: Int, to: Vector) {
   for seat in 0..@dancers.size {
     for edit grip in @dancers[seat].grips {
       if grip.pointer == pointer { grip.at = to - position(seat) }
+    }
+
+    for edit lead in @dancers[seat].leads {
+      if lead?.pointer == pointer {
+        lead = Lead { pointer, spot: tether.spot_near(to - position(seat)) }
+      }
     }
   }
 }
@@ -195,7 +208,12 @@ pub fn Lot.release(edit self, pointer: Int) {
     holds(dancer.grips) == holds(without(old @dancers[seat].grips, pointer))
   }
 
-  for edit dancer in @dancers { dancer.grips.retain(grip => grip.pointer != pointer) }
+  for edit dancer in @dancers {
+    dancer.grips.retain(grip => grip.pointer != pointer)
+    for edit lead in dancer.leads {
+      if lead?.pointer == pointer { lead = none }
+    }
+  }
 }
 
 spec fn has_reply(events: [Event], from: Int, to: Int) -> Bool {

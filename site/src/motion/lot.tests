@@ -331,6 +331,25 @@ test "a dancer who's clipped and tied down still replies" {
   expect lot.dancers[1].is_greeting() and lot.dancers[1].settings == settings
 }
 
+test "each finger leads its own string, which goes back to how it was if it's dropped" {
+  var lot = row([:right, :right])
+  tie(edit lot, 1, :head, high_spot)
+  for seat in 0..2 {
+    lot.lead(seat, seat, :head, position(seat) + Vector { x: -90.0, y: -300.0 })
+  }
+
+  lot.drag(1, Vector { x: 400.0, y: 900.0 })
+  _ = run(edit lot, 2)
+  for seat, at in [Vector { x: -90.0, y: -300.0 }, Vector { x: 170.0, y: 62.0 }] {
+    expect lot.dancers[seat].body.root(13).distance_to(at) < 10.0
+  }
+
+  lot.release(1)
+  expect lot.dancers.map(dancer => dancer.string(:head)) == [Spot { x: -90, y: -300 }, high_spot]
+  lot.release(0)
+  expect lot.dancers[0].string(:head) is none
+}
+
 test "left to themselves, dancers mistake flailing for a wave" {
   var lot = row([:right, :left], fan: 60)
   expect run(edit lot, 30).any(reply => reply.cause == :flailing)

@@ -9,6 +9,7 @@ import ./fan
 import ./figure
 import ./layout { Bubble }
 import ./pen { Pen, placed }
+import ./rigging
 import ./sky { Hour }
 
 // The choices that change how the row is shown.
@@ -43,6 +44,13 @@ pub fn draw(
     placed(pen, lot.position(seat), 0.0, () => {
       fan.draw(pen, members[seat], dancer.fan_turns)
       fan.draw_plate(pen, members[seat], seat == showing.chosen_seat)
+    })
+  }
+
+  // Nothing hides a clip or a string, so that it can always be tapped.
+  for seat, dancer in row.dancers {
+    placed(pen, lot.position(seat), 0.0, () => {
+      rigging.draw(pen, camera, dancer, seat, members[seat].color)
     })
   }
 

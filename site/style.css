@@ -104,6 +104,23 @@ h1 {
 .hello { min-width: 10.5em }
 .reading { font-weight: 400; font-variant-numeric: tabular-nums }
 
+.rig-bar { grid-column: 1 / -1; display: flex; align-items: center; gap: 1.5rem }
+
+/* A wide window has the labels beside their controls, which leaves the rig bar's height to the lot. */
+@media (min-width: 1100px) {
+  .ticker { padding-block: 0.2rem }
+  .deck { padding-block: 0 0.4rem }
+  .knobs { grid-template-columns: 1fr 1.2fr auto auto auto; row-gap: 0.35rem; padding-top: 0.35rem }
+  .knob { display: flex; align-items: center; gap: 0.5rem; align-self: center; white-space: nowrap }
+  .knobs > :nth-child(1) .reading { width: 2.6em }
+  .knobs > :nth-child(2) .reading { width: 6.4em }
+}
+
+@media (min-width: 1100px) and (pointer: coarse) {
+  .knobs { row-gap: 0.15rem; padding-top: 0.15rem }
+  .deck { padding-bottom: 0.15rem }
+}
+
 /* The dialogs and the toasts */
 
 .toasts { --toasts-inset: 3.75rem var(--gutter) auto auto }
@@ -122,11 +139,20 @@ h1 {
   :root { --gutter: 0.75rem; --least-lot: 28rem }
   .lot header { grid-template: "title tools" "hint hint" / 1fr auto }
   .ticker { flex-direction: column; gap: 0; font-size: 0.85rem }
-  .gauge { width: 100%; padding-top: 0.3rem; justify-content: space-between; align-items: center; gap: 0.25rem }
-  .gauge div { flex-direction: column; gap: 0; line-height: 1.2 }
-  .knobs { grid-template-columns: repeat(10, 1fr); column-gap: 0.75rem }
+  .deck { padding-bottom: 0.5rem }
+  .gauge { width: 100%; flex-wrap: wrap; justify-content: space-between; align-items: center; gap: 0 0.25rem; font-size: 0.8rem }
+  .knobs { grid-template-columns: repeat(10, minmax(0, 1fr)); gap: 0.35rem 0.75rem; padding-top: 0.35rem }
+  .knob input { height: 1.5rem }
   .knobs > * { grid-column: span 5 }
   .knobs > :nth-child(3) { grid-column: span 6 }
   .knobs > :nth-child(4) { grid-column: span 4 }
-  .knobs > .hello { grid-column: 1 / -1 }
+  .knobs > .hello { grid-column: span 4; min-width: 0; padding-inline: 0 }
+  .rig-bar { display: contents }
+  .tools { grid-column: span 6 }
+  .tools button { min-width: 0; padding-inline: 0; gap: 0.25rem }
+}
+
+/* A finger's buttons are bigger, and would otherwise take a row to themselves. */
+@media (max-width: 720px) and (pointer: coarse) {
+  .lineup [role=tablist] { max-width: calc(100% - 12rem) }
 }

@@ -3,6 +3,7 @@ import browser
 import icons { Icon }
 import widgets/tabs
 import ./gauge { Gauge }
+import ./rig_bar { RigBar }
 import ./roster
 import ./rules/air { Percent }
 import ./rules/anatomy { Side }
@@ -62,7 +63,7 @@ pub view Deck() {
       </RowButton>
       <Gauge/>
     </div>
-    <tabs.Panel id="dancers" class="knobs"><Knobs/></tabs.Panel>
+    <tabs.Panel id="dancers" class="knobs"><Knobs/><RigBar/></tabs.Panel>
     if @is_dressing { <Wardrobe on.close={@is_dressing = false}/> }
   </section>
 }

@@ -1,4 +1,4 @@
-import test_tabs { BrowserTab, css, role, wait }
+import test_tabs { BrowserTab, css, open_blank_tab, role, wait }
 import ./helpers { color_at, is_red, open_full_phone, open_lot, pixel }
 
 with test_tabs
@@ -136,4 +136,23 @@ test "choosing a dancer doesn't scroll the lot away from under a finger" {
   tab.scroll_by(css("main"), 0.0, -1000.0)
   touch_fan(tab, 0)
   expect tab_in_view(tab) == "Gus" and tab.bounding_box(css("canvas")).y == 0.0
+}
+
+// These were the lot's heights before there were tools.
+test "whichever tool is chosen, the controls leave the lot as big as it was" {
+  (width, is_touched, height) =
+    each((1280, false, 650.5), (1280, true, 623.7), (390, false, 488.3), (390, true, 448.0))
+  tab = open_blank_tab()
+  if is_touched { tab.add_touch_screen() }
+  tab.resize(width, 800)
+  tab.set_frame_rate(10)
+  tab.visit("/")
+  lot = tab.bounding_box(css("canvas"))
+  expect lot.width == F64(width) and lot.height >= height
+  for tool in ["Clip", "String"] {
+    tab.click(tool)
+    expect tab.bounding_box(css("canvas")) == lot and not tab.overflows_horizontally(css("html"))
+    boxes = tab.bounding_boxes(css(".knobs :is(button, input, select)"))
+    for index, box in boxes { expect not boxes[..index].any(other => other.overlaps(box)) }
+  }
 }

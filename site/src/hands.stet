@@ -4,6 +4,7 @@ import ./reach { Target }
 import ./roster
 import ./rules/air { Percent }
 import ./stage
+import ./tools
 import ./viewing
 
 // A press is a tap if it's shorter than this, and strays less than this.
@@ -24,22 +25,20 @@ var presses = Map<Int, Press>()
 var hovered: reach.Part? = none
 
 pub live cursor: Literal = match @hovered {
-  some(:fabric(_, _)) if @presses.size > 0 => "grabbing"
-  some(:fabric(_, none)) => "grab"
+  some(:fabric(_, _) | :end(_)) if @presses.size > 0 => "grabbing"
+  some(:fabric(_, none) | :end(_)) => "grab"
   some(:fan) => "ns-resize"
   some(_) => "pointer"
   none => "default"
 }
 
 fn pixel_of(event: PointerEvent) -> Vector { Vector { x: event.x, y: event.y } }
-
-fn point_of(event: PointerEvent) -> Vector {
-  stage.camera(Vector { x: event.width, y: event.height }).to_lot(pixel_of(event))
-}
+fn size_of(event: PointerEvent) -> Vector { Vector { x: event.width, y: event.height } }
+fn point_of(event: PointerEvent) -> Vector { stage.camera(size_of(event)).to_lot(pixel_of(event)) }
 
 pub fn press(event: PointerEvent) {
   if event.button != 0 { return }
-  target = stage.target_at(point_of(event)) else return
+  target = stage.target_at(size_of(event), pixel_of(event)) else return
   viewing.resume()
   @hovered = target.part
   roster.choose(target.seat)
@@ -51,17 +50,28 @@ pub fn press(event: PointerEvent) {
     fan_before,
   }
 
-  if target.part is :fabric(neck, _) { stage.grab(event.id, target.seat, neck, point_of(event)) }
+  match target.part {
+    :fabric(neck, _) => stage.grab(event.id, target.seat, neck, point_of(event))
+    :joint(place) | :clip(place) => tools.choose_joint(place)
+    :end(end) | :string(end) => tools.choose_end(end)
+    :fan | :plate => return
+  }
 }
 
 pub fn move(event: PointerEvent) {
   edit held = @presses.get(event.id) else {
-    @hovered = stage.target_at(point_of(event))?.part
+    @hovered = stage.target_at(size_of(event), pixel_of(event))?.part
     return
   }
 
   travel = pixel_of(event) - held.from
-  if travel.length() > tap_pixels { held.has_moved = true }
+  if travel.length() > tap_pixels and not held.has_moved {
+    held.has_moved = true
+    if held.target.part is :end(end) | :string(end) {
+      stage.lead(event.id, held.target.seat, end, point_of(event))
+    }
+  }
+
   if held.target.part == :fan {
     fan = (F64(held.fan_before) - travel.y / pixels_per_notch).round().to_int_clamped(0, 100)
     roster.change(held.target.seat, (edit member) => member.settings.fan = fan)
@@ -72,6 +82,11 @@ pub fn move(event: PointerEvent) {
 
 pub fn lift(event: PointerEvent) {
   held = @presses.get(event.id) else return
+  if held.target.part is :end(end) | :string(end)
+      and stage.led_to(event.id, held.target.seat, end) is some(spot) {
+    tools.set_string(held.target.seat, end, spot)
+  }
+
   let_go(event.id)
   if held.has_moved { return }
   match held.target.part {
@@ -79,6 +94,9 @@ pub fn lift(event: PointerEvent) {
     :fabric(_, some(vent)) if event.time_stamp - held.started_at < tap_milliseconds => {
       roster.change(held.target.seat, (edit member) => member.settings.toggle(vent))
     }
+    :joint(place) => tools.set_clip(held.target.seat, place, true)
+    :clip(place) => tools.set_clip(held.target.seat, place, false)
+    :string(end) => tools.set_string(held.target.seat, end, none)
     else => return
   }
 }

@@ -1,12 +1,8 @@
 import test_tabs { BrowserTab, css, role, wait }
-import ./helpers { color_at, is_red, open_lot, pixel }
+import ./helpers { color_at, is_red, open_lot, pixel, point_at, saved_rig }
+import ./rules/rig { Rig }
 
 with test_tabs
-
-fn point_at(tab: BrowserTab, seat: Int, x: F64, y: F64, seats: Int = 5) {
-  at = pixel(tab, seat, x, y, seats: seats)
-  tab.point_at(css("canvas"), at.x, at.y)
-}
 
 fn touch(tab: BrowserTab, seat: Int, x: F64, y: F64, finger: Int = 1) {
   at = pixel(tab, seat, x, y)
@@ -176,4 +172,125 @@ test "a pinch and a fan's switch reach each of seven dancers" {
     wait(400ms)
     expect activity(tab) == "Asleep"
   }
+}
+
+fn tap(tab: BrowserTab, seat: Int, x: F64, y: F64) {
+  point_at(tab, seat, x, y)
+  tab.pointer_down()
+  tab.pointer_up()
+}
+
+test "a clip outlasts a hand and the belt on its joint, and a tap with Clip takes it off" {
+  set_time_limit(120s)
+  tab = with_gus_standing()
+  expect tab.texts(css(".tools [aria-pressed=true]")) == ["Hand"]
+  tab.click("Clip")
+  tap(tab, 0, 0.0, -112.0)
+  tab.press("b")
+  wait(1s)
+  tab.click("Hand")
+  point_at(tab, 0, 0.0, -112.0)
+  tab.pointer_down()
+  wait(1s)
+  tab.pointer_up()
+  tab.press("b")
+  wait(2s)
+  expect saved_rig(tab, 0).clips == [:waist] and not is_gus_up(tab)
+  expect tab.texts(css(".gauge dd"))[..2] == ["Pinched", "0 L/s"]
+  tab.click("Clip")
+  tap(tab, 0, 0.0, -112.0)
+  wait(2s)
+  expect saved_rig(tab, 0) == Rig {} and is_gus_up(tab) and pressed(tab) == ["Right"]
+}
+
+test "fans and name plates work with every tool, but only Hand taps vents" {
+  tab = with_gus_standing()
+  tool = each("Hand", "Clip", "String")
+  tab.click(tool)
+  tap(tab, 0, 0.0, -70.0)
+  tap(tab, 0, 0.0, 102.0)
+  point_at(tab, 0, 0.0, 34.0)
+  tab.pointer_down()
+  hub = pixel(tab, 0, 0.0, 34.0)
+  tab.point_at(css("canvas"), hub.x, hub.y + 30.0)
+  tab.pointer_up()
+  expect pressed(tab).join(" ") == (if tool == "Hand" { "Knee Left" } else { "Left" })
+  expect tab.texts(css(".reading"))[0] == "80%"
+  expect saved_rig(tab, 0).clips.size == (if tool == "Clip" { 1 } else { 0 })
+  expect saved_rig(tab, 0).strings == [none; 3]
+}
+
+fn is_tied_near(tab: BrowserTab, seat: Int, end: rig.End, x: Int, y: Int) -> Bool {
+  saved_rig(tab, seat).string(end) is some(spot)
+    and (spot.x - x).abs() <= 2
+    and (spot.y - y).abs() <= 2
+}
+
+fn drag(tab: BrowserTab, from: (F64, F64), to: (F64, F64)) {
+  point_at(tab, 0, from.0, from.1)
+  tab.pointer_down()
+  point_at(tab, 0, to.0, to.1)
+  tab.pointer_up()
+}
+
+test "a drag with String ties the head where it's let go, another moves it, and a tap cuts it" {
+  set_time_limit(120s)
+  tab = with_gus_standing()
+  tab.click("String")
+  drag(tab, (0.0, -364.0), (70.0, -70.0))
+  wait(2s)
+  expect is_tied_near(tab, 0, :head, 70, -70) and activity(tab) == "Kinked"
+  drag(tab, (70.0, -70.0), (-100.0, 120.0))
+  wait(1s)
+  expect is_tied_near(tab, 0, :head, -100, 62)
+  expect saved_rig(tab, 0).strings.count(spot => spot is not none) == 1
+
+  // This is the peg.
+  tap(tab, 0, -157.0, 55.0)
+  wait(3s)
+  expect saved_rig(tab, 0) == Rig {} and is_gus_up(tab) and activity(tab) != "Kinked"
+}
+
+test "an interrupted drag ties nothing, and leaves a string where it was" {
+  set_time_limit(120s)
+  tab = with_gus_standing()
+  tab.click("String")
+  if each(false, true) { drag(tab, (0.0, -364.0), (0.0, -420.0)) }
+  before = saved_rig(tab, 0)
+  touch(tab, 0, 0.0, -364.0)
+  knee = pixel(tab, 0, 70.0, -70.0)
+  tab.finger_move(css("canvas"), knee.x, knee.y)
+  wait(2s)
+  expect activity(tab) == "Kinked"
+  if each(true, false) {
+    tab.cancel_touch()
+  } else {
+    tab.hide()
+    tab.show()
+    tab.finger_up()
+  }
+
+  wait(3s)
+  expect saved_rig(tab, 0) == before and is_gus_up(tab) and activity(tab) != "Kinked"
+}
+
+test "two fingers tie two dancers at once, and a newcomer doesn't get a string that was on its way" {
+  set_time_limit(120s)
+  tab = with_gus_standing()
+  tab.click("String")
+  for finger, seat in [0, 4] {
+    touch(tab, seat, 0.0, -28.0, finger: finger + 1)
+    to = pixel(tab, seat, 100.0, -200.0)
+    tab.finger_move(css("canvas"), to.x, to.y, finger: finger + 1)
+  }
+
+  is_replaced = each(false, true)
+  if is_replaced {
+    for button in ["Remove the last dancer", "Add a dancer"] { tab.press_in(button, "enter") }
+  }
+
+  for finger in [1, 2] { tab.finger_up(finger: finger) }
+  expect rig.End.all.any(end => is_tied_near(tab, 0, end, 100, -200))
+  expect rig.End.all.any(end => is_tied_near(tab, 4, end, 100, -200)) == not is_replaced
+  expect not is_replaced or saved_rig(tab, 4) == Rig {}
 }

@@ -1,7 +1,10 @@
+import json
 import test_tabs { BrowserTab, TestColor, css, open_blank_tab }
+import ./cast { Lineup }
 import ./motion/lot
 import ./motion/vector { Vector }
 import ./picture/camera { Camera }
+import ./rules/rig { Rig }
 
 // Every frame has to be painted, so the window is small and the frames are few.
 pub fn open_lot() -> BrowserTab {
@@ -17,6 +20,18 @@ pub fn pixel(tab: BrowserTab, seat: Int, x: F64, y: F64, seats: Int = 5) -> Vect
   box = tab.bounding_box(css("canvas"))
   Camera(Vector { x: box.width, y: box.height }, F64(seats))
     .to_pixel(lot.position(seat) + Vector { x, y })
+}
+
+pub fn point_at(tab: BrowserTab, seat: Int, x: F64, y: F64, seats: Int = 5) {
+  at = pixel(tab, seat, x, y, seats: seats)
+  tab.point_at(css("canvas"), at.x, at.y)
+}
+
+// What the browser has saved of a dancer's clips and strings.
+pub fn saved_rig(tab: BrowserTab, seat: Int) -> Rig {
+  text = tab.stored(:local, "lineup") else return Rig {}
+  lineup = json.try_decode<Lineup>(text) else panic("the saved row can't be read")
+  lineup.members[seat].settings.rig
 }
 
 pub fn color_at(tab: BrowserTab, seat: Int, x: F64, y: F64, seats: Int = 5) -> TestColor {

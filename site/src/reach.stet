@@ -1,10 +1,14 @@
 // Finds what's under a finger.
 import ./motion/body { Body }
+import ./motion/dancer { Dancer }
 import ./motion/lot { Lot }
 import ./motion/vector { Vector }
+import ./picture/camera { Camera }
 import ./picture/fan
+import ./picture/tackle
 import ./picture/trimmings
-import ./rules/anatomy { Neck, Side, cell_count }
+import ./rules/anatomy { Neck }
+import ./rules/rig { End, Place }
 import ./rules/settings { Vent }
 import ./rules/waves { Seat }
 
@@ -12,15 +16,99 @@ import ./rules/waves { Seat }
 const fabric_reach = 62.0
 const vent_reach = 30.0
 
-// The arms start inside the shoulders, where a finger means the spine.
-const necks: List<Neck> = List
-  .filled_by(cell_count - 1, index => Neck(index + 1))
-  .filter(neck => Side.all.all(side => side.upper_arm != neck))
+// A clip or a string can be missed by this much, however small the picture is.
+const tackle_reach_pixels = 16.0
 
-pub type Part = fabric(neck: Neck, vent: Vent?) | fan | plate
+pub table Tool | label: Str {
+  hand         | "Hand"
+  clip         | "Clip"
+  string       | "String"
+}
+
+// Each tool finds its own kinds of part, and they all find fans and plates.
+pub type Part =
+  | fabric(neck: Neck, vent: Vent?)
+  | joint(Place)
+  | clip(Place)
+  | end(End)
+  | string(End)
+  | fan
+  | plate
+
 pub data Target { seat: Seat, part: Part }
 
-pub fn target_at(row: Lot, point: Vector) -> Target? {
+// What a finger would find with a tool.
+pub fn target_for(tool: Tool, row: Lot, camera: Camera, point: Vector) -> Target? {
+  found = target_at(row, point)
+  if tool == :hand { return found }
+
+  reach = tackle_reach_pixels / camera.scale
+
+  // Clips and strings are drawn in front, but only hide the bit of a fan or a plate that they
+  // cover.
+  (beneath, limit): (Target?, F64) = match found {
+    some(Target { seat, part: :fabric(_, _) }) => {
+      (part, gap) = nearest_for(tool, row.dancers[seat], point - lot.position(seat))
+      (some(Target { seat, part }), gap)
+    }
+    some(_) => (found, 0.0)
+    none => (none, reach)
+  }
+
+  var nearest = beneath, least = min(limit, reach)
+  for seat, dancer in row.dancers {
+    for (part, gap) in tackle_for(tool, dancer, seat, camera, point - lot.position(seat)) {
+      if gap < least {
+        nearest = Target { seat, part }
+        least = gap
+      }
+    }
+  }
+
+  nearest
+}
+
+// The part of a dancer that Clip or String would take, and how far off that is.
+fn nearest_for(tool: Tool, dancer: Dancer, point: Vector) -> (Part, F64) {
+  if tool == :string {
+    end = End.all.min_by(end => gap_to(dancer.body, end.place, point)) else panic("there are ends")
+    return (:end(end), gap_to(dancer.body, end.place, point))
+  }
+
+  place = nearest_place(dancer.body, point)
+  part = if dancer.settings.rig.clips.has(place) { Part.clip(place) } else { :joint(place) }
+  (part, gap_to(dancer.body, place, point))
+}
+
+// A dancer's clips for Clip, or its strings for String, and how far off each is.
+fn tackle_for(
+  tool: Tool,
+  dancer: Dancer,
+  seat: Seat,
+  camera: Camera,
+  point: Vector,
+) -> List<(Part, F64)> {
+  if tool == :string {
+    End.all.filter_map(
+      end => (Part.string(end), (try tackle.cord(dancer, end, seat, camera)).gap_to(point))
+    )
+  } else {
+    dancer.settings.rig.clips.map(
+      place => (Part.clip(place), tackle.pin(dancer.body, place, camera).gap_to(point))
+    )
+  }
+}
+
+fn gap_to(body: Body, place: Place, point: Vector) -> F64 {
+  body.root(place.neck).distance_to(point)
+}
+
+fn nearest_place(body: Body, point: Vector) -> Place {
+  Place.all.min_by(place => gap_to(body, place, point)) else panic("there are places")
+}
+
+// What a bare hand would find.
+fn target_at(row: Lot, point: Vector) -> Target? {
   for seat in 0..row.dancers.size {
     if fixture_at(point - lot.position(seat)) is some(part) { return Target { seat, part } }
   }
@@ -52,7 +140,7 @@ fn is_within(offset: Vector, half_width: F64, half_height: F64) -> Bool {
 // What a finger would find on this body, and how far off that is. The distance to a button is from
 // its rim, so a finger that's on one is nearer to it than to any dancer lying alongside.
 fn nearest_part(body: Body, point: Vector) -> (Part, F64) {
-  neck = necks.min_by(neck => body.root(neck).distance_to(point)) else panic("there are necks")
+  neck = nearest_place(body, point).neck
   vent =
     Vent.all.min_by(vent => body.middle(vent.cell).distance_to(point)) else panic("there are vents")
   to_vent = body.middle(vent.cell).distance_to(point)

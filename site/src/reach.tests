@@ -1,4 +1,6 @@
 import ./picture/outline { ribs_per_cell }
+import ./motion/vector { heading }
+import ./rules/rig { Rig, Spot }
 import ./rules/settings { Settings }
 
 fn pair() -> Lot {
@@ -74,4 +76,66 @@ test "however the dancers stand or lie, a finger on a button finds it, unless an
       expect target.part is :fabric(_, vent) and vent == button.vent
     }
   }
+}
+
+// A phone, with three dancers and with seven.
+const phones = [
+  Camera(Vector { x: 390.0, y: 488.0 }, 3.0),
+  Camera(Vector { x: 390.0, y: 488.0 }, 7.0),
+]
+
+// The second dancer, standing as it was when the rig went on.
+fn rigged_pair(rig: Rig) -> Lot {
+  var row = pair()
+  row.adjust(1, Settings { fan: 100, rig })
+  row
+}
+
+fn part_for(tool: Tool, row: Lot, camera: Camera, point: Vector) -> Part? {
+  target_for(tool, row, camera, lot.position(1) + point)?.part
+}
+
+test "Clip finds each joint, even next to a clip, and finds a clip by its joint or its handles" {
+  (camera, clipped) = (each(phones), each(Place.all))
+  row = rigged_pair(Rig { clips: [clipped] })
+  body = row.dancers[1].body
+  pin = tackle.pin(body, clipped, camera)
+  for place in Place.all {
+    // The clip is in front of any joint that it covers.
+    expected = if pin.gap_to(body.root(place.neck)) < 0.0 {
+      Part.clip(clipped)
+    } else {
+      :joint(place)
+    }
+
+    expect part_for(:clip, row, camera, body.root(place.neck)) == expected
+    if (place.neck - clipped.neck).abs() == 1 and place.neck <= 13 and clipped.neck <= 13 {
+      expect expected == :joint(place)
+    }
+  }
+
+  for along in [0.0, 25.0, 50.0] {
+    expect part_for(:clip, row, camera, pin.at + heading(pin.angle) * (along * pin.zoom))
+      == :clip(clipped)
+  }
+}
+
+test "on a phone, a finger that misses a clip's handle or a balloon by twelve pixels still finds it" {
+  camera = each(phones)
+  row = rigged_pair(Rig { clips: [:thigh], strings: [Spot { x: 0, y: -364 }, none, none] })
+  pin = tackle.pin(row.dancers[1].body, :thigh, camera)
+  cord = tackle.cord(row.dancers[1], :head, 1, camera) else panic("there's no cord")
+  miss = heading(F64(each(0..8)) * 0.785) * (12.0 / camera.scale)
+  expect part_for(:clip, row, camera, pin.at + heading(pin.angle) * (50.0 * pin.zoom) + miss)
+    == :clip(:thigh)
+  expect part_for(:string, row, camera, cord.anchor + miss) == :string(:head)
+  expect part_for(:hand, row, camera, cord.anchor) is not some(:string(_))
+}
+
+test "String takes the nearest of the head and the wrists, or its string if it has one" (end: End) {
+  at = pair().dancers[1].body.root(end.place.neck)
+  expect part_for(:string, pair(), phones[0], at + Vector { y: 15.0 }) == :end(end)
+  var rig = Rig {}
+  rig.set_string(end, Spot { x: 0, y: -364 })
+  expect part_for(:string, rigged_pair(rig), phones[0], at) == :string(end)
 }

@@ -14,8 +14,10 @@ import ./picture/sky { Hour }
 import ./reach { Target }
 import ./roster
 import ./rules/anatomy { Neck }
+import ./rules/rig { End, Spot }
 import ./rules/waves { Seat }
 import ./sound
+import ./tools
 import ./viewing
 
 // A hidden tab gets no frames, so a long gap counts as a short one.
@@ -108,14 +110,25 @@ fn show_hello(seat: Seat) {
 
 pub fn camera(size: Vector) -> Camera { Camera(size, @seats_in_view) }
 
-pub fn target_at(point: Vector) -> Target? {
+pub fn target_at(size: Vector, pixel: Vector) -> Target? {
   follow_roster()
-  reach.target_at(@row, point)
+  reach.target_for(tools.tool, @row, camera(size), camera(size).to_lot(pixel))
 }
 
 pub fn grab(pointer: Int, seat: Seat, neck: Neck, at: Vector) { @row.grab(pointer, seat, neck, at) }
 pub fn drag(pointer: Int, to: Vector) { @row.drag(pointer, to) }
 pub fn release(pointer: Int) { @row.release(pointer) }
+
+// The dancer may have been removed since it was pressed.
+pub fn lead(pointer: Int, seat: Seat, end: End, at: Vector) {
+  if seat < @row.dancers.size { @row.lead(pointer, seat, end, at) }
+}
+
+// Where a pointer has led a string, unless the dancer has gone or another pointer has taken over.
+pub fn led_to(pointer: Int, seat: Seat, end: End) -> Spot? {
+  held = try (try @row.dancers.get(seat)).leads[Int(end)]
+  if held.pointer == pointer { held.spot } else { none }
+}
 
 fn paint(canvas: HTMLCanvasElement) {
   pen = canvas.get_context("2d") else return

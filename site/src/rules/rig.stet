@@ -85,8 +85,9 @@ pub fn Rig.set_string(edit self, end: End, spot: Spot?) {
 
 // Whether there's a clip or a string that `earlier` lacks. A string that has moved isn't a new one.
 pub fn Rig.adds_to(self, earlier: Rig) -> Bool {
-  claim result == ((any place: Place { @clips.has(place) and not earlier.clips.has(place) })
-    or (any end: End { @string(end) is not none and earlier.string(end) is none }))
+  claim result
+    == ((any place: Place { @clips.has(place) and not earlier.clips.has(place) })
+      or (any end: End { @string(end) is not none and earlier.string(end) is none }))
 
   @clips.any(place => not earlier.clips.has(place))
     or End.all.any(end => @string(end) is not none and earlier.string(end) is none)

@@ -105,6 +105,12 @@ h1 {
 .reading { font-weight: 400; font-variant-numeric: tabular-nums }
 
 .rig-bar { grid-column: 1 / -1; display: flex; align-items: center; gap: 1.5rem }
+.workplace { display: flex; flex: 1; align-items: center; gap: 0.5rem; min-width: 0 }
+.workplace button, .moves { flex: none }
+.workplace select { flex: 0 1 13rem; min-width: 0; text-overflow: ellipsis }
+.moves { display: flex }
+#rig-switch { min-width: 5.5em }
+#rig-status { flex: 1; margin: 0; overflow: hidden; font-size: 0.85rem; white-space: nowrap; text-overflow: ellipsis }
 
 /* A wide window has the labels beside their controls, which leaves the rig bar's height to the lot. */
 @media (min-width: 1100px) {
@@ -150,6 +156,14 @@ h1 {
   .rig-bar { display: contents }
   .tools { grid-column: span 6 }
   .tools button { min-width: 0; padding-inline: 0; gap: 0.25rem }
+  .knobs .workplace { grid-column: 1 / -1; gap: 0.25rem }
+  .workplace select { flex-grow: 1 }
+  .workplace > button { padding-inline: 0.45rem }
+  .moves button { width: 1.9rem; min-width: 0 }
+  #rig-switch:has(+ .moves) { min-width: 3em }
+
+  /* The list of places says most of this, so only a screen reader gets it too. */
+  select ~ #rig-status { position: absolute; width: 1px; clip-path: inset(50%) }
 }
 
 /* A finger's buttons are bigger, and would otherwise take a row to themselves. */

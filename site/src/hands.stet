@@ -52,8 +52,8 @@ pub fn press(event: PointerEvent) {
 
   match target.part {
     :fabric(neck, _) => stage.grab(event.id, target.seat, neck, point_of(event))
-    :joint(place) | :clip(place) => tools.choose_joint(place)
-    :end(end) | :string(end) => tools.choose_end(end)
+    :joint(place) | :clip(place) => tools.choose_place(place)
+    :end(end) | :string(end) => tools.choose_place(end.place)
     :fan | :plate => return
   }
 }

@@ -1,7 +1,10 @@
 // The controls for clips and strings.
 import icons { Icon }
 import ./reach { Tool }
-import ./tools
+import ./rig_words
+import ./roster
+import ./rules/rig { End, Place }
+import ./tools { Direction }
 
 pub view RigBar() {
   <div class="rig-bar">
@@ -12,6 +15,16 @@ pub view RigBar() {
         </button>
       }
     </div>
+    <div class="workplace" role="group" aria-label="Clips and strings">
+      if tools.place is some(place) { <PlaceControls place={place}/> }
+      <p id="rig-status" role="status">
+        if tools.place is some(place) {
+          {rig_words.describe_place(roster.chosen.title(), roster.chosen.settings, place)}
+        } else {
+          {rig_words.describe_rig(roster.chosen.title(), roster.chosen.settings.rig)}
+        }
+      </p>
+    </div>
   </div>
 }
 
@@ -19,4 +32,44 @@ table icon_of(tool: Tool) -> icons.Drawing {
   :hand   => icons.hand_grab
   :clip   => icons.paperclip
   :string => icons.spline
+}
+
+view PlaceControls(place: Place) {
+  <select aria-label="Place" value={place} on.change={tools.choose_place(value)}>
+    for choice in tools.places {
+      <option value={choice.name}>{rig_words.entry(roster.chosen.settings, choice)}</option>
+    }
+  </select>
+  <button id="rig-switch" aria-describedby="rig-status" on.click={tools.switch()}>
+    {switch_label(tools.tool, tools.is_on)}
+  </button>
+  if tools.tool == :string {
+    <div class="moves">
+      for direction in Direction.all {
+        <button
+          class="ghost icon"
+          aria-label={direction.label}
+          data-tip={direction.label}
+          disabled={not tools.is_on}
+          on.click={tools.move_string(direction)}
+        >
+          <Icon name={arrow_of(direction)}/>
+        </button>
+      }
+    </div>
+  }
+}
+
+table switch_label(tool: Tool, is_on: Bool) -> Str {
+  :string | false => "Tie"
+  :string | true  => "Cut"
+  _       | false => "Put on"
+  _       | true  => "Take off"
+}
+
+table arrow_of(direction: Direction) -> icons.Drawing {
+  :left  => icons.arrow_left
+  :up    => icons.arrow_up
+  :down  => icons.arrow_down
+  :right => icons.arrow_right
 }

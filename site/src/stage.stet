@@ -14,7 +14,7 @@ import ./picture/sky { Hour }
 import ./reach { Target }
 import ./roster
 import ./rules/anatomy { Neck }
-import ./rules/rig { End, Spot }
+import ./rules/rig { End, Place, Spot }
 import ./rules/waves { Seat }
 import ./sound
 import ./tools
@@ -115,6 +115,12 @@ pub fn target_at(size: Vector, pixel: Vector) -> Target? {
   reach.target_for(tools.tool, @row, camera(size), camera(size).to_lot(pixel))
 }
 
+// Where a place is now, from the mouth of its dancer's fan.
+pub fn position_of(seat: Seat, place: Place) -> Vector {
+  follow_roster()
+  @row.dancers[seat].body.root(place.neck)
+}
+
 pub fn grab(pointer: Int, seat: Seat, neck: Neck, at: Vector) { @row.grab(pointer, seat, neck, at) }
 pub fn drag(pointer: Int, to: Vector) { @row.drag(pointer, to) }
 pub fn release(pointer: Int) { @row.release(pointer) }
@@ -143,7 +149,7 @@ fn paint(canvas: HTMLCanvasElement) {
   pen.reset_transform()
   pen.scale(sharpness, sharpness)
   hour = if Window.matches_media("(prefers-color-scheme: dark)") { Hour.night } else { Hour.day }
-  showing = Showing { hour, chosen_seat: roster.chosen_seat, shows_air: viewing.shows_air }
+  showing = Showing { hour, chosen_seat: roster.chosen_seat, shows_air: viewing.shows_air, marked: tools.place }
   remarks = @chatter.showing(@row.seconds, @row.dancers.size)
   @speech = bubbles.arrange(pen, camera(size), frame_of(canvas), @row, remarks, @speech)
   scene.draw(pen, camera(size), @row, roster.members, @speech, showing)

@@ -1,14 +1,27 @@
 // The tool that the person has chosen, and the place that they're working on.
+import ./motion/tether
+import ./motion/vector { Vector }
 import ./reach { Tool }
 import ./roster
 import ./rules/rig { End, Place, Spot }
 import ./rules/waves { Seat }
+import ./stage
+
+// How far a button or a key moves a string.
+const step_length = 20.0
+
+pub table Direction | label: Str | x: F64 | y: F64 {
+  left | "Move the string left" | -1.0 | 0.0
+  up | "Move the string up" | 0.0 | -1.0
+  down | "Move the string down" | 0.0 | 1.0
+  right | "Move the string right" | 1.0 | 0.0
+}
 
 pub var tool = Tool.hand
 
 // Clip and String each keep their own place.
-pub var joint = Place.waist
-pub var end = End.head
+var joint = Place.waist
+var end = End.head
 
 pub live place: Place? = match @tool {
   :hand => none
@@ -16,14 +29,48 @@ pub live place: Place? = match @tool {
   :string => @end.place
 }
 
-pub fn choose(next: Tool) { @tool = next }
-pub fn choose_joint(next: Place) { @joint = next }
-pub fn choose_end(next: End) { @end = next }
+pub live places: List<Place> = match @tool {
+  :hand => []
+  :clip => Place.all
+  :string => End.all.map(other => other.place)
+}
 
-pub fn set_clip(seat: Seat, at: Place, is_on: Bool) {
-  roster.change(seat, (edit member) => member.settings.rig.set_clip(at, is_on))
+// Whether the chosen dancer has this tool's clip or string at the place.
+pub live is_on = match @tool {
+  :hand => false
+  :clip => roster.chosen.settings.rig.clips.has(@joint)
+  :string => roster.chosen.settings.rig.string(@end) is not none
+}
+
+pub fn choose(next: Tool) { @tool = next }
+
+pub fn choose_place(next: Place) {
+  if @tool == :clip { @joint = next }
+  if @tool == :string and rig.end_at(next) is some(found) { @end = found }
+}
+
+pub fn set_clip(seat: Seat, at: Place, has_clip: Bool) {
+  roster.change(seat, (edit member) => member.settings.rig.set_clip(at, has_clip))
 }
 
 pub fn set_string(seat: Seat, tied: End, spot: Spot?) {
   roster.change(seat, (edit member) => member.settings.rig.set_string(tied, spot))
+}
+
+// Puts a clip or a string on the place, or takes it off. A string starts where its end is.
+pub fn switch() {
+  seat = roster.chosen_seat
+  match @tool {
+    :hand => return
+    :clip => set_clip(seat, @joint, not @is_on)
+    :string => set_string(seat, @end, if @is_on { none } else { tether.spot_near(stage.position_of(seat, @end.place)) })
+  }
+}
+
+pub fn move_string(direction: Direction) {
+  (tied, step) = (@end, Vector { x: direction.x, y: direction.y } * step_length)
+  roster.change_chosen((edit member) => {
+    spot = member.settings.rig.string(tied) else return
+    member.settings.rig.set_string(tied, tether.spot_near(tether.point_of(spot) + step))
+  })
 }

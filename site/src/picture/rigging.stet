@@ -1,5 +1,6 @@
 // Draws a dancer's clothespins and cords. Each is pale with a dark edge, so it shows on any sky.
 import browser
+import math { tau }
 import ../cast { Color }
 import ../motion/dancer { Dancer }
 import ../motion/vector { Vector }
@@ -18,6 +19,16 @@ pub fn draw(pen: Pen, camera: Camera, dancer: Dancer, seat: Int, color: Color) {
   }
 
   for place in dancer.settings.rig.clips { draw_pin(pen, tackle.pin(dancer.body, place, camera)) }
+}
+
+// A ring round the place that the person is working on, in a color that no dancer wears.
+pub fn draw_mark(pen: Pen, camera: Camera, at: Vector) {
+  zoomed(pen, at, 0.0, tackle.zoom(camera), () => {
+    pen.begin_path()
+    pen.arc(0, 0, 26, 0, tau)
+    stroke(pen, ink, 8.0)
+    stroke(pen, "#00f0ff", 4.5)
+  })
 }
 
 fn zoomed(pen: Pen, at: Vector, angle: F64, zoom: F64, paint: fn()) {

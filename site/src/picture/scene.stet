@@ -2,6 +2,7 @@
 import browser
 import ../cast { Member }
 import ../motion/lot { Lot }
+import ../rules/rig { Place }
 import ./bubbles
 import ./camera { Camera }
 import ./car_lot
@@ -13,7 +14,7 @@ import ./rigging
 import ./sky { Hour }
 
 // The choices that change how the row is shown.
-pub data Showing { hour: Hour, chosen_seat: Int, shows_air: Bool }
+pub data Showing { hour: Hour, chosen_seat: Int, shows_air: Bool, marked: Place? }
 
 pub fn draw(
   pen: Pen,
@@ -52,6 +53,11 @@ pub fn draw(
     placed(pen, lot.position(seat), 0.0, () => {
       rigging.draw(pen, camera, dancer, seat, members[seat].color)
     })
+  }
+
+  if showing.marked is some(place) {
+    at = row.dancers[showing.chosen_seat].body.root(place.neck)
+    rigging.draw_mark(pen, camera, lot.position(showing.chosen_seat) + at)
   }
 
   bubbles.draw(pen, camera, row, members, speech)

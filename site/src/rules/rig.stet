@@ -33,6 +33,8 @@ pub table End | place: Place {
   right_wrist | :right_wrist
 }
 
+pub fn end_at(place: Place) -> End? { End.all.first_where(end => end.place == place) }
+
 pub fn wrist(side: Side) -> End {
   claim result.place.neck == side.hand
 

@@ -1,9 +1,12 @@
 // The keyboard's shortcuts.
+import browser
 import widgets/shortcuts { Command }
+import ./reach { Tool }
 import ./roster
 import ./rules/settings { Vent }
 import ./sound
 import ./stage
+import ./tools { Direction }
 import ./viewing
 
 const fan_step = 10
@@ -15,6 +18,10 @@ pub type Action =
   | pinch
   | fan(change: Int)
   | vent(Vent)
+  | tool(Tool)
+  | place(change: Int)
+  | switch
+  | move(Direction)
   | air
   | slow
   | pause
@@ -31,6 +38,16 @@ pub const commands: List<Command<Action>> = [
   Command { id: :vent(:knee), label: "Knee vent", keys: "1" },
   Command { id: :vent(:belly), label: "Belly vent", keys: "2" },
   Command { id: :vent(:chest), label: "Chest vent", keys: "3" },
+  Command { id: :tool(:hand), label: "Hand", keys: "h" },
+  Command { id: :tool(:clip), label: "Clip", keys: "c" },
+  Command { id: :tool(:string), label: "String", keys: "r" },
+  Command { id: :place(-1), label: "Previous place", keys: "j" },
+  Command { id: :place(1), label: "Next place", keys: "k" },
+  Command { id: :switch, label: "Clip, unclip, tie or cut", keys: "x" },
+  Command { id: :move(:left), label: Direction.left.label, keys: "left" },
+  Command { id: :move(:right), label: Direction.right.label, keys: "right" },
+  Command { id: :move(:up), label: Direction.up.label, keys: "up" },
+  Command { id: :move(:down), label: Direction.down.label, keys: "down" },
   Command { id: :air, label: "Show the air", keys: "a" },
   Command { id: :slow, label: "Slow motion", keys: "s" },
   Command { id: :pause, label: "Pause", keys: "p" },
@@ -41,10 +58,17 @@ pub const commands: List<Command<Action>> = [
 var listener = shortcuts.Listener()
 
 pub fn press(event: KeyEvent) {
-  chosen = @listener.press(event, commands) else return
+  // The tabs and the sliders keep their arrow keys, and so does the page unless String is chosen.
+  has_arrows =
+    tools.tool == :string and document.query_selector("input:focus, [role=tab]:focus") is none
+  chosen = @listener.press(
+    event,
+    commands.filter(command => has_arrows or command.id is not :move(_)),
+  ) else return
 
-  // A key that's held down keeps turning the fan, but doesn't keep flipping a switch.
-  if event.repeat and chosen is not :fan(_) { return }
+  // A key that's held down keeps turning the fan or moving along, but doesn't keep flipping a
+  // switch.
+  if event.repeat and chosen is not :fan(_) | :place(_) | :move(_) { return }
   match chosen {
     :next => roster.choose((roster.chosen_seat + 1) % roster.members.size)
     :wave => stage.greet()
@@ -52,10 +76,17 @@ pub fn press(event: KeyEvent) {
     :pinch => roster.change_chosen((edit member) => member.settings.toggle_belt())
     :fan(change) => roster.change_chosen((edit member) => member.settings.turn_fan(change))
     :vent(vent) => roster.change_chosen((edit member) => member.settings.toggle(vent))
+    :tool(tool) => tools.choose(tool)
+    :place(change) => tools.step_place(change)
+    :switch => tools.switch()
+    :move(direction) => tools.move_string(direction)
     :air => viewing.toggle_air()
     :slow => viewing.toggle_slow()
     :pause => viewing.toggle_pause()
     :sound => sound.toggle()
     :help => viewing.toggle_help()
   }
+
+  // This takes the focus off any slider or tab, so that the arrows that come next move the string.
+  if tools.tool != :hand and chosen is :tool(_) | :place(_) | :switch { Window.focus("rig-switch") }
 }

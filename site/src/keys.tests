@@ -1,5 +1,6 @@
 import test_tabs { css, open_blank_tab, role, wait }
-import ./helpers { open_lot }
+import ./helpers { open_lot, saved_rig }
+import ./rules/rig { Rig, Spot }
 
 with test_tabs
 
@@ -81,4 +82,63 @@ test "the sound is off until it's asked for, and the show goes on with it" {
   wait(3s)
   expect tab.attribute("Sound", "aria-pressed") == "true"
   expect not tab.has_text(css(".tally"), "0 waves returned")
+}
+
+test "the keys choose a tool and a place, and put on and remove the chosen dancer's clips" {
+  tab = open_lot()
+  tab.press("x")
+  expect saved_rig(tab, 0) == Rig {}
+  for key in ["n", "c", "x", "k", "k", "x", "j", "j", "x", "j", "j", "j", "j", "x"] {
+    tab.press(key)
+  }
+
+  expect saved_rig(tab, 1).clips == [:upper_belly, :right_wrist] and saved_rig(tab, 0) == Rig {}
+  expect tab.is_focused("Take off") and tab.value("Place") == "right_wrist"
+  for key in ["up", "x"] { tab.press_in("Place", key) }
+  expect saved_rig(tab, 1).clips == [:upper_belly, :right_wrist, :right_elbow]
+  tab.press("h")
+  expect tab.texts(css(".tools [aria-pressed=true]")) == ["Hand"]
+}
+
+// The window is so short that the page can scroll.
+test "the arrows move a string and nothing else, wherever the focus was, and Tab still leaves" {
+  set_time_limit(120s)
+  tab = open_lot()
+  tab.resize(900, 400)
+  wait(2s)
+  tab.focus(each("Fan", css("[aria-selected=true]"), "Pause"))
+  for key in ["r", "x"] { tab.press(key) }
+  start = saved_rig(tab, 0).string(:head) else panic("it wasn't tied")
+  scrolled = tab.bounding_box(css("canvas")).y
+  tab.key_down("down")
+  for _ in 0..4 { tab.key_repeat("down") }
+  tab.key_up("down")
+  for key in ["left", "right", "right", "up"] { tab.press(key) }
+  wait(500ms)
+  expect saved_rig(tab, 0).string(:head) == Spot { x: start.x + 20, y: start.y + 80 }
+  expect tab.bounding_box(css("canvas")).y == scrolled and scrolled < 0.0
+  expect tab.texts(css(".reading"))[0] == "60%"
+    and tab.texts(css("[aria-selected=true]")) == ["Gus"]
+  expect tab.is_focused("Cut")
+  tab.press("tab")
+  expect tab.is_focused(role(:button, "Move the string left"))
+}
+
+test "a slider or a tab that has the focus keeps its arrows, and the string stays put" {
+  tab = open_lot()
+  for key in ["r", "x"] { tab.press(key) }
+  before = saved_rig(tab, 0)
+  tab.press_in("Fan", "right")
+  expect tab.texts(css(".reading"))[0] == "61%"
+  for key in ["right", "left"] { tab.press_in(css("[aria-selected=true]"), key) }
+  expect saved_rig(tab, 0) == before and before != Rig {}
+}
+
+test "the help lists the keys for clips and strings" {
+  tab = open_lot()
+  tab.press("?")
+  tab.click("Keyboard shortcuts")
+  for label in ["Next place", "Clip, unclip, tie or cut", "Move the string up"] {
+    expect tab.has_text(css(".shortcuts"), label)
+  }
 }

@@ -1,5 +1,6 @@
 // The controls for clips and strings.
 import icons { Icon }
+import ./keys
 import ./reach { Tool }
 import ./rig_words
 import ./roster
@@ -35,7 +36,7 @@ table icon_of(tool: Tool) -> icons.Drawing {
 }
 
 view PlaceControls(place: Place) {
-  <select aria-label="Place" value={place} on.change={tools.choose_place(value)}>
+  <select aria-label="Place" value={place} on.change={tools.choose_place(value)} on.keydown={press_in_list(event)}>
     for choice in tools.places {
       <option value={choice.name}>{rig_words.entry(roster.chosen.settings, choice)}</option>
     }
@@ -58,6 +59,11 @@ view PlaceControls(place: Place) {
       }
     </div>
   }
+}
+
+// A list keeps the letters, to find a place by its name. No name begins with one of these.
+fn press_in_list(event: KeyEvent) {
+  if event.key is "j" | "k" | "x" { keys.press(KeyEvent { ..event, in_text_field: false }) }
 }
 
 table switch_label(tool: Tool, is_on: Bool) -> Str {

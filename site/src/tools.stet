@@ -49,6 +49,12 @@ pub fn choose_place(next: Place) {
   if @tool == :string and rig.end_at(next) is some(found) { @end = found }
 }
 
+// Goes along the list of places, and round from one end to the other.
+pub fn step_place(change: Int) {
+  index = @places.find(@place else return) else panic("the place is in its tool's list")
+  choose_place(@places[(index + change).floor_mod(@places.size)])
+}
+
 pub fn set_clip(seat: Seat, at: Place, has_clip: Bool) {
   roster.change(seat, (edit member) => member.settings.rig.set_clip(at, has_clip))
 }

@@ -1,5 +1,6 @@
 // Who is in the row: each dancer's name, color and settings.
 import json { Json }
+import ./rules/rig { Rig }
 import ./rules/settings { Settings }
 import ./rules/waves { Seat, seat_count }
 
@@ -45,6 +46,11 @@ pub fn Lineup.new(count: Int) -> Lineup {
 // Brings on the first regular whose name is free, in a color that's free, unless the row is full.
 pub fn Lineup.add(edit self) {
   claim @members.size == min(old @members.size + 1, seat_count)
+
+  // A newcomer has no clips or strings, and the others keep theirs.
+  claim every seat, member in @members {
+    member.settings.rig == (if seat < old @members.size { old @members[seat].settings.rig } else { Rig {} })
+  }
 
   // A newcomer can't be mistaken for anyone who was already there.
   claim every seat in old @members.size..@members.size {

@@ -22,6 +22,7 @@ pub type Action =
   | place(change: Int)
   | switch
   | move(Direction)
+  | set_free
   | air
   | slow
   | pause
@@ -48,6 +49,7 @@ pub const commands: List<Command<Action>> = [
   Command { id: :move(:right), label: Direction.right.label, keys: "right" },
   Command { id: :move(:up), label: Direction.up.label, keys: "up" },
   Command { id: :move(:down), label: Direction.down.label, keys: "down" },
+  Command { id: :set_free, label: "Set free", keys: "u" },
   Command { id: :air, label: "Show the air", keys: "a" },
   Command { id: :slow, label: "Slow motion", keys: "s" },
   Command { id: :pause, label: "Pause", keys: "p" },
@@ -80,6 +82,7 @@ pub fn press(event: KeyEvent) {
     :place(change) => tools.step_place(change)
     :switch => tools.switch()
     :move(direction) => tools.move_string(direction)
+    :set_free => roster.set_free()
     :air => viewing.toggle_air()
     :slow => viewing.toggle_slow()
     :pause => viewing.toggle_pause()

@@ -25,6 +25,7 @@ pub view RigBar() {
           {rig_words.describe_rig(roster.chosen.title(), roster.chosen.settings.rig)}
         }
       </p>
+      <button on.click={roster.set_free()}>"Set free"</button>
     </div>
   </div>
 }

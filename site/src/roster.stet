@@ -2,6 +2,7 @@
 import storage
 import widgets/toasts
 import ./cast { Lineup, Member }
+import ./rules/rig { Rig }
 import ./rules/waves { Seat }
 
 const narrow_window = 700
@@ -47,6 +48,24 @@ pub action remove_last() {
   // Another tab may already have cut the row down to one.
   gone = before.members.get(after.members.size) else return
   if await toasts.show_with_button("{gone.title()} has left the row.", "Undo") {
+    replace_row(before, row_is_back, expected: after)
+  }
+}
+
+// Takes off all of the chosen dancer's clips and strings.
+pub action set_free() {
+  overlap if running
+
+  (seat, name) = (@chosen_seat, @chosen.title())
+  (before, after) = @saved.change(lineup => {
+    before = copy lineup
+    lineup.change(seat, (edit member) => member.settings.rig = Rig {})
+    (before, lineup)
+  })
+
+  if before == after {
+    toasts.show("{name} is already free.")
+  } else if await toasts.show_with_button("{name} has been set free.", "Undo") {
     replace_row(before, row_is_back, expected: after)
   }
 }

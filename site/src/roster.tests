@@ -1,5 +1,6 @@
 import test_tabs { BrowserTab, css, role, wait }
-import ./helpers { color_at, open_lot }
+import ./helpers { color_at, open_lot, saved_rig }
+import ./rules/rig { Rig }
 
 with test_tabs
 
@@ -242,4 +243,68 @@ test "the controls still work when nothing can be saved" {
   tab.press("f")
   tab.press("b")
   expect tab.texts(css(".reading")) == ["70%", "Pinched shut"]
+}
+
+// Gives the chosen dancer two clips and a string, from the keyboard.
+fn rig_up(tab: BrowserTab) {
+  for key in ["c", "x", "k", "k", "x", "r", "x", "up", "h"] { tab.press(key) }
+}
+
+fn rig_words(tab: BrowserTab, name: Str) -> Text {
+  tab.click(role(:tab, name))
+  tab.texts(css("#rig-status"))[0]
+}
+
+test "clips and strings outlast a reload, leave with their dancer or when it's set free, and Undo brings them back" {
+  set_time_limit(3m)
+  tab = open_lot()
+  for key in ["c", "j", "x", "k"] { tab.press(key) }
+  tab.click(role(:tab, "Dot"))
+  for key in ["f", "b", "2"] { tab.press(key) }
+  rig_up(tab)
+  (gus, dot) = (saved_rig(tab, 0), saved_rig(tab, 4))
+  tab.resize(600, 900)
+  tab.reload()
+  wait(1s)
+  expect rig_words(tab, "Dot") == "Dot has 2 clips and 1 string." and saved_rig(tab, 4) == dot
+  tab.click("Remove the last dancer")
+  press_newest_undo(tab)
+  expect saved_rig(tab, 4) == dot
+
+  tab.click(role(:tab, "Dot"))
+  tab.click("Set free")
+  expect tab.is_visible("Dot has been set free.")
+  expect rig_words(tab, "Dot") == "Dot has no clips or strings." and saved_rig(tab, 0) == gus
+  expect tab.texts(css(".reading")) == ["75%", "Pinched shut"]
+  expect tab.texts(css(".knob [aria-pressed=true]")) == ["Belly", "Left"]
+  press_newest_undo(tab)
+  expect saved_rig(tab, 4) == dot and tab.count("Undo") == 0
+
+  for button in ["Remove the last dancer", "Add a dancer"] { tab.click(button) }
+  expect rig_words(tab, "Dot") == "Dot has no clips or strings."
+}
+
+test "starting over clears everyone's clips and strings, and Undo brings them back" {
+  set_time_limit(120s)
+  tab = open_lot()
+  rig_up(tab)
+  for key in ["n", "c", "x"] { tab.press(key) }
+  before = [0, 1].map(seat => saved_rig(tab, seat))
+  tab.click("Start over")
+  expect every seat in 0..5 { saved_rig(tab, seat) == Rig {} }
+  tab.click("Undo")
+  expect [0, 1].map(seat => saved_rig(tab, seat)) == before and not before.has(Rig {})
+}
+
+test "setting a dancer free twice has one Undo, which offers back any newer work that it takes away" {
+  set_time_limit(120s)
+  tab = open_lot()
+  rig_up(tab)
+  for _ in 0..2 { tab.press("u") }
+  expect tab.is_visible("Gus is already free.") and tab.count("Undo") == 1
+  rename(tab, "Hank")
+  tab.click("Undo")
+  expect rig_words(tab, "Gus") == "Gus has 2 clips and 1 string."
+  tab.click("Undo")
+  expect rig_words(tab, "Hank") == "Hank has no clips or strings."
 }

@@ -110,7 +110,7 @@ h1 {
 .workplace select { flex: 0 1 13rem; min-width: 0; text-overflow: ellipsis }
 .moves { display: flex }
 #rig-switch { min-width: 5.5em }
-#rig-status { flex: 1; margin: 0; overflow: hidden; font-size: 0.85rem; white-space: nowrap; text-overflow: ellipsis }
+#rig-status { flex: 1; margin: 0; max-height: 2.3em; overflow: hidden; font-size: 0.85rem; line-height: 1.15 }
 
 /* A wide window has the labels beside their controls, which leaves the rig bar's height to the lot. */
 @media (min-width: 1100px) {
@@ -145,8 +145,8 @@ h1 {
   :root { --gutter: 0.75rem; --least-lot: 28rem }
   .lot header { grid-template: "title tools" "hint hint" / 1fr auto }
   .ticker { flex-direction: column; gap: 0; font-size: 0.85rem }
-  .deck { padding-bottom: 0.5rem }
-  .gauge { width: 100%; flex-wrap: wrap; justify-content: space-between; align-items: center; gap: 0 0.25rem; font-size: 0.8rem }
+  .deck { padding-bottom: 0.4rem }
+  .gauge { width: 100%; justify-content: space-between; align-items: center; gap: 0.25rem; font-size: 0.8rem }
   .knobs { grid-template-columns: repeat(10, minmax(0, 1fr)); gap: 0.35rem 0.75rem; padding-top: 0.35rem }
   .knob input { height: 1.5rem }
   .knobs > * { grid-column: span 5 }
@@ -166,7 +166,19 @@ h1 {
   select ~ #rig-status { position: absolute; width: 1px; clip-path: inset(50%) }
 }
 
-/* A finger's buttons are bigger, and would otherwise take a row to themselves. */
+@media (max-width: 380px) {
+  .gauge div { flex-direction: column; gap: 0; line-height: 1.2 }
+  .tools svg { display: none }
+  .workplace { flex-wrap: wrap }
+  .workplace select { flex-basis: 6.5rem }
+}
+
+/* A finger's buttons are bigger. They would push the hint over the balloons, and the rig bar off the screen. */
 @media (max-width: 720px) and (pointer: coarse) {
-  .lineup [role=tablist] { max-width: calc(100% - 12rem) }
+  h1 { font-size: 1rem }
+  .toolbar { gap: 0.2rem }
+  .lineup [role=tablist] { max-width: calc(100% - 11rem) }
+  .lineup > button { width: 2.5rem; min-width: 0 }
+  .rig-bar button { font-size: 0.85rem }
+  .workplace select { padding-inline: 0.4rem 1.6rem }
 }

@@ -156,3 +156,15 @@ test "whichever tool is chosen, the controls leave the lot as big as it was" {
     for index, box in boxes { expect not boxes[..index].any(other => other.overlaps(box)) }
   }
 }
+
+test "at any width, the list of places can be read, and no control covers another" {
+  set_time_limit(120s)
+  tab = open_lot()
+  for key in ["p", "r"] { tab.press(key) }
+  for width in [320, 360, 381, 390, 720, 721, 1099, 1100] {
+    tab.resize(width, 800)
+    expect tab.bounding_box("Place").width >= 100.0 and not tab.overflows_horizontally(css("html"))
+    boxes = tab.bounding_boxes(css(".knobs :is(button, input, select)"))
+    for index, box in boxes { expect not boxes[..index].any(other => other.overlaps(box)) }
+  }
+}

@@ -48,7 +48,7 @@ pub fn draw(
     })
   }
 
-  // Nothing hides a clip or a string, so that it can always be tapped.
+  // No dancer or fan hides a clip or a string, so that it can always be tapped.
   for seat, dancer in row.dancers {
     placed(pen, lot.position(seat), 0.0, () => {
       rigging.draw(pen, camera, dancer, seat, members[seat].color)

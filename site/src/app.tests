@@ -152,11 +152,12 @@ test "on a paused phone, the Resume button doesn't cover the hint" {
   expect not tab.bounding_box("Resume").overlaps(tab.bounding_box(css(".hint")))
 }
 
-// The last hint is the longest.
+// The last three hints are the longest.
 test "at any width, nothing that floats over the sky covers anything else" {
   set_time_limit(120s)
   tab = open_lot()
-  tab.store(:local, "tricks", `["pinch","bend","vent","gale","prank"]`)
+  later = each("", `,"trap"`, `,"trap","tie"`)
+  tab.store(:local, "tricks", `["pinch","bend","vent","gale","prank"` + later + `]`)
   tab.press("p")
   for width in [320, 360, 500, 720, 721, 900, 1400] {
     tab.resize(width, 700)

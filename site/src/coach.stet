@@ -8,10 +8,12 @@ live to_do = Trick.all.filter(trick => not @done.value.has(trick))
 
 var just_done: Trick? = none
 
+// One reply can be two tricks, and it won't be given again.
 pub fn watch(row: Lot, events: [Event]) {
-  trick = @to_do.first_where(trick => tricks.is_performed(trick, row, events)) else return
-  @done.change(list => list.push(trick))
-  praise(trick)
+  for trick in @to_do.filter(trick => tricks.is_performed(trick, row, events)) {
+    @done.change(list => list.push(trick))
+    praise(trick)
+  }
 }
 
 action praise(trick: Trick) {

@@ -1,7 +1,9 @@
 import ./cast { regulars }
 import ./motion/vector { Vector }
+import ./rules/air { Percent }
 import ./rules/anatomy { Side, crown }
-import ./rules/settings { Settings }
+import ./rules/rig { Place, Rig, Spot }
+import ./rules/settings { Settings, Vent }
 
 // Runs the row for some seconds, and returns the tricks that were spotted.
 fn spotted(edit row: Lot, seconds: Int) -> List<Trick> {
@@ -53,6 +55,64 @@ test "an arm that flails while its dancer is only pinched isn't the person's doi
   }
 
   expect causes.has(:flailing)
+}
+
+test "a string is a bend or a raised arm, and never a pinch" {
+  var row = standing([:right, :left]), rig = Rig {}
+  is_arm = each(false, true)
+  if is_arm {
+    rig.set_string(:right_wrist, Spot { x: 60, y: -355 })
+  } else {
+    rig.set_string(:head, Spot { x: 60, y: -70 })
+  }
+
+  row.adjust(0, Settings { fan: 85, rig })
+  seen = spotted(edit row, 2)
+  expect not seen.has(:pinch) and seen.has(:tie) == is_arm
+  expect seen.has(if is_arm { :prank } else { :bend })
+}
+
+test "an arm that's held up by hand isn't tied up, even on a dancer who has a string" {
+  var row = standing([:right, :left])
+  row.adjust(0, Settings { fan: 85, rig: Rig { strings: [Spot { x: 0, y: -364 }, none, none] } })
+  row.grab(1, 0, Side.right.hand, Vector { x: 60.0, y: -355.0 })
+  seen = spotted(edit row, 2)
+  expect seen.has(:prank) and not seen.has(:tie)
+}
+
+// Puts these clips on a dancer who has stood at this fan, and looks for trapped air.
+fn is_trap(clips: List<Place>, open_vents: List<Vent>, fan: Percent) -> Bool {
+  var row = Lot()
+  row.add(Settings { fan, open_vents }, 1)
+  _ = spotted(edit row, 4)
+  row.adjust(0, Settings { fan, open_vents, rig: Rig { clips } })
+  seen = spotted(edit row, 1)
+  expect seen.has(:pinch)
+  seen.has(:trap)
+}
+
+test is_trap {
+  [:waist, :ribs], [], 100                           => true
+  [:waist, :ribs], [:knee, :chest], 100              => true
+  [:chin, :head], [], 100                            => true
+  [:left_upper_arm, :left_wrist], [], 100            => true
+  [:ribs, :chin, :left_elbow, :right_wrist], [], 100 => true
+  [:thigh, :lower_belly, :ribs], [:belly], 100       => true
+  [:waist], [], 100                                  => false
+  [:waist, :ribs], [], 0                             => false
+  [:waist, :ribs], [:belly], 100                     => false
+  [:ribs, :chin], [], 100                            => false
+  [:ribs, :chin, :left_elbow], [], 100               => false
+  [:left_wrist, :right_wrist, :head], [], 100        => false
+}
+
+test "the trace of air that's left in a drained dancer doesn't count as trapped" {
+  var row = standing([:right])
+  row.adjust(0, Settings { fan: 0 })
+  _ = spotted(edit row, 10)
+  expect row.dancers[0].tube.air.cells[4..7].sum() > 0
+  row.adjust(0, Settings { fan: 85, rig: Rig { clips: [:waist, :ribs] } })
+  expect spotted(edit row, 2) == [:pinch]
 }
 
 test "a hello from the front reaches the end of the line" (facing: Side) {

@@ -112,6 +112,12 @@ h1 {
 #rig-switch { min-width: 5.5em }
 #rig-status { flex: 1; margin: 0; max-height: 2.3em; overflow: hidden; font-size: 0.85rem; line-height: 1.15 }
 
+/* The list of places says most of this, so where there's no room it's only for a screen reader. */
+@media (max-width: 1099px) {
+  select ~ #rig-status { position: absolute; width: 1px; clip-path: inset(50%) }
+  .workplace > :last-child { margin-inline-start: auto }
+}
+
 /* A wide window has the labels beside their controls, which leaves the rig bar's height to the lot. */
 @media (min-width: 1100px) {
   .ticker { padding-block: 0.2rem }
@@ -161,9 +167,6 @@ h1 {
   .workplace > button { padding-inline: 0.45rem }
   .moves button { width: 1.9rem; min-width: 0 }
   #rig-switch:has(+ .moves) { min-width: 3em }
-
-  /* The list of places says most of this, so only a screen reader gets it too. */
-  select ~ #rig-status { position: absolute; width: 1px; clip-path: inset(50%) }
 }
 
 @media (max-width: 380px) {

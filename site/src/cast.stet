@@ -49,7 +49,8 @@ pub fn Lineup.add(edit self) {
 
   // A newcomer has no clips or strings, and the others keep theirs.
   claim every seat, member in @members {
-    member.settings.rig == (if seat < old @members.size { old @members[seat].settings.rig } else { Rig {} })
+    member.settings.rig
+      == (if seat < old @members.size { old @members[seat].settings.rig } else { Rig {} })
   }
 
   // A newcomer can't be mistaken for anyone who was already there.

@@ -9,7 +9,9 @@ pub view Help() {
     <h2 tabindex="-1" autofocus>"How to play"</h2>
     <ul>
       <li><b>"Press and hold"</b> " a dancer to pinch it. Drag to bend it, or to lift an arm."</li>
-      <li><b>"With Clip,"</b> " tap a dancer to leave a pinch there. Tap the clip to take it off."</li>
+      <li>
+        <b>"With Clip,"</b> " tap a dancer to leave a pinch there. Tap the clip to take it off."
+      </li>
       <li><b>"With String,"</b> " drag a head or a wrist to tie it. Tap the string to cut it."</li>
       <li><b>"Tap a button"</b> " on its front with Hand to open that vent."</li>
       <li><b>"Drag its fan"</b> " up or down for more or less air."</li>

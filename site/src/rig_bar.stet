@@ -37,7 +37,12 @@ table icon_of(tool: Tool) -> icons.Drawing {
 }
 
 view PlaceControls(place: Place) {
-  <select aria-label="Place" value={place} on.change={tools.choose_place(value)} on.keydown={press_in_list(event)}>
+  <select
+    aria-label="Place"
+    value={place}
+    on.change={tools.choose_place(value)}
+    on.keydown={press_in_list(event)}
+  >
     for choice in tools.places {
       <option value={choice.name}>{rig_words.entry(roster.chosen.settings, choice)}</option>
     }

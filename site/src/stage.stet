@@ -149,7 +149,13 @@ fn paint(canvas: HTMLCanvasElement) {
   pen.reset_transform()
   pen.scale(sharpness, sharpness)
   hour = if Window.matches_media("(prefers-color-scheme: dark)") { Hour.night } else { Hour.day }
-  showing = Showing { hour, chosen_seat: roster.chosen_seat, shows_air: viewing.shows_air, marked: tools.place }
+  showing = Showing {
+    hour,
+    chosen_seat: roster.chosen_seat,
+    shows_air: viewing.shows_air,
+    marked: tools.place,
+  }
+
   remarks = @chatter.showing(@row.seconds, @row.dancers.size)
   @speech = bubbles.arrange(pen, camera(size), frame_of(canvas), @row, remarks, @speech)
   scene.draw(pen, camera(size), @row, roster.members, @speech, showing)

@@ -10,11 +10,11 @@ import ./stage
 // How far a button or a key moves a string.
 const step_length = 20.0
 
-pub table Direction | label: Str | x: F64 | y: F64 {
-  left | "Move the string left" | -1.0 | 0.0
-  up | "Move the string up" | 0.0 | -1.0
-  down | "Move the string down" | 0.0 | 1.0
-  right | "Move the string right" | 1.0 | 0.0
+pub table Direction | label: Str              | x: F64 | y: F64 {
+  left              | "Move the string left"  | -1.0   | 0.0
+  up                | "Move the string up"    | 0.0    | -1.0
+  down              | "Move the string down"  | 0.0    | 1.0
+  right             | "Move the string right" | 1.0    | 0.0
 }
 
 pub var tool = Tool.hand
@@ -69,7 +69,11 @@ pub fn switch() {
   match @tool {
     :hand => return
     :clip => set_clip(seat, @joint, not @is_on)
-    :string => set_string(seat, @end, if @is_on { none } else { tether.spot_near(stage.position_of(seat, @end.place)) })
+    :string => set_string(
+      seat,
+      @end,
+      if @is_on { none } else { tether.spot_near(stage.position_of(seat, @end.place)) },
+    )
   }
 }
 

@@ -60,7 +60,7 @@ fn spine_pose(tube: Tube, cell: Cell, cue: Cue) -> Pose {
   sway = 0.42 * wobble(cue.seconds * 1.7 - height * 0.12)
 
   // A dancer who's waving tips its head out of the way of its arm.
-  tilt = if cue.waving_arm is some(side) and cell > shoulder { -0.3 * side.sign } else { 0.0 }
+  tilt = if cue.waving_arm is some(side) and cell > shoulder { -0.6 * side.sign } else { 0.0 }
   Pose {
     angle: (ripple + sway) * looseness * poise + tilt,
     firmness: firmness(tube, cell),
@@ -77,7 +77,7 @@ fn arm_pose(tube: Tube, side: Side, along: Int, cue: Cue) -> Pose {
   if cue.waving_arm == side {
     // The arm shoots up first, and then swings.
     swing = max((cue.seconds_waving - 0.3) * 13.0 - lag, 0.0)
-    angle = if swing == 0.0 { 0.35 } else { 0.8 - 0.27 * swing.cos() }
+    angle = if swing == 0.0 { 0.55 } else { 0.85 - 0.22 * swing.cos() }
     return Pose { angle: angle * side.sign, firmness: fullness * 1.3 }
   }
 

@@ -3,6 +3,7 @@ import browser
 import ../cast { Color }
 import ../motion/dancer { Dancer }
 import ../rules/anatomy { Cell, Neck, Side, arm_of, crown, waist }
+import ../rules/rig
 import ../rules/settings { Vent }
 import ./face
 import ./outline { Rib, ribs_per_cell, strip }
@@ -15,11 +16,7 @@ const mouth_rib = 11 * ribs_per_cell + 2
 
 pub fn draw(pen: Pen, dancer: Dancer, color: Color, shows_air: Bool) {
   for side in Side.all {
-    arm = outline.arm(dancer, side)
-    draw_end(pen, dancer, arm, side.hand, Fringe { count: 4, length: 24.0, color: color.trim })
-    draw_fabric(pen, arm, color)
-    polygon(pen, strip(arm[arm.size - 2..]), color.trim)
-    if shows_air { xray.draw(pen, dancer, arm, side.upper_arm) }
+    draw_arm(pen, dancer, color, side, side.upper_arm, shows_air)
   }
 
   // The part above a fold is drawn last, so that it hangs in front of the rest.
@@ -35,9 +32,34 @@ pub fn draw(pen: Pen, dancer: Dancer, color: Color, shows_air: Bool) {
   }
 
   face.draw(pen, dancer, spine[eye_rib], spine[mouth_rib])
+
+  // An arm's first cell is inside the shoulders, so that stays behind.
+  for side in Side.all {
+    if is_in_front(dancer, side) {
+      draw_arm(pen, dancer, color, side, side.upper_arm + 1, shows_air)
+    }
+  }
+
   for grip in dancer.grips {
     trimmings.draw_fingers(pen, rib_at(dancer, spine, grip.neck))
   }
+}
+
+// The head mustn't hide a wave, nor the body an arm whose clip or string shows.
+fn is_in_front(dancer: Dancer, side: Side) -> Bool {
+  dancer.body.hand_lift(side) > 0.0
+    or (dancer.is_greeting() and dancer.settings.facing == side)
+    or dancer.string(rig.wrist(side)) is not none
+    or dancer.settings.rig.clips.any(clip => arm_of(clip.neck) == side)
+}
+
+// Draws an arm from one of its cells to its fingers.
+fn draw_arm(pen: Pen, dancer: Dancer, color: Color, side: Side, first: Cell, shows_air: Bool) {
+  arm = outline.arm(dancer, side)[(first - side.upper_arm) * ribs_per_cell..]
+  draw_end(pen, dancer, arm, side.hand, Fringe { count: 4, length: 24.0, color: color.trim })
+  draw_fabric(pen, arm, color)
+  polygon(pen, strip(arm[arm.size - 2..]), color.trim)
+  if shows_air { xray.draw(pen, dancer, arm, first) }
 }
 
 fn rib_at(dancer: Dancer, spine: [Rib], neck: Neck) -> Rib {

@@ -77,7 +77,7 @@ fn arm_pose(tube: Tube, side: Side, along: Int, cue: Cue) -> Pose {
   if cue.waving_arm == side {
     // The arm shoots up first, and then swings.
     swing = max((cue.seconds_waving - 0.3) * 13.0 - lag, 0.0)
-    angle = if swing == 0.0 { 0.55 } else { 0.85 - 0.22 * swing.cos() }
+    angle = if swing == 0.0 { 0.7 } else { 0.9 - 0.2 * swing.cos() }
     return Pose { angle: angle * side.sign, firmness: fullness * 1.3 }
   }
 

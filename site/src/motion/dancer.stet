@@ -124,6 +124,13 @@ pub fn Dancer.is_pinched(self) -> Bool {
 
 // Where each string is pulling now. One that's being led goes back to its spot if it's dropped.
 pub fn Dancer.strings(self) -> Strings {
+  claim every end: End {
+    match @leads[Int(end)] {
+      some(lead) => result[Int(end)] == lead.spot
+      none => result[Int(end)] == @settings.rig.string(end)
+    }
+  }
+
   [@string(:head), @string(:left_wrist), @string(:right_wrist)]
 }
 
@@ -214,17 +221,16 @@ pub spec fn pinches_block(before: Dancer, after: Dancer) -> Bool {
   }
 }
 
-// Whether a hand or a string has hold of a neck.
-pub spec fn is_pulled(neck: Neck, grips: [Grip], strings: Strings) -> Bool {
-  (any grip in grips { grip.neck == neck })
-    or (any end: End { end.place.neck == neck and strings[Int(end)] is not none })
+spec fn is_below(joint: Neck, neck: Neck) -> Bool {
+  joint < neck and (neck <= crown or joint <= shoulder)
 }
 
 // Whether a joint of the spine lies between the fan and some hand or string.
 pub spec fn is_below_a_pull(joint: Neck, grips: [Grip], strings: Strings) -> Bool {
-  any neck: Neck {
-    is_pulled(neck, grips, strings) and joint < neck and (neck <= crown or joint <= shoulder)
-  }
+  (any grip in grips { is_below(joint, grip.neck) })
+    or (any end: End {
+      strings[Int(end)] is not none and is_below(joint, end.place.neck)
+    })
 }
 
 // Whether a joint is between the fan and a hand or a string, and is bent sharply enough to become
@@ -271,7 +277,7 @@ pub spec fn air_flows(before: Dancer, after: Dancer) -> Bool {
 pub spec fn is_tied_up(side: Side, body: Body, strings: Strings, was_tied_up: Bool) -> Bool {
   opaque
 
-  is_pulled(side.hand, [], strings)
+  strings[Int(rig.wrist(side))] is not none
     and body.hand_lift(side) > (if was_tied_up { tied_down_height } else { lifted_height })
 }
 
@@ -320,6 +326,17 @@ pub fn Dancer.tick(edit self) {
   claim ticks_busy(self) == max(ticks_busy(old self) - 1, 0)
   claim @waiting_hello == wait_after_tick(old self)
 
+  // However a dancer moves under its string, its wave can't end while that arm is above its
+  // shoulders.
+  claim every side in old @tied_up {
+    if @string(rig.wrist(side)) is not none and @body.hand_lift(side) > 0.0 {
+      @tied_up.has(side) and @raised_arm is not none
+    }
+  }
+
+  // Clips can't buckle a dancer: only a hand or a string can.
+  claim if @grips.is_empty() and (every end: End { @string(end) is none }) { @kinks.is_empty() }
+
   // No gust is enough to fold a firm tube.
   claim if old @tube.fold is none and (every amount in @tube.air.cells { amount >= firm }) {
     @tube.fold is none
@@ -331,14 +348,23 @@ pub fn Dancer.tick(edit self) {
   gust = @next_gust()
   conditions = Conditions { ..@conditions(), gust }
 
-  // The tube lets no air across a full pinch, and each kink and closed hand is given to it as one.
+  // The tube lets no air across a full pinch, and each kink, clip and closed hand is given to it as
+  // one.
   prove every neck in @kinks { conditions.pinches.has(Pinch { neck, tightness: 100 }) }
+  prove every clip in @settings.rig.clips {
+    conditions.pinches.has(Pinch { neck: clip.neck, tightness: 100 })
+  }
+
   prove every grip in @grips {
     conditions.pinches.has(Pinch { neck: grip.neck, tightness: grip.tightness })
   }
 
   @tube.tick(conditions)
   prove every neck in @kinks { past(@tube.air, neck) == past(old @tube.air, neck) }
+  prove every clip in @settings.rig.clips {
+    past(@tube.air, clip.neck) == past(old @tube.air, clip.neck)
+  }
+
   prove every grip in @grips {
     grip.tightness < 100 or past(@tube.air, grip.neck) == past(old @tube.air, grip.neck)
   }
@@ -348,6 +374,7 @@ pub fn Dancer.tick(edit self) {
   if @tube.fold is none { @lean = pick_side(edit @rng) }
   @body.tick(dance.poses(@tube, @cue()), @pulls())
   @kinks = @find_kinks()
+  prove @kinks.is_empty() or is_below_a_pull(@kinks[0], @grips, @strings())
   was_waving = @raised_arm is not none
   @tied_up = @find_tied_up()
   @raised_arm = @find_raised_arm()
@@ -365,8 +392,9 @@ pub fn Dancer.tick(edit self) {
 
 // A string pulls just as a hand does.
 fn Dancer.pulls(self) -> List<Pull> {
-  claim every neck: Neck {
-    result.any(pull => pull.neck == neck) == is_pulled(neck, @grips, @strings())
+  claim every joint: Neck {
+    (any pull in result { is_below(joint, pull.neck) })
+      == is_below_a_pull(joint, @grips, @strings())
   }
 
   var pulls = @grips.map(grip => Pull { neck: grip.neck, to: grip.at })

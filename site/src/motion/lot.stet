@@ -43,11 +43,13 @@ pub type Lot { pub readonly dancers: List<Dancer>, pub readonly seconds: F64 = 0
     every seat in 0..min(@dancers.size, old @dancers.size) {
       @dancers[seat].tube == old @dancers[seat].tube
         and @dancers[seat].kinks == old @dancers[seat].kinks
+        and @dancers[seat].tied_up == old @dancers[seat].tied_up
         and @dancers[seat].raised_arm == old @dancers[seat].raised_arm
         and @waves.by_seat[seat] == old @waves.by_seat[seat]
     }
   }
-  // A hand keeps its hold until it lets go, and settings stay as they're set.
+  // A hand keeps its hold until it lets go, and settings stay as they're set. So do clips and
+  // strings, which are among them.
   claim every method except [grab, release, tick] {
     every seat in 0..min(@dancers.size, old @dancers.size) {
       holds(@dancers[seat].grips) == holds(old @dancers[seat].grips)
@@ -208,12 +210,29 @@ pub fn Lot.release(edit self, pointer: Int) {
     holds(dancer.grips) == holds(without(old @dancers[seat].grips, pointer))
   }
 
-  for edit dancer in @dancers {
-    dancer.grips.retain(grip => grip.pointer != pointer)
-    for edit lead in dancer.leads {
-      if lead?.pointer == pointer { lead = none }
+  // Any string that the pointer was leading is dropped, and no other.
+  claim every seat, dancer in @dancers {
+    every end, was in old @dancers[seat].leads {
+      dancer.leads[end] == (if was?.pointer == pointer { none } else { was })
     }
   }
+
+  for edit dancer in @dancers {
+    dancer.grips.retain(grip => grip.pointer != pointer)
+    dancer.leads = without_lead(dancer.leads, pointer)
+  }
+}
+
+fn without_lead(take leads: [Lead?; 3], pointer: Int) -> [Lead?; 3] {
+  claim every end, lead in old leads {
+    result[end] == (if lead?.pointer == pointer { none } else { lead })
+  }
+
+  for edit lead in leads {
+    if lead?.pointer == pointer { lead = none }
+  }
+
+  leads
 }
 
 spec fn has_reply(events: [Event], from: Int, to: Int) -> Bool {

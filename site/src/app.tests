@@ -1,5 +1,8 @@
+import json
 import test_tabs { BrowserTab, TestColor, becomes_true, css, open_blank_tab, role, wait }
-import ./helpers { color_at, has_bubble, open_full_phone, open_lot, pixel }
+import ./cast { Lineup }
+import ./helpers { color_at, has_bubble, open_full_phone, open_lot, pixel, saved_rig }
+import ./rules/rig { Place, Rig, Spot }
 
 with test_tabs
 
@@ -123,6 +126,26 @@ test "when all seven speak at once on a phone, all seven bubbles show, each in i
       tab.color_at(css("canvas"), x, F64(y)) == TestColor { r, g, b, a: 255 }
     }
   }
+}
+
+test "seven dancers with every clip and string still answer, and keep them all" {
+  set_time_limit(120s)
+  full = Rig {
+    clips: Place.all,
+    strings: [Spot { x: 0, y: -364 }, Spot { x: -80, y: -340 }, Spot { x: 80, y: -340 }],
+  }
+
+  var lineup = Lineup(7)
+  for seat in 0..7 {
+    lineup.change(seat, (edit member) => member.settings.rig = full)
+  }
+
+  tab = open_lot()
+  tab.store(:local, "lineup", json.encode(lineup))
+  wait(5s)
+  expect tab.is_visible("Gus has 19 clips and 3 strings.")
+  expect tab.texts(css(".tally")) == ["7 waves returned, 7 by mistake"]
+  expect every seat in 0..7 { saved_rig(tab, seat) == full }
 }
 
 test "random clicks and keys don't break the page" {

@@ -294,3 +294,39 @@ test "two fingers tie two dancers at once, and a newcomer doesn't get a string t
   expect rig.End.all.any(end => is_tied_near(tab, 4, end, 100, -200)) == not is_replaced
   expect not is_replaced or saved_rig(tab, 4) == Rig {}
 }
+
+test "Rita answers a wrist that's tied up once, and not a hello, until it's cut and tied again" {
+  set_time_limit(3m)
+  tab = open_lot()
+  tab.press("p")
+  for _ in 0..3 { tab.click("Remove the last dancer") }
+  for name in ["Rita", "Gus"] {
+    tab.click(role(:tab, name))
+    tab.type("Fan", "100")
+  }
+
+  tab.click("Resume")
+  tab.click("String")
+  wait(2s)
+
+  // Gus answers her answer, which is no mistake.
+  for expected in ["2 waves returned, 1 by mistake", "4 waves returned, 2 by mistake"] {
+    point_at(tab, 0, 70.0, -250.0, seats: 2)
+    tab.pointer_down()
+    point_at(tab, 0, 60.0, -355.0, seats: 2)
+    tab.pointer_up()
+    wait(4s)
+    expect is_tied_near(tab, 0, :right_wrist, 60, -355) and tally(tab) == expected
+    expect tab.texts(css(".headline")) == ["Rita waved back at Gus, but that was your doing."]
+    tab.click("Wave hello")
+    wait(3s)
+    expect tally(tab) == expected
+
+    // This is the balloon.
+    point_at(tab, 0, 104.0, -423.0, seats: 2)
+    tab.pointer_down()
+    tab.pointer_up()
+    expect saved_rig(tab, 0) == Rig {}
+    wait(1s)
+  }
+}

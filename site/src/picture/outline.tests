@@ -27,6 +27,16 @@ test "a tight belt is drawn as a waist, swollen below and flat above" {
   expect width_at(ribs, waist + 4) < spine_radius * 0.6
 }
 
+test "a stretch between two clips stays plump with the fan off, and the rest goes flat" {
+  var dancer = after_a_while(Settings { fan: 100 })
+  dancer.settings.rig.clips = [:thigh, :ribs]
+  dancer.settings.fan = 0
+  for _ in 0..3600 { dancer.tick() }
+  ribs = spine(dancer)
+  expect width_at(ribs, 5) > spine_radius and width_at(ribs, 10) < spine_radius * 0.6
+  expect width_at(ribs, 3) < spine_radius * 0.25 and width_at(ribs, 7) < spine_radius * 0.25
+}
+
 test "every kink is drawn pinched in" {
   var dancer = after_a_while(Settings { fan: 100 })
   for (neck, x) in [(7, 60.0), (crown, 130.0)] {

@@ -8,8 +8,10 @@ for a wave.
   hold a different one.
 - **Tap a button** on its front to open a vent, **drag its fan** up or down, and **tap its name** to
   turn it round.
-- The controls underneath do all but the bending from a keyboard, with a belt in place of your
-  fingers. They also add, remove, name and color dancers. The browser remembers your row.
+- **With Clip,** tap a dancer to leave a pinch there. **With String,** drag its head or a wrist to
+  tie it. Tap a clip or a string to take it off.
+- The controls underneath do all that from a keyboard, with a belt, clips and strings in place of
+  your fingers. They also add, remove, name and color dancers. The browser remembers your row.
 - The buttons in the sky show the air inside, slow the show, pause it and turn on sound. `?` lists
   the shortcuts. In dark mode it's night.
 
@@ -23,7 +25,7 @@ It's written in Stet, whose pages are experimental. It has only been tried in Ch
 
 The proofs cover the whole row, of any size up to seven. They say what one tick does to it, and what
 a grab, a release, a drag, a hello, a new setting, or a dancer coming or going leaves alone. Nothing
-but a tick moves a dancer's air, its fold or its wave.
+but a tick moves a dancer's air, its fold or its wave, so rigging or freeing it makes and loses no air.
 
 **Air enters only at the fan, and leaves only through openings.** Proved: all the air that a fan has
 blown in is either inside its dancer or has left through an opening, and none comes in while the fan
@@ -33,11 +35,20 @@ Each other opening does let air out while it has any. That air spreads along the
 grille does spill when the fan is too weak, is only tested.
 
 **A full pinch blocks the air completely.** Proved: no air crosses a hand that's fully closed, on the
-spine or on an arm, nor a fully tight belt, a kink or a fold, in either direction. A grab takes hold
-of the place that it's given, and keeps closing until it's let go. At each tick, the kinks are just
-those joints of the spine that are between the fan and a hand and are bent sharply enough, however
-many there are. Only tested: that a hand closes within a quarter of a second, reading a bend from the
+spine or on an arm, nor a clip from its first tick, a fully tight belt, a kink or a fold, in either
+direction. A grab takes hold of the place that it's given, and keeps closing until it's let go. A
+string pinches nothing itself. At each tick, the kinks are just those joints of the spine that are
+between the fan and a hand or a string and are bent sharply enough, however many there are. So clips
+alone make none. Only tested: that a hand closes within a quarter of a second, reading a bend from the
 fabric and how sharp it has to be, and the air that gets past a partial pinch.
+
+**A clip or a string stays where you put it.** Proved: nothing that happens in the row changes a
+dancer's clips or its strings' spots but a new setting for that dancer, whatever its fan, a fold, a
+wave or a hand does. A string that's being dragged is dropped when its own pointer lets go, and its
+old spot applies again. Putting one on or taking it off changes no other, and a new one ends
+everyone's rest. Every spot is in reach and above ground, which is checked as each is made or loaded.
+Only tested: that it's the nearest such spot, that the fabric goes there, that a clip is drawn on its
+joint, and which one a tap or a key means.
 
 **A tube folds where its pressure is low, and the fold travels upward.** Proved: a straight tube
 folds at the lowest joint that lacks the pressure to stand. One that's all but empty never stays
@@ -59,6 +70,10 @@ high enough, and lasts until both are down. For all that time it remembers who h
 whatever is done to the row, and nobody answers it twice, whichever way they turn. Reading a hand's
 height from the fabric is only tested, and so are the heights that count as up and down.
 
+**An arm that stays tied up is one wave.** Proved: once a string has an arm up, the wave can't end
+while it's tied and above the shoulders, however long that is. Only tested: that a wrist that's tied
+above a standing dancer's shoulders does stay above them, and that the reply is called your doing.
+
 **"Wave hello" waits for a dancer that's already waving.** Proved: while the fan is on, a
 press either starts a hello or leaves one waiting, and a dancer keeps one at most. That's said once
 the wave has finished, as soon as the arms are down and within a second in any case, and it ends
@@ -66,7 +81,7 @@ everyone's rest. It's dropped only if the fan goes off or the dancer leaves. Onl
 arms do come down, what the button shows, and that a waiting hello isn't saved.
 
 **A newcomer looks like nobody else.** Proved: a dancer that's added shares no name or color with
-those already there. That there's always one of each to spare is only tested.
+those already there, and has no clips or strings. That there's always one of each to spare is only tested.
 
 **No speech bubble covers another, or leaves the picture.** Proved, of the box that each one is
 given. That's because each box is checked against the others on every frame, and the search panics if
@@ -74,28 +89,41 @@ none is clear. Only tested: that one always is, that the words are drawn inside 
 out from behind the hint and the buttons where there's room.
 
 **Otherwise the proofs stop at the row.** That the page keeps one row, ticks it, and passes it the
-right fingers and settings is only tested, in a browser. So are the drawing, the gauge, the tally,
+right fingers, settings, clips and strings is only tested, in a browser. So are the drawing, the gauge, the tally,
 the hints, Undo, the tabs and the saving. Nothing checks how the sound sounds. Only the bubbles' rule
-relies on a check at run time. The proofs don't say that the code never panics, though generated
+and a spot's limits rely on a check at run time. The proofs don't say that the code never panics, though generated
 rough handling tests that.
 
-motion/manners.tests also plays generated moves with three fingers on a row of seven, and compares
-the replies and hellos at every tick with those of a plain model that has its own numbers.
+motion/manners.tests also plays generated moves with three fingers, clips and strings on a row of
+seven, and compares the replies and hellos at every tick with those of a plain model that has its own
+numbers.
 
 ## Clips and strings
 
 - The tool is Hand, Clip or String, and the page opens on Hand. Fans and name plates work with every
   tool, but only Hand taps vents.
-- A clip goes on any joint that a hand can take. It's a full pinch from the moment it's on, and pulls
-  nothing, so it makes no kink.
-- The head and each wrist can have one string, which pulls as a hand does and doesn't pinch. A spot
-  that's underground or out of reach becomes the nearest that isn't. An interrupted drag ties nothing.
-- An arm that a string holds up is a wave, from the same height as one that you lift, and is your
-  doing. It's one wave, however long it's left.
-- Putting on a clip, or tying a new string, ends everyone's rest. A rigged dancer still replies.
-- Clips and strings are saved with the row, and stay until you change them or replace the row. "Set
-  free" removes the chosen dancer's, with an Undo. A newcomer has none.
-- The controls and the keyboard can do all of this, and finish all eight hints.
+- A clip goes on any of the nineteen joints that a hand can take. A tap finds a clip by its handles
+  as well as by its joint.
+- The head and each wrist can have one string, which pulls as a hand does and doesn't pinch. It hangs
+  from a balloon, or runs to a peg if it's low. Those stay in the picture even if the spot doesn't.
+- A dancer follows a drag at once, but nothing is tied or saved until you let go. A tap with String
+  cuts a string and never ties one. A second finger on the same part takes over from the first.
+- A spot that's underground or out of reach becomes the nearest that isn't. Reach is measured from
+  the fan, so two strings, or a string and a hand, can pull against each other.
+- An arm that a string holds up is a wave, from the same height as one that you lift. It then stays
+  up until it sinks below the shoulders, which is lower than for a hand, since a dancer bobs for as
+  long as it's left. It's your doing, except during a greeting that began the wave.
+- A new clip or string ends everyone's rest, even if it comes by Undo or from another tab to a dancer
+  who's already there. Moving or removing one doesn't.
+- Clips and strings are saved with the row. "Set free" removes the chosen dancer's, "Start over"
+  clears everyone's, and a removed dancer takes its own along.
+- With Clip or String, the controls list the places, and a ring marks the chosen one. Left and right
+  are as you see them. A string that's tied from there starts where its part is.
+- `H`, `C` and `R` choose the tool, `J` and `K` the place, and `X` clips, unclips, ties or cuts. With
+  Clip or String, these take the focus to the button that `X` presses. The arrows then move the
+  string, unless you've gone on to a slider, a tab or the list. `U` sets free.
+- The hint about two clips needs a stretch that has no opening and more than a trace of air. So
+  across the shoulders it takes a clip on each arm too.
 
 ## Where the brief was silent
 
@@ -114,23 +142,30 @@ the replies and hellos at every tick with those of a plain model that has its ow
   The button reads "Hello waiting" while that dancer is chosen, and more presses add nothing.
 - A dancer puffs up by racing its own fan, so its arm goes up only if the air can reach it. One
   that can't get its arm up still replies, since the struggle is part of the fun.
-- Each kink lasts until its own joint is nearly straight, or no hand is beyond it. Arms don't kink.
-- A wave is "your doing" only if you're holding up an arm. One that flails under a pinch is flailing.
+- Each kink lasts until its own joint is nearly straight, or no hand or string is beyond it. Arms
+  don't kink.
+- A wave is "your doing" only if your hand or your string is holding up an arm. One that flails under
+  a pinch is flailing.
+- An arm is drawn in front of the body while it's waving, above the shoulders, clipped or tied.
 - A hint is ticked off when its result is seen, except the last. That takes a reply at the back of a
   row that all faces one way, which leads, reply by reply, to a hello that you asked of the front.
 - When the tabs don't all fit, they scroll sideways to show the chosen one. The page itself stays put.
 - A bubble has a rim in its speaker's color, and a tail that reaches to the speaker's head. One that's
   in an older one's way moves up and holds still there, or goes down if there's no sky left.
 - A dancer with no name goes by its color.
-- "Start over" and removing a dancer each offer an Undo for ten seconds, which brings back the whole
-  row as it was. If that takes away newer changes, from any tab, it offers those back in turn.
+- "Start over", "Set free" and removing a dancer each offer an Undo for ten seconds, which brings back
+  the whole row as it was. If that takes away newer changes, from any tab, it offers those back in turn.
 - "Start over" and Undo change the dancers where they stand. So in a place that remains, a wave goes
   on, and a waiting hello still comes.
 
 ## Limits
 
-- The keyboard can't bend a dancer or lift an arm. So for someone with no pointer, the hints stop at
-  "Drag a dancer's head down".
+- The air isn't saved. After a reload, or an Undo of its removal, a dancer starts empty with its rig
+  on. So the stretch between two clips is flat, and a slack string can leave it kinked.
+- A wrist that's tied lower than a standing dancer's shoulders isn't kept up. It's a new wave each
+  time that the dancer sags far enough beneath it.
+- The lot is as big as it was before the tools at 1280 by 800 and 390 by 800. In a window from 721 to
+  1099 pixels wide, they take a row from it.
 - A hello can stop short of the back if someone on the way is already waving, or answers a flail
   first. So the last hint can take a few tries.
 
@@ -140,13 +175,14 @@ In site/src:
 
 | | |
 |-|-|
-| rules/ | The air, the folds and the waves, in whole numbers, with the claims about each. |
+| rules/ | The air, the folds, the waves and the rig, in whole numbers, with the claims about each. |
 | motion/ | The fabric's physics, the choreography, and the row that ties them to the rules. The claims on Dancer and Lot carry the rules to the whole row. |
 | picture/ | Everything that's drawn on the canvas, and where the bubbles go. |
-| stage, roster, hands, keys, viewing, coach, sound | The page's state, its frame loop and its input. |
-| app, deck, gauge, toolbar, help, wardrobe | The views. |
-| cast, gossip, meter, reach, tricks | Plain logic for those. |
+| stage, roster, hands, keys, tools, viewing, coach, sound | The page's state, its frame loop and its input. |
+| app, deck, rig_bar, gauge, toolbar, help, wardrobe | The views. |
+| cast, gossip, meter, reach, rig_words, tricks | Plain logic for those. |
 
 The page uses Stet's look, icons, tabs, dialog, toasts, tooltips and shortcuts. It leaves out
 extra/gestures, which merges several fingers into one pan or zoom, since here each finger holds its
-own dancer. The speech bubbles aren't tooltips because they're part of the picture.
+own dancer. The speech bubbles aren't tooltips because they're part of the picture. The list of
+places is a plain `<select>` and not widgets/menus', since its options are only text.

@@ -182,7 +182,7 @@ pub spec fn is_clipped(dancer: Dancer, neck: Neck) -> Bool {
   any clip in dancer.settings.rig.clips { clip.neck == neck }
 }
 
-// A kink that a hand has bent into the spine shuts it as surely as a pinch does.
+// A kink that a hand or a string has bent into the spine shuts it as surely as a pinch does.
 pub fn Dancer.conditions(self) -> Conditions {
   claim result.settings == @settings and result.is_puffing == (@mood is :greeting(_))
 

@@ -11,7 +11,7 @@ for a wave.
 - **With Clip,** tap a dancer to leave a pinch there. **With String,** drag its head or a wrist to
   tie it. Tap a clip or a string to take it off.
 - The controls underneath do all that from a keyboard, with a belt, clips and strings in place of
-  your fingers. They also add, remove, name and color dancers. The browser remembers your row.
+  your fingers. They also add, remove, move, name and color dancers. The browser remembers your row.
 - The buttons in the sky show the air inside, slow the show, pause it and turn on sound. `?` lists
   the shortcuts. In dark mode it's night.
 
@@ -125,6 +125,21 @@ numbers.
 - The hint about two clips needs a stretch that has no opening and more than a trace of air. So
   across the shoulders it takes a clip on each arm too.
 
+## Moving a dancer
+
+- "Move the dancer left" and "Move the dancer right", or `,` and `.`, have the chosen dancer change
+  places with the one beside it. That happens at once, and doesn't end a pause. It offers no Undo.
+- Each takes along its fan, its air, its wave, a waiting hello and its speech bubble. A move ends
+  everyone's rest.
+- A finger on either of the two lets go, whether it's on the fabric, a string, the fan or the name.
+  Lifting it does nothing more. A fan stays as far as it had been turned, and no string is tied.
+- The moved dancer stays chosen, and a screen reader hears, for example, "Gus is fifth of five." At
+  the end of the row, the button is dimmed and does nothing, but it keeps the focus.
+- A move earns no second reply. A wave's answers go with the waver and with those who gave them.
+- The order is saved. A new order that comes from another tab, "Start over" or Undo is a move too,
+  for each dancer whose place it changes, and whoever was chosen stays chosen.
+- A voice belongs to its place, so a hello that passes down the row still plays a scale.
+
 ## Where the brief was silent
 
 - A wave begins when either arm is raised. Two arms up together are one wave, which lasts until both
@@ -133,8 +148,8 @@ numbers.
 - Every other dancer is a neighbor. A wave takes just under half a second to notice from the next
   place, and twice that from any other. While it lasts it hides those behind it, even once it's been
   answered.
-- A wave remembers its answers by place. So a newcomer, or a dancer that Undo brings back, doesn't
-  answer an arm that was answered from that place.
+- A dancer who leaves the row leaves its answers with its place. So a newcomer there, or a dancer that
+  Undo brings back, doesn't answer those arms.
 - A dancer doesn't answer while its fan is off, while it's waving, or for five seconds afterward.
   Without that rest, two who face each other would never stop. Grabbing a dancer, or starting one
   waving with "Wave hello", ends everyone's rest.
@@ -155,8 +170,8 @@ numbers.
 - A dancer with no name goes by its color.
 - "Start over", "Set free" and removing a dancer each offer an Undo for ten seconds, which brings back
   the whole row as it was. If that takes away newer changes, from any tab, it offers those back in turn.
-- "Start over" and Undo change the dancers where they stand. So in a place that remains, a wave goes
-  on, and a waiting hello still comes.
+- "Start over" and Undo put the dancers back in order, and change them without emptying them. So for
+  one that remains, a wave goes on, and a waiting hello still comes.
 
 ## Limits
 

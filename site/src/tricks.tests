@@ -121,6 +121,14 @@ test "a hello from the front reaches the end of the line" (facing: Side) {
   expect spotted(edit row, 4) == [:relay]
 }
 
+test "a hello is from the front if its dancer is moved there, and not if it's moved away" {
+  var row = standing([:left, :left, :left, :left])
+  asked = each(0, 1)
+  row.greet(asked)
+  row.swap(0, 1)
+  expect spotted(edit row, 4).has(:relay) == (asked == 1)
+}
+
 test "a row that faces one way doesn't do the relay by itself, and does when it's asked" {
   var row = Lot()
   seed = each(0..3)

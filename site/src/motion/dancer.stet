@@ -7,7 +7,7 @@ import ../rules/fold { Gust }
 import ../rules/rig { End, Spot, Strings }
 import ../rules/settings { Settings }
 import ../rules/tube { Conditions, Pinch, Tube, is_opening, push_of_fan }
-import ../rules/waves { Seat }
+import ../rules/waves { Seat, after_swap }
 import ./body { Body, Pull, tick_seconds, ticks_per_second }
 import ./dance { Cue }
 import ./tether
@@ -68,7 +68,7 @@ pub type Dancer {
   // Whether the raised arm is a real greeting.
   pub readonly means_it: Bool = false,
   // If its latest greeting leads, reply by reply, to a hello that the person asked for, this is the
-  // seat that they asked.
+  // seat of the dancer that they asked.
   pub readonly asked_seat: Seat? = none,
   // Where a hand or a string has bent the spine until it buckled.
   pub readonly kinks: List<Neck> = [],
@@ -176,6 +176,11 @@ pub fn Dancer.perk_up(edit self) {
   claim every before: Dancer { has_ticked(before, self) == has_ticked(before, old self) }
 
   if @mood is :resting(_) { @mood = :idle }
+}
+
+// The dancer that was asked to say hello may be one of two who have changed places.
+pub fn Dancer.see_swap(edit self, a: Seat, b: Seat) {
+  if @asked_seat is some(seat) { @asked_seat = after_swap(seat, a, b) }
 }
 
 pub spec fn is_clipped(dancer: Dancer, neck: Neck) -> Bool {

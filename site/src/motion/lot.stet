@@ -110,6 +110,21 @@ pub fn Lot.remove_last(edit self) {
   if @dancers.pop() is not none { @waves.observe(@dancers.size, false) }
 }
 
+// Has two dancers change places, out of the hands of anyone who's holding them.
+pub fn Lot.swap(edit self, a: Seat, b: Seat) {
+  @perk_up()
+  for seat, edit dancer in @dancers {
+    dancer.see_swap(a, b)
+    if seat == a or seat == b {
+      dancer.grips = []
+      dancer.leads = [none; 3]
+    }
+  }
+
+  @dancers.swap(a, b)
+  @waves.swap(a, b)
+}
+
 pub fn Lot.adjust(edit self, seat: Seat, settings: Settings) {
   claim every other, dancer in @dancers {
     dancer.settings == (if other == seat { settings } else { old @dancers[other].settings })

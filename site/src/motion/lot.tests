@@ -350,6 +350,66 @@ test "each finger leads its own string, which goes back to how it was if it's dr
   expect lot.dancers[0].string(:head) is none
 }
 
+test "two who change places carry on exactly as they would have" {
+  var lot = row([:left, :right], fan: 100)
+  settle(edit lot)
+  lot.adjust(1, Settings { fan: 0 })
+  tie(edit lot, 1, :head, high_spot)
+  lot.greet(0)
+  expect run(edit lot, 1).is_empty()
+  lot.greet(0)
+  var unmoved = copy lot
+  lot.swap(0, 1)
+  for _ in 0..6 {
+    expect run(edit lot, 1) == run(edit unmoved, 1)
+    for seat, dancer in lot.dancers {
+      twin = unmoved.dancers[1 - seat]
+      expect dancer.tube == twin.tube and dancer.body == twin.body and dancer.mood == twin.mood
+    }
+  }
+}
+
+// Only the second dancer can answer to begin with, since the third has its back to the arm.
+test "whoever changes places, a tied arm earns one reply from each neighbor" {
+  var lot = row([:left, :left, :right], fan: 100)
+  settle(edit lot)
+  tie(edit lot, 0, :right_wrist, high_spot)
+  expect run(edit lot, 4) == [Reply { from: 1, to: 0, cause: :held }]
+
+  // The one who has answered still faces the arm, from further off.
+  lot.swap(1, 2)
+  expect run(edit lot, 4).is_empty()
+
+  // The other now faces it too, from the place that the arm was raised in.
+  lot.swap(0, 1)
+  expect run(edit lot, 4).filter(reply => reply.to == 1) == [Reply { from: 0, to: 1, cause: :held }]
+  for _ in 0..2 { lot.swap(0, 1) }
+  expect run(edit lot, 9).all(reply => reply.to != 1)
+}
+
+test "changing places ends everyone's rest" {
+  var lot = row([:right, :left, :right, :right])
+  settle(edit lot)
+  lot.greet(0)
+  _ = run(edit lot, 4)
+  expect lot.dancers[..2].all(dancer => dancer.mood is :resting(_))
+  lot.swap(each(1, 2), 3)
+  expect lot.dancers.all(dancer => dancer.can_answer())
+}
+
+test "two who change places slip out of every hand, and a third doesn't" {
+  var lot = row([:right, :right, :right])
+  for seat in 0..3 {
+    lot.grab(seat, seat, 6, position(seat) + Vector { y: -150.0 })
+    lot.lead(seat + 3, seat, :head, position(seat) + Vector { y: -300.0 })
+  }
+
+  _ = run(edit lot, 1)
+  lot.swap(1, 0)
+  expect lot.dancers.map(dancer => dancer.is_pinched()) == [false, false, true]
+  expect lot.dancers.map(dancer => dancer.string(:head) is not none) == [false, false, true]
+}
+
 test "left to themselves, dancers mistake flailing for a wave" {
   var lot = row([:right, :left], fan: 60)
   expect run(edit lot, 30).any(reply => reply.cause == :flailing)

@@ -11,6 +11,8 @@ import ./lot { Cause, Lot, Reply, position }
 import ./vector { Vector }
 
 data Watched {
+  // Answers go by this. A newcomer has that of the last to leave its place.
+  badge: Int,
   facing: Side,
   fan: Percent,
   rig: Rig = Rig {},
@@ -28,7 +30,7 @@ data Watched {
 }
 
 data Hold { finger: Int, seat: Int, arm: Side? }
-data Model { row: List<Watched> = [], holds: List<Hold> = [] }
+data Model { row: List<Watched> = [], holds: List<Hold> = [], spare_badges: List<Int> = [] }
 
 const model_rest = 600
 const model_wave = 270
@@ -93,8 +95,9 @@ fn Model.reply_from(edit self, seat: Int) -> Reply? {
 
   waver = try wavers.min_by(other => (other - seat).abs())
   has_noticed = (try @row[waver].ticks_up) >= (if (waver - seat).abs() == 1 { 56 } else { 112 })
-  if not has_noticed or @row[waver].answered_by.has(seat) { return none }
-  @row[waver].answered_by.push(seat)
+  badge = @row[seat].badge
+  if not has_noticed or @row[waver].answered_by.has(badge) { return none }
+  @row[waver].answered_by.push(badge)
   @row[seat].busy = model_wave + model_rest
   is_held = @row[waver].is_lifted
   cause = if @row[waver].means_it { Cause.greeting } else if is_held { :held } else { :flailing }
@@ -137,6 +140,7 @@ type Move =
   | switch_fan(Seat)
   | add(Side)
   | remove
+  | change_places(Seat, Side)
 
 fn play(move: Move, edit lot: Lot, edit model: Model) {
   size = model.row.size
@@ -179,12 +183,24 @@ fn play(move: Move, edit lot: Lot, edit model: Model) {
     }
     :add(facing) => {
       lot.add(Settings { facing }, size)
-      if size < 7 { model.row.push(Watched { facing, fan: 60 }) }
+      if model.spare_badges.pop() is some(badge) {
+        model.row.push(Watched { badge, facing, fan: 60 })
+      }
     }
     :remove => if size > 1 {
       lot.remove_last()
-      _ = model.row.pop()
+      model.spare_badges.push(model.row.remove(size - 1).badge)
       model.holds.retain(held => held.seat != size - 1)
+    }
+    :change_places(seat, side) => {
+      (from, to) = (seat % size, seat % size + (if side == :left { -1 } else { 1 }))
+      if 0 <= to < size {
+        lot.swap(from, to)
+        mover = model.row.remove(from)
+        model.row.insert(to, mover)
+        model.holds.retain(held => held.seat != from and held.seat != to)
+        model.end_rests()
+      }
     }
   }
 
@@ -211,7 +227,7 @@ test "whatever three fingers do to a row of seven, its replies and hellos are th
   for seat, facing in facings {
     fan = 60 + 5 * ((seed + seat * 3) % 8)
     lot.add(Settings { fan, facing }, seed + seat * 256)
-    model.row.push(Watched { facing, fan })
+    model.row.push(Watched { badge: seat, facing, fan })
   }
 
   for move in moves {

@@ -23,6 +23,11 @@ pub fn time_to_notice(seat: Seat, waver: Seat) -> Int {
   ticks_to_notice * min((waver - seat).abs(), 2)
 }
 
+// Where the dancer in `seat` stands once those in `a` and `b` have changed places.
+pub fn after_swap(seat: Seat, a: Seat, b: Seat) -> Seat {
+  if seat == a { b } else if seat == b { a } else { seat }
+}
+
 pub type Wave { pub readonly age: Age, pub readonly answered_by: List<Seat> }
   // Nobody answers the same wave twice.
   claim every later in 0..@answered_by.size {
@@ -62,6 +67,16 @@ pub fn Waves.observe(edit self, seat: Seat, is_arm_up: Bool) {
     wave.age = min(wave.age + 1, oldest)
   } else {
     @by_seat[seat] = Wave { age: 0, answered_by: [] }
+  }
+}
+
+// Two dancers change places. Each takes along its wave, and the answers that it has given.
+pub fn Waves.swap(edit self, a: Seat, b: Seat) {
+  @by_seat.swap(a, b)
+  for edit found in @by_seat {
+    if edit found is some(wave) {
+      wave.answered_by = wave.answered_by.map(seat => after_swap(seat, a, b))
+    }
   }
 }
 

@@ -1,5 +1,7 @@
 // Who is in the row: each dancer's name, color and settings.
 import json { Json }
+import ./rules/anatomy { Side }
+import ./rules/order { Id, Order, first_order }
 import ./rules/rig { Rig }
 import ./rules/settings { Settings }
 import ./rules/waves { Seat, seat_count }
@@ -32,7 +34,7 @@ pub const regulars: List<Member> = [
   Member { name: "Vern", color: :purple, settings: Settings { fan: 70, facing: :left } },
 ]
 
-pub type Lineup { pub readonly members: List<Member> }
+pub type Lineup { pub readonly members: List<Member>, pub readonly order: Order = first_order }
   claim 1 <= @members.size <= seat_count
 
 pub Lineup is Json
@@ -81,7 +83,23 @@ pub fn Lineup.remove_last(edit self) {
   if @members.size > 1 { _ = @members.pop() }
 }
 
-// A seat can be gone by now, since a finger may stay on a dancer that's been removed.
-pub fn Lineup.change(edit self, seat: Seat, make_change: pure fn(edit Member)) {
+// The seat on one side of a dancer, unless that's past the end of the row or the dancer has gone.
+pub fn Lineup.seat_beside(self, id: Id, side: Side) -> Seat? {
+  seat = @order.seat_of(id)
+  other = try Seat.of(if side == :left { seat - 1 } else { seat + 1 })
+  if max(seat, other) < @members.size { other } else { none }
+}
+
+// Has a dancer change places with the one beside it. Returns false if there's nobody there.
+pub fn Lineup.move(edit self, id: Id, side: Side) -> ignorable Bool {
+  (seat, other) = (@order.seat_of(id), @seat_beside(id, side) else return false)
+  @members.swap(seat, other)
+  @order.swap(seat, other)
+  true
+}
+
+// A dancer can be gone by now, since a finger may stay on one that's been removed.
+pub fn Lineup.change(edit self, id: Id, make_change: pure fn(edit Member)) {
+  seat = @order.seat_of(id)
   if seat < @members.size { make_change(edit @members[seat]) }
 }

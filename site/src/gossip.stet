@@ -1,7 +1,7 @@
 // What the dancers say to each other, and the count of their misunderstandings.
 import ./cast { Member }
 import ./motion/lot { Reply }
-import ./rules/waves { Seat }
+import ./rules/waves { Seat, after_swap }
 
 pub const remark_seconds = 2.0
 
@@ -67,6 +67,14 @@ fn Gossip.is_puzzled(self, seat: Seat, now: F64) -> Bool {
 pub fn Gossip.say(edit self, take remark: Remark) {
   @remarks.retain(other => other.seat != remark.seat)
   @remarks.push(remark)
+}
+
+// Two dancers have changed places, and what's said by them or to them goes along.
+pub fn Gossip.swap(edit self, a: Seat, b: Seat) {
+  for edit remark in @remarks {
+    remark.seat = after_swap(remark.seat, a, b)
+    remark.to = remark.to.map(seat => after_swap(seat, a, b))
+  }
 }
 
 // The bubbles to show now, leaving out any that involve a dancer who has gone.

@@ -40,3 +40,14 @@ test "bubbles from and to a dancer go when it does" {
   gossip.hear(Reply { from: 2, to: 3, cause: :flailing }, regulars, 0.0)
   expect words_at(gossip, 1.0, seats: 3).is_empty()
 }
+
+test "a bubble goes with its speaker, even one that's yet to show, and still answers the same wave" {
+  var gossip = Gossip()
+  gossip.hear(Reply { from: 1, to: 0, cause: :flailing }, regulars, 0.0)
+  for (a, b, expected) in [(0, 1, (0, 1)), (2, 1, (0, 2))] {
+    gossip.swap(a, b)
+    [hello, excuse] = gossip.showing(1.0, 3) else panic("there aren't two bubbles")
+    expect (hello.words, hello.seat, hello.to) == ("Hi, Gus!", expected.0, some(expected.1))
+    expect (excuse.words, excuse.seat) == ("Who, me?", expected.1)
+  }
+}

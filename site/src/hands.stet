@@ -3,6 +3,7 @@ import ./motion/vector { Vector }
 import ./reach { Target }
 import ./roster
 import ./rules/air { Percent }
+import ./rules/waves { Seat }
 import ./stage
 import ./tools
 import ./viewing
@@ -104,6 +105,12 @@ pub fn lift(event: PointerEvent) {
 pub fn let_go(pointer: Int) {
   _ = @presses.swap_remove(pointer)
   stage.release(pointer)
+}
+
+pub fn let_go_of(seat: Seat) {
+  for pointer, held in copy @presses {
+    if held.target.seat == seat { let_go(pointer) }
+  }
 }
 
 // A button that's let go in another window is never reported.

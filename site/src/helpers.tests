@@ -27,10 +27,14 @@ pub fn point_at(tab: BrowserTab, seat: Int, x: F64, y: F64, seats: Int = 5) {
   tab.point_at(css("canvas"), at.x, at.y)
 }
 
+pub fn saved_row(tab: BrowserTab) -> Lineup? {
+  text = try tab.stored(:local, "lineup")
+  json.try_decode<Lineup>(text) else panic("the saved row can't be read")
+}
+
 // What the browser has saved of a dancer's clips and strings.
 pub fn saved_rig(tab: BrowserTab, seat: Int) -> Rig {
-  text = tab.stored(:local, "lineup") else return Rig {}
-  lineup = json.try_decode<Lineup>(text) else panic("the saved row can't be read")
+  lineup = saved_row(tab) else return Rig {}
   lineup.members[seat].settings.rig
 }
 

@@ -3,6 +3,7 @@ import browser
 import widgets/shortcuts { Command }
 import ./reach { Tool }
 import ./roster
+import ./rules/anatomy { Side }
 import ./rules/settings { Vent }
 import ./sound
 import ./stage
@@ -13,6 +14,7 @@ const fan_step = 10
 
 pub type Action =
   | next
+  | move_dancer(Side)
   | wave
   | turn
   | pinch
@@ -31,6 +33,8 @@ pub type Action =
 
 pub const commands: List<Command<Action>> = [
   Command { id: :next, label: "Choose the next dancer", keys: "n" },
+  Command { id: :move_dancer(:left), label: "Move the dancer left", keys: "," },
+  Command { id: :move_dancer(:right), label: "Move the dancer right", keys: "." },
   Command { id: :wave, label: "Wave hello", keys: "w" },
   Command { id: :turn, label: "Turn round", keys: "t" },
   Command { id: :pinch, label: "Pinch or loosen the belt", keys: "b" },
@@ -70,9 +74,10 @@ pub fn press(event: KeyEvent) {
 
   // A key that's held down keeps turning the fan or moving along, but doesn't keep flipping a
   // switch.
-  if event.repeat and chosen is not :fan(_) | :place(_) | :move(_) { return }
+  if event.repeat and chosen is not :fan(_) | :place(_) | :move(_) | :move_dancer(_) { return }
   match chosen {
     :next => roster.choose((roster.chosen_seat + 1) % roster.members.size)
+    :move_dancer(side) => roster.move_chosen(side)
     :wave => stage.greet()
     :turn => roster.change_chosen((edit member) => member.settings.turn_round())
     :pinch => roster.change_chosen((edit member) => member.settings.toggle_belt())

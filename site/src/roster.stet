@@ -2,6 +2,8 @@
 import storage
 import widgets/toasts
 import ./cast { Lineup, Member }
+import ./rules/anatomy { Side }
+import ./rules/order { Id }
 import ./rules/rig { Rig }
 import ./rules/waves { Seat }
 
@@ -10,23 +12,26 @@ const row_is_back = "Your row is back."
 
 var first_lineup = Lineup(if Window.size().0 < narrow_window { 3 } else { 5 })
 live saved = storage.slot("lineup", @first_lineup)
+pub live order = @saved.value.order
 
-var last_chosen: Seat = 0
+var last_chosen: Id = @order.ids[0]
 
 // This goes up even when the same dancer is chosen again.
 pub var times_chosen = 0
 
 pub live members = @saved.value.members
-pub live chosen_seat: Seat = min(@last_chosen, @members.size - 1)
+pub live chosen_seat: Seat = min(@order.seat_of(@last_chosen), @members.size - 1)
 pub live chosen = @members[@chosen_seat]
 
 pub fn choose(seat: Seat) {
-  @last_chosen = seat
+  @last_chosen = @order.ids[seat]
   @times_chosen += 1
 }
 
+// This is for the dancer that's shown in the seat, even if another tab has just moved it.
 pub fn change(seat: Seat, make_change: pure fn(edit Member)) {
-  @saved.change(lineup => lineup.change(seat, make_change))
+  id = @order.ids[seat]
+  @saved.change(lineup => lineup.change(id, make_change))
 }
 
 pub fn change_chosen(make_change: pure fn(edit Member)) { change(@chosen_seat, make_change) }
@@ -34,6 +39,15 @@ pub fn change_chosen(make_change: pure fn(edit Member)) { change(@chosen_seat, m
 pub fn add() {
   @saved.change(lineup => lineup.add())
   choose(@members.size - 1)
+}
+
+pub fn can_move(side: Side) -> Bool {
+  @saved.value.seat_beside(@order.ids[@chosen_seat], side) is not none
+}
+
+pub fn move_chosen(side: Side) {
+  id = @order.ids[@chosen_seat]
+  if can_move(side) and @saved.change(lineup => lineup.move(id, side)) { @last_chosen = id }
 }
 
 pub action remove_last() {
@@ -56,10 +70,10 @@ pub action remove_last() {
 pub action set_free() {
   overlap if running
 
-  (seat, name) = (@chosen_seat, @chosen.title())
+  (id, name) = (@order.ids[@chosen_seat], @chosen.title())
   (before, after) = @saved.change(lineup => {
     before = copy lineup
-    lineup.change(seat, (edit member) => member.settings.rig = Rig {})
+    lineup.change(id, (edit member) => member.settings.rig = Rig {})
     (before, lineup)
   })
 

@@ -2,6 +2,7 @@
 import browser
 import ./coach
 import ./gossip { Gossip, Remark }
+import ./hands
 import ./meter { Meter }
 import ./motion/body { tick_seconds }
 import ./motion/lot { Lot }
@@ -15,6 +16,7 @@ import ./reach { Target }
 import ./roster
 import ./rules/anatomy { Neck }
 import ./rules/rig { End, Place, Spot }
+import ./rules/settings { Settings }
 import ./rules/waves { Seat }
 import ./sound
 import ./tools
@@ -25,6 +27,7 @@ const longest_frame_seconds = 0.1
 const seconds_to_stand = 3.0
 
 var row = Lot()
+var order = roster.order
 pub var meters = List<Meter>()
 pub var chatter = Gossip()
 var speech = List<Bubble>()
@@ -56,22 +59,38 @@ pub fn run(canvas: HTMLCanvasElement) {
 // A fan that's off or a dancer who's gone has to drop its hello, even if it's back by the next
 // frame.
 task follow_each_change {
-  restart on roster.members
+  restart on roster.members, roster.order
 
   follow_roster()
 }
 
 fn follow_roster() {
+  for seat, id in roster.order.ids {
+    if @order.ids[seat] != id { swap(seat, @order.seat_of(id)) }
+  }
+
   while @row.dancers.size > roster.members.size { @row.remove_last() }
   @meters.truncate(@row.dancers.size)
   for seat, member in roster.members {
-    if seat == @row.dancers.size {
-      @row.add(member.settings, Random.below(1_000_000))
-      @meters.push(Meter())
-    }
-
+    if seat == @row.dancers.size { add(member.settings) }
     @row.adjust(seat, member.settings)
   }
+}
+
+fn add(settings: Settings) {
+  @row.add(settings, Random.below(1_000_000))
+  @meters.push(Meter())
+}
+
+fn swap(a: Seat, b: Seat) {
+  // An Undo can bring a dancer back to the middle of the row. It comes on at the end, and gets its
+  // settings once it's in place.
+  while @row.dancers.size <= max(a, b) { add(Settings {}) }
+  for seat in [a, b] { hands.let_go_of(seat) }
+  @order.swap(a, b)
+  @row.swap(a, b)
+  @meters.swap(a, b)
+  @chatter.swap(a, b)
 }
 
 fn advance(seconds: F64) {

@@ -1,0 +1,228 @@
+// Moving a dancer along the row, through the whole page.
+import json
+import test_tabs { BrowserTab, css, role, wait }
+import ./cast { Lineup, regulars }
+import ./helpers { color_at, has_bubble, is_red, open_lot, pixel, saved_rig, saved_row }
+import ./rules/rig { Rig }
+
+with test_tabs
+
+const left = ","
+const right = "."
+
+// The collar on each regular's fan, which nothing is ever drawn over.
+const collars = [
+  (181, 36, 31), (209, 143, 0), (26, 79, 180), (21, 132, 59), (201, 47, 123), (199, 90, 0),
+  (97, 48, 181),
+]
+
+// The names on the tabs, which the picture and the saved row have to agree with.
+fn read_row(tab: BrowserTab) -> Text {
+  wait(700ms)
+  names = tab.texts(role(:tab))
+  for seat, name in names {
+    regular = regulars.find_where(member => member.name == name) else panic("it's a stranger")
+    collar = color_at(tab, seat, 0.0, -3.0, seats: names.size)
+    expect (Int(collar.r), Int(collar.g), Int(collar.b)) == collars[regular]
+  }
+
+  if saved_row(tab) is some(lineup) { expect lineup.members.map(member => member.name) == names }
+  names.join(" ")
+}
+
+fn chosen(tab: BrowserTab) -> Text { tab.texts(css("[aria-selected=true]"))[0] }
+fn pressed(tab: BrowserTab) -> List<Text> { tab.texts(css(".knob [aria-pressed=true]")) }
+fn gauge(tab: BrowserTab) -> List<Text> { tab.texts(css(".gauge dd")) }
+fn tally(tab: BrowserTab) -> Text { tab.texts(css(".tally"))[0] }
+
+fn choose(tab: BrowserTab, name: Str) { tab.press_in(role(:tab, name), "enter") }
+
+fn touch(tab: BrowserTab, seat: Int, x: F64, y: F64, finger: Int = 1) {
+  at = pixel(tab, seat, x, y)
+  tab.finger_down(css("canvas"), at.x, at.y, finger: finger)
+}
+
+// The first few regulars stand alone with these fans, and Gus is chosen.
+fn open_with_fans(fans: [Int]) -> BrowserTab {
+  var lineup = Lineup(fans.size)
+  for id, fan in fans {
+    lineup.change(id, (edit member) => member.settings.fan = fan)
+  }
+
+  tab = open_lot()
+  tab.store(:local, "lineup", json.encode(lineup))
+  tab.reload()
+  wait(3s)
+  tab
+}
+
+test "Dot takes her clips, her string and her vent along, in another tab and after a reload" {
+  set_time_limit(3m)
+  (tab, other) = (open_lot(), open_lot())
+  choose(tab, "Dot")
+  for key in ["c", "x", "k", "k", "x", "r", "x", "h", "1"] { tab.press(key) }
+  rig = saved_rig(tab, 4)
+  expect rig.clips.size == 2 and rig.string(:head) is not none
+  tab.press(left)
+  tab.reload()
+  expect saved_rig(tab, 3) == rig and saved_rig(tab, 4) == Rig {}
+  for each_tab in [tab, other] {
+    expect read_row(each_tab) == "Gus Rita Otis Dot Mabel"
+    choose(each_tab, "Dot")
+    expect each_tab.is_visible("Dot has 2 clips and 1 string.") and pressed(each_tab).has("Knee")
+    choose(each_tab, "Mabel")
+    expect each_tab.is_visible("Mabel has no clips or strings.") and pressed(each_tab) == ["Right"]
+  }
+
+  tab.click("Remove the last dancer")
+  expect tab.is_visible("Mabel has left the row.") and read_row(tab) == "Gus Rita Otis Dot"
+}
+
+test "from the far end, Gus's hello is answered only once Otis has turned round" {
+  set_time_limit(120s)
+  tab = open_with_fans([100, 100, 100])
+  for _ in 0..2 { tab.press(right) }
+  tab.click("Wave hello")
+  wait(4s)
+  expect tally(tab) == "0 waves returned, 0 by mistake"
+  choose(tab, "Otis")
+  tab.press("t")
+  choose(tab, "Gus")
+  tab.click("Wave hello")
+  wait(1500ms)
+  choose(tab, "Otis")
+  expect tally(tab) == "1 wave returned, 0 by mistake" and gauge(tab)[0] == "Waving"
+}
+
+fn is_gus_up(tab: BrowserTab, seat: Int) -> Bool {
+  any step in -4..=4 {
+    is_red(color_at(tab, seat, F64(step) * 20.0, -250.0, seats: 2))
+  }
+}
+
+test "Gus is still standing, and Rita still flat, after a move during a pause in either tab" {
+  set_time_limit(120s)
+  tab = open_with_fans([100, 0])
+  tab.press("p")
+  reading = gauge(tab)
+  mover = if each(true, false) { tab } else { open_lot() }
+  mover.press(right)
+  expect read_row(tab) == "Rita Gus" and tab.is_visible("Resume") and tab.count("Undo") == 0
+  expect chosen(tab) == "Gus" and gauge(tab) == reading and reading[0] == "Standing"
+  expect is_gus_up(tab, 1) and not is_gus_up(tab, 0)
+  choose(tab, "Rita")
+  expect gauge(tab) == ["Asleep", "0 L/s", "0 L", "0 L/s"]
+  choose(tab, "Gus")
+  tab.click("Resume")
+  for _ in 0..4 {
+    wait(200ms)
+    expect is_gus_up(tab, 1) and gauge(tab)[0] == "Standing"
+  }
+}
+
+test "a bubble and a waiting hello go with their dancer" {
+  set_time_limit(120s)
+  tab = open_with_fans([100, 0])
+  for key in ["a", "w", "w"] { tab.press(key) }
+  wait(500ms)
+  tab.press("p")
+  for (key, is_first) in [(right, false), (left, true), (right, false)] {
+    tab.press(key)
+    wait(300ms)
+    expect has_bubble(tab, seats: 2) == is_first and tab.is_visible("Hello waiting")
+  }
+}
+
+// Both fingers are on knee vents. If it's lifted at once, the first would be a tap.
+test "a move frees Rita from a finger, which then opens no vent, and Dot is still pinched" {
+  set_time_limit(120s)
+  tab = open_with_fans([100, 100, 100, 100, 100])
+  touch(tab, 1, 0.0, -70.0)
+  touch(tab, 4, 0.0, -70.0, finger: 2)
+  is_quick = each(true, false)
+  if not is_quick { wait(1s) }
+  for key in ["n", right] { tab.press(key) }
+  if is_quick { tab.finger_up() }
+  expect read_row(tab) == "Rita Gus Otis Mabel Dot"
+  for name in ["Rita", "Gus", "Dot"] {
+    choose(tab, name)
+    expect (gauge(tab)[0] == "Pinched") == (name == "Dot")
+  }
+
+  if not is_quick { tab.finger_up() }
+  expect saved_row(tab)?.members.all(member => member.settings.open_vents.is_empty()) == true
+}
+
+test "whatever a finger was doing to either of the two, it does no more after a move from any tab" {
+  set_time_limit(3m)
+  (tab, seat) = (open_lot(), each(0, 1))
+  mover = if seat == 0 { tab } else { open_lot() }
+  (tool, y, is_dragged) =
+    each(("h", 34.0, true), ("h", 102.0, false), ("c", -28.0, false), ("r", -28.0, true))
+  tab.press(tool)
+  wait(500ms)
+  touch(tab, seat, 0.0, y)
+  from = pixel(tab, seat, 0.0, y)
+  if is_dragged { tab.finger_move(css("canvas"), from.x, from.y - 15.0) }
+  mover.press(right)
+  before = saved_row(tab)
+  if is_dragged { tab.finger_move(css("canvas"), from.x, from.y - 40.0) }
+  tab.finger_up()
+  expect saved_row(tab) == before and tab.texts(role(:tab))[..2] == ["Rita", "Gus"]
+}
+
+test "starting over brings back the first order, and its Undo the one that was made" {
+  set_time_limit(120s)
+  tab = open_lot()
+  choose(tab, "Dot")
+  for _ in 0..2 { tab.press(left) }
+  expect read_row(tab) == "Gus Rita Dot Otis Mabel"
+  tab.click("Start over")
+  expect read_row(tab) == "Gus Rita Otis Mabel Dot" and chosen(tab) == "Dot"
+  tab.click("Undo")
+  expect read_row(tab) == "Gus Rita Dot Otis Mabel" and chosen(tab) == "Dot"
+}
+
+test "starting over brings a removed dancer back to its place, and the other keeps her wave" {
+  set_time_limit(120s)
+  tab = open_with_fans([100, 100])
+  tab.press(right)
+  tab.click("Remove the last dancer")
+  for _ in 0..2 { tab.press("w") }
+  tab.click("Start over")
+  expect not tab.is_visible("Hello waiting") and chosen(tab) == "Gus"
+  choose(tab, "Rita")
+  expect tab.is_visible("Hello waiting")
+  expect read_row(tab) == "Gus Rita Otis Mabel Dot"
+}
+
+test "a change reaches its own dancer, though another tab has moved it and this one hasn't heard" {
+  set_time_limit(120s)
+  tab = open_lot()
+  for key in ["c", "x"] { tab.press(key) }
+  var moved = saved_row(tab) else panic("the row wasn't saved")
+  for _ in 0..2 { moved.move(0, :right) }
+  tab.store(:local, "lineup", json.encode(moved), is_heard: false)
+  key = each("f", "u", right)
+  tab.press(key)
+  match key {
+    "f" => moved.change(0, (edit gus) => gus.settings.fan = 70)
+    "u" => moved.change(0, (edit gus) => gus.settings.rig = Rig {})
+    else => moved.move(0, :right)
+  }
+
+  expect saved_row(tab) == moved and chosen(tab) == "Gus"
+}
+
+test "the help lists the keys, and one that's held down moves a dancer as far as the end" {
+  tab = open_lot()
+  tab.key_down(right)
+  for _ in 0..6 { tab.key_repeat(right) }
+  tab.key_up(right)
+  expect read_row(tab) == "Rita Otis Mabel Dot Gus"
+  tab.press("?")
+  tab.click("Keyboard shortcuts")
+  for label in ["Move the dancer left", "Move the dancer right"] {
+    expect tab.has_text(css(".shortcuts"), label)
+  }
+}

@@ -88,8 +88,10 @@ h1 {
 .deck { padding: 0.2rem var(--gutter) 0.8rem }
 .deck > div { max-width: 72rem; margin-inline: auto }
 .lineup { display: flex; flex-wrap: wrap; align-items: center; gap: 0.25rem }
-.lineup [role=tablist] { max-width: calc(100% - 10rem); margin: 0; overflow-x: auto }
+.lineup [role=tablist] { max-width: calc(100% - 18rem); margin: 0; overflow-x: auto }
 .lineup button { flex: none }
+.lineup .mover { flex-direction: column; gap: 0; width: 2.75rem; padding-top: 0.2rem; touch-action: manipulation }
+.mover small { color: inherit; font-size: 0.7rem; font-weight: 600; line-height: 1 }
 .dot { width: 0.75em; height: 0.75em; border-radius: 50%; display: inline-block }
 
 .gauge { display: flex; gap: 0.75rem; margin: 0 0 0 auto; font-size: 0.85rem; white-space: nowrap }
@@ -122,6 +124,7 @@ h1 {
 @media (min-width: 1100px) {
   .ticker { padding-block: 0.2rem }
   .deck { padding-block: 0 0.4rem }
+  .lineup { flex-wrap: nowrap }
   .knobs { grid-template-columns: 1fr 1.2fr auto auto auto; row-gap: 0.35rem; padding-top: 0.35rem }
   .knob { display: flex; align-items: center; gap: 0.5rem; align-self: center; white-space: nowrap }
   .knobs > :nth-child(1) .reading { width: 2.6em }
@@ -152,12 +155,14 @@ h1 {
   .lot header { grid-template: "title tools" "hint hint" / 1fr auto }
   .ticker { flex-direction: column; gap: 0; font-size: 0.85rem }
   .deck { padding-bottom: 0.4rem }
+  .lineup { position: relative }
+  .lineup [role=tablist] { max-width: calc(100% - 10rem) }
   .gauge { width: 100%; justify-content: space-between; align-items: center; gap: 0.25rem; font-size: 0.8rem }
   .knobs { grid-template-columns: repeat(10, minmax(0, 1fr)); gap: 0.35rem 0.75rem; padding-top: 0.35rem }
   .knob input { height: 1.5rem }
   .knobs > * { grid-column: span 5 }
-  .knobs > :nth-child(3) { grid-column: span 6 }
-  .knobs > :nth-child(4) { grid-column: span 4 }
+  .knobs > :is(:nth-child(1), :nth-child(3)) { grid-column: span 6 }
+  .knobs > :is(:nth-child(2), :nth-child(4)) { grid-column: span 4; white-space: nowrap }
   .knobs > .hello { grid-column: span 4; min-width: 0; padding-inline: 0 }
   .rig-bar { display: contents }
   .tools { grid-column: span 6 }
@@ -167,10 +172,16 @@ h1 {
   .workplace > button { padding-inline: 0.45rem }
   .moves button { width: 1.9rem; min-width: 0 }
   #rig-switch:has(+ .moves) { min-width: 3em }
+
+  /* There's no room beside the tabs, so the buttons that move a dancer stand beside the fan's slider. */
+  .lineup .mover { position: absolute; top: calc(100% + 0.35rem); left: 0; height: 2.75rem }
+  .lineup .mover-right { left: 3rem }
+  .knobs > :nth-child(1) { padding-left: 6.3rem }
 }
 
 @media (max-width: 380px) {
   .gauge div { flex-direction: column; gap: 0; line-height: 1.2 }
+  .knob button { min-width: 0; padding-inline: 0.4rem }
   .tools svg { display: none }
   .workplace { flex-wrap: wrap }
   .workplace select { flex-basis: 6.5rem }

@@ -16,13 +16,23 @@ pub view Deck() {
   var is_dressing = false
 
   task keep_chosen_tab_in_view {
-    restart on roster.times_chosen, roster.members
+    restart on roster.times_chosen, roster.members, roster.order
 
     loop {
       await next_draw()
       scroll_to_chosen_tab()
       await Window.wait_for(["resize"])
     }
+  }
+
+  // A tab belongs to its seat, so the focus would otherwise stay behind on another dancer's.
+  task keep_focus_on_moved_dancer {
+    restart on roster.order
+
+    if document.query_selector(".lineup [role=tab]:focus") is none { return }
+    await next_draw()
+    chosen = document.query_selector(".lineup [aria-selected=true]") else return
+    chosen.as<HTMLElement>()?.focus(prevent_scroll: true)
   }
 
   <section class="deck" aria-label="Controls">
@@ -61,9 +71,13 @@ pub view Deck() {
       <RowButton label="Start over" on.use={roster.start_over()}>
         <Icon name={icons.rotate_ccw}/>
       </RowButton>
+      for side in Side.all { <MoveButton side={side}/> }
       <Gauge/>
     </div>
     <tabs.Panel id="dancers" class="knobs"><Knobs/><RigBar/></tabs.Panel>
+    <p id="move-status" class="sr-only" role="status">
+      if roster.move_notice is some(notice) { <span key={roster.times_moved}>{notice}</span> }
+    </p>
     if @is_dressing { <Wardrobe on.close={@is_dressing = false}/> }
   </section>
 }
@@ -86,6 +100,22 @@ view RowButton(label: Str, is_disabled: Bool = false, children: view(), on.use) 
     on.click={on.use()}
   >
     children()
+  </button>
+}
+
+// A button that's really disabled would lose the focus as its dancer reached the end of the row.
+view MoveButton(side: Side) {
+  label = "Move the dancer {side.name}"
+
+  <button
+    class="icon mover mover-{side.name}"
+    aria-label={label}
+    data-tip={label}
+    aria-disabled={not roster.can_move(side)}
+    on.click={roster.move_chosen(side)}
+  >
+    <small>"Move"</small>
+    <Icon name={if side == :left { icons.move_left } else { icons.move_right }}/>
   </button>
 }
 

@@ -1,5 +1,5 @@
 import test_tabs { BrowserTab, css, open_blank_tab, role, wait }
-import ./helpers { color_at, is_red, open_full_phone, open_lot, pixel }
+import ./helpers { color_at, is_red, open_full_phone, open_lot, pixel, tab_in_view }
 
 with test_tabs
 
@@ -57,18 +57,6 @@ test "the name plate points the way that the dancer faces" {
     wait(300ms)
     expect color_at(tab, 0, tail, 92.0).g > 240 and color_at(tab, 0, -tail * 1.15, 89.0).g < 200
   }
-}
-
-// The name on the chosen tab, if all of that tab can be seen.
-fn tab_in_view(tab: BrowserTab) -> Text? {
-  wait(300ms)
-  strip = tab.bounding_box(css("[role=tablist]"))
-  chosen = tab.bounding_box(css("[aria-selected=true]"))
-  if chosen.x < strip.x - 1.0 or chosen.x + chosen.width > strip.x + strip.width + 1.0 {
-    return none
-  }
-
-  tab.texts(css("[aria-selected=true]"))[0]
 }
 
 test "on a phone, a newcomer's tab comes into view, and so does the next dancer's" {

@@ -16,6 +16,7 @@ pub view Help() {
       <li><b>"Tap a button"</b> " on its front with Hand to open that vent."</li>
       <li><b>"Drag its fan"</b> " up or down for more or less air."</li>
       <li><b>"Tap its name"</b> " to turn it round."</li>
+      <li><b>"Press Move"</b> " to have it change places with the dancer beside it."</li>
     </ul>
     <p>
       "Air comes in only at the fan, and leaves only through openings. A tube folds where its "

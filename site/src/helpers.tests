@@ -1,5 +1,5 @@
 import json
-import test_tabs { BrowserTab, TestColor, css, open_blank_tab }
+import test_tabs { BrowserTab, TestColor, css, open_blank_tab, wait }
 import ./cast { Lineup }
 import ./motion/lot
 import ./motion/vector { Vector }
@@ -62,4 +62,16 @@ pub fn open_full_phone() -> BrowserTab {
   tab.visit("/")
   for _ in 0..4 { tab.click("Add a dancer") }
   tab
+}
+
+// The name on the chosen tab, if all of that tab can be seen.
+pub fn tab_in_view(tab: BrowserTab) -> Text? {
+  wait(300ms)
+  strip = tab.bounding_box(css("[role=tablist]"))
+  chosen = tab.bounding_box(css("[aria-selected=true]"))
+  if chosen.x < strip.x - 1.0 or chosen.x + chosen.width > strip.x + strip.width + 1.0 {
+    return none
+  }
+
+  tab.texts(css("[aria-selected=true]"))[0]
 }

@@ -1,16 +1,20 @@
 // Moving a dancer along the row, through the whole page.
 import json
-import test_tabs { BrowserTab, css, role, wait }
+import test_tabs { BrowserTab, css, open_blank_tab, role, wait }
 import ./cast { Lineup, regulars }
-import ./helpers { color_at, has_bubble, is_red, open_lot, pixel, saved_rig, saved_row }
+import ./helpers {
+  color_at, has_bubble, is_red, open_lot, pixel, saved_rig, saved_row, tab_in_view,
+}
 import ./rules/rig { Rig }
 
 with test_tabs
 
 const left = ","
 const right = "."
+const left_button = "Move the dancer left"
+const right_button = "Move the dancer right"
 
-// The collar on each regular's fan, which nothing is ever drawn over.
+// The collar on each regular's fan. A clip can hang over part of it.
 const collars = [
   (181, 36, 31), (209, 143, 0), (26, 79, 180), (21, 132, 59), (201, 47, 123), (199, 90, 0),
   (97, 48, 181),
@@ -22,8 +26,10 @@ fn read_row(tab: BrowserTab) -> Text {
   names = tab.texts(role(:tab))
   for seat, name in names {
     regular = regulars.find_where(member => member.name == name) else panic("it's a stranger")
-    collar = color_at(tab, seat, 0.0, -3.0, seats: names.size)
-    expect (Int(collar.r), Int(collar.g), Int(collar.b)) == collars[regular]
+    expect [-28.0, 0.0, 28.0].any(x => {
+      collar = color_at(tab, seat, x, -3.0, seats: names.size)
+      (collar.r, collar.g, collar.b) == collars[regular]
+    })
   }
 
   if saved_row(tab) is some(lineup) { expect lineup.members.map(member => member.name) == names }
@@ -54,6 +60,110 @@ fn open_with_fans(fans: [Int]) -> BrowserTab {
   tab.reload()
   wait(3s)
   tab
+}
+
+fn open_window(width: Int, is_touched: Bool) -> BrowserTab {
+  tab = open_blank_tab()
+  if is_touched { tab.add_touch_screen() }
+  tab.resize(width, 800)
+  tab.set_frame_rate(10)
+  tab.visit("/")
+  tab
+}
+
+test "Otis and Rita change places and back, and each keeps a color, a fan and a facing" {
+  set_time_limit(120s)
+  tab = open_window(1280, false)
+  tab.click(role(:tab, "Otis"))
+  tab.click(left_button)
+  expect read_row(tab) == "Gus Otis Rita Mabel Dot" and chosen(tab) == "Otis"
+  expect tab.value("Fan") == "55" and pressed(tab) == ["Left"]
+  tab.click(role(:tab, "Rita"))
+  expect tab.value("Fan") == "70"
+  tab.click(role(:tab, "Otis"))
+  tab.click(right_button)
+  expect read_row(tab) == "Gus Rita Otis Mabel Dot" and saved_row(tab) == Lineup(5)
+}
+
+fn heard(tab: BrowserTab) -> Text { tab.texts(css("#move-status"))[0] }
+
+test "the keyboard takes Gus to the end, where the button does nothing and keeps the focus" {
+  set_time_limit(120s)
+  tab = open_lot()
+  expect tab.is_disabled(left_button) and tab.is_enabled(right_button)
+  tab.focus("Start over")
+  for key in ["tab", "enter", left] { tab.press(key) }
+  expect tab.is_focused(left_button) and saved_row(tab) is none and heard(tab) == ""
+  tab.press("tab")
+  for place in ["second", "third", "fourth", "fifth", "fifth"] {
+    tab.press("enter")
+    expect heard(tab) == "Gus is {place} of five." and tab.is_focused(right_button)
+  }
+
+  expect read_row(tab) == "Rita Otis Mabel Dot Gus"
+  expect tab.is_disabled(right_button) and tab.is_enabled(left_button)
+
+  // A click doesn't lose the focus either.
+  tab.point_at(right_button, 10.0, 10.0)
+  tab.pointer_down()
+  tab.pointer_up()
+  expect tab.is_focused(right_button) and tab.texts(role(:tab))[4] == "Gus"
+}
+
+test "in a row of one, neither move does anything" {
+  tab = open_with_fans([60])
+  before = saved_row(tab)
+  for key in [left, right] { tab.press(key) }
+  expect tab.is_disabled(left_button) and tab.is_disabled(right_button)
+  expect saved_row(tab) == before and heard(tab) == "" and read_row(tab) == "Gus"
+}
+
+test "a tab that has the focus keeps it when its dancer is moved" {
+  tab = open_lot()
+  tab.focus(role(:tab, "Gus"))
+  for key in [right, right, left] {
+    tab.press(key)
+    expect tab.is_focused(role(:tab, "Gus"))
+  }
+}
+
+test "on a phone, Gus's tab stays in view as he's moved past six others, and the page stays put" {
+  set_time_limit(3m)
+  tab = open_window(390, true)
+  for _ in 0..4 { tab.tap("Add a dancer") }
+  tab.press("n")
+  button = tab.bounding_box(right_button)
+  for seat in 1..7 {
+    tab.tap(right_button)
+    expect tab_in_view(tab) == "Gus" and tab.texts(role(:tab))[seat] == "Gus"
+    expect tab.bounding_box(css("canvas")).y == 0.0 and tab.bounding_box(right_button) == button
+  }
+
+  expect read_row(tab) == "Rita Otis Mabel Dot Lou Vern Gus"
+  expect heard(tab) == "Gus is seventh of seven."
+}
+
+// These were the lot's heights before there were buttons to move a dancer.
+test "with seven dancers too, the buttons take nothing from the lot" {
+  set_time_limit(120s)
+  (width, is_touched, height) =
+    each((1280, false, 654.0), (1280, true, 623.7), (390, false, 489.2), (390, true, 448.0))
+  tab = open_window(width, is_touched)
+  tab.store(:local, "lineup", json.encode(Lineup(7)))
+  expect tab.count(role(:tab)) == 7 and tab.bounding_box(css("canvas")).height >= height
+}
+
+test "at any width, the buttons cover no other control" {
+  set_time_limit(120s)
+  tab = open_window(390, each(false, true))
+  tab.store(:local, "lineup", json.encode(Lineup(7)))
+  for key in ["p", "b"] { tab.press(key) }
+  for width in [320, 390, 720, 721, 1099, 1100] {
+    tab.resize(width, 800)
+    expect not tab.overflows_horizontally(css("html"))
+    boxes = tab.bounding_boxes(css(".lineup > *, .knob > *"))
+    for index, box in boxes { expect not boxes[..index].any(other => other.overlaps(box)) }
+  }
 }
 
 test "Dot takes her clips, her string and her vent along, in another tab and after a reload" {
@@ -222,7 +332,5 @@ test "the help lists the keys, and one that's held down moves a dancer as far as
   expect read_row(tab) == "Rita Otis Mabel Dot Gus"
   tab.press("?")
   tab.click("Keyboard shortcuts")
-  for label in ["Move the dancer left", "Move the dancer right"] {
-    expect tab.has_text(css(".shortcuts"), label)
-  }
+  for label in [left_button, right_button] { expect tab.has_text(css(".shortcuts"), label) }
 }

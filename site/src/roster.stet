@@ -5,10 +5,16 @@ import ./cast { Lineup, Member }
 import ./rules/anatomy { Side }
 import ./rules/order { Id }
 import ./rules/rig { Rig }
-import ./rules/waves { Seat }
+import ./rules/waves { Seat, seat_count }
 
 const narrow_window = 700
 const row_is_back = "Your row is back."
+
+const ordinals: [Str; seat_count] = [
+  "first", "second", "third", "fourth", "fifth", "sixth", "seventh",
+]
+
+const cardinals: [Str; seat_count] = ["one", "two", "three", "four", "five", "six", "seven"]
 
 var first_lineup = Lineup(if Window.size().0 < narrow_window { 3 } else { 5 })
 live saved = storage.slot("lineup", @first_lineup)
@@ -18,6 +24,10 @@ var last_chosen: Id = @order.ids[0]
 
 // This goes up even when the same dancer is chosen again.
 pub var times_chosen = 0
+
+// What a screen reader is told of the latest move. It's told again even if the words are the same.
+pub var move_notice: Text? = none
+pub var times_moved = 0
 
 pub live members = @saved.value.members
 pub live chosen_seat: Seat = min(@order.seat_of(@last_chosen), @members.size - 1)
@@ -47,7 +57,18 @@ pub fn can_move(side: Side) -> Bool {
 
 pub fn move_chosen(side: Side) {
   id = @order.ids[@chosen_seat]
-  if can_move(side) and @saved.change(lineup => lineup.move(id, side)) { @last_chosen = id }
+  if not can_move(side) or not @saved.change(lineup => lineup.move(id, side)) { return }
+  @last_chosen = id
+  announce_move()
+}
+
+action announce_move() {
+  restart if running
+
+  @times_moved += 1
+  @move_notice = "{@chosen.title()} is {ordinals[@chosen_seat]} of {cardinals[@members.size - 1]}."
+  await sleep(10s)
+  @move_notice = none
 }
 
 pub action remove_last() {

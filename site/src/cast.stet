@@ -36,6 +36,7 @@ pub const regulars: List<Member> = [
 
 pub type Lineup { pub readonly members: List<Member>, pub readonly order: Order = first_order }
   claim 1 <= @members.size <= seat_count
+  claim every method except [move] { @order == old @order }
 
 pub Lineup is Json
 
@@ -92,6 +93,25 @@ pub fn Lineup.seat_beside(self, id: Id, side: Side) -> Seat? {
 
 // Has a dancer change places with the one beside it. Returns false if there's nobody there.
 pub fn Lineup.move(edit self, id: Id, side: Side) -> ignorable Bool {
+  spec from = old @order.seat_of(id)
+  spec to = if side == :left { from - 1 } else { from + 1 }
+  claim result == (from < @members.size and 0 <= to < @members.size)
+  claim if not result { identical(self, old self) }
+
+  // The two change places, and nobody else does.
+  claim if result {
+    every seat in 0..seat_count {
+      @order.ids[seat]
+        == old @order.ids[if seat == from { to } else if seat == to { from } else { seat }]
+    }
+  }
+
+  // Nobody is lost or doubled, and each keeps its own name, color, settings, clips and strings.
+  claim is_permutation(@members, old @members)
+  claim every other: Id {
+    identical(@members.get(@order.seat_of(other)), old @members.get(@order.seat_of(other)))
+  }
+
   (seat, other) = (@order.seat_of(id), @seat_beside(id, side) else return false)
   @members.swap(seat, other)
   @order.swap(seat, other)

@@ -178,6 +178,18 @@ pub fn Dancer.perk_up(edit self) {
   if @mood is :resting(_) { @mood = :idle }
 }
 
+// Nothing about a dancer has changed, but for its mood, the hands on it and the seat that was
+// asked.
+pub spec fn carries_on(before: Dancer, after: Dancer) -> Bool {
+  identical(after, Dancer {
+    ..before,
+    mood: after.mood,
+    grips: after.grips,
+    leads: after.leads,
+    asked_seat: after.asked_seat,
+  })
+}
+
 // The dancer that was asked to say hello may be one of two who have changed places.
 pub fn Dancer.see_swap(edit self, a: Seat, b: Seat) {
   if @asked_seat is some(seat) { @asked_seat = after_swap(seat, a, b) }

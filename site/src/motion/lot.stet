@@ -3,11 +3,13 @@ import ../rules/air { Percent }
 import ../rules/anatomy { Neck }
 import ../rules/rig { End }
 import ../rules/settings { Settings }
-import ../rules/waves { Seat, Waves, has_answered, oldest, seat_count, ticks_to_notice, ticks_up }
+import ../rules/waves {
+  Seat, Waves, after_swap, has_answered, oldest, seat_count, ticks_to_notice, ticks_up,
+}
 import ./body { tick_seconds }
 import ./dancer {
-  Dancer, Grip, Lead, greeting_ticks, has_ticked, lowering_ticks, resting_ticks, ticks_busy,
-  wait_after_tick,
+  Dancer, Grip, Lead, carries_on, greeting_ticks, has_ticked, lowering_ticks, resting_ticks,
+  ticks_busy, wait_after_tick,
 }
 import ./tether
 import ./vector { Vector }
@@ -28,8 +30,9 @@ pub type Lot { pub readonly dancers: List<Dancer>, pub readonly seconds: F64 = 0
   claim every seat in 0..seat_count {
     (@waves.by_seat[seat] is not none) == is_waving(@dancers, seat)
   }
-  // Whatever is done to the row, an answer is remembered for as long as the wave lasts.
-  claim every method {
+  // The claims that follow go by seat, so `swap` has its own, which follow each dancer to its new
+  // one. Whatever is done to the row, an answer is remembered for as long as the wave lasts.
+  claim every method except [swap] {
     every waver in 0..seat_count {
       every seat in 0..seat_count {
         if has_answered(old @waves, seat, waver) and is_waving(@dancers, waver) {
@@ -39,7 +42,7 @@ pub type Lot { pub readonly dancers: List<Dancer>, pub readonly seconds: F64 = 0
     }
   }
   // Only time moves the air, the folds and the arms, or makes a wave older.
-  claim every method except [tick] {
+  claim every method except [swap, tick] {
     every seat in 0..min(@dancers.size, old @dancers.size) {
       @dancers[seat].tube == old @dancers[seat].tube
         and @dancers[seat].kinks == old @dancers[seat].kinks
@@ -50,25 +53,25 @@ pub type Lot { pub readonly dancers: List<Dancer>, pub readonly seconds: F64 = 0
   }
   // A hand keeps its hold until it lets go, and settings stay as they're set. So do clips and
   // strings, which are among them.
-  claim every method except [grab, release, tick] {
+  claim every method except [grab, release, swap, tick] {
     every seat in 0..min(@dancers.size, old @dancers.size) {
       holds(@dancers[seat].grips) == holds(old @dancers[seat].grips)
     }
   }
-  claim every method except [adjust] {
+  claim every method except [adjust, swap] {
     every seat in 0..min(@dancers.size, old @dancers.size) {
       @dancers[seat].settings == old @dancers[seat].settings
     }
   }
-  // Only a hello, a grab, or a new clip or string cuts a rest short.
-  claim every method except [greet, say_hello, grab, adjust, perk_up, tick] {
+  // Only a hello, a grab, a move, or a new clip or string cuts a rest short.
+  claim every method except [greet, say_hello, grab, adjust, swap, perk_up, tick] {
     every seat in 0..min(@dancers.size, old @dancers.size) {
       @dancers[seat].mood == old @dancers[seat].mood
     }
   }
   // A hello keeps waiting until it's said, or the fan goes off.
   claim every dancer in @dancers { dancer.waiting_hello is none or dancer.settings.fan > 0 }
-  claim every method except [greet, say_hello, tick] {
+  claim every method except [greet, say_hello, swap, tick] {
     every seat in 0..min(@dancers.size, old @dancers.size) {
       @dancers[seat].settings.fan == 0
         or @dancers[seat].waiting_hello == old @dancers[seat].waiting_hello
@@ -112,6 +115,29 @@ pub fn Lot.remove_last(edit self) {
 
 // Has two dancers change places, out of the hands of anyone who's holding them.
 pub fn Lot.swap(edit self, a: Seat, b: Seat) {
+  // Everyone carries on, with the same air, fabric, settings, wave and waiting hello, and no rest.
+  claim every seat, was in old @dancers {
+    dancer = @dancers[after_swap(seat, a, b)]
+    carries_on(was, dancer) and is_perked_up(was, dancer)
+  }
+
+  // The two are let go, and nobody else is.
+  claim every seat, dancer in @dancers {
+    if seat == a or seat == b {
+      dancer.grips.is_empty() and every lead in dancer.leads { lead is none }
+    } else {
+      identical(dancer.grips, old @dancers[seat].grips) and dancer.leads == old @dancers[seat].leads
+    }
+  }
+
+  // Each wave is as old as it was, and has had its answers from just the same dancers.
+  claim every waver: Seat {
+    ticks_up(@waves, after_swap(waver, a, b)) == ticks_up(old @waves, waver) and every seat: Seat {
+      has_answered(@waves, after_swap(seat, a, b), after_swap(waver, a, b))
+        == has_answered(old @waves, seat, waver)
+    }
+  }
+
   @perk_up()
   for seat, edit dancer in @dancers {
     dancer.see_swap(a, b)

@@ -16,6 +16,10 @@ pub Order is Json
 
 pub const first_order = Order { ids: [0, 1, 2, 3, 4, 5, 6] }
 
-pub fn Order.seat_of(self, id: Id) -> Seat { @ids.find(id) else panic("every id has a seat") }
+pub fn Order.seat_of(self, id: Id) -> Seat {
+  claim @ids[result] == id
+
+  @ids.find(id) else panic("every id has a seat")
+}
 
 pub fn Order.swap(edit self, a: Seat, b: Seat) { @ids.swap(a, b) }

@@ -25,6 +25,9 @@ pub fn time_to_notice(seat: Seat, waver: Seat) -> Int {
 
 // Where the dancer in `seat` stands once those in `a` and `b` have changed places.
 pub fn after_swap(seat: Seat, a: Seat, b: Seat) -> Seat {
+  claim (result == a) == (seat == b) and (result == b) == (seat == a)
+  claim seat == a or seat == b or result == seat
+
   if seat == a { b } else if seat == b { a } else { seat }
 }
 
@@ -72,6 +75,17 @@ pub fn Waves.observe(edit self, seat: Seat, is_arm_up: Bool) {
 
 // Two dancers change places. Each takes along its wave, and the answers that it has given.
 pub fn Waves.swap(edit self, a: Seat, b: Seat) {
+  claim every waver: Seat {
+    ticks_up(self, after_swap(waver, a, b)) == ticks_up(old self, waver)
+  }
+
+  claim every waver: Seat {
+    every seat: Seat {
+      has_answered(self, after_swap(seat, a, b), after_swap(waver, a, b))
+        == has_answered(old self, seat, waver)
+    }
+  }
+
   @by_seat.swap(a, b)
   for edit found in @by_seat {
     if edit found is some(wave) {

@@ -306,6 +306,29 @@ test "starting over brings a removed dancer back to its place, and the other kee
   expect read_row(tab) == "Gus Rita Otis Mabel Dot"
 }
 
+// What the controls show of each regular's air, and whether it has a hello waiting.
+fn doings(tab: BrowserTab) -> List<(List<Text>, Bool)> {
+  regulars.map(member => {
+    choose(tab, member.name)
+    (gauge(tab), tab.is_visible("Hello waiting"))
+  })
+}
+
+test "when a row of seven is reversed in one go, each dancer carries on in its new place" {
+  set_time_limit(3m)
+  tab = open_with_fans([40, 50, 60, 70, 80, 90, 100])
+  for key in ["n", "w", "w", "p"] { tab.press(key) }
+  before = doings(tab)
+  expect before.map(doing => doing.1) == [false, true, false, false, false, false, false]
+  var lineup = saved_row(tab) else panic("the row wasn't saved")
+  for id in 0..7 {
+    for _ in id..6 { lineup.move(id, :right) }
+  }
+
+  tab.store(:local, "lineup", json.encode(lineup))
+  expect read_row(tab) == "Vern Lou Dot Mabel Otis Rita Gus" and doings(tab) == before
+}
+
 test "a change reaches its own dancer, though another tab has moved it and this one hasn't heard" {
   set_time_limit(120s)
   tab = open_lot()

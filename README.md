@@ -24,8 +24,9 @@ It's written in Stet, whose pages are experimental. It has only been tried in Ch
 ## The rules that it keeps
 
 The proofs cover the whole row, of any size up to seven. They say what one tick does to it, and what
-a grab, a release, a drag, a hello, a new setting, or a dancer coming or going leaves alone. Nothing
-but a tick moves a dancer's air, its fold or its wave, so rigging or freeing it makes and loses no air.
+a grab, a release, a drag, a hello, a new setting, a move, or a dancer coming or going leaves alone.
+Nothing but a tick changes a dancer's air, its fold or its wave, so rigging, freeing or moving it makes
+and loses no air.
 
 **Air enters only at the fan, and leaves only through openings.** Proved: all the air that a fan has
 blown in is either inside its dancer or has left through an opening, and none comes in while the fan
@@ -36,19 +37,20 @@ grille does spill when the fan is too weak, is only tested.
 
 **A full pinch blocks the air completely.** Proved: no air crosses a hand that's fully closed, on the
 spine or on an arm, nor a clip from its first tick, a fully tight belt, a kink or a fold, in either
-direction. A grab takes hold of the place that it's given, and keeps closing until it's let go. A
-string pinches nothing itself. At each tick, the kinks are just those joints of the spine that are
-between the fan and a hand or a string and are bent sharply enough, however many there are. So clips
-alone make none. Only tested: that a hand closes within a quarter of a second, reading a bend from the
-fabric and how sharp it has to be, and the air that gets past a partial pinch.
+direction. A grab takes hold of the place that it's given, and keeps closing until it's let go or its
+dancer changes places. A string pinches nothing itself. At each tick, the kinks are just those joints
+of the spine that are between the fan and a hand or a string and are bent sharply enough, however
+many there are. So clips alone make none. Only tested: that a hand closes within a quarter of a
+second, reading a bend from the fabric and how sharp it has to be, and the air that gets past a
+partial pinch.
 
 **A clip or a string stays where you put it.** Proved: nothing that happens in the row changes a
 dancer's clips or its strings' spots but a new setting for that dancer, whatever its fan, a fold, a
-wave or a hand does. A string that's being dragged is dropped when its own pointer lets go, and its
-old spot applies again. Putting one on or taking it off changes no other, and a new one ends
-everyone's rest. Every spot is in reach and above ground, which is checked as each is made or loaded.
-Only tested: that it's the nearest such spot, that the fabric goes there, that a clip is drawn on its
-joint, and which one a tap or a key means.
+wave or a hand does. A string that's being dragged is dropped when its own pointer lets go or its
+dancer changes places, and its old spot applies again. Putting one on or taking it off changes no
+other, and a new one ends everyone's rest. Every spot is in reach and above ground, which is checked
+as each is made or loaded. Only tested: that it's the nearest such spot, that the fabric goes there,
+that a clip is drawn on its joint, and which one a tap or a key means.
 
 **A tube folds where its pressure is low, and the fold travels upward.** Proved: a straight tube
 folds at the lowest joint that lacks the pressure to stand. One that's all but empty never stays
@@ -67,7 +69,8 @@ and whether the tally calls the reply a mistake, and whose.
 
 **Each wave earns at most one reply from each neighbor.** Proved: a wave begins when either hand is
 high enough, and lasts until both are down. For all that time it remembers who has answered it,
-whatever is done to the row, and nobody answers it twice, whichever way they turn. Reading a hand's
+whatever is done to the row, and nobody answers it twice, whichever way they turn and wherever either
+is moved. Reading a hand's
 height from the fabric is only tested, and so are the heights that count as up and down.
 
 **An arm that stays tied up is one wave.** Proved: once a string has an arm up, the wave can't end
@@ -79,6 +82,14 @@ press either starts a hello or leaves one waiting, and a dancer keeps one at mos
 the wave has finished, as soon as the arms are down and within a second in any case, and it ends
 everyone's rest. It's dropped only if the fan goes off or the dancer leaves. Only tested: that the
 arms do come down, what the button shows, and that a waiting hello isn't saved.
+
+**A move never loses or doubles a dancer.** Proved, of the row that's saved: a move exchanges the
+dancer and the one beside it, just when there is one, and changes nothing otherwise. Each keeps its
+name, color, settings, clips and strings. Proved, of the row that's shown: two who change places keep
+their air, their fabric, their waves and any waiting hello. Every hand on those two lets go, no other
+does, and everyone's rest ends. Only tested: that the tabs, the picture and the saved row show the
+same order, in every open tab, that a lifted finger does nothing more, and that the choice, the gauge
+and the bubbles go along.
 
 **A newcomer looks like nobody else.** Proved: a dancer that's added shares no name or color with
 those already there, and has no clips or strings. That there's always one of each to spare is only tested.
@@ -138,6 +149,7 @@ numbers.
 - A move earns no second reply. A wave's answers go with the waver and with those who gave them.
 - The order is saved. A new order that comes from another tab, "Start over" or Undo is a move too,
   for each dancer whose place it changes, and whoever was chosen stays chosen.
+- On a phone, the two buttons are beside the fan's slider. A key that's held down keeps moving.
 - A voice belongs to its place, so a hello that passes down the row still plays a scale.
 
 ## Where the brief was silent
@@ -151,8 +163,8 @@ numbers.
 - A dancer who leaves the row leaves its answers with its place. So a newcomer there, or a dancer that
   Undo brings back, doesn't answer those arms.
 - A dancer doesn't answer while its fan is off, while it's waving, or for five seconds afterward.
-  Without that rest, two who face each other would never stop. Grabbing a dancer, or starting one
-  waving with "Wave hello", ends everyone's rest.
+  Without that rest, two who face each other would never stop. Grabbing or moving a dancer, or
+  starting one waving with "Wave hello", ends everyone's rest.
 - A dancer whose hello is waiting answers nobody, even if its rest is ended before it has said it.
   The button reads "Hello waiting" while that dancer is chosen, and more presses add nothing.
 - A dancer puffs up by racing its own fan, so its arm goes up only if the air can reach it. One
@@ -179,8 +191,8 @@ numbers.
   on. So the stretch between two clips is flat, and a slack string can leave it kinked.
 - A wrist that's tied lower than a standing dancer's shoulders isn't kept up. It's a new wave each
   time that the dancer sags far enough beneath it.
-- The lot is as big as it was before the tools at 1280 by 800 and 390 by 800. In a window from 721 to
-  1099 pixels wide, they take a row from it.
+- The lot is as big as it was before the tools and the Move buttons at 1280 by 800 and 390 by 800. In
+  a window from 721 to 1099 pixels wide, the tools take a row from it, and the gauge may take another.
 - A hello can stop short of the back if someone on the way is already waving, or answers a flail
   first. So the last hint can take a few tries.
 
@@ -190,7 +202,7 @@ In site/src:
 
 | | |
 |-|-|
-| rules/ | The air, the folds, the waves and the rig, in whole numbers, with the claims about each. |
+| rules/ | The air, the folds, the waves, the rig and the order, in whole numbers, with the claims about each. |
 | motion/ | The fabric's physics, the choreography, and the row that ties them to the rules. The claims on Dancer and Lot carry the rules to the whole row. |
 | picture/ | Everything that's drawn on the canvas, and where the bubbles go. |
 | stage, roster, hands, keys, tools, viewing, coach, sound | The page's state, its frame loop and its input. |

@@ -138,7 +138,7 @@ numbers.
 
 ## Moving a dancer
 
-- "Move the dancer left" and "Move the dancer right", or `,` and `.`, have the chosen dancer change
+- "Move the dancer left" and "Move the dancer right", or `Q` and `E`, have the chosen dancer change
   places with the one beside it. That happens at once, and doesn't end a pause. It offers no Undo.
 - Each takes along its fan, its air, its wave, a waiting hello and its speech bubble. A move ends
   everyone's rest.

@@ -33,8 +33,8 @@ pub type Action =
 
 pub const commands: List<Command<Action>> = [
   Command { id: :next, label: "Choose the next dancer", keys: "n" },
-  Command { id: :move_dancer(:left), label: "Move the dancer left", keys: "," },
-  Command { id: :move_dancer(:right), label: "Move the dancer right", keys: "." },
+  Command { id: :move_dancer(:left), label: "Move the dancer left", keys: "q" },
+  Command { id: :move_dancer(:right), label: "Move the dancer right", keys: "e" },
   Command { id: :wave, label: "Wave hello", keys: "w" },
   Command { id: :turn, label: "Turn round", keys: "t" },
   Command { id: :pinch, label: "Pinch or loosen the belt", keys: "b" },

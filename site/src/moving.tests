@@ -9,8 +9,8 @@ import ./rules/rig { Rig }
 
 with test_tabs
 
-const left = ","
-const right = "."
+const left = "q"
+const right = "e"
 const left_button = "Move the dancer left"
 const right_button = "Move the dancer right"
 

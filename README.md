@@ -23,87 +23,80 @@ It's written in Stet, whose pages are experimental. It has only been tried in Ch
 
 ## The rules that it keeps
 
-The proofs cover the whole row, of any size up to seven. They say what one tick does to it, and what
-a grab, a release, a drag, a hello, a new setting, a move, or a dancer coming or going leaves alone.
-Nothing but a tick changes a dancer's air, its fold or its wave, so rigging, freeing or moving it makes
-and loses no air.
+The proofs cover a row of any size up to seven. The show moves in ticks, 120 to a second. Only a tick
+changes a dancer's air, its fold or its wave, so rigging, freeing or moving it makes and loses no air.
+
+Below, a *wave* is any raised arm, even one that's flailing, held or tied. A *greeting* is a wave that
+a dancer means: a hello or a reply. It takes just over two seconds, and five seconds' *rest* follow.
 
 **Air enters only at the fan, and leaves only through openings.** Proved: all the air that a fan has
 blown in is either inside its dancer or has left through an opening, and none comes in while the fan
-is off. The openings are the top of the head, the two cuffs, any vent that's open, and the fan's own
-grille. A fan does blow while it can outpush the air above it, and its grille spills nothing then.
-Each other opening does let air out while it has any. That air spreads along the tube, and that the
-grille does spill when the fan is too weak, is only tested.
+is off. The openings are the top of the head, the two cuffs, any open vent, and the fan's own grille.
+A fan blows, and its grille spills nothing, while it can outpush the air above it. Every other opening
+lets air out while it has any. Only tested: that air spreads along the tube wherever nothing blocks
+it, and that the grille spills when the fan is too weak.
 
-**A full pinch blocks the air completely.** Proved: no air crosses a hand that's fully closed, on the
-spine or on an arm, nor a clip from its first tick, a fully tight belt, a kink or a fold, in either
-direction. A grab takes hold of the place that it's given, and keeps closing until it's let go or its
-dancer changes places. A string pinches nothing itself. At each tick, the kinks are just those joints
-of the spine that are between the fan and a hand or a string and are bent sharply enough, however
-many there are. So clips alone make none. Only tested: that a hand closes within a quarter of a
-second, reading a bend from the fabric and how sharp it has to be, and the air that gets past a
-partial pinch.
+**A full pinch blocks the air completely.** Proved: no air gets past a fully closed hand, a clip, a
+fully tight belt, a kink or a fold, in either direction. A hand keeps closing until you let go or its
+dancer is moved. Every sharp bend of the spine between the fan and a hand or a string is a kink, and
+no other is, so clips alone make none. Only tested: that a hand closes within a quarter of a second,
+that air gets past a string or a partial pinch, and which bends count as sharp.
 
-**A clip or a string stays where you put it.** Proved: nothing that happens in the row changes a
-dancer's clips or its strings' spots but a new setting for that dancer, whatever its fan, a fold, a
-wave or a hand does. A string that's being dragged is dropped when its own pointer lets go or its
-dancer changes places, and its old spot applies again. Putting one on or taking it off changes no
-other, and a new one ends everyone's rest. Every spot is in reach and above ground, which is checked
-as each is made or loaded. Only tested: that it's the nearest such spot, that the fabric goes there,
-that a clip is drawn on its joint, and which one a tap or a key means.
+**A clip or a string stays where you put it.** Proved: no fan, fold, wave or hand takes off or moves a
+clip or a string's spot. Putting one on or taking it off changes no other, and a new one ends
+everyone's rest. If a drag is dropped, the string's old spot applies again. Each spot is checked to be
+in reach and above ground, as it's made or loaded. Only tested: that it's the nearest such spot to
+where you let go, and that the fabric goes there.
 
-**A tube folds where its pressure is low, and the fold travels upward.** Proved: a straight tube
-folds at the lowest joint that lacks the pressure to stand. One that's all but empty never stays
-straight, and a firm one never folds, even in a gust. A fold climbs only when it's swollen from
-below, one joint at a time, and only ends by going over the top. It does climb when everything below
-it is swollen, and it sinks when a joint below it lacks pressure. Only tested: just how much pressure
-a joint needs or a swelling takes, that gusts do come, and how the fabric moves.
+**A tube folds where its pressure is low, and the fold travels upward.** Proved: a straight tube folds
+at the lowest joint that lacks the pressure to stand, and one that's all but empty never stays
+straight. A fold climbs one joint at a time, and only when it's swollen from below. It does climb when
+everything below it is swollen, and it sinks when a joint below it lacks pressure. It only ends by
+going over the top. Only tested: how much pressure each of those takes, that gusts come, and that a
+dancer at full fan stays up in them.
 
-**A dancer answers the nearest wave in the direction it faces.** Proved: a dancer replies at a tick
-just when its fan is on, it isn't waving, resting or about to say a waiting hello, and the nearest
-wave ahead of it is old enough to notice and hasn't had its answer. It never answers any other. On
-replying it tries to wave, and its fan blows harder. A wave grows older and a rest runs out, so the
-reply does come if the arm stays up for long enough, which from any place is less than half the
-length of a hello. Only tested: that a dancer with enough air does get its arm up and keep it there,
-and whether the tally calls the reply a mistake, and whose.
+**A dancer answers the nearest wave in the direction it faces.** Proved: a dancer answers the nearest
+wave ahead of it, and never any other. It does so as soon as it has had time to notice, which is less
+than a second, unless it has answered that wave already. But it doesn't answer while its fan is off,
+or while it's greeting, resting or has a hello waiting, and the wave may be over by then. When it
+answers, its fan blows harder. Only tested: that a dancer with enough air then gets its arm up and
+keeps it there.
 
 **Each wave earns at most one reply from each neighbor.** Proved: a wave begins when either hand is
-high enough, and lasts until both are down. For all that time it remembers who has answered it,
-whatever is done to the row, and nobody answers it twice, whichever way they turn and wherever either
-is moved. Reading a hand's
-height from the fabric is only tested, and so are the heights that count as up and down.
+high enough, and lasts until both are down. Nobody answers it twice in that time, whichever way they
+turn and wherever either dancer is moved. Only tested: how high a hand is, and which heights count as
+up and down.
 
 **An arm that stays tied up is one wave.** Proved: once a string has an arm up, the wave can't end
-while it's tied and above the shoulders, however long that is. Only tested: that a wrist that's tied
-above a standing dancer's shoulders does stay above them, and that the reply is called your doing.
+while that arm is tied and above the shoulders. Only tested: that a wrist that's tied above a standing
+dancer's shoulders stays above them.
 
-**"Wave hello" waits for a dancer that's already waving.** Proved: while the fan is on, a
-press either starts a hello or leaves one waiting, and a dancer keeps one at most. That's said once
-the wave has finished, as soon as the arms are down and within a second in any case, and it ends
-everyone's rest. It's dropped only if the fan goes off or the dancer leaves. Only tested: that the
-arms do come down, what the button shows, and that a waiting hello isn't saved.
+**"Wave hello" waits for a dancer that's already greeting.** Proved: while the fan is on, a press
+either starts a hello or leaves one waiting, and a dancer keeps one at most. After the greeting, it
+says that hello as soon as its arms are down, or within a second if they stay up. That ends everyone's
+rest. The hello is dropped only if the fan goes off or the dancer leaves. Only tested: that the arms
+come down, and that a waiting hello isn't saved.
 
-**A move never loses or doubles a dancer.** Proved, of the row that's saved: a move exchanges the
-dancer and the one beside it, just when there is one, and changes nothing otherwise. Each keeps its
-name, color, settings, clips and strings. Proved, of the row that's shown: two who change places keep
-their air, their fabric, their waves and any waiting hello. Every hand on those two lets go, no other
-does, and everyone's rest ends. Only tested: that the tabs, the picture and the saved row show the
-same order, in every open tab, that a lifted finger does nothing more, and that the choice, the gauge
-and the bubbles go along.
+**A move never loses or doubles a dancer.** Proved: a move exchanges a dancer with the one beside it,
+and does nothing if nobody is there. Each keeps its name, color, settings, clips and strings, and also
+its air, its pose, its wave and any waiting hello. Every hand on those two lets go, no other does, and
+everyone's rest ends. Only tested: that the tabs, the picture and the saved row show the same order in
+every open tab, and that the choice, the gauge and the bubbles go along.
 
-**A newcomer looks like nobody else.** Proved: a dancer that's added shares no name or color with
-those already there, and has no clips or strings. That there's always one of each to spare is only tested.
+**A newcomer looks like nobody else.** Proved: it's added with no clips or strings. Its name and color
+are checked against the others' each time, and adding panics if none is free. Only tested: that one
+always is.
 
-**No speech bubble covers another, or leaves the picture.** Proved, of the box that each one is
-given. That's because each box is checked against the others on every frame, and the search panics if
-none is clear. Only tested: that one always is, that the words are drawn inside it, and that it keeps
-out from behind the hint and the buttons where there's room.
+**No speech bubble covers another, or leaves the picture.** Each bubble's box is checked for that on
+every frame, and the show panics if there's no room. It's proved that no box gets past the check. Only
+tested: that there's always room, that the words stay inside the box, and that it keeps out from
+behind the hint and the buttons where it can.
 
-**Otherwise the proofs stop at the row.** That the page keeps one row, ticks it, and passes it the
-right fingers, settings, clips and strings is only tested, in a browser. So are the drawing, the gauge, the tally,
-the hints, Undo, the tabs and the saving. Nothing checks how the sound sounds. Only the bubbles' rule
-and a spot's limits rely on a check at run time. The proofs don't say that the code never panics, though generated
-rough handling tests that.
+**The page around these rules is only tested,** in a browser. That includes which dancer and part a
+finger or a key means, and passing that on to the row. It also includes the fabric's motion, the
+drawing, the controls, the gauge, the tally and whom it blames, the hints, Undo and saving.
+[REVIEWS.md](REVIEWS.md) lists the bugs that a review found there. Nothing checks how the sound
+sounds. The proofs don't say that the code never panics, though generated rough handling tests that.
 
 motion/manners.tests also plays generated moves with three fingers, clips and strings on a row of
 seven, and compares the replies and hellos at every tick with those of a plain model that has its own
@@ -162,7 +155,7 @@ numbers.
   answered.
 - A dancer who leaves the row leaves its answers with its place. So a newcomer there, or a dancer that
   Undo brings back, doesn't answer those arms.
-- A dancer doesn't answer while its fan is off, while it's waving, or for five seconds afterward.
+- A dancer doesn't answer while its fan is off, while it's greeting, or for five seconds afterward.
   Without that rest, two who face each other would never stop. Grabbing or moving a dancer, or
   starting one waving with "Wave hello", ends everyone's rest.
 - A dancer whose hello is waiting answers nobody, even if its rest is ended before it has said it.

@@ -64,3 +64,52 @@ phone, a screen reader or the sound.
   100 and his left wrist tied 80 cm left of the fan and 230 cm above it, 3 of 8 starts left him
   kinked, with that arm up. Rita answered at once, and so not when the string was later dragged high.
   You've accepted the kink as a limit. Is this effect of it fine too?
+
+## 2027-01-09, a second look, of 5d16bc7
+
+The code is the same as above, so those four bugs are still open. I looked elsewhere, in the built page
+in Chromium. I tried a second click on the row's buttons without moving the pointer, 22 widths from 320
+to 2560 with seven long names, and storage that's full or blocked. I also tried Back after another tab's
+changes, opening the help in the middle of a pinch, typing a name through an input method, reduced
+motion, high contrast, and every clip and string on seven dancers. The sound's notes start and stop with
+its button. In about 9,000 random steps with up to four fingers, keys and resizing, nothing panicked,
+and at 62 checks no dancer was left pinched or kinked by a finger that had lifted. Throwaway tests tied
+and held arms at several fans and heights.
+
+I found no break of the rules for air, pinches, folds or replies. Touch and high contrast were emulated,
+and I didn't hear the sound or use a screen reader.
+
+### Bugs, worst first
+
+**5. A second click on "Remove the last dancer" presses "Start over", which wipes the row.**
+- Input: on the first row at 1280 by 800, rename Gus and give him a clip. Click the middle of "Remove
+  the last dancer", and click again a second later without moving the mouse.
+- Right: Dot and Mabel leave, and Gus keeps his name and clip. That's how anyone would take off two.
+- Seen: after the first click the buttons slide left, and "Start over" is under the pointer. The second
+  brings back all five as they began, and Gus's name and clip are gone from the saved row. Undo gets
+  them back, but only for ten seconds. Two taps do the same on a phone's first row at 390 by 800.
+- From the left quarter of the button, the pointer ends up on "Name and color". And at 1280 by 800, a
+  second click on "Add a dancer" lands on Lou's tab and adds nobody.
+
+**6. In high contrast mode, the colors to choose from are blank.**
+- Input: turn on forced colors, light or dark, as Windows' contrast themes do. Open "Name and color".
+- Right: each button shows its color, or at least its name. The dancers still show theirs.
+- Seen: only the current color shows. The other six are identical empty circles. The key to "Show the
+  air" is blank too, and the title's letters run together into blots.
+
+### For the owner to decide
+
+- **An arm that you lift by the elbow seldom counts as held up.** Gus and Rita face each other at fan
+  100. With Hand, I dragged his right elbow up and toward her as far as it would go, and held it for 25
+  seconds. The forearm drooped, and in 4 of 5 tries she never answered it as my doing, so the hint "Hold
+  up an arm in front of a neighbor" wasn't ticked off. Her replies to him were put down to flailing.
+  Should the elbow count, or should the hint say to take the wrist?
+- **At the usual fan, tying a wrist from the controls nearly always cripples the dancer.** On the first
+  row, while Gus stands, press `R`, `J` and `X`. He soon folds, and then stays kinked with no air coming
+  in. That happened in 4 of 4 tries on the page, and in 59 of 60 in a test at fan 60, but in none of 60
+  at fan 100. In the try that I pictured, it also ticked off three hints, before I had moved the string.
+  README.md gives this limit only for a reload or an Undo. Is it fine for a string that's just been tied?
+- **A dancer whose fan is off can go on waving.** In a test, I clipped a standing dancer's ankle, head
+  and both wrists, and turned its fan off. From 10 to 40 seconds later, its neighbor still answered it
+  108 times in 30 runs. No air is made or lost, but the gauge calls such a dancer "Asleep". Should
+  trapped air alone keep the arms flailing?

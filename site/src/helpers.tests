@@ -15,6 +15,28 @@ pub fn open_lot() -> BrowserTab {
   tab
 }
 
+pub fn open_window(width: Int, height: Int, is_touched: Bool) -> BrowserTab {
+  tab = open_blank_tab()
+  if is_touched { tab.add_touch_screen() }
+  tab.resize(width, height)
+  tab.set_frame_rate(10)
+  tab.visit("/")
+  tab
+}
+
+pub fn chosen(tab: BrowserTab) -> Text { tab.texts(css("[aria-selected=true]"))[0] }
+
+pub fn middle_of(tab: BrowserTab, target: Str) -> Vector {
+  box = tab.bounding_box(target)
+  Vector { x: box.x + box.width / 2.0, y: box.y + box.height / 2.0 }
+}
+
+// Taps a point of the window, whatever is there, and doesn't scroll to anything first.
+pub fn tap_at(tab: BrowserTab, spot: Vector) {
+  tab.finger_down(css("html"), spot.x, spot.y - tab.bounding_box(css("html")).y)
+  tab.finger_up()
+}
+
 // The pixel of the canvas that's this far from the mouth of a seat's fan.
 pub fn pixel(tab: BrowserTab, seat: Int, x: F64, y: F64, seats: Int = 5) -> Vector {
   box = tab.bounding_box(css("canvas"))

@@ -3,7 +3,7 @@ import json
 import test_tabs { BrowserTab, css, open_blank_tab, role, wait }
 import ./cast { Lineup, regulars }
 import ./helpers {
-  color_at, has_bubble, is_red, open_lot, pixel, saved_rig, saved_row, tab_in_view,
+  chosen, color_at, has_bubble, is_red, open_lot, open_window, pixel, saved_rig, saved_row, tab_in_view,
 }
 import ./rules/rig { Rig }
 
@@ -36,7 +36,6 @@ fn read_row(tab: BrowserTab) -> Text {
   names.join(" ")
 }
 
-fn chosen(tab: BrowserTab) -> Text { tab.texts(css("[aria-selected=true]"))[0] }
 fn pressed(tab: BrowserTab) -> List<Text> { tab.texts(css(".knob [aria-pressed=true]")) }
 fn gauge(tab: BrowserTab) -> List<Text> { tab.texts(css(".gauge dd")) }
 fn tally(tab: BrowserTab) -> Text { tab.texts(css(".tally"))[0] }
@@ -62,18 +61,9 @@ fn open_with_fans(fans: [Int]) -> BrowserTab {
   tab
 }
 
-fn open_window(width: Int, is_touched: Bool) -> BrowserTab {
-  tab = open_blank_tab()
-  if is_touched { tab.add_touch_screen() }
-  tab.resize(width, 800)
-  tab.set_frame_rate(10)
-  tab.visit("/")
-  tab
-}
-
 test "Otis and Rita change places and back, and each keeps a color, a fan and a facing" {
   set_time_limit(120s)
-  tab = open_window(1280, false)
+  tab = open_window(1280, 800, false)
   tab.click(role(:tab, "Otis"))
   tab.click(left_button)
   expect read_row(tab) == "Gus Otis Rita Mabel Dot" and chosen(tab) == "Otis"
@@ -129,7 +119,7 @@ test "a tab that has the focus keeps it when its dancer is moved" {
 
 test "on a phone, Gus's tab stays in view as he's moved past six others, and the page stays put" {
   set_time_limit(3m)
-  tab = open_window(390, true)
+  tab = open_window(390, 800, true)
   for _ in 0..4 { tab.tap("Add a dancer") }
   tab.press("n")
   button = tab.bounding_box(right_button)
@@ -148,14 +138,14 @@ test "with seven dancers too, the buttons take nothing from the lot" {
   set_time_limit(120s)
   (width, is_touched, height) =
     each((1280, false, 654.0), (1280, true, 623.7), (390, false, 489.2), (390, true, 448.0))
-  tab = open_window(width, is_touched)
+  tab = open_window(width, 800, is_touched)
   tab.store(:local, "lineup", json.encode(Lineup(7)))
   expect tab.count(role(:tab)) == 7 and tab.bounding_box(css("canvas")).height >= height
 }
 
 test "at any width, the buttons cover no other control" {
   set_time_limit(120s)
-  tab = open_window(390, each(false, true))
+  tab = open_window(390, 800, each(false, true))
   tab.store(:local, "lineup", json.encode(Lineup(7)))
   for key in ["p", "b"] { tab.press(key) }
   for width in [320, 390, 720, 721, 1099, 1100] {

@@ -1,5 +1,5 @@
 import json
-import test_tabs { BrowserTab, TestColor, css, open_blank_tab, wait }
+import test_tabs { BrowserTab, TestColor, css, open_blank_tab, role, wait }
 import ./cast { Lineup }
 import ./motion/lot
 import ./motion/vector { Vector }
@@ -33,7 +33,9 @@ pub fn middle_of(tab: BrowserTab, target: Str) -> Vector {
 
 // Taps a point of the window, whatever is there, and doesn't scroll to anything first.
 pub fn tap_at(tab: BrowserTab, spot: Vector) {
-  tab.finger_down(css("html"), spot.x, spot.y - tab.bounding_box(css("html")).y)
+  front = if tab.count(role(:dialog)) > 0 { role(:dialog) } else { css("html") }
+  corner = tab.bounding_box(front)
+  tab.finger_down(front, spot.x - corner.x, spot.y - corner.y)
   tab.finger_up()
 }
 

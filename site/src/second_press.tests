@@ -1,5 +1,8 @@
-import test_tabs { BrowserTab, css, role, wait }
+import json
+import test_tabs { BoundingBox, BrowserTab, css, role, wait }
+import ./cast { Lineup }
 import ./helpers { middle_of, open_window, saved_rig, tap_at }
+import ./motion/vector { Vector }
 
 with test_tabs
 
@@ -48,4 +51,81 @@ test "on a phone, taps on one spot fill the row, and on another leave Gus and hi
   }
 
   expect tab.texts(role(:tab)) == ["Gus"] and saved_rig(tab, 0).clips == [:waist]
+}
+
+// These are on both sides of each width at which the layout changes.
+const widths = [320, 380, 381, 390, 720, 721, 900, 1099, 1100, 1280]
+
+// This is every button but the tabs, and those that only some tools have.
+const lasting_buttons = ":is(.toolbar, .deck) button:not([role=tab], #rig-switch, .moves *)"
+
+test "at any width, no button moves when the row changes, or when any button is pressed" {
+  set_time_limit(3m)
+  tab = open_window(each(widths), 900, each(false, true))
+  tab.set_frame_rate(2)
+  places = tab.bounding_boxes(css(lasting_buttons))
+  for size in 1..=7 {
+    var lineup = Lineup(size)
+    if size % 2 == 0 {
+      lineup.change(0, (edit member) => member.name = "W".repeat(12))
+    }
+
+    tab.store(:local, "lineup", json.encode(lineup))
+    expect tab.bounding_boxes(css(lasting_buttons)) == places
+  }
+
+  for key in "c x r x b w w e n a p u h".split(' ') {
+    tab.press(key)
+    expect tab.bounding_boxes(css(lasting_buttons)) == places
+  }
+}
+
+test "in any window, the notices of six removals cover none of the buttons beside the tabs" {
+  set_time_limit(3m)
+  (width, height) = each((320, 568), (375, 667), (390, 800), (667, 375), (844, 310), (900, 560))
+  tab = open_window(width, height, true)
+  tab.store(:local, "lineup", json.encode(Lineup(7)))
+  for _ in 0..6 { tab.press_in(remove, "enter") }
+  tab.focus("Set free")
+  wait(500ms)
+  expect tab.count("Undo") == 6
+  notices = tab.bounding_box(css(".toasts"))
+  expect not tab.bounding_boxes(css(".lineup > .ghost")).any(box => box.overlaps(notices))
+}
+
+// The middle of the part that two boxes share, if a finger could hit it.
+fn shared_spot(a: BoundingBox, b: BoundingBox) -> Vector? {
+  (left, right) = (max(a.x, b.x), min(a.x + a.width, b.x + b.width))
+  (top, bottom) = (max(a.y, b.y), min(a.y + a.height, b.y + b.height))
+  if min(right - left, bottom - top) < 4.0 { return none }
+  Vector { x: (left + right) / 2.0, y: (top + bottom) / 2.0 }
+}
+
+test "a second tap on the button that closes a dialog presses nothing that was behind it" {
+  set_time_limit(3m)
+  (opener, closer) = each(("Name and color", "Done"), ("How to play", "Back to the lot"))
+  tab = open_window(390, 800, true)
+  for key in ["p", "c", "x"] { tab.press(key) }
+  before = tab.screen()
+  var tries = 0
+  for height in [800, 840, 880] {
+    tab.resize(390, height)
+    behind = tab.bounding_boxes(css("button"))
+    tab.press_in(opener, "enter")
+    wait(500ms)
+    front = tab.bounding_box(closer)
+    tab.press("escape")
+    for spot in behind.filter_map(box => shared_spot(box, front)) {
+      tab.tap(opener)
+      for _ in 0..3 {
+        wait(500ms)
+        tap_at(tab, spot)
+      }
+
+      expect tab.screen() == before
+      tries += 1
+    }
+  }
+
+  expect tries > 0
 }

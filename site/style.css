@@ -49,7 +49,7 @@ main { display: grid; grid-template: minmax(var(--least-lot), 1fr) auto auto / m
 
 @keyframes pop { from { scale: 0.6; opacity: 0 } }
 
-.toolbar { grid-area: tools; display: flex; justify-content: end; gap: 0.35rem; pointer-events: auto }
+.toolbar { grid-area: tools; align-self: start; display: flex; justify-content: end; gap: 0.35rem; pointer-events: auto }
 .toolbar button { border: 2px solid var(--ink); border-radius: 50%; background: white; color: var(--ink) }
 .toolbar button[aria-pressed=true] { background: #ffd93b }
 
@@ -88,20 +88,22 @@ h1 {
 .deck { padding: 0.2rem var(--gutter) 0.8rem }
 .deck > div { max-width: 72rem; margin-inline: auto }
 .lineup { display: flex; flex-wrap: wrap; align-items: center; gap: 0.25rem }
-.lineup [role=tablist] { max-width: calc(100% - 18rem); margin: 0; overflow-x: auto }
+
+/* Neither the tabs nor the gauge is sized by what it shows, so the buttons between them stay put. */
+.lineup [role=tablist] { flex: 1 1 18rem; margin: 0; overflow-x: auto }
 .lineup button { flex: none }
 .lineup .mover { flex-direction: column; gap: 0; width: 2.75rem; padding-top: 0.2rem; touch-action: manipulation }
 .mover small { color: inherit; font-size: 0.7rem; font-weight: 600; line-height: 1 }
 .dot { width: 0.75em; height: 0.75em; border-radius: 50%; display: inline-block }
 
-.gauge { display: flex; gap: 0.75rem; margin: 0 0 0 auto; font-size: 0.85rem; white-space: nowrap }
+.gauge { display: flex; justify-content: end; gap: 0.75rem; width: 24.5rem; margin: 0 0 0 auto; font-size: 0.85rem; white-space: nowrap }
 .gauge div { display: flex; align-items: baseline; gap: 0.3rem }
 .gauge dd { min-width: 4.4em; margin: 0; font-weight: 600; font-variant-numeric: tabular-nums }
 .gauge .badge { min-width: 6em; justify-content: center }
 
 .knobs { display: grid; grid-template-columns: 1fr 1fr auto auto auto; gap: 0.5rem 1.5rem; align-items: end; padding: 0.6rem 0 0 }
 .knob { display: grid; align-content: end; gap: 0.2rem; min-width: 0 }
-.knob > span { display: flex; gap: 0.5rem; font-size: 0.85rem; font-weight: 600 }
+.knob > span { display: flex; align-items: end; gap: 0.5rem; height: 1lh; font-size: 0.85rem; font-weight: 600 }
 .knob input { width: 100%; height: 2rem; margin: 0 }
 .hello { min-width: 10.5em }
 .reading { font-weight: 400; font-variant-numeric: tabular-nums }
@@ -118,6 +120,10 @@ h1 {
 @media (max-width: 1099px) {
   select ~ #rig-status { position: absolute; width: 1px; clip-path: inset(50%) }
   .workplace > :last-child { margin-inline-start: auto }
+}
+
+@media (max-width: 820px) {
+  .moves button { width: 1.9rem; min-width: 0 }
 }
 
 /* A wide window has the labels beside their controls, which leaves the rig bar's height to the lot. */
@@ -138,7 +144,12 @@ h1 {
 
 /* The dialogs and the toasts */
 
-.toasts { --toasts-inset: 3.75rem var(--gutter) auto auto }
+/* A pile of notices stops short of the buttons beside the tabs, or passes to their left if there's no room for that. */
+.toasts { --toasts-inset: 3.75rem var(--gutter) auto auto; max-height: max(100dvh - 27rem, 4.5rem) !important; overflow-y: auto }
+
+@media (min-width: 560px) and (max-height: 640px) {
+  .toasts { --toasts-inset: 3.75rem auto auto var(--gutter); max-height: calc(100dvh - 4rem) !important }
+}
 
 .swatches { display: flex; justify-content: space-between; gap: 0.3rem }
 .swatches button { width: 2.1rem; height: 2.1rem; border-radius: 50% }
@@ -156,7 +167,7 @@ h1 {
   .ticker { flex-direction: column; gap: 0; font-size: 0.85rem }
   .deck { padding-bottom: 0.4rem }
   .lineup { position: relative }
-  .lineup [role=tablist] { max-width: calc(100% - 10rem) }
+  .lineup [role=tablist] { flex-basis: 0 }
   .gauge { width: 100%; justify-content: space-between; align-items: center; gap: 0.25rem; font-size: 0.8rem }
   .knobs { grid-template-columns: repeat(10, minmax(0, 1fr)); gap: 0.35rem 0.75rem; padding-top: 0.35rem }
   .knob input { height: 1.5rem }
@@ -170,7 +181,6 @@ h1 {
   .knobs .workplace { grid-column: 1 / -1; gap: 0.25rem }
   .workplace select { flex-grow: 1 }
   .workplace > button { padding-inline: 0.45rem }
-  .moves button { width: 1.9rem; min-width: 0 }
   #rig-switch:has(+ .moves) { min-width: 3em }
 
   /* There's no room beside the tabs, so the buttons that move a dancer stand beside the fan's slider. */
@@ -183,15 +193,17 @@ h1 {
   .gauge div { flex-direction: column; gap: 0; line-height: 1.2 }
   .knob button { min-width: 0; padding-inline: 0.4rem }
   .tools svg { display: none }
-  .workplace { flex-wrap: wrap }
+
+  /* The string's arrows need a second row. It's kept for them, so that choosing a tool moves nothing. */
+  .workplace { flex-wrap: wrap; align-content: start; height: calc(2 * var(--control-height) + 0.25rem) }
   .workplace select { flex-basis: 6.5rem }
+  .moves { order: 1; width: 100% }
 }
 
 /* A finger's buttons are bigger. They would push the hint over the balloons, and the rig bar off the screen. */
 @media (max-width: 720px) and (pointer: coarse) {
   h1 { font-size: 1rem }
   .toolbar { gap: 0.2rem }
-  .lineup [role=tablist] { max-width: calc(100% - 11rem) }
   .lineup > button { width: 2.5rem; min-width: 0 }
   .rig-bar button { font-size: 0.85rem }
   .workplace select { padding-inline: 0.4rem 1.6rem }

@@ -7,12 +7,13 @@ import ./gauge { PressureKey }
 import ./hands
 import ./help { Help }
 import ./keys
+import ./second_press
 import ./stage
 import ./toolbar { Toolbar }
 import ./viewing
 
 view Page() {
-  <main on.keydown={keys.press(event)}>
+  <main on.keydown={keys.press(event)} on.mount={second_press.watch()}>
     <div class="lot">
       <canvas
         role="img"

@@ -3,7 +3,8 @@ import json
 import test_tabs { BrowserTab, css, open_blank_tab, role, wait }
 import ./cast { Lineup, regulars }
 import ./helpers {
-  chosen, color_at, has_bubble, is_red, open_lot, open_window, pixel, saved_rig, saved_row, tab_in_view,
+  chosen, color_at, has_bubble, is_red, open_lot, open_window, pixel, saved_rig, saved_row,
+  tab_in_view,
 }
 import ./rules/rig { Rig }
 

@@ -93,11 +93,11 @@ test "in any window, the notices of six removals cover none of the buttons besid
   expect not tab.bounding_boxes(css(".lineup > .ghost")).any(box => box.overlaps(notices))
 }
 
-// The middle of the part that two boxes share, if a finger could hit it.
+// The middle of the part that two boxes share, unless that's a sliver or a rounded corner.
 fn shared_spot(a: BoundingBox, b: BoundingBox) -> Vector? {
   (left, right) = (max(a.x, b.x), min(a.x + a.width, b.x + b.width))
   (top, bottom) = (max(a.y, b.y), min(a.y + a.height, b.y + b.height))
-  if min(right - left, bottom - top) < 4.0 { return none }
+  if right - left < 20.0 or bottom - top < 4.0 { return none }
   Vector { x: (left + right) / 2.0, y: (top + bottom) / 2.0 }
 }
 
@@ -105,6 +105,7 @@ test "a second tap on the button that closes a dialog presses nothing that was b
   set_time_limit(3m)
   (opener, closer) = each(("Name and color", "Done"), ("How to play", "Back to the lot"))
   tab = open_window(390, 800, true)
+  tab.set_frame_rate(2)
   for key in ["p", "c", "x"] { tab.press(key) }
   before = tab.screen()
   var tries = 0
@@ -116,7 +117,8 @@ test "a second tap on the button that closes a dialog presses nothing that was b
     front = tab.bounding_box(closer)
     tab.press("escape")
     for spot in behind.filter_map(box => shared_spot(box, front)) {
-      tab.tap(opener)
+      // The opener can be behind the last spot, so the finger goes elsewhere first.
+      for target in [css(".tally"), opener] { tab.tap(target) }
       for _ in 0..3 {
         wait(500ms)
         tap_at(tab, spot)
@@ -128,4 +130,24 @@ test "a second tap on the button that closes a dialog presses nothing that was b
   }
 
   expect tries > 0
+}
+
+test "a button that was behind a dialog takes a key at once, and a click once the mouse has moved" {
+  set_time_limit(120s)
+  tab = open_window(390, 800, true)
+  for button in [add, "Name and color"] { tab.click(button) }
+  wait(500ms)
+  done = tab.bounding_box("Done")
+  spot = shared_spot(done, tab.bounding_box(remove)) else panic("it isn't behind Done")
+  tab.point_at("Done", spot.x - done.x, spot.y - done.y)
+  click_in_place(tab, 2)
+  expect tab.count(role(:dialog)) == 0 and tab.count(role(:tab)) == 4
+  if each(true, false) {
+    tab.press_in(remove, "enter")
+  } else {
+    for x in [spot.x - 5.0, spot.x] { tab.point_at(css("html"), x, spot.y) }
+    click_in_place(tab, 1)
+  }
+
+  expect tab.count(role(:tab)) == 3
 }

@@ -1,5 +1,5 @@
 // The page in a window that's too short for all of it, as on a phone that's held sideways.
-import test_tabs { BrowserTab, css, role, wait }
+import test_tabs { BoundingBox, BrowserTab, css, role, wait }
 import ./helpers { chosen, middle_of, open_window, pixel, tap_at }
 import ./motion/vector { Vector }
 
@@ -62,4 +62,30 @@ test "on a sideways phone, dragging a fan or a dancer doesn't scroll the page" {
   expect tab.value("Fan") == "90" and scrolled(tab) == 0.0
   swipe(tab, pixel(tab, 1, 0.0, -28.0, seats: seats), -100.0)
   expect chosen(tab) == "Rita" and scrolled(tab) == 0.0
+}
+
+test "any window opens on whole dancers, and a finger can swipe to every control and back" {
+  set_time_limit(3m)
+  (width, height) = (each(320, 568, 667, 721, 844, 1100), each(280, 310, 375, 450, 520, 667))
+  tab = open_window(width, height, true)
+  tab.set_frame_rate(2)
+
+  // This shows the longest hint, and the Resume button.
+  tab.store(:local, "tricks", `["pinch","bend","vent","gale","prank"]`)
+  tab.press("p")
+  wait(500ms)
+  seats = tab.count(role(:tab))
+  floating = tab.bounding_boxes(css("h1, .hint, .lot button"))
+  for seat in 0..seats {
+    head = pixel(tab, seat, -30.0, -370.0, seats: seats)
+    plate = pixel(tab, seat, 30.0, 120.0, seats: seats)
+    expect head.y >= 0.0 and plate.y <= F64(height)
+    dancer = BoundingBox { x: head.x, y: head.y, width: plate.x - head.x, height: plate.y - head.y }
+    if width >= 568 and height <= 450 { expect not floating.any(box => box.overlaps(dancer)) }
+  }
+
+  controls = tab.bounding_boxes(css(".deck :is(button, input)"))
+  for box in controls + tab.bounding_boxes(css(".lot button")) {
+    _ = swipe_to(tab, Vector { x: box.x, y: box.y + box.height / 2.0 }, F64(height))
+  }
 }

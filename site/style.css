@@ -10,7 +10,8 @@
   --least-lot: 20rem;
 }
 
-main { display: grid; grid-template: minmax(var(--least-lot), 1fr) auto auto / minmax(0, 1fr); min-height: 100dvh }
+/* A finger on the lot never scrolls the page, so the news and the tabs always show beneath it. */
+main { display: grid; grid-template: minmax(min(var(--least-lot), 100svh - 4.25rem), 1fr) auto auto / minmax(0, 1fr); min-height: 100dvh }
 
 /* The lot, and the title that floats over it */
 
@@ -207,4 +208,13 @@ h1 {
   .lineup > button { width: 2.5rem; min-width: 0 }
   .rig-bar button { font-size: 0.85rem }
   .workplace select { padding-inline: 0.4rem 1.6rem }
+}
+
+/* A phone on its side has little sky, so what floats there keeps to one row, and off the dancers. */
+@media (min-width: 560px) and (max-height: 520px) {
+  .lot header { grid-template: "title hint tools" / auto 1fr auto; padding-top: 0.3rem }
+  h1 { width: 7.5em; font-size: 1rem; line-height: 1.15 }
+  .hint { padding: 0.2rem 0.6rem; font-size: 0.8rem; line-height: 1.2 }
+  .resume { justify-self: end }
+  .ticker { flex-direction: row; gap: 1rem; padding-block: 0.2rem; font-size: 0.85rem }
 }

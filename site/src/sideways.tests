@@ -21,7 +21,7 @@ fn swipe_to(tab: BrowserTab, point: Vector, height: F64) -> Vector {
   for _ in 0..12 {
     y = point.y - scrolled(tab)
     if 15.0 <= y <= height - 15.0 { return Vector { x: point.x, y } }
-    beneath_lot = max(tab.bounding_box(css(".ticker")).y, 0.0) + 10.0
+    beneath_lot = max(tab.bounding_box(css(".ticker")).y + 10.0, 90.0)
     swipe(
       tab,
       Vector { x: 150.0, y: min(beneath_lot, height - 30.0) },
@@ -81,7 +81,9 @@ test "any window opens on whole dancers, and a finger can swipe to every control
     plate = pixel(tab, seat, 30.0, 120.0, seats: seats)
     expect head.y >= 0.0 and plate.y <= F64(height)
     dancer = BoundingBox { x: head.x, y: head.y, width: plate.x - head.x, height: plate.y - head.y }
-    if width >= 568 and height <= 450 { expect not floating.any(box => box.overlaps(dancer)) }
+
+    // On a sideways phone, there's no sky to spare for a second row of these.
+    if width >= 568 and height <= 520 { expect not floating.any(box => box.overlaps(dancer)) }
   }
 
   controls = tab.bounding_boxes(css(".deck :is(button, input)"))

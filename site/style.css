@@ -147,6 +147,7 @@ h1 {
 
 /* A pile of notices stops short of the buttons beside the tabs, or passes to their left if there's no room for that. */
 .toasts { --toasts-inset: 3.75rem var(--gutter) auto auto; max-height: max(100dvh - 27rem, 4.5rem) !important; overflow-y: auto }
+.toast:last-child { margin-bottom: 0.75rem }
 
 @media (min-width: 560px) and (max-height: 640px) {
   .toasts { --toasts-inset: 3.75rem auto auto var(--gutter); max-height: calc(100dvh - 4rem) !important }

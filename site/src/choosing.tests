@@ -1,6 +1,9 @@
 // Which dancer is chosen, as the row changes around it.
+import json
 import test_tabs { BrowserTab, role }
-import ./helpers { chosen, open_lot }
+import ./cast { Lineup }
+import ./helpers { chosen, open_lot, saved_row }
+import ./rules/order { Id }
 
 with test_tabs
 
@@ -42,4 +45,57 @@ test "Rita stays chosen after starting over, though she came back in the place t
   expect names(tab) == "Otis Mabel Dot Gus Rita" and chosen(tab) == "Rita"
   tab.click("Start over")
   expect chosen(tab) == "Rita"
+}
+
+type Change =
+  | choose_last
+  | add
+  | remove
+  | start_over
+  | undo
+  | add_elsewhere
+  | remove_elsewhere
+  | send_to_the_end_elsewhere(Id)
+
+fn change_elsewhere(tab: BrowserTab, make_change: fn(edit Lineup)) {
+  var lineup = saved_row(tab) else Lineup(5)
+  make_change(edit lineup)
+  tab.store(:local, "lineup", json.encode(lineup))
+}
+
+fn make(tab: BrowserTab, change: Change) {
+  match change {
+    :choose_last => tab.press_in(role(:tab, chosen(tab)), "end")
+    :add => if tab.is_enabled(add) { tab.press_in(add, "enter") }
+    :remove => if tab.is_enabled(remove) { tab.press_in(remove, "enter") }
+    :start_over => tab.press_in("Start over", "enter")
+    :undo => if tab.count("Undo") > 0 {
+      for key in ["f8", "enter"] { tab.press(key) }
+    }
+    :add_elsewhere => change_elsewhere(tab, (edit lineup) => lineup.add())
+    :remove_elsewhere => change_elsewhere(tab, (edit lineup) => lineup.remove_last())
+    :send_to_the_end_elsewhere(id) => change_elsewhere(tab, (edit lineup) => {
+      for _ in 0..6 { lineup.move(id, :right) }
+    })
+  }
+}
+
+// This knows the dancers only by the names on their tabs.
+test "whatever any tab does to the row, the choice stays until I choose or add, or its dancer leaves" (
+  changes: [Change; 14],
+) {
+  set_time_limit(3m)
+  tab = open_lot()
+  for change in changes {
+    (before, size) = (chosen(tab), tab.count(role(:tab)))
+    make(tab, change)
+    row = tab.texts(role(:tab))
+    is_my_choice = change == :choose_last or (change == :add and row.size > size)
+    expect chosen(tab)
+      == (if row.has(before) and not is_my_choice { before } else { row[row.size - 1] })
+  }
+
+  tab.press("b")
+  belted = saved_row(tab)?.members.filter(member => member.settings.belt > 0) else []
+  expect belted.map(member => member.name) == [chosen(tab)]
 }

@@ -36,7 +36,7 @@ pub const regulars: List<Member> = [
 
 pub type Lineup { pub readonly members: List<Member>, pub readonly order: Order = first_order }
   claim 1 <= @members.size <= seat_count
-  claim every method except [move] { @order == old @order }
+  claim every method except [add, move] { @order == old @order }
 
 pub Lineup is Json
 
@@ -63,10 +63,26 @@ pub fn Lineup.add(edit self) {
     }
   }
 
-  if @members.size == seat_count { return }
-  regular = regulars.first_where(
-    regular => @members.all(member => member.title() != regular.title())
-  ) else panic("there are as many names as seats")
+  // The others keep their ids, and a regular who has been away comes back with its own.
+  claim every seat in 0..old @members.size { @order.ids[seat] == old @order.ids[seat] }
+  claim every seat in old @members.size..@members.size {
+    every id: Id {
+      if @members[seat].name == regulars[id].name and old @order.seat_of(id) >= seat {
+        @order.ids[seat] == id
+      }
+    }
+  }
+
+  seat = Seat.of(@members.size) else return
+  own_id = regulars.find_where(regular => @members.all(member => member.title() != regular.title()))
+    else panic("there are as many names as seats")
+
+  // That regular may still be in the row under another name.
+  spare_ids = @order.ids[seat..]
+  id = if spare_ids.has(own_id) { own_id } else { spare_ids.max() else panic("a seat is free") }
+  @order.swap(seat, @order.seat_of(id))
+
+  regular = regulars[own_id]
   color = if @is_worn(regular.color) {
     Color.all.first_where(color => not @is_worn(color))
       else panic("there are as many colors as seats")

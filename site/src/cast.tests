@@ -43,6 +43,14 @@ test "whatever the others are called and wear, there's a name and a color left f
   expect lineup.members.count(member => member.color == newcomer.color) == 1
 }
 
+test "a newcomer whose namesake has only been renamed stands in for the last regular who's away" {
+  var lineup = Lineup(2)
+  lineup.change(0, (edit member) => member.name = "Gustav")
+  for _ in 0..2 { lineup.add() }
+  expect names(lineup) == "Gustav Rita Gus Otis"
+  expect lineup.order.ids[..4].map(id => regulars[id].name) == ["Gus", "Rita", "Vern", "Otis"]
+}
+
 test "a dancer moves a place at a time, as far as the end of the row" {
   var lineup = Lineup(3)
   expect not lineup.move(0, :left) and lineup == Lineup(3)

@@ -47,6 +47,13 @@ test "Rita stays chosen after starting over, though she came back in the place t
   expect chosen(tab) == "Rita"
 }
 
+test "adding nobody, to a row that another tab has just filled, leaves the choice alone" {
+  tab = open_lot()
+  tab.store(:local, "lineup", json.encode(Lineup(7)), is_heard: false)
+  tab.click(add)
+  expect tab.count(role(:tab)) == 7 and chosen(tab) == "Gus"
+}
+
 type Change =
   | choose_last
   | add
@@ -63,12 +70,18 @@ fn change_elsewhere(tab: BrowserTab, make_change: fn(edit Lineup)) {
   tab.store(:local, "lineup", json.encode(lineup))
 }
 
+// A button that has the focus shows its label in a tooltip too.
+fn press_if_enabled(tab: BrowserTab, label: Str) {
+  button = role(:button, label)
+  if tab.is_enabled(button) { tab.press_in(button, "enter") }
+}
+
 fn make(tab: BrowserTab, change: Change) {
   match change {
     :choose_last => tab.press_in(role(:tab, chosen(tab)), "end")
-    :add => if tab.is_enabled(add) { tab.press_in(add, "enter") }
-    :remove => if tab.is_enabled(remove) { tab.press_in(remove, "enter") }
-    :start_over => tab.press_in("Start over", "enter")
+    :add => press_if_enabled(tab, add)
+    :remove => press_if_enabled(tab, remove)
+    :start_over => press_if_enabled(tab, "Start over")
     :undo => if tab.count("Undo") > 0 {
       for key in ["f8", "enter"] { tab.press(key) }
     }

@@ -100,7 +100,7 @@ test "however a dancer is chosen, and whatever then moves its tab, that's in vie
       tab.click("Start over")
       expect tab_in_view(tab) == "Otis"
       tab.click("Undo")
-      "Vern"
+      "Otis"
     }
     :long_name => {
       tab.click("Name and color")

@@ -291,9 +291,9 @@ test "starting over brings a removed dancer back to its place, and the other kee
   tab.click("Remove the last dancer")
   for _ in 0..2 { tab.press("w") }
   tab.click("Start over")
-  expect not tab.is_visible("Hello waiting") and chosen(tab) == "Gus"
-  choose(tab, "Rita")
-  expect tab.is_visible("Hello waiting")
+  expect tab.is_visible("Hello waiting") and chosen(tab) == "Rita"
+  choose(tab, "Gus")
+  expect not tab.is_visible("Hello waiting")
   expect read_row(tab) == "Gus Rita Otis Mabel Dot"
 }
 

@@ -32,6 +32,14 @@ pub var times_moved = 0
 pub live members = @saved.value.members
 pub live chosen_seat: Seat = min(@order.seat_of(@last_chosen), @members.size - 1)
 pub live chosen = @members[@chosen_seat]
+live chosen_id = @order.ids[@chosen_seat]
+
+// When the chosen dancer leaves, the choice passes to the last in the row, and stays with that one.
+task keep_choice {
+  restart on @chosen_id
+
+  @last_chosen = @chosen_id
+}
 
 pub fn choose(seat: Seat) {
   @last_chosen = @order.ids[seat]
@@ -47,19 +55,23 @@ pub fn change(seat: Seat, make_change: pure fn(edit Member)) {
 pub fn change_chosen(make_change: pure fn(edit Member)) { change(@chosen_seat, make_change) }
 
 pub fn add() {
-  @saved.change(lineup => lineup.add())
-  choose(@members.size - 1)
+  // Another tab may already have filled the row.
+  had_room = @saved.change(lineup => {
+    size = lineup.members.size
+    lineup.add()
+    size < seat_count
+  })
+
+  if had_room { choose(@members.size - 1) }
 }
 
 pub fn can_move(side: Side) -> Bool {
-  @saved.value.seat_beside(@order.ids[@chosen_seat], side) is not none
+  @saved.value.seat_beside(@chosen_id, side) is not none
 }
 
 pub fn move_chosen(side: Side) {
-  id = @order.ids[@chosen_seat]
-  if not can_move(side) or not @saved.change(lineup => lineup.move(id, side)) { return }
-  @last_chosen = id
-  announce_move()
+  id = @chosen_id
+  if can_move(side) and @saved.change(lineup => lineup.move(id, side)) { announce_move() }
 }
 
 action announce_move() {
@@ -91,7 +103,7 @@ pub action remove_last() {
 pub action set_free() {
   overlap if running
 
-  (id, name) = (@order.ids[@chosen_seat], @chosen.title())
+  (id, name) = (@chosen_id, @chosen.title())
   (before, after) = @saved.change(lineup => {
     before = copy lineup
     lineup.change(id, (edit member) => member.settings.rig = Rig {})

@@ -83,11 +83,15 @@ fn add(settings: Settings) {
 }
 
 fn swap(a: Seat, b: Seat) {
+  @order.swap(a, b)
+
+  // A newcomer can take its id from another empty seat, and that moves nobody.
+  if min(a, b) >= @row.dancers.size { return }
+
   // An Undo can bring a dancer back to the middle of the row. It comes on at the end, and gets its
   // settings once it's in place.
   while @row.dancers.size <= max(a, b) { add(Settings {}) }
   for seat in [a, b] { hands.let_go_of(seat) }
-  @order.swap(a, b)
   @row.swap(a, b)
   @meters.swap(a, b)
   @chatter.swap(a, b)

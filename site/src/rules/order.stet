@@ -1,11 +1,12 @@
 // Which dancer stands where. Names and colors can change, and two dancers can share both, so each
-// also has an id, which goes with it when it's moved.
+// also has an id, which goes with it when it's moved. That's the number of the regular that it
+// would be after starting over.
 import json { Json }
 import ./waves { Seat, seat_count }
 
 pub type Id = Int where 0 <= it < seat_count
 
-// This has an id for every seat, even an empty one, and a newcomer takes that of its seat.
+// This has an id for every seat, even an empty one, and a newcomer takes one of those spare ids.
 pub type Order { pub readonly ids: [Id; seat_count] }
   claim every id: Id { @ids.has(id) }
   claim every later in 0..seat_count {

@@ -80,8 +80,13 @@ fn Model.watch_arms(edit self, seat: Int, dancer: Dancer) {
   watched.is_lifted = is_lifted
   watched.ticks_up = if is_up { (watched.ticks_up else -1) + 1 } else { none }
   watched.tied_up = tied_up
-  if watched.busy > model_rest and not (was_up and is_tied_up) { watched.means_it = true }
-  if not is_up or (is_tied_up and watched.busy <= model_rest) { watched.means_it = false }
+  is_greeting = watched.busy > model_rest
+  if is_greeting { watched.means_it = true }
+
+  // An arm that's held up is the person's doing, unless its wave is no older than this greeting.
+  ticks_greeting = model_wave + model_rest - watched.busy
+  began_it = is_greeting and watched.ticks_up is some(age) and age <= ticks_greeting
+  if not is_up or (is_lifted and not began_it) { watched.means_it = false }
   if not is_up { watched.answered_by.clear() }
   watched.busy = max(watched.busy - 1, 0)
 }
@@ -231,16 +236,54 @@ test "whatever three fingers do to a row of seven, its replies and hellos are th
   }
 
   for move in moves {
-    agree(edit lot, edit model, 1)
+    agree(edit lot, edit model, ticks_per_second)
     play(move, edit lot, edit model)
   }
 
   // This is long enough for a rest to run out.
-  agree(edit lot, edit model, 8)
+  agree(edit lot, edit model, 8 * ticks_per_second)
 }
 
-fn agree(edit lot: Lot, edit model: Model, seconds: Int) {
-  for _ in 0..seconds * ticks_per_second {
+type Handling = lift(Side) | tie(Side) | let_go | hello
+
+// The neighbor has its back turned until the end, so it's rested, and answers whatever is up then.
+fn look_after(steps: [(Handling, u8)]) {
+  var lot = Lot(), model = Model {}
+  for seat in 0..2 {
+    lot.add(Settings { fan: 100, facing: :right }, seat)
+    model.row.push(Watched { badge: seat, facing: :right, fan: 100 })
+  }
+
+  agree(edit lot, edit model, 3 * ticks_per_second)
+  for (handling, ticks) in steps {
+    moves: List<Move> = match handling {
+      :lift(side) => [:lift(1, 0, side)]
+      :tie(side) => [:tie_high(0, side)]
+      :let_go => [:let_go(1), :set_free(0)]
+      :hello => [:hello(0)]
+    }
+
+    for move in moves { play(move, edit lot, edit model) }
+    agree(edit lot, edit model, ticks)
+  }
+
+  play(:turn(1), edit lot, edit model)
+  agree(edit lot, edit model, ticks_per_second)
+}
+
+test "however hands, strings and hellos take turns at an arm, a reply is blamed as the model says" (
+  steps: [(Handling, u8); 5],
+) {
+  look_after(steps)
+}
+
+test "a hello that only joins a wave doesn't excuse a hand or a string that then takes it over" {
+  takeover = each(Handling.lift(:right), :tie(:right))
+  look_after([(:lift(:left), 120), (:hello, 100), (:let_go, 20), (takeover, 20)])
+}
+
+fn agree(edit lot: Lot, edit model: Model, ticks: Int) {
+  for _ in 0..ticks {
     replies = lot.tick().filter_map(event => if event is :replied(reply) { reply } else { none })
     expect replies == model.tick(lot.dancers)
     for seat, dancer in lot.dancers { expect dancer.is_greeting() == model.is_waving(seat) }

@@ -65,6 +65,8 @@ pub type Dancer {
   pub readonly raised_arm: Side? = none,
   // The arms that a string is holding up.
   pub readonly tied_up: List<Side> = [],
+  // Whether the wave began during the greeting that's still going on.
+  pub readonly greeting_began_wave: Bool = false,
   // Whether the raised arm is a real greeting.
   pub readonly means_it: Bool = false,
   // If its latest greeting leads, reply by reply, to a hello that the person asked for, this is the
@@ -155,6 +157,7 @@ pub fn Dancer.greet(edit self, asked_seat: Seat? = none) {
 
   @mood = :greeting(greeting_ticks)
   @waiting_hello = none
+  @greeting_began_wave = false
   @asked_seat = asked_seat
 }
 
@@ -395,13 +398,15 @@ pub fn Dancer.tick(edit self) {
   was_waving = @raised_arm is not none
   @tied_up = @find_tied_up()
   @raised_arm = @find_raised_arm()
-  @means_it = @raised_arm is not none
-    and if @tied_up.is_empty() {
-      @means_it or @is_greeting()
-    } else {
-      // A string's wave is the person's doing, except during a greeting that began it.
-      @is_greeting() and (@means_it or not was_waving)
-    }
+  is_waving = @raised_arm is not none
+  @greeting_began_wave = is_waving and @is_greeting() and (@greeting_began_wave or not was_waving)
+
+  // An arm that's held up is the person's doing, except during a greeting that began the wave.
+  @means_it = if @has_arm_held_up() {
+    @greeting_began_wave
+  } else {
+    is_waving and (@means_it or @is_greeting())
+  }
 
   @mood = mood_after_tick(@mood)
   if @waiting_hello is some(wait) { @waiting_hello = max(wait - 1, 0) }

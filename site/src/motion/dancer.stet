@@ -154,6 +154,7 @@ pub fn Dancer.can_greet(self) -> Bool {
 
 pub fn Dancer.greet(edit self, asked_seat: Seat? = none) {
   claim every before: Dancer { has_ticked(before, self) == has_ticked(before, old self) }
+  claim not @greeting_began_wave
 
   @mood = :greeting(greeting_ticks)
   @waiting_hello = none
@@ -317,6 +318,15 @@ pub spec fn shows_wave(body: Body, grips: [Grip], tied_up: [Side], was_waving: B
   }
 }
 
+// Whether a string has an arm up, or a hand is on an arm that's up.
+pub spec fn is_held_up(dancer: Dancer) -> Bool {
+  dancer.raised_arm is not none and any side: Side {
+    dancer.tied_up.has(side)
+      or (dancer.body.hand_lift(side) > lowered_height
+        and any grip in dancer.grips { side.upper_arm <= grip.neck <= side.hand })
+  }
+}
+
 // All that one tick has to do to a dancer, apart from its mood.
 pub spec fn has_ticked(before: Dancer, after: Dancer) -> Bool {
   opaque
@@ -353,6 +363,13 @@ pub fn Dancer.tick(edit self) {
       @tied_up.has(side) and @raised_arm is not none
     }
   }
+
+  // A dancer whose arm is held up means it just while it's in the greeting that began the wave.
+  claim if is_held_up(self) { @means_it == @greeting_began_wave }
+  claim @greeting_began_wave
+    == (old @mood is :greeting(_)
+      and @raised_arm is not none
+      and (old @raised_arm is none or old @greeting_began_wave))
 
   // Clips can't buckle a dancer: only a hand or a string can.
   claim if @grips.is_empty() and (every end: End { @string(end) is none }) { @kinks.is_empty() }

@@ -8,7 +8,7 @@ import ../rules/waves {
 }
 import ./body { tick_seconds }
 import ./dancer {
-  Dancer, Grip, Lead, carries_on, greeting_ticks, has_ticked, lowering_ticks, resting_ticks,
+  Dancer, Grip, Lead, carries_on, greeting_ticks, has_ticked, is_held_up, lowering_ticks, resting_ticks,
   ticks_busy, wait_after_tick,
 }
 import ./tether
@@ -415,5 +415,10 @@ pub fn Lot.tick(edit self) -> List<Event> {
 }
 
 fn cause_of_wave(dancer: Dancer) -> Cause {
+  claim if is_held_up(dancer) and not dancer.means_it { result == :held }
+
+  // Nobody is blamed for an arm that they aren't holding up.
+  claim if result == :held and dancer.raised_arm is not none { is_held_up(dancer) }
+
   if dancer.means_it { :greeting } else if dancer.has_arm_held_up() { :held } else { :flailing }
 }

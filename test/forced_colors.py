@@ -43,8 +43,9 @@ class Tab:
         return reply["result"].get("value")
 
     def boxes(self, selector):
-        """Waits for a match, and says where each one is."""
-        matches = f"[...document.querySelectorAll({selector!r})]"
+        """Waits for a match, and says where each one comes to rest."""
+        matches = "document.getAnimations().forEach(animation => animation.finish());"
+        matches += f"[...document.querySelectorAll({selector!r})]"
         for _ in range(600):
             if found := self.evaluate(matches + ".map(e => e.getBoundingClientRect().toJSON())"):
                 return found
@@ -58,7 +59,6 @@ class Tab:
 
     def color_at(self, box, across=0.5):
         """The color on the screen, halfway down a box and this far across it."""
-        self.evaluate("document.getAnimations().forEach(animation => animation.finish())")
         x, y = int(box["x"] + across * box["width"]), int(box["y"] + box["height"] / 2)
         clip = {"x": x, "y": y, "width": 1, "height": 1, "scale": 1}
         png = base64.b64decode(self.call("Page.captureScreenshot", clip=clip)["data"])
@@ -108,6 +108,28 @@ def check_the_key_and_the_swatches(tab):
         assert rings == [other == place for other in range(7)], f"{label} isn't marked: {rings}"
 
 
+# The elements whose colors say something: blank shapes that are painted, letters that are outlined,
+# and pressed buttons that differ from those beside them.
+TOLD_BY_COLOR = """[...document.querySelectorAll("main *")].filter(element => {
+  const style = getComputedStyle(element)
+  const paint = other => {
+    const { backgroundColor, backgroundImage } = getComputedStyle(other)
+    const isClear = backgroundImage == "none" && /^rgba.*, 0\\)$/.test(backgroundColor)
+    return isClear && other.parentElement ? paint(other.parentElement) : backgroundColor + backgroundImage
+  }
+  if (element.matches(":empty:not(input)")) return paint(element) != paint(element.parentElement)
+  if (parseFloat(style.webkitTextStrokeWidth)) return style.webkitTextStrokeColor != style.webkitTextFillColor
+  const unpressed = element.parentElement.querySelector("[aria-pressed=false]")
+  return element.ariaPressed == "true" && unpressed && paint(element) != paint(unpressed)
+}).map(element => element.ariaLabel || element.className || element.textContent)"""
+
+
+def told_by_color(tab):
+    tab.click("Name and color")
+    tab.boxes(".swatches")
+    return set(tab.evaluate(TOLD_BY_COLOR))
+
+
 def main():
     program = os.environ.get("CHROME") or os.environ.get("CHROME_PATH") or shutil.which("chromium")
     assert program, "this needs Chromium, on PATH or in CHROME_PATH"
@@ -125,6 +147,10 @@ def main():
         command = ["sh", "-c", 'exec "$@" 3<&0 4>&1 >/dev/null 2>&1', "sh", program, *flags]
         with subprocess.Popen(command, stdin=subprocess.PIPE, stdout=subprocess.PIPE) as chromium:
             for scheme in ["light", "dark"]:
+                usual = told_by_color(open_page(chromium, address, scheme, forced="none"))
+                assert {"Blue", "heat", "Pause", "The Waving Tube People"} <= usual, usual
+                lost = usual - told_by_color(open_page(chromium, address, scheme))
+                assert not lost, f"forced colors blank out {sorted(lost)}"
                 check_the_key_and_the_swatches(open_page(chromium, address, scheme))
 
 

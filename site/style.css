@@ -163,6 +163,14 @@ h1 {
 .help .shortcuts > * { break-inside: avoid }
 .help ul { margin: 0 0 1rem; padding-inline-start: 1.2rem }
 
+/* These are pictures, as the lot is, so they keep their own colors in high contrast mode. */
+h1, .dot, .swatches button, .pressure-key span { forced-color-adjust: none }
+
+@media (forced-colors: active) {
+  .dot, .swatches button, .pressure-key span { border: 1px solid CanvasText }
+  .swatches button:focus-visible { outline: 2px dashed Highlight; outline-offset: 5px }
+}
+
 @media (max-width: 720px) {
   :root { --gutter: 0.75rem; --least-lot: 28rem }
   .lot header { grid-template: "title tools" "hint hint" / 1fr auto }

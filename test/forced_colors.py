@@ -118,7 +118,10 @@ TOLD_BY_COLOR = """[...document.querySelectorAll("main *")].filter(element => {
     return isClear && other.parentElement ? paint(other.parentElement) : backgroundColor + backgroundImage
   }
   if (element.matches(":empty:not(input)")) return paint(element) != paint(element.parentElement)
-  if (parseFloat(style.webkitTextStrokeWidth)) return style.webkitTextStrokeColor != style.webkitTextFillColor
+  if (parseFloat(style.webkitTextStrokeWidth)) {
+    const isLight = color => color.match(/[0-9.]+/g).slice(0, 3).reduce((sum, n) => sum + +n, 0) > 380
+    return isLight(style.webkitTextStrokeColor) != isLight(style.color)
+  }
   const unpressed = element.parentElement.querySelector("[aria-pressed=false]")
   return element.ariaPressed == "true" && unpressed && paint(element) != paint(unpressed)
 }).map(element => element.ariaLabel || element.className || element.textContent)"""

@@ -20,6 +20,12 @@ test "the hint moves on as tricks are done, in any order, and remembers after a 
   expect tab.texts(css(".hint")) == ["3/8 Drag a dancer's head down until it kinks."]
 }
 
+test "the hint says to take a wrist, since an arm that's lifted by the elbow droops" {
+  tab = open_lot()
+  tab.store(:local, "tricks", `["pinch","bend","vent","gale"]`)
+  expect tab.texts(css(".hint")) == ["5/8 Hold up a wrist in front of a neighbor."]
+}
+
 test "the hint goes when the last trick is done" {
   tab = open_lot()
   tab.store(:local, "tricks", `["pinch","bend","vent","prank","trap","tie","relay"]`)

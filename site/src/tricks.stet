@@ -13,7 +13,7 @@ pub table Trick | hint: Str                                   | lesson: Str {
   bend          | "Drag a dancer's head down until it kinks." | "A kink traps air just as a pinch does."
   vent          | "Tap a button on a dancer to open a vent."  | "A vent lets pressure out, so the tube folds sooner."
   gale          | "Drag a fan upward, all the way."           | "The more pressure a tube has, the stiffer it stands."
-  prank         | "Hold up an arm in front of a neighbor."    | "Fooled! But one wave only ever earns one reply from each neighbor."
+  prank         | "Hold up a wrist in front of a neighbor."   | "Fooled! But one wave only ever earns one reply from each neighbor."
   trap          | "Trap air between two clips, the higher one first." | "That air stays put, even with the fan off."
   tie           | "Tie an arm up until a neighbor answers."   | "However long you leave it tied up, it's only one wave."
   relay         | "Turn everyone one way, then wave from the front." | "The hello reached the end of the line."

@@ -6,7 +6,7 @@ import ./helpers {
   chosen, color_at, has_bubble, is_red, open_lot, open_window, pixel, saved_rig, saved_row,
   tab_in_view,
 }
-import ./rules/rig { Rig }
+import ./rules/rig { Rig, Spot }
 
 with test_tabs
 
@@ -295,6 +295,32 @@ test "starting over brings a removed dancer back to its place, and the other kee
   choose(tab, "Gus")
   expect not tab.is_visible("Hello waiting")
   expect read_row(tab) == "Gus Rita Otis Mabel Dot"
+}
+
+// Otis comes back to the seat that Mabel left, so two of the spare ids change places.
+test "adding a dancer isn't a move, and ends nobody's rest" {
+  set_time_limit(120s)
+  var lineup = Lineup(4)
+  lineup.move(2, :right)
+  for id in 0..2 {
+    lineup.remove_last()
+    lineup.change(id, (edit member) => member.settings.turn_round())
+  }
+
+  lineup.change(0, (edit gus) => gus.settings.rig.set_string(:left_wrist, Spot { x: 0, y: -350 }))
+  lineup.change(1, (edit rita) => rita.settings.belt = 100)
+  tab = open_lot()
+  tab.store(:local, "lineup", json.encode(lineup))
+  for key in ["n", "w"] { tab.press(key) }
+  wait(3s)
+  tab.press("t")
+  tab.click("Add a dancer")
+
+  // Otis answers Gus's arm at once, and Rita only when she has rested.
+  wait(2s)
+  expect tally(tab) == "1 wave returned, 1 by mistake"
+  wait(3s)
+  expect tally(tab) == "2 waves returned, 2 by mistake"
 }
 
 // What the controls show of each regular's air, and whether it has a hello waiting.

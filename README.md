@@ -21,6 +21,8 @@ It's written in Stet, whose pages are experimental. It has only been tried in Ch
     stet prove --thorough && stet test --thorough --scripts
     stet release        # writes the site to site/dist
 
+The tests need Chromium, and test/forced_colors.py needs Python too.
+
 ## The rules that it keeps
 
 The proofs cover a row of any size up to seven. The show moves in ticks, 120 to a second. Only a tick
@@ -71,6 +73,11 @@ up and down.
 while that arm is tied and above the shoulders. Only tested: that a wrist that's tied above a standing
 dancer's shoulders stays above them.
 
+**A reply to an arm that you hold up is a mistake, and your doing.** That goes for a hand or a string,
+unless a greeting began the wave and is still going on. Proved: after each tick, a dancer whose arm is
+held up means its wave only in that case, and a wave that's held up and not meant is put down to you.
+No other is. Only tested: that each reply carries that verdict to the tally and the headline.
+
 **"Wave hello" waits for a dancer that's already greeting.** Proved: while the fan is on, a press
 either starts a hello or leaves one waiting, and a dancer keeps one at most. After the greeting, it
 says that hello as soon as its arms are down, or within a second if they stay up. That ends everyone's
@@ -83,9 +90,9 @@ its air, its pose, its wave and any waiting hello. Every hand on those two lets 
 everyone's rest ends. Only tested: that the tabs, the picture and the saved row show the same order in
 every open tab, and that the choice, the gauge and the bubbles go along.
 
-**A newcomer looks like nobody else.** Proved: it's added with no clips or strings. Its name and color
-are checked against the others' each time, and adding panics if none is free. Only tested: that one
-always is.
+**A newcomer looks like nobody else.** Proved: it's added with no clips or strings, and a regular who
+was away comes back as itself. Its name and color are checked against the others' each time, and adding
+panics if none is free. Only tested: that one always is.
 
 **No speech bubble covers another, or leaves the picture.** Each bubble's box is checked for that on
 every frame, and the show panics if there's no room. It's proved that no box gets past the check. Only
@@ -94,9 +101,9 @@ behind the hint and the buttons where it can.
 
 **The page around these rules is only tested,** in a browser. That includes which dancer and part a
 finger or a key means, and passing that on to the row. It also includes the fabric's motion, the
-drawing, the controls, the gauge, the tally and whom it blames, the hints, Undo and saving.
-[REVIEWS.md](REVIEWS.md) lists the bugs that a review found there. Nothing checks how the sound
-sounds. The proofs don't say that the code never panics, though generated rough handling tests that.
+drawing, the layout, the controls, who's chosen, the gauge, the headline, the hints, Undo and saving.
+Touch and high contrast are only emulated. [REVIEWS.md](REVIEWS.md) has the reviews. Nothing checks how
+the sound sounds. The proofs don't say that the code never panics, though generated rough handling tests that.
 
 motion/manners.tests also plays generated moves with three fingers, clips and strings on a row of
 seven, and compares the replies and hellos at every tick with those of a plain model that has its own
@@ -116,7 +123,7 @@ numbers.
   the fan, so two strings, or a string and a hand, can pull against each other.
 - An arm that a string holds up is a wave, from the same height as one that you lift. It then stays
   up until it sinks below the shoulders, which is lower than for a hand, since a dancer bobs for as
-  long as it's left. It's your doing, except during a greeting that began the wave.
+  long as it's left.
 - A new clip or string ends everyone's rest, even if it comes by Undo or from another tab to a dancer
   who's already there. Moving or removing one doesn't.
 - Clips and strings are saved with the row. "Set free" removes the chosen dancer's, "Start over"
@@ -145,6 +152,28 @@ numbers.
 - On a phone, the two buttons are beside the fan's slider. A key that's held down keeps moving.
 - A voice belongs to its place, so a hello that passes down the row still plays a scale.
 
+## Who's chosen
+
+- The controls and the keys change only the dancer that's shown as chosen. It stays chosen until you
+  choose or add another, or it leaves, whatever another tab, "Start over" or Undo does to the row.
+- When it leaves, the last dancer in the row is chosen, and stays so even if the other comes back. A
+  reload chooses the first.
+- The regulars are Gus, Rita, Otis, Mabel, Dot, Lou and Vern. **A newcomer is the regular whose name it
+  arrives with.** If that one is still in the row under another name, it's the last regular who isn't.
+  "Start over" turns each dancer back into its regular, and one who isn't in the first row leaves.
+
+## Buttons and windows
+
+- Pressing a button again without moving the pointer never presses a different one. The buttons stay
+  put as the row, the names and the tool change, and notices keep off those beside the tabs.
+- If a dialog or a notice comes or goes and leaves another button under the pointer, that one takes no
+  click until you move, scroll or type. A finger has to land more than ten pixels away first. Keys
+  always work. An Undo or a Dismiss that takes the place of another counts as the same button.
+- A finger on the lot never scrolls the page. So in a short window, such as a sideways phone's, the lot
+  shrinks to leave the news and the tabs in view, and you swipe there to reach the other controls.
+  Notices are on the left then.
+- In high contrast mode, the lot, the title, the dancers' colors and the key to the air stay as they are.
+
 ## Where the brief was silent
 
 - A wave begins when either arm is raised. Two arms up together are one wave, which lasts until both
@@ -165,7 +194,7 @@ numbers.
 - Each kink lasts until its own joint is nearly straight, or no hand or string is beyond it. Arms
   don't kink.
 - A wave is "your doing" only if your hand or your string is holding up an arm. One that flails under
-  a pinch is flailing.
+  a pinch is flailing. A greeting counts as beginning any wave that starts while it's going on.
 - An arm is drawn in front of the body while it's waving, above the shoulders, clipped or tied.
 - A hint is ticked off when its result is seen, except the last. That takes a reply at the back of a
   row that all faces one way, which leads, reply by reply, to a hello that you asked of the front.
@@ -181,7 +210,15 @@ numbers.
 ## Limits
 
 - The air isn't saved. After a reload, or an Undo of its removal, a dancer starts empty with its rig
-  on. So the stretch between two clips is flat, and a slack string can leave it kinked.
+  on. So the stretch between two clips is flat.
+- A slack string can leave a dancer kinked, even when it's just been tied. If that keeps its arm up,
+  it's still one wave when you take the string higher.
+- An arm that's lifted by the elbow may not count as held up, so the hint says to take a wrist.
+- A dancer who's already greeting may miss a hello, even from next door.
+- Trapped air may keep a dancer flailing with its fan off.
+- A newcomer can get the speech bubble, or the finger, of the dancer who has just left its place.
+- In a row that an earlier version saved, a dancer who was added counts as whoever had last left its
+  place, so the next "Start over" can turn it into that one.
 - A wrist that's tied lower than a standing dancer's shoulders isn't kept up. It's a new wave each
   time that the dancer sags far enough beneath it.
 - The lot is as big as it was before the tools and the Move buttons at 1280 by 800 and 390 by 800. In
@@ -198,7 +235,7 @@ In site/src:
 | rules/ | The air, the folds, the waves, the rig and the order, in whole numbers, with the claims about each. |
 | motion/ | The fabric's physics, the choreography, and the row that ties them to the rules. The claims on Dancer and Lot carry the rules to the whole row. |
 | picture/ | Everything that's drawn on the canvas, and where the bubbles go. |
-| stage, roster, hands, keys, tools, viewing, coach, sound | The page's state, its frame loop and its input. |
+| stage, roster, hands, keys, second_press, tools, viewing, coach, sound | The page's state, its frame loop and its input. |
 | app, deck, rig_bar, gauge, toolbar, help, wardrobe | The views. |
 | cast, gossip, meter, reach, rig_words, tricks | Plain logic for those. |
 

@@ -1,5 +1,8 @@
 # Reviews
 
+Bugs 1, 2, 3, 5 and 6 below are fixed. The owner has left bug 4 and answered the questions, and
+README.md has those under "Limits".
+
 ## 2027-01-09, of c72e98b
 
 I read the claims and the code behind them, and played the built page in Chromium with a mouse, keys

@@ -8,6 +8,7 @@
   --ink: #1d1b2e;
   --gutter: 1.1rem;
   --least-lot: 20rem;
+  --clear-of-toasts: 19rem;
 }
 
 /* A finger on the lot never scrolls the page, so the news and the tabs always show beneath it. */
@@ -145,13 +146,9 @@ h1 {
 
 /* The dialogs and the toasts */
 
-/* A pile of notices stops short of the buttons beside the tabs, or passes to their left if there's no room for that. */
-.toasts { --toasts-inset: 3.75rem var(--gutter) auto auto; max-height: max(100dvh - 27rem, 4.5rem) !important; overflow-y: auto }
+/* A pile of notices stops short of the buttons beside the tabs. */
+.toasts { --toasts-inset: 3.75rem var(--gutter) auto auto; max-height: max(100dvh - var(--clear-of-toasts), 4.5rem) !important; overflow-y: auto }
 .toast:last-child { margin-bottom: 0.75rem }
-
-@media (min-width: 560px) and (max-height: 640px) {
-  .toasts { --toasts-inset: 3.75rem auto auto var(--gutter); max-height: calc(100dvh - 4rem) !important }
-}
 
 .swatches { display: flex; justify-content: space-between; gap: 0.3rem }
 .swatches button { width: 2.1rem; height: 2.1rem; border-radius: 50% }
@@ -172,7 +169,7 @@ h1, .dot, .swatches button, .pressure-key span { forced-color-adjust: none }
 }
 
 @media (max-width: 720px) {
-  :root { --gutter: 0.75rem; --least-lot: 28rem }
+  :root { --gutter: 0.75rem; --least-lot: 28rem; --clear-of-toasts: 27rem }
   .lot header { grid-template: "title tools" "hint hint" / 1fr auto }
   .ticker { flex-direction: column; gap: 0; font-size: 0.85rem }
   .deck { padding-bottom: 0.4rem }
@@ -226,4 +223,7 @@ h1, .dot, .swatches button, .pressure-key span { forced-color-adjust: none }
   .hint { padding: 0.2rem 0.6rem; font-size: 0.8rem; line-height: 1.2 }
   .resume { justify-self: end }
   .ticker { flex-direction: row; gap: 1rem; padding-block: 0.2rem; font-size: 0.85rem }
+
+  /* The buttons beside the tabs can be scrolled to any height, so the notices pass to their left. */
+  .toasts { --toasts-inset: 3.75rem auto auto var(--gutter); --clear-of-toasts: 4rem }
 }

@@ -82,7 +82,16 @@ test "at any width, no button moves when the row changes, or when any button is 
 
 test "in any window, the notices of six removals cover none of the buttons beside the tabs" {
   set_time_limit(3m)
-  (width, height) = each((320, 568), (375, 667), (390, 800), (667, 375), (844, 310), (900, 560))
+  (width, height) = each(
+    (320, 568),
+    (375, 667),
+    (390, 800),
+    (667, 375),
+    (667, 521),
+    (721, 521),
+    (844, 310),
+    (900, 560),
+  )
   tab = open_window(width, height, true)
   tab.store(:local, "lineup", json.encode(Lineup(7)))
   for _ in 0..6 { tab.press_in(remove, "enter") }

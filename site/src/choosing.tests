@@ -1,5 +1,6 @@
 // Which dancer is chosen, as the row changes around it.
 import json
+import random
 import test_tabs { BrowserTab, role }
 import ./cast { Lineup }
 import ./helpers { chosen, open_lot, saved_row }
@@ -93,13 +94,19 @@ fn make(tab: BrowserTab, change: Change) {
   }
 }
 
-// This knows the dancers only by the names on their tabs.
-test "whatever any tab does to the row, the choice stays until I choose or add, or its dancer leaves" (
-  changes: [Change; 14],
-) {
+const changes: List<Change> = [
+  :choose_last, :add, :add, :remove, :remove, :start_over, :undo, :add_elsewhere, :remove_elsewhere,
+  :send_to_the_end_elsewhere(0), :send_to_the_end_elsewhere(1), :send_to_the_end_elsewhere(2),
+]
+
+// This knows the dancers only by the names on their tabs. A page is slow to open, so it takes a few
+// long walks.
+test "whatever any tab does to the row, the choice stays until I choose or add, or its dancer leaves" {
   set_time_limit(3m)
   tab = open_lot()
-  for change in changes {
+  var rng = random.new(each(0..10))
+  for _ in 0..60 {
+    change = changes[rng.below(changes.size)]
     (before, size) = (chosen(tab), tab.count(role(:tab)))
     make(tab, change)
     row = tab.texts(role(:tab))

@@ -65,9 +65,7 @@ pub fn add() {
   if had_room { choose(@members.size - 1) }
 }
 
-pub fn can_move(side: Side) -> Bool {
-  @saved.value.seat_beside(@chosen_id, side) is not none
-}
+pub fn can_move(side: Side) -> Bool { @saved.value.seat_beside(@chosen_id, side) is not none }
 
 pub fn move_chosen(side: Side) {
   id = @chosen_id

@@ -8,8 +8,8 @@ import ../rules/waves {
 }
 import ./body { tick_seconds }
 import ./dancer {
-  Dancer, Grip, Lead, carries_on, greeting_ticks, has_ticked, is_held_up, lowering_ticks, resting_ticks,
-  ticks_busy, wait_after_tick,
+  Dancer, Grip, Lead, carries_on, greeting_ticks, has_ticked, is_held_up, lowering_ticks,
+  resting_ticks, ticks_busy, wait_after_tick,
 }
 import ./tether
 import ./vector { Vector }

@@ -1,7 +1,9 @@
-import json
-import test_tabs { BrowserTab, TestColor, becomes_true, css, open_blank_tab, role, wait }
+import test_tabs { BrowserTab, TestColor, becomes_true, css, role, wait }
 import ./cast { Lineup }
-import ./helpers { color_at, has_bubble, open_full_phone, open_lot, pixel, saved_rig }
+import ./helpers {
+  activity, color_at, expect_apart, fill_row, has_bubble, open_lot, pixel, save_row, saved_rig,
+  tally,
+}
 import ./rules/rig { Place, Rig, Spot }
 
 with test_tabs
@@ -25,7 +27,7 @@ test "it's night on the lot when the device is in dark mode" {
 test "the dancers start misunderstanding each other with no help" {
   set_time_limit(120s)
   tab = open_lot()
-  expect tab.texts(css(".tally")) == ["0 waves returned, 0 by mistake"]
+  expect tally(tab) == "0 waves returned, 0 by mistake"
   expect becomes_true(15s, () => tab.has_text(css(".headline"), "who was only flailing."))
   expect not tab.has_text(css(".tally"), ", 0 by mistake")
 }
@@ -38,7 +40,7 @@ test "the tally counts each neighbor who's facing a hello, and nobody else" {
   for _ in 0..2 { tab.click("Remove the last dancer") }
 
   // Gus faces Rita to begin with, and so does Otis.
-  (turned, tally) = each((0, "2 waves"), (1, "1 wave"), (2, "0 waves"))
+  (turned, waves) = each((0, "2 waves"), (1, "1 wave"), (2, "0 waves"))
   for name in ["Gus", "Otis"][..turned] {
     tab.click(role(:tab, name))
     tab.press("t")
@@ -47,7 +49,7 @@ test "the tally counts each neighbor who's facing a hello, and nobody else" {
   tab.click(role(:tab, "Rita"))
   tab.click("Wave hello")
   wait(1700ms)
-  expect tab.texts(css(".tally")) == ["{tally} returned, 0 by mistake"]
+  expect tally(tab) == "{waves} returned, 0 by mistake"
 }
 
 // Lou and Vern face each other. The first five have their fans off.
@@ -66,8 +68,8 @@ test "the sixth and seventh dancers answer too" {
   tab.click("Wave hello")
   tab.click(role(:tab, neighbor))
   wait(2s)
-  expect tab.texts(css(".tally")) == ["1 wave returned, 0 by mistake"]
-  expect tab.texts(css(".gauge dd"))[0] == "Waving"
+  expect tally(tab) == "1 wave returned, 0 by mistake"
+  expect activity(tab) == "Waving"
 }
 
 test "a dancer's hello is drawn in a bubble over its head" {
@@ -100,7 +102,8 @@ fn paper_showing(tab: BrowserTab) -> Int {
 
 test "when all seven speak at once on a phone, all seven bubbles show, each in its speaker's color" {
   set_time_limit(3m)
-  tab = open_full_phone()
+  tab = open_lot(width: 390, height: 800)
+  fill_row(tab)
   tab.click("Show the air")
   for _ in 0..7 {
     tab.type("Fan", "100")
@@ -141,10 +144,10 @@ test "seven dancers with every clip and string still answer, and keep them all" 
   }
 
   tab = open_lot()
-  tab.store(:local, "lineup", json.encode(lineup))
+  save_row(tab, lineup)
   wait(5s)
   expect tab.is_visible("Gus has 19 clips and 3 strings.")
-  expect tab.texts(css(".tally")) == ["7 waves returned, 7 by mistake"]
+  expect tally(tab) == "7 waves returned, 7 by mistake"
   expect every seat in 0..7 { saved_rig(tab, seat) == full }
 }
 
@@ -154,12 +157,9 @@ test "random clicks and keys don't break the page" {
 }
 
 test "a phone gets three dancers, and even seven don't push anything off its screen" {
-  tab = open_blank_tab()
-  tab.resize(360, 700)
-  tab.set_frame_rate(10)
-  tab.visit("/")
+  tab = open_lot(width: 360, height: 700)
   expect tab.texts(role(:tab)) == ["Gus", "Rita", "Otis"]
-  for _ in 0..4 { tab.click("Add a dancer") }
+  fill_row(tab)
   tab.click("Show the air")
   wait(2s)
   expect not tab.overflows_horizontally(css("html"))
@@ -167,11 +167,7 @@ test "a phone gets three dancers, and even seven don't push anything off its scr
 }
 
 test "on a paused phone, the Resume button doesn't cover the hint" {
-  tab = open_blank_tab()
-  tab.resize(360, 700)
-  tab.set_reduced_motion(true)
-  tab.set_frame_rate(10)
-  tab.visit("/")
+  tab = open_lot(width: 360, height: 700, is_motion_reduced: true)
   expect not tab.bounding_box("Resume").overlaps(tab.bounding_box(css(".hint")))
 }
 
@@ -186,6 +182,6 @@ test "at any width, nothing that floats over the sky covers anything else" {
     tab.resize(width, 700)
     boxes = tab.bounding_boxes(css("h1, .hint, .lot button"))
     expect boxes.size == 8
-    for index, box in boxes { expect not boxes[..index].any(other => other.overlaps(box)) }
+    expect_apart(boxes)
   }
 }

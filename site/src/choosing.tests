@@ -1,17 +1,14 @@
 // Which dancer is chosen, as the row changes around it.
-import json
 import random
 import test_tabs { BrowserTab, role }
 import ./cast { Lineup }
-import ./helpers { chosen, open_lot, saved_row }
+import ./helpers { chosen, names, open_lot, save_row, saved_row }
 import ./rules/order { Id }
 
 with test_tabs
 
 const add = "Add a dancer"
 const remove = "Remove the last dancer"
-
-fn names(tab: BrowserTab) -> Text { tab.texts(role(:tab)).join(" ") }
 
 test "what's typed goes to Mabel, who was left chosen, though another tab has moved her" {
   set_time_limit(120s)
@@ -50,7 +47,7 @@ test "Rita stays chosen after starting over, though she came back in the place t
 
 test "adding nobody, to a row that another tab has just filled, leaves the choice alone" {
   tab = open_lot()
-  tab.store(:local, "lineup", json.encode(Lineup(7)), is_heard: false)
+  save_row(tab, Lineup(7), is_heard: false)
   tab.click(add)
   expect tab.count(role(:tab)) == 7 and chosen(tab) == "Gus"
 }
@@ -68,7 +65,7 @@ type Change =
 fn change_elsewhere(tab: BrowserTab, make_change: fn(edit Lineup)) {
   var lineup = saved_row(tab) else Lineup(5)
   make_change(edit lineup)
-  tab.store(:local, "lineup", json.encode(lineup))
+  save_row(tab, lineup)
 }
 
 // A button that has the focus shows its label in a tooltip too.

@@ -1,5 +1,5 @@
 import test_tabs { BrowserTab, becomes_true, css, role, wait }
-import ./helpers { color_at, open_lot, saved_rig }
+import ./helpers { color_at, open_lot, pressed, readings, saved_rig }
 import ./rules/rig { Rig }
 
 with test_tabs
@@ -66,8 +66,8 @@ test "a row from before clips opens as it was, with its six hints done and the t
   tab.reload()
   wait(300ms)
   expect tab.texts(role(:tab)) == ["Wanda", "Rita"]
-  expect tab.texts(css(".reading")) == ["35%", "20% tight"]
-  expect tab.texts(css(".knob [aria-pressed=true]")) == ["Chest", "Left"]
+  expect readings(tab) == ["35%", "20% tight"]
+  expect pressed(tab) == ["Chest", "Left"]
   collar = color_at(tab, 0, 0.0, -3.0, seats: 2)
   expect (collar.r, collar.g, collar.b) == (97, 48, 181)
   expect tab.is_visible("Wanda has no clips or strings.") and saved_rig(tab, 1) == Rig {}

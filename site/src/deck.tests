@@ -1,5 +1,9 @@
-import test_tabs { BrowserTab, css, open_blank_tab, role, wait }
-import ./helpers { color_at, is_red, open_full_phone, open_lot, pixel, tab_in_view }
+import test_tabs { BrowserTab, css, role, wait }
+import ./cast { Lineup }
+import ./helpers {
+  chosen, color_at, expect_apart, fill_row, is_red, open_lot, pressed, readings, save_row,
+  tab_in_view, touch,
+}
 
 with test_tabs
 
@@ -8,23 +12,22 @@ test "each dancer keeps its own settings" {
   tab.type("Fan", "0")
   tab.type("Belt", "100")
   tab.click("Belly")
-  expect tab.texts(css(".reading")) == ["Off", "Pinched shut"] and tab.is_disabled("Wave hello")
+  expect readings(tab) == ["Off", "Pinched shut"] and tab.is_disabled("Wave hello")
   tab.click(role(:tab, "Rita"))
-  expect tab.texts(css(".reading")) == ["70%", "Off"]
-  expect tab.texts(css(".knob [aria-pressed=true]")) == ["Left"]
+  expect readings(tab) == ["70%", "Off"]
+  expect pressed(tab) == ["Left"]
   tab.click(role(:tab, "Gus"))
-  expect tab.texts(css(".knob [aria-pressed=true]")) == ["Belly", "Right"]
+  expect pressed(tab) == ["Belly", "Right"]
 }
 
 test "dancers can be added up to seven, and removed down to one, even the chosen one" {
   tab = open_lot()
   for _ in 0..2 { tab.click("Add a dancer") }
   expect tab.texts(role(:tab)) == ["Gus", "Rita", "Otis", "Mabel", "Dot", "Lou", "Vern"]
-  expect tab.is_disabled("Add a dancer") and tab.texts(css("[aria-selected=true]")) == ["Vern"]
+  expect tab.is_disabled("Add a dancer") and chosen(tab) == "Vern"
   tab.click("Wave hello")
   for _ in 0..6 { tab.click("Remove the last dancer") }
-  expect tab.is_disabled("Remove the last dancer")
-    and tab.texts(css("[aria-selected=true]")) == ["Gus"]
+  expect tab.is_disabled("Remove the last dancer") and chosen(tab) == "Gus"
   wait(2s)
   collar = color_at(tab, 0, 0.0, -3.0, seats: 1)
   expect (collar.r, collar.g, collar.b) == (181, 36, 31)
@@ -60,7 +63,8 @@ test "the name plate points the way that the dancer faces" {
 }
 
 test "on a phone, a newcomer's tab comes into view, and so does the next dancer's" {
-  tab = open_full_phone()
+  tab = open_lot(width: 390, height: 800)
+  fill_row(tab)
   expect tab_in_view(tab) == "Vern"
   tab.press("n")
   expect tab_in_view(tab) == "Gus"
@@ -68,15 +72,15 @@ test "on a phone, a newcomer's tab comes into view, and so does the next dancer'
 
 type Choice = next_key | end_key | finger | finger_again | undo | long_name | narrower
 
-fn touch_fan(tab: BrowserTab, seat: Int) {
-  at = pixel(tab, seat, 0.0, 34.0, seats: 7)
-  tab.finger_down(css("canvas"), at.x, at.y)
+fn tap_fan(tab: BrowserTab, seat: Int) {
+  touch(tab, seat, 0.0, 34.0, seats: 7)
   tab.finger_up()
 }
 
 test "however a dancer is chosen, and whatever then moves its tab, that's in view" {
   set_time_limit(3m)
-  tab = open_full_phone()
+  tab = open_lot(width: 390, height: 800)
+  fill_row(tab)
   wait(1s)
   expected = match each(Choice.all) {
     :next_key => {
@@ -88,12 +92,12 @@ test "however a dancer is chosen, and whatever then moves its tab, that's in vie
       "Vern"
     }
     :finger => {
-      touch_fan(tab, 1)
+      tap_fan(tab, 1)
       "Rita"
     }
     :finger_again => {
       tab.scroll_by(css("[role=tablist]"), -600.0, 0.0)
-      touch_fan(tab, 6)
+      tap_fan(tab, 6)
       "Vern"
     }
     :undo => {
@@ -118,30 +122,31 @@ test "however a dancer is chosen, and whatever then moves its tab, that's in vie
 }
 
 test "choosing a dancer doesn't scroll the lot away from under a finger" {
-  tab = open_full_phone()
+  tab = open_lot(width: 390, height: 800)
+  fill_row(tab)
   tab.resize(390, 400)
   wait(1s)
   tab.scroll_by(css("main"), 0.0, -1000.0)
-  touch_fan(tab, 0)
+  tap_fan(tab, 0)
   expect tab_in_view(tab) == "Gus" and tab.bounding_box(css("canvas")).y == 0.0
 }
 
-// These were the lot's heights before there were tools.
-test "whichever tool is chosen, the controls leave the lot as big as it was" {
-  (width, is_touched, height) =
-    each((1280, false, 650.5), (1280, true, 623.7), (390, false, 488.3), (390, true, 448.0))
-  tab = open_blank_tab()
-  if is_touched { tab.add_touch_screen() }
-  tab.resize(width, 800)
-  tab.set_frame_rate(10)
-  tab.visit("/")
+test "the controls leave the lot this much room, with any tool and with seven dancers" {
+  set_time_limit(120s)
+  (width, is_touched, least_height) =
+    each((1280, false, 654.0), (1280, true, 623.7), (390, false, 489.2), (390, true, 448.0))
+  tab = open_lot(width: width, height: 800, is_touched: is_touched)
+  if each(false, true) {
+    save_row(tab, Lineup(7))
+    expect tab.count(role(:tab)) == 7
+  }
+
   lot = tab.bounding_box(css("canvas"))
-  expect lot.width == F64(width) and lot.height >= height
+  expect lot.width == F64(width) and lot.height >= least_height
   for tool in ["Clip", "String"] {
     tab.click(tool)
     expect tab.bounding_box(css("canvas")) == lot and not tab.overflows_horizontally(css("html"))
-    boxes = tab.bounding_boxes(css(".knobs :is(button, input, select)"))
-    for index, box in boxes { expect not boxes[..index].any(other => other.overlaps(box)) }
+    expect_apart(tab.bounding_boxes(css(".knobs :is(button, input, select)")))
   }
 }
 
@@ -152,7 +157,6 @@ test "at any width, the list of places can be read, and no control covers anothe
   for width in [320, 360, 381, 390, 720, 721, 1099, 1100] {
     tab.resize(width, 800)
     expect tab.bounding_box("Place").width >= 100.0 and not tab.overflows_horizontally(css("html"))
-    boxes = tab.bounding_boxes(css(".knobs :is(button, input, select)"))
-    for index, box in boxes { expect not boxes[..index].any(other => other.overlaps(box)) }
+    expect_apart(tab.bounding_boxes(css(".knobs :is(button, input, select)")))
   }
 }

@@ -1,5 +1,5 @@
 import test_tabs { css, role, wait }
-import ./helpers { color_at, open_lot }
+import ./helpers { color_at, gauge, open_lot }
 
 with test_tabs
 
@@ -9,9 +9,9 @@ test "the gauge shows that a full pinch stops the air, and follows the chosen da
   tab.click(role(:tab, "Rita"))
   tab.type("Fan", "0")
   wait(4s)
-  expect tab.texts(css(".gauge dd"))[..2] == ["Asleep", "0 L/s"]
+  expect gauge(tab)[..2] == ["Asleep", "0 L/s"]
   tab.click(role(:tab, "Gus"))
-  expect tab.texts(css(".gauge dd")) == ["Pinched", "0 L/s", "360 L", "0 L/s"]
+  expect gauge(tab) == ["Pinched", "0 L/s", "360 L", "0 L/s"]
 }
 
 // At 60%, the fan fills the first cells to 18,000, which is three fifths of the way from yellow to
@@ -35,6 +35,6 @@ test "just after the fan stops, air is still going out but none is coming in" {
   wait(2s)
   tab.type("Fan", "0")
   wait(600ms)
-  figures = tab.texts(css(".gauge dd"))
+  figures = gauge(tab)
   expect figures[1] == "0 L/s" and figures[3] != "0 L/s"
 }

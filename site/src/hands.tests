@@ -1,31 +1,22 @@
 import test_tabs { BrowserTab, css, role, wait }
-import ./helpers { color_at, is_red, open_lot, pixel, point_at, saved_rig }
+import ./helpers {
+  activity, chosen, color_at, gauge, is_gus_up, is_red, open_lot, open_row, pixel, point_at,
+  pressed, readings, saved_rig, tally, touch,
+}
 import ./rules/rig { Rig }
 
 with test_tabs
 
-fn touch(tab: BrowserTab, seat: Int, x: F64, y: F64, finger: Int = 1) {
-  at = pixel(tab, seat, x, y)
-  tab.finger_down(css("canvas"), at.x, at.y, finger: finger)
-}
-
 // At full fan, Gus stands nearly still.
-fn with_gus_standing() -> BrowserTab {
-  tab = open_lot()
+fn stand_gus_up(tab: BrowserTab) {
   tab.type("Fan", "100")
   wait(3s)
-  tab
 }
-
-fn is_gus_up(tab: BrowserTab) -> Bool {
-  any step in -4..=4 { is_red(color_at(tab, 0, F64(step) * 20.0, -250.0)) }
-}
-
-fn pressed(tab: BrowserTab) -> List<Text> { tab.texts(css(".knob [aria-pressed=true]")) }
 
 test "holding a dancer pinches it until it's let go, and leaves the vent under the finger shut" {
   set_time_limit(120s)
-  tab = with_gus_standing()
+  tab = open_lot()
+  stand_gus_up(tab)
   expect is_gus_up(tab)
   point_at(tab, 0, 0.0, -70.0)
   tab.pointer_down()
@@ -38,7 +29,8 @@ test "holding a dancer pinches it until it's let go, and leaves the vent under t
 
 test "a pinch ends if the touch is interrupted, or the tab is hidden" {
   set_time_limit(120s)
-  tab = with_gus_standing()
+  tab = open_lot()
+  stand_gus_up(tab)
   touch(tab, 0, 0.0, -110.0)
   wait(2s)
   expect not is_gus_up(tab)
@@ -55,10 +47,11 @@ test "a pinch ends if the touch is interrupted, or the tab is hidden" {
 
 test "two fingers hold two dancers, and lifting one doesn't free the other" {
   set_time_limit(120s)
-  tab = with_gus_standing()
+  tab = open_lot()
+  stand_gus_up(tab)
   touch(tab, 0, 0.0, -110.0)
   touch(tab, 2, 0.0, -30.0, finger: 2)
-  expect tab.texts(css("[aria-selected=true]")) == ["Otis"]
+  expect chosen(tab) == "Otis"
   wait(1s)
   tab.finger_up(finger: 2)
   wait(2s)
@@ -66,7 +59,8 @@ test "two fingers hold two dancers, and lifting one doesn't free the other" {
 }
 
 test "a tap on a vent opens it, and another shuts it" {
-  tab = with_gus_standing()
+  tab = open_lot()
+  stand_gus_up(tab)
   for expected in [["Knee", "Right"].join(" "), "Right"] {
     point_at(tab, 0, 0.0, -70.0)
     tab.pointer_down()
@@ -82,12 +76,12 @@ test "dragging a fan turns it up and down, as far as it goes" {
   tab.pointer_down()
   for (rise, reading) in [(30.0, "90%"), (200.0, "100%"), (-60.0, "30%"), (-130.0, "Off")] {
     tab.point_at(css("canvas"), hub.x, hub.y - rise)
-    expect tab.texts(css(".reading"))[0] == reading
+    expect readings(tab)[0] == reading
   }
 
   tab.pointer_up()
   tab.click(role(:tab, "Gus"))
-  expect tab.texts(css(".reading"))[0] == "60%"
+  expect readings(tab)[0] == "60%"
 }
 
 test "a click on a name plate turns that dancer round, and a right click doesn't" {
@@ -95,7 +89,7 @@ test "a click on a name plate turns that dancer round, and a right click doesn't
   point_at(tab, 1, 0.0, 102.0)
   tab.pointer_down()
   tab.pointer_up()
-  expect tab.texts(css("[aria-selected=true]")) == ["Rita"] and pressed(tab) == ["Right"]
+  expect chosen(tab) == "Rita" and pressed(tab) == ["Right"]
   tab.right_click(css("canvas"))
   expect pressed(tab) == ["Right"]
 }
@@ -106,12 +100,12 @@ test "a dancer can be removed while a finger is on its fan" {
   tab.press_in("Remove the last dancer", "enter")
   tab.finger_move(css("canvas"), 700.0, 100.0)
   tab.finger_up()
-  expect tab.texts(css("[aria-selected=true]")) == ["Mabel"]
-    and tab.texts(css(".reading"))[0] == "75%"
+  expect chosen(tab) == "Mabel" and readings(tab)[0] == "75%"
 }
 
 test "a dancer is pulled along by a drag" {
-  tab = with_gus_standing()
+  tab = open_lot()
+  stand_gus_up(tab)
   expect not is_red(color_at(tab, 0, -90.0, -45.0))
   point_at(tab, 0, 0.0, -168.0)
   tab.pointer_down()
@@ -120,24 +114,12 @@ test "a dancer is pulled along by a drag" {
   expect is_red(color_at(tab, 0, -90.0, -45.0))
 }
 
-fn tally(tab: BrowserTab) -> Text { tab.texts(css(".tally"))[0] }
-fn activity(tab: BrowserTab) -> Text { tab.texts(css(".gauge dd"))[0] }
-
 // Gus and Rita face each other, so he answers her answer.
 test "Rita answers Gus's left arm once, and not his hello as well, until both his arms are down" {
   set_time_limit(3m)
-  tab = open_lot()
-  tab.press("p")
-  for _ in 0..3 { tab.click("Remove the last dancer") }
-  for name in ["Rita", "Gus"] {
-    tab.click(role(:tab, name))
-    tab.type("Fan", "100")
-  }
-
-  tab.click("Resume")
-  wait(2s)
+  tab = open_row([100, 100])
   expect tally(tab) == "0 waves returned, 0 by mistake"
-  point_at(tab, 0, -95.0, -230.0, seats: 2)
+  point_at(tab, 0, -85.0, -300.0, seats: 2)
   tab.pointer_down()
   point_at(tab, 0, -40.0, -450.0, seats: 2)
   wait(4s)
@@ -165,7 +147,7 @@ test "a pinch and a fan's switch reach each of seven dancers" {
     point_at(tab, seat, 0.0, -28.0, seats: 7)
     tab.pointer_down()
     wait(700ms)
-    expect tab.texts(css("[aria-selected=true]")) == [name]
+    expect chosen(tab) == name
     expect activity(tab) == "Pinched"
     tab.pointer_up()
     tab.type("Fan", "0")
@@ -182,7 +164,8 @@ fn tap(tab: BrowserTab, seat: Int, x: F64, y: F64) {
 
 test "a clip outlasts a hand and the belt on its joint, and a tap with Clip takes it off" {
   set_time_limit(120s)
-  tab = with_gus_standing()
+  tab = open_lot()
+  stand_gus_up(tab)
   expect tab.texts(css(".tools [aria-pressed=true]")) == ["Hand"]
   tab.click("Clip")
   tap(tab, 0, 0.0, -112.0)
@@ -196,7 +179,7 @@ test "a clip outlasts a hand and the belt on its joint, and a tap with Clip take
   tab.press("b")
   wait(2s)
   expect saved_rig(tab, 0).clips == [:waist] and not is_gus_up(tab)
-  expect tab.texts(css(".gauge dd"))[..2] == ["Pinched", "0 L/s"]
+  expect gauge(tab)[..2] == ["Pinched", "0 L/s"]
   tab.click("Clip")
   tap(tab, 0, 0.0, -112.0)
   wait(2s)
@@ -204,7 +187,8 @@ test "a clip outlasts a hand and the belt on its joint, and a tap with Clip take
 }
 
 test "fans and name plates work with every tool, but only Hand taps vents" {
-  tab = with_gus_standing()
+  tab = open_lot()
+  stand_gus_up(tab)
   tool = each("Hand", "Clip", "String")
   tab.click(tool)
   tap(tab, 0, 0.0, -70.0)
@@ -215,7 +199,7 @@ test "fans and name plates work with every tool, but only Hand taps vents" {
   tab.point_at(css("canvas"), hub.x, hub.y + 30.0)
   tab.pointer_up()
   expect pressed(tab).join(" ") == (if tool == "Hand" { "Knee Left" } else { "Left" })
-  expect tab.texts(css(".reading"))[0] == "80%"
+  expect readings(tab)[0] == "80%"
   expect saved_rig(tab, 0).clips.size == (if tool == "Clip" { 1 } else { 0 })
   expect saved_rig(tab, 0).strings == [none; 3]
 }
@@ -235,7 +219,8 @@ fn drag(tab: BrowserTab, from: (F64, F64), to: (F64, F64)) {
 
 test "a drag with String ties the head where it's let go, another moves it, and a tap cuts it" {
   set_time_limit(120s)
-  tab = with_gus_standing()
+  tab = open_lot()
+  stand_gus_up(tab)
   tab.click("String")
   drag(tab, (0.0, -364.0), (70.0, -70.0))
   wait(2s)
@@ -253,7 +238,8 @@ test "a drag with String ties the head where it's let go, another moves it, and 
 
 test "an interrupted drag ties nothing, and leaves a string where it was" {
   set_time_limit(120s)
-  tab = with_gus_standing()
+  tab = open_lot()
+  stand_gus_up(tab)
   tab.click("String")
   if each(false, true) { drag(tab, (0.0, -364.0), (0.0, -420.0)) }
   before = saved_rig(tab, 0)
@@ -276,7 +262,8 @@ test "an interrupted drag ties nothing, and leaves a string where it was" {
 
 test "two fingers tie two dancers at once, and a newcomer doesn't get a string that was on its way" {
   set_time_limit(120s)
-  tab = with_gus_standing()
+  tab = open_lot()
+  stand_gus_up(tab)
   tab.click("String")
   for finger, seat in [0, 4] {
     touch(tab, seat, 0.0, -28.0, finger: finger + 1)
@@ -297,17 +284,8 @@ test "two fingers tie two dancers at once, and a newcomer doesn't get a string t
 
 test "Rita answers a wrist that's tied up once, and not a hello, until it's cut and tied again" {
   set_time_limit(3m)
-  tab = open_lot()
-  tab.press("p")
-  for _ in 0..3 { tab.click("Remove the last dancer") }
-  for name in ["Rita", "Gus"] {
-    tab.click(role(:tab, name))
-    tab.type("Fan", "100")
-  }
-
-  tab.click("Resume")
+  tab = open_row([100, 100])
   tab.click("String")
-  wait(2s)
 
   // Gus answers her answer, which is no mistake.
   for expected in ["2 waves returned, 1 by mistake", "4 waves returned, 2 by mistake"] {

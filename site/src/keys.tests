@@ -1,5 +1,5 @@
-import test_tabs { css, open_blank_tab, role, wait }
-import ./helpers { open_lot, saved_rig }
+import test_tabs { css, role, wait }
+import ./helpers { activity, chosen, gauge, open_lot, pressed, readings, saved_rig }
 import ./rules/rig { Rig, Spot }
 
 with test_tabs
@@ -7,13 +7,13 @@ with test_tabs
 test "the keys work on the chosen dancer, and the fan stops at its ends" {
   tab = open_lot()
   for key in ["n", "t", "b", "1", "3", "1", "f", "f", "f", "f", "d"] { tab.press(key) }
-  expect tab.texts(css("[aria-selected=true]")) == ["Rita"]
-  expect tab.texts(css(".reading")) == ["90%", "Pinched shut"]
-  expect tab.texts(css(".knob [aria-pressed=true]")) == ["Chest", "Right"]
+  expect chosen(tab) == "Rita"
+  expect readings(tab) == ["90%", "Pinched shut"]
+  expect pressed(tab) == ["Chest", "Right"]
   for _ in 0..4 { tab.press("n") }
   for _ in 0..7 { tab.press("d") }
-  expect tab.texts(css("[aria-selected=true]")) == ["Gus"]
-  expect tab.texts(css(".reading")) == ["Off", "Off"]
+  expect chosen(tab) == "Gus"
+  expect readings(tab) == ["Off", "Off"]
 }
 
 test "a held key flips its switch once" {
@@ -21,19 +21,19 @@ test "a held key flips its switch once" {
   tab.key_down("b")
   tab.key_repeat("b")
   tab.key_up("b")
-  expect tab.texts(css(".reading")) == ["60%", "Pinched shut"]
+  expect readings(tab) == ["60%", "Pinched shut"]
 }
 
 test "a pause stops the air, and waving ends the pause" {
   tab = open_lot()
   wait(1s)
   tab.press("p")
-  before = tab.texts(css(".gauge dd"))
+  before = gauge(tab)
   wait(1s)
-  expect tab.texts(css(".gauge dd")) == before and tab.is_visible("Resume")
+  expect gauge(tab) == before and tab.is_visible("Resume")
   tab.click("Wave hello")
   wait(1s)
-  expect tab.texts(css(".gauge dd"))[0] == "Waving" and not tab.is_visible("Resume")
+  expect activity(tab) == "Waving" and not tab.is_visible("Resume")
 }
 
 test "slow motion makes a wave last four times as long" {
@@ -42,23 +42,20 @@ test "slow motion makes a wave last four times as long" {
   tab.click("Slow motion")
   tab.press("w")
   wait(8s)
-  expect tab.texts(css(".gauge dd"))[0] == "Waving"
+  expect activity(tab) == "Waving"
   wait(3s)
-  expect tab.texts(css(".gauge dd"))[0] != "Waving"
+  expect activity(tab) != "Waving"
 }
 
 test "someone who asks for less motion finds the dancers up, and still" {
-  tab = open_blank_tab()
-  tab.set_reduced_motion(true)
-  tab.set_frame_rate(10)
-  tab.visit("/")
+  tab = open_lot(is_motion_reduced: true)
   wait(300ms)
-  before = tab.texts(css(".gauge dd"))
+  before = gauge(tab)
   wait(1s)
-  expect tab.texts(css(".gauge dd")) == before and before[2] != "0 L"
+  expect gauge(tab) == before and before[2] != "0 L"
   tab.click("Resume")
   wait(1s)
-  expect tab.texts(css(".gauge dd")) != before
+  expect gauge(tab) != before
 }
 
 test "the help opens by its key, and closes by its button or Escape" {
@@ -117,8 +114,7 @@ test "the arrows move a string and nothing else, wherever the focus was, and Tab
   wait(500ms)
   expect saved_rig(tab, 0).string(:head) == Spot { x: start.x + 20, y: start.y + 80 }
   expect tab.bounding_box(css("canvas")).y == scrolled and scrolled < 0.0
-  expect tab.texts(css(".reading"))[0] == "60%"
-    and tab.texts(css("[aria-selected=true]")) == ["Gus"]
+  expect readings(tab)[0] == "60%" and chosen(tab) == "Gus"
   expect tab.is_focused("Cut")
   tab.press("tab")
   expect tab.is_focused(role(:button, "Move the string left"))
@@ -129,7 +125,7 @@ test "a slider or a tab that has the focus keeps its arrows, and the string stay
   for key in ["r", "x"] { tab.press(key) }
   before = saved_rig(tab, 0)
   tab.press_in("Fan", "right")
-  expect tab.texts(css(".reading"))[0] == "61%"
+  expect readings(tab)[0] == "61%"
   for key in ["right", "left"] { tab.press_in(css("[aria-selected=true]"), key) }
   expect saved_rig(tab, 0) == before and before != Rig {}
 }

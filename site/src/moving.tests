@@ -1,10 +1,9 @@
 // Moving a dancer along the row, through the whole page.
-import json
-import test_tabs { BrowserTab, css, open_blank_tab, role, wait }
+import test_tabs { BrowserTab, css, role, wait }
 import ./cast { Lineup, regulars }
 import ./helpers {
-  chosen, color_at, has_bubble, is_red, open_lot, open_window, pixel, saved_rig, saved_row,
-  tab_in_view,
+  activity, chosen, color_at, expect_apart, gauge, has_bubble, is_gus_up, only_text, open_lot,
+  open_row, pixel, pressed, save_row, saved_rig, saved_row, tab_in_view, tally, touch,
 }
 import ./rules/rig { Rig, Spot }
 
@@ -24,47 +23,24 @@ const collars = [
 // The names on the tabs, which the picture and the saved row have to agree with.
 fn read_row(tab: BrowserTab) -> Text {
   wait(700ms)
-  names = tab.texts(role(:tab))
-  for seat, name in names {
+  row = tab.texts(role(:tab))
+  for seat, name in row {
     regular = regulars.find_where(member => member.name == name) else panic("it's a stranger")
     expect [-28.0, 0.0, 28.0].any(x => {
-      collar = color_at(tab, seat, x, -3.0, seats: names.size)
+      collar = color_at(tab, seat, x, -3.0, seats: row.size)
       (collar.r, collar.g, collar.b) == collars[regular]
     })
   }
 
-  if saved_row(tab) is some(lineup) { expect lineup.members.map(member => member.name) == names }
-  names.join(" ")
+  if saved_row(tab) is some(lineup) { expect lineup.members.map(member => member.name) == row }
+  row.join(" ")
 }
-
-fn pressed(tab: BrowserTab) -> List<Text> { tab.texts(css(".knob [aria-pressed=true]")) }
-fn gauge(tab: BrowserTab) -> List<Text> { tab.texts(css(".gauge dd")) }
-fn tally(tab: BrowserTab) -> Text { tab.texts(css(".tally"))[0] }
 
 fn choose(tab: BrowserTab, name: Str) { tab.press_in(role(:tab, name), "enter") }
 
-fn touch(tab: BrowserTab, seat: Int, x: F64, y: F64, finger: Int = 1) {
-  at = pixel(tab, seat, x, y)
-  tab.finger_down(css("canvas"), at.x, at.y, finger: finger)
-}
-
-// The first few regulars stand alone with these fans, and Gus is chosen.
-fn open_with_fans(fans: [Int]) -> BrowserTab {
-  var lineup = Lineup(fans.size)
-  for id, fan in fans {
-    lineup.change(id, (edit member) => member.settings.fan = fan)
-  }
-
-  tab = open_lot()
-  tab.store(:local, "lineup", json.encode(lineup))
-  tab.reload()
-  wait(3s)
-  tab
-}
-
 test "Otis and Rita change places and back, and each keeps a color, a fan and a facing" {
   set_time_limit(120s)
-  tab = open_window(1280, 800, false)
+  tab = open_lot(width: 1280, height: 800)
   tab.click(role(:tab, "Otis"))
   tab.click(left_button)
   expect read_row(tab) == "Gus Otis Rita Mabel Dot" and chosen(tab) == "Otis"
@@ -76,7 +52,7 @@ test "Otis and Rita change places and back, and each keeps a color, a fan and a 
   expect read_row(tab) == "Gus Rita Otis Mabel Dot" and saved_row(tab) == Lineup(5)
 }
 
-fn heard(tab: BrowserTab) -> Text { tab.texts(css("#move-status"))[0] }
+fn heard(tab: BrowserTab) -> Text { only_text(tab, "#move-status") }
 
 test "the keyboard takes Gus to the end, where the button does nothing and keeps the focus" {
   set_time_limit(120s)
@@ -102,7 +78,7 @@ test "the keyboard takes Gus to the end, where the button does nothing and keeps
 }
 
 test "in a row of one, neither move does anything" {
-  tab = open_with_fans([60])
+  tab = open_row([60])
   before = saved_row(tab)
   for key in [left, right] { tab.press(key) }
   expect tab.is_disabled(left_button) and tab.is_disabled(right_button)
@@ -120,7 +96,7 @@ test "a tab that has the focus keeps it when its dancer is moved" {
 
 test "on a phone, Gus's tab stays in view as he's moved past six others, and the page stays put" {
   set_time_limit(3m)
-  tab = open_window(390, 800, true)
+  tab = open_lot(width: 390, height: 800, is_touched: true)
   for _ in 0..4 { tab.tap("Add a dancer") }
   tab.press("n")
   button = tab.bounding_box(right_button)
@@ -134,26 +110,15 @@ test "on a phone, Gus's tab stays in view as he's moved past six others, and the
   expect heard(tab) == "Gus is seventh of seven."
 }
 
-// These were the lot's heights before there were buttons to move a dancer.
-test "with seven dancers too, the buttons take nothing from the lot" {
-  set_time_limit(120s)
-  (width, is_touched, height) =
-    each((1280, false, 654.0), (1280, true, 623.7), (390, false, 489.2), (390, true, 448.0))
-  tab = open_window(width, 800, is_touched)
-  tab.store(:local, "lineup", json.encode(Lineup(7)))
-  expect tab.count(role(:tab)) == 7 and tab.bounding_box(css("canvas")).height >= height
-}
-
 test "at any width, the buttons cover no other control" {
   set_time_limit(120s)
-  tab = open_window(390, 800, each(false, true))
-  tab.store(:local, "lineup", json.encode(Lineup(7)))
+  tab = open_lot(width: 390, height: 800, is_touched: each(false, true))
+  save_row(tab, Lineup(7))
   for key in ["p", "b"] { tab.press(key) }
   for width in [320, 390, 720, 721, 1099, 1100] {
     tab.resize(width, 800)
     expect not tab.overflows_horizontally(css("html"))
-    boxes = tab.bounding_boxes(css(".lineup > *, .knob > *"))
-    for index, box in boxes { expect not boxes[..index].any(other => other.overlaps(box)) }
+    expect_apart(tab.bounding_boxes(css(".lineup > *, .knob > *")))
   }
 }
 
@@ -181,7 +146,7 @@ test "Dot takes her clips, her string and her vent along, in another tab and aft
 
 test "from the far end, Gus's hello is answered only once Otis has turned round" {
   set_time_limit(120s)
-  tab = open_with_fans([100, 100, 100])
+  tab = open_row([100, 100, 100])
   for _ in 0..2 { tab.press(right) }
   tab.click("Wave hello")
   wait(4s)
@@ -192,38 +157,32 @@ test "from the far end, Gus's hello is answered only once Otis has turned round"
   tab.click("Wave hello")
   wait(1500ms)
   choose(tab, "Otis")
-  expect tally(tab) == "1 wave returned, 0 by mistake" and gauge(tab)[0] == "Waving"
-}
-
-fn is_gus_up(tab: BrowserTab, seat: Int) -> Bool {
-  any step in -4..=4 {
-    is_red(color_at(tab, seat, F64(step) * 20.0, -250.0, seats: 2))
-  }
+  expect tally(tab) == "1 wave returned, 0 by mistake" and activity(tab) == "Waving"
 }
 
 test "Gus is still standing, and Rita still flat, after a move during a pause in either tab" {
   set_time_limit(120s)
-  tab = open_with_fans([100, 0])
+  tab = open_row([100, 0])
   tab.press("p")
   reading = gauge(tab)
   mover = if each(true, false) { tab } else { open_lot() }
   mover.press(right)
   expect read_row(tab) == "Rita Gus" and tab.is_visible("Resume") and tab.count("Undo") == 0
   expect chosen(tab) == "Gus" and gauge(tab) == reading and reading[0] == "Standing"
-  expect is_gus_up(tab, 1) and not is_gus_up(tab, 0)
+  expect is_gus_up(tab, seat: 1, seats: 2) and not is_gus_up(tab, seat: 0, seats: 2)
   choose(tab, "Rita")
   expect gauge(tab) == ["Asleep", "0 L/s", "0 L", "0 L/s"]
   choose(tab, "Gus")
   tab.click("Resume")
   for _ in 0..4 {
     wait(200ms)
-    expect is_gus_up(tab, 1) and gauge(tab)[0] == "Standing"
+    expect is_gus_up(tab, seat: 1, seats: 2) and activity(tab) == "Standing"
   }
 }
 
 test "a bubble and a waiting hello go with their dancer" {
   set_time_limit(120s)
-  tab = open_with_fans([100, 0])
+  tab = open_row([100, 0])
   for key in ["a", "w", "w"] { tab.press(key) }
   wait(500ms)
   tab.press("p")
@@ -237,7 +196,7 @@ test "a bubble and a waiting hello go with their dancer" {
 // Both fingers are on knee vents. If it's lifted at once, the first would be a tap.
 test "a move frees Rita from a finger, which then opens no vent, and Dot is still pinched" {
   set_time_limit(120s)
-  tab = open_with_fans([100, 100, 100, 100, 100])
+  tab = open_row([100, 100, 100, 100, 100])
   touch(tab, 1, 0.0, -70.0)
   touch(tab, 4, 0.0, -70.0, finger: 2)
   is_quick = each(true, false)
@@ -247,7 +206,7 @@ test "a move frees Rita from a finger, which then opens no vent, and Dot is stil
   expect read_row(tab) == "Rita Gus Otis Mabel Dot"
   for name in ["Rita", "Gus", "Dot"] {
     choose(tab, name)
-    expect (gauge(tab)[0] == "Pinched") == (name == "Dot")
+    expect (activity(tab) == "Pinched") == (name == "Dot")
   }
 
   if not is_quick { tab.finger_up() }
@@ -286,7 +245,7 @@ test "starting over brings back the first order, and its Undo the one that was m
 
 test "starting over brings a removed dancer back to its place, and the other keeps her wave" {
   set_time_limit(120s)
-  tab = open_with_fans([100, 100])
+  tab = open_row([100, 100])
   tab.press(right)
   tab.click("Remove the last dancer")
   for _ in 0..2 { tab.press("w") }
@@ -310,7 +269,7 @@ test "adding a dancer isn't a move, and ends nobody's rest" {
   lineup.change(0, (edit gus) => gus.settings.rig.set_string(:left_wrist, Spot { x: 0, y: -350 }))
   lineup.change(1, (edit rita) => rita.settings.belt = 100)
   tab = open_lot()
-  tab.store(:local, "lineup", json.encode(lineup))
+  save_row(tab, lineup)
   for key in ["n", "w"] { tab.press(key) }
   wait(3s)
   tab.press("t")
@@ -333,7 +292,7 @@ fn doings(tab: BrowserTab) -> List<(List<Text>, Bool)> {
 
 test "when a row of seven is reversed in one go, each dancer carries on in its new place" {
   set_time_limit(3m)
-  tab = open_with_fans([40, 50, 60, 70, 80, 90, 100])
+  tab = open_row([40, 50, 60, 70, 80, 90, 100])
   for key in ["n", "w", "w", "p"] { tab.press(key) }
   before = doings(tab)
   expect before.map(doing => doing.1) == [false, true, false, false, false, false, false]
@@ -342,7 +301,7 @@ test "when a row of seven is reversed in one go, each dancer carries on in its n
     for _ in id..6 { lineup.move(id, :right) }
   }
 
-  tab.store(:local, "lineup", json.encode(lineup))
+  save_row(tab, lineup)
   expect read_row(tab) == "Vern Lou Dot Mabel Otis Rita Gus" and doings(tab) == before
 }
 
@@ -352,7 +311,7 @@ test "a change reaches its own dancer, though another tab has moved it and this 
   for key in ["c", "x"] { tab.press(key) }
   var moved = saved_row(tab) else panic("the row wasn't saved")
   for _ in 0..2 { moved.move(0, :right) }
-  tab.store(:local, "lineup", json.encode(moved), is_heard: false)
+  save_row(tab, moved, is_heard: false)
   key = each("f", "u", right)
   tab.press(key)
   match key {

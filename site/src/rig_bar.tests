@@ -1,10 +1,8 @@
-import test_tabs { BrowserTab, TestColor, css, role, wait }
-import ./helpers { color_at, open_lot, saved_rig }
+import test_tabs { BrowserTab, TestColor, role, wait }
+import ./helpers { color_at, open_lot, rig_status, saved_rig }
 import ./rules/rig { Rig, Spot }
 
 with test_tabs
-
-fn status(tab: BrowserTab) -> Text { tab.texts(css("#rig-status"))[0] }
 
 test "the controls put a clip on every place of the chosen dancer, and take each off again" {
   set_time_limit(120s)
@@ -13,14 +11,14 @@ test "the controls put a clip on every place of the chosen dancer, and take each
   tab.click("Clip")
   for place in Place.all {
     tab.type("Place", place.label)
-    expect status(tab) == "Rita's {place.label.lower_ascii()} has nothing on it."
+    expect rig_status(tab) == "Rita's {place.label.lower_ascii()} has nothing on it."
     tab.click("Put on")
-    expect status(tab) == "Rita's {place.label.lower_ascii()} has a clip."
+    expect rig_status(tab) == "Rita's {place.label.lower_ascii()} has a clip."
   }
 
   expect saved_rig(tab, 1).clips == Place.all and saved_rig(tab, 0) == Rig {}
   tab.click("Hand")
-  expect status(tab) == "Rita has 19 clips."
+  expect rig_status(tab) == "Rita has 19 clips."
   tab.click("Clip")
   for place in Place.all {
     tab.type("Place", "{place.label}: clip")
@@ -49,7 +47,7 @@ test "the controls tie a string where its end is, move it four ways, and cut it"
     expect saved_rig(tab, 0).string(end) == Spot { x: start.x + across, y: start.y + down }
   }
 
-  expect status(tab).ends_with("of the fan and {-start.y - 20} cm above it.")
+  expect rig_status(tab).ends_with("of the fan and {-start.y - 20} cm above it.")
   tab.click("Cut")
   expect saved_rig(tab, 0) == Rig {}
 }

@@ -1,5 +1,5 @@
 import test_tabs { BrowserTab, css, role, wait }
-import ./helpers { color_at, open_lot, saved_rig }
+import ./helpers { chosen, color_at, open_lot, pressed, readings, rig_status, saved_rig }
 import ./rules/rig { Rig }
 
 with test_tabs
@@ -19,8 +19,8 @@ test "names, colors and settings outlast a reload" {
   expect tab.texts(role(:tab)) == ["Wanda", "Rita", "Otis", "Mabel"]
 
   // Her name has shortcuts in it, and typing it ran none of them.
-  expect tab.texts(css(".reading")) == ["35%", "Off"]
-  expect tab.texts(css(".knob [aria-pressed=true]")) == ["Chest", "Right"]
+  expect readings(tab) == ["35%", "Off"]
+  expect pressed(tab) == ["Chest", "Right"]
   wait(300ms)
   collar = color_at(tab, 0, 0.0, -3.0, seats: 4)
   expect (collar.r, collar.g, collar.b) == (97, 48, 181)
@@ -89,8 +89,8 @@ test "a dancer who's removed is named in a notice, and Undo brings her back as s
   if each(false, true) { tab.reload() }
   expect tab.texts(role(:tab)) == ["Gus", "Rita", "Otis", "Mabel", "Zed"]
   tab.click(role(:tab, "Zed"))
-  expect tab.texts(css(".reading")) == ["90%", "Off"]
-  expect tab.texts(css(".knob [aria-pressed=true]")) == ["Knee", "Left"]
+  expect readings(tab) == ["90%", "Off"]
+  expect pressed(tab) == ["Knee", "Left"]
   tab.click("Name and color")
   expect tab.attribute("Pink", "aria-pressed") == "true"
 }
@@ -143,7 +143,7 @@ test "turning a fan keeps a name from another tab that this one hasn't heard of 
   tab.store(:local, "lineup", text.replace("Gus", "Wanda"), is_heard: false)
   tab.press("f")
   expect tab.texts(role(:tab))[0] == "Wanda"
-  expect tab.texts(css(".reading"))[0] == "80%"
+  expect readings(tab)[0] == "80%"
 }
 
 type Move = name_here | name_elsewhere | turn_fan | start_over | undo_oldest | undo_newest
@@ -234,7 +234,7 @@ test "a second tab can shrink the row under the first" {
   tab.click("Wave hello")
   other.click("Remove the last dancer")
   wait(1s)
-  expect tab.texts(css("[aria-selected=true]")) == ["Mabel"]
+  expect chosen(tab) == "Mabel"
 }
 
 test "the controls still work when nothing can be saved" {
@@ -242,7 +242,7 @@ test "the controls still work when nothing can be saved" {
   tab.set_storage_full(true)
   tab.press("f")
   tab.press("b")
-  expect tab.texts(css(".reading")) == ["70%", "Pinched shut"]
+  expect readings(tab) == ["70%", "Pinched shut"]
 }
 
 // Gives the chosen dancer two clips and a string, from the keyboard.
@@ -252,7 +252,7 @@ fn rig_up(tab: BrowserTab) {
 
 fn rig_words(tab: BrowserTab, name: Str) -> Text {
   tab.click(role(:tab, name))
-  tab.texts(css("#rig-status"))[0]
+  rig_status(tab)
 }
 
 test "clips and strings outlast a reload, leave with their dancer or when it's set free, and Undo brings them back" {
@@ -275,8 +275,8 @@ test "clips and strings outlast a reload, leave with their dancer or when it's s
   tab.click("Set free")
   expect tab.is_visible("Dot has been set free.")
   expect rig_words(tab, "Dot") == "Dot has no clips or strings." and saved_rig(tab, 0) == gus
-  expect tab.texts(css(".reading")) == ["75%", "Pinched shut"]
-  expect tab.texts(css(".knob [aria-pressed=true]")) == ["Belly", "Left"]
+  expect readings(tab) == ["75%", "Pinched shut"]
+  expect pressed(tab) == ["Belly", "Left"]
   press_newest_undo(tab)
   expect saved_rig(tab, 4) == dot and tab.count("Undo") == 0
 

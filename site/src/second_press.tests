@@ -1,7 +1,6 @@
-import json
 import test_tabs { BoundingBox, BrowserTab, css, role, wait }
 import ./cast { Lineup }
-import ./helpers { middle_of, open_window, saved_rig, tap_at }
+import ./helpers { middle_of, open_lot, save_row, saved_rig, tap_at }
 import ./motion/vector { Vector }
 
 with test_tabs
@@ -19,7 +18,7 @@ fn click_in_place(tab: BrowserTab, times: Int) {
 
 test "clicks on one spot take the row down to Gustav and his clip, and on another up to seven" {
   set_time_limit(3m)
-  tab = open_window(1280, 800, false)
+  tab = open_lot(width: 1280, height: 800)
   tab.click("Name and color")
   tab.type("Name", "Gustav")
   tab.click("Done")
@@ -38,7 +37,7 @@ test "clicks on one spot take the row down to Gustav and his clip, and on anothe
 
 test "on a phone, taps on one spot fill the row, and on another leave Gus and his clip" {
   set_time_limit(3m)
-  tab = open_window(390, 800, true)
+  tab = open_lot(width: 390, height: 800, is_touched: true)
   for button in ["Clip", "Put on"] { tab.tap(button) }
   for (button, times, size) in [(add, 4, 7), (remove, 6, 1)] {
     spot = middle_of(tab, button)
@@ -61,7 +60,7 @@ const lasting_buttons = ":is(.toolbar, .deck) button:not([role=tab], #rig-switch
 
 test "at any width, no button moves when the row changes, or when any button is pressed" {
   set_time_limit(3m)
-  tab = open_window(each(widths), 900, each(false, true))
+  tab = open_lot(width: each(widths), height: 900, is_touched: each(false, true))
   tab.set_frame_rate(2)
   places = tab.bounding_boxes(css(lasting_buttons))
   for size in 1..=7 {
@@ -70,7 +69,7 @@ test "at any width, no button moves when the row changes, or when any button is 
       lineup.change(0, (edit member) => member.name = "W".repeat(12))
     }
 
-    tab.store(:local, "lineup", json.encode(lineup))
+    save_row(tab, lineup)
     expect tab.bounding_boxes(css(lasting_buttons)) == places
   }
 
@@ -92,8 +91,8 @@ test "in any window, the notices of six removals cover none of the buttons besid
     (844, 310),
     (900, 560),
   )
-  tab = open_window(width, height, true)
-  tab.store(:local, "lineup", json.encode(Lineup(7)))
+  tab = open_lot(width: width, height: height, is_touched: true)
+  save_row(tab, Lineup(7))
   for _ in 0..6 { tab.press_in(remove, "enter") }
   tab.focus("Set free")
   wait(500ms)
@@ -113,7 +112,7 @@ fn shared_spot(a: BoundingBox, b: BoundingBox) -> Vector? {
 test "a second tap on the button that closes a dialog presses nothing that was behind it" {
   set_time_limit(3m)
   (opener, closer) = each(("Name and color", "Done"), ("How to play", "Back to the lot"))
-  tab = open_window(390, 800, true)
+  tab = open_lot(width: 390, height: 800, is_touched: true)
   tab.set_frame_rate(2)
   for key in ["p", "c", "x"] { tab.press(key) }
   before = tab.screen()
@@ -143,7 +142,7 @@ test "a second tap on the button that closes a dialog presses nothing that was b
 
 test "a button that was behind a dialog takes a key at once, and a click once the mouse has moved" {
   set_time_limit(120s)
-  tab = open_window(390, 800, true)
+  tab = open_lot(width: 390, height: 800, is_touched: true)
   for button in [add, "Name and color"] { tab.click(button) }
   wait(500ms)
   done = tab.bounding_box("Done")

@@ -1,6 +1,6 @@
 // The page in a window that's too short for all of it, as on a phone that's held sideways.
 import test_tabs { BoundingBox, BrowserTab, css, role, wait }
-import ./helpers { chosen, middle_of, open_window, pixel, tap_at }
+import ./helpers { activity, chosen, middle_of, open_lot, pixel, tap_at }
 import ./motion/vector { Vector }
 
 with test_tabs
@@ -40,7 +40,8 @@ test "on a sideways phone, taps and swipes choose Rita, move her, wave hello and
   set_time_limit(3m)
   (width, height, is_turned) =
     each((667, 375, false), (640, 360, false), (844, 310, false), (667, 375, true))
-  tab = if is_turned { open_window(height, width, true) } else { open_window(width, height, true) }
+  (first_width, first_height) = if is_turned { (height, width) } else { (width, height) }
+  tab = open_lot(width: first_width, height: first_height, is_touched: true)
   tab.resize(width, height)
   for target in [role(:tab, "Rita"), "Move the dancer left", "Wave hello", "Clip"] {
     swipe_and_tap(tab, target, height)
@@ -48,13 +49,13 @@ test "on a sideways phone, taps and swipes choose Rita, move her, wave hello and
 
   wait(500ms)
   expect tab.texts(role(:tab))[..2] == ["Rita", "Gus"] and chosen(tab) == "Rita"
-  expect tab.texts(css(".gauge dd"))[0] == "Waving" and tab.is_visible("Put on")
+  expect activity(tab) == "Waving" and tab.is_visible("Put on")
 }
 
 test "on a sideways phone, dragging a fan or a dancer doesn't scroll the page" {
   set_time_limit(3m)
   (width, height) = each((667, 375), (640, 360), (844, 310))
-  tab = open_window(width, height, true)
+  tab = open_lot(width: width, height: height, is_touched: true)
   seats = tab.count(role(:tab))
   fan = pixel(tab, 0, 0.0, 34.0, seats: seats)
   expect fan.y < F64(height)
@@ -67,7 +68,7 @@ test "on a sideways phone, dragging a fan or a dancer doesn't scroll the page" {
 test "any window opens on whole dancers, and a finger can swipe to every control and back" {
   set_time_limit(3m)
   (width, height) = (each(320, 568, 667, 721, 844, 1100), each(280, 310, 375, 450, 520, 667))
-  tab = open_window(width, height, true)
+  tab = open_lot(width: width, height: height, is_touched: true)
   tab.set_frame_rate(2)
 
   // This shows the longest hint, and the Resume button.

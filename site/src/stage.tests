@@ -1,32 +1,17 @@
 import test_tabs { BrowserTab, css, role, wait }
-import ./helpers { has_bubble, open_lot }
+import ./helpers { activity, chosen, has_bubble, open_row, tally }
 
 with test_tabs
 
-// Gus and Rita stand alone, face to face and at full fan, and Gus is chosen.
-fn open_pair() -> BrowserTab {
-  tab = open_lot()
-  tab.press("p")
-  for _ in 0..3 { tab.click("Remove the last dancer") }
-  for name in ["Rita", "Gus"] {
-    tab.click(role(:tab, name))
-    tab.type("Fan", "100")
-  }
-
-  tab.click("Resume")
-  wait(2s)
-  tab
-}
-
-fn is_waving(tab: BrowserTab) -> Bool { tab.texts(css(".gauge dd"))[0] == "Waving" }
+fn is_waving(tab: BrowserTab) -> Bool { activity(tab) == "Waving" }
 
 // A hello lasts two and a quarter seconds, so a second one is over within five and a half.
 test "three presses during a hello earn one more hello" {
   set_time_limit(120s)
-  tab = open_pair()
+  tab = open_row([100, 100])
   tab.click(css(".hello"))
   wait(1s)
-  expect tab.texts(css(".tally")) == ["1 wave returned, 0 by mistake"]
+  expect tally(tab) == "1 wave returned, 0 by mistake"
   for _ in 0..3 { tab.click(css(".hello")) }
   wait(3s)
   expect is_waving(tab)
@@ -43,7 +28,7 @@ fn is_waiting(tab: BrowserTab) -> Bool {
 
 test "the button shows its own dancer's waiting hello at once, until that's said" {
   set_time_limit(120s)
-  tab = open_pair()
+  tab = open_row([100, 100])
   tab.press("w")
   expect not is_waiting(tab)
   tab.press("w")
@@ -66,7 +51,7 @@ test "the button shows its own dancer's waiting hello at once, until that's said
 // No frame goes by between the two steps of each.
 test "a waiting hello is dropped by a fan that goes off, by leaving the row and by a reload" {
   set_time_limit(120s)
-  tab = open_pair()
+  tab = open_row([100, 100])
   for key in ["n", "w", "w"] { tab.press(key) }
   expect is_waiting(tab)
   match each("fan", "leave", "reload") {
@@ -81,7 +66,7 @@ test "a waiting hello is dropped by a fan that goes off, by leaving the row and 
     }
   }
 
-  expect tab.texts(css("[aria-selected=true]")) == ["Rita"] and not is_waiting(tab)
+  expect chosen(tab) == "Rita" and not is_waiting(tab)
 
   // With nobody in front of her, she has no other reason to wave.
   tab.click("Right")

@@ -22,11 +22,10 @@ fn swipe_to(tab: BrowserTab, point: Vector, height: F64) -> Vector {
     y = point.y - scrolled(tab)
     if 15.0 <= y <= height - 15.0 { return Vector { x: point.x, y } }
     beneath_lot = max(tab.bounding_box(css(".ticker")).y + 10.0, 90.0)
-    swipe(
-      tab,
-      Vector { x: 150.0, y: min(beneath_lot, height - 30.0) },
-      if y < 15.0 { 80.0 } else { -80.0 },
-    )
+    from = Vector { x: 150.0, y: min(beneath_lot, height - 30.0) }
+
+    // A finger can't slide past the bottom of the window.
+    swipe(tab, from, if y < 15.0 { min(80.0, height - 1.0 - from.y) } else { -80.0 })
   }
 
   panic("swiping doesn't bring it into view")

@@ -2,7 +2,7 @@
 import random
 import test_tabs { BrowserTab, role }
 import ./cast { Lineup }
-import ./helpers { chosen, names, open_lot, save_row, saved_row }
+import ./helpers { chosen, names, open_lot, readings, rename, save_row, saved_row }
 import ./rules/order { Id }
 
 with test_tabs
@@ -115,4 +115,17 @@ test "whatever any tab does to the row, the choice stays until I choose or add, 
   tab.press("b")
   belted = saved_row(tab)?.members.filter(member => member.settings.belt > 0) else []
   expect belted.map(member => member.name) == [chosen(tab)]
+}
+
+test "a second Gus leaves at starting over, and Dot stays chosen when Undo brings him back" {
+  set_time_limit(120s)
+  tab = open_lot()
+  rename(tab, "Gustav")
+  tab.click(add)
+  expect chosen(tab) == "Gus" and readings(tab)[0] == "60%"
+  expect saved_row(tab)?.members[5].color == :orange
+  tab.click("Start over")
+  expect names(tab) == "Gus Rita Otis Mabel Dot" and chosen(tab) == "Dot"
+  tab.click("Undo")
+  expect names(tab) == "Gustav Rita Otis Mabel Dot Gus" and chosen(tab) == "Dot"
 }

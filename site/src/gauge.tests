@@ -1,5 +1,5 @@
 import test_tabs { css, role, wait }
-import ./helpers { color_at, gauge, open_lot }
+import ./helpers { activity, color_at, gauge, open_lot, saved_rig }
 
 with test_tabs
 
@@ -37,4 +37,20 @@ test "just after the fan stops, air is still going out but none is coming in" {
   wait(600ms)
   figures = gauge(tab)
   expect figures[1] == "0 L/s" and figures[3] != "0 L/s"
+}
+
+test "a clipped dancer reads as pinched even while it waves, and as asleep once its fan is off" {
+  set_time_limit(120s)
+  tab = open_lot()
+  tab.type("Fan", "100")
+  wait(3s)
+  for key in ["c", "x"] { tab.press(key) }
+  wait(1s)
+  expect saved_rig(tab, 0).clips == [:waist] and activity(tab) == "Pinched"
+  tab.press("w")
+  wait(500ms)
+  expect activity(tab) == "Pinched"
+  tab.type("Fan", "0")
+  wait(500ms)
+  expect activity(tab) == "Asleep"
 }

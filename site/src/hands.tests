@@ -308,3 +308,29 @@ test "Rita answers a wrist that's tied up once, and not a hello, until it's cut 
     wait(1s)
   }
 }
+
+test "a click on the sky does nothing, and one on a fan ends a pause and chooses, but doesn't turn it" {
+  tab = open_lot()
+  tab.click("Pause")
+  tap(tab, 3, 115.0, -550.0)
+  expect tab.is_visible("Resume") and chosen(tab) == "Gus"
+  tap(tab, 2, 0.0, 34.0)
+  expect not tab.is_visible("Resume") and chosen(tab) == "Otis" and readings(tab)[0] == "55%"
+}
+
+fn canvas_style(tab: BrowserTab) -> Text? { tab.attribute(css("canvas"), "style") }
+
+test "the cursor shows what Hand would do to a fan, a name plate or an ankle" {
+  tab = open_lot()
+  wait(1s)
+  for (y, shape) in [(34.0, "ns-resize"), (102.0, "pointer"), (-28.0, "grab")] {
+    point_at(tab, 2, 0.0, y)
+    expect canvas_style(tab) == "cursor: {shape};"
+  }
+
+  tab.pointer_down()
+  expect canvas_style(tab) == "cursor: grabbing;"
+  tab.pointer_up()
+  point_at(tab, 3, 115.0, -550.0)
+  expect canvas_style(tab) == "cursor: default;"
+}

@@ -47,9 +47,18 @@ pub fn open_row(fans: [Percent], facings: [Side] = []) -> BrowserTab {
   tab
 }
 
+// Changing the row through the controls.
+
 // Adds dancers until there are seven, which leaves the last of them chosen.
 pub fn fill_row(tab: BrowserTab) {
   for _ in tab.count(role(:tab))..7 { tab.click("Add a dancer") }
+}
+
+// Names the chosen dancer.
+pub fn rename(tab: BrowserTab, name: Str) {
+  tab.click("Name and color")
+  tab.type("Name", name)
+  tab.click("Done")
 }
 
 // The saved row.

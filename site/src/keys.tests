@@ -1,5 +1,5 @@
 import test_tabs { css, role, wait }
-import ./helpers { activity, chosen, gauge, open_lot, pressed, readings, saved_rig }
+import ./helpers { activity, chosen, gauge, open_lot, pressed, readings, rig_status, saved_rig }
 import ./rules/rig { Rig, Spot }
 
 with test_tabs
@@ -136,5 +136,25 @@ test "the help lists the keys for clips and strings" {
   tab.click("Keyboard shortcuts")
   for label in ["Next place", "Clip, unclip, tie or cut", "Move the string up"] {
     expect tab.has_text(css(".shortcuts"), label)
+  }
+}
+
+test "Clip and String each keep their own place, which goes round from one end to the other" {
+  tab = open_lot()
+  for key in ["c", "k", "r", "j"] { tab.press(key) }
+  expect rig_status(tab) == "Gus's right wrist has nothing on it."
+  for (key, place) in [("c", "lower belly"), ("r", "right wrist"), ("k", "head")] {
+    tab.press(key)
+    expect rig_status(tab) == "Gus's {place} has nothing on it."
+  }
+}
+
+test "the key for the belt shuts one that's partly tight, and then takes it right off" {
+  tab = open_lot()
+  tab.type("Belt", "40")
+  expect readings(tab)[1] == "40% tight"
+  for reading in ["Pinched shut", "Off"] {
+    tab.press("b")
+    expect readings(tab)[1] == reading
   }
 }

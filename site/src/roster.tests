@@ -1,5 +1,7 @@
 import test_tabs { BrowserTab, css, role, wait }
-import ./helpers { chosen, color_at, open_lot, pressed, readings, rig_status, saved_rig }
+import ./helpers {
+  chosen, color_at, names, open_lot, pressed, readings, rename, rig_status, saved_rig,
+}
 import ./rules/rig { Rig }
 
 with test_tabs
@@ -55,6 +57,15 @@ test "however a name is typed, the plate reads the same as the tab" {
   expect as_typed == lettering(tab) and as_typed.has(true)
 }
 
+test "a name takes twelve letters at most" {
+  tab = open_lot()
+  tab.click("Name and color")
+  tab.type("Name", "")
+  for letter in "abcdefghijklmn".chars { tab.press_in("Name", "{letter}") }
+  tab.click("Done")
+  expect chosen(tab) == "abcdefghijkl"
+}
+
 test "starting over can be undone" {
   tab = open_lot()
   tab.click("Add a dancer")
@@ -62,12 +73,6 @@ test "starting over can be undone" {
   expect tab.texts(role(:tab)) == first_names
   tab.click("Undo")
   expect tab.texts(role(:tab)) == first_names + ["Lou"]
-}
-
-fn rename(tab: BrowserTab, name: Str) {
-  tab.click("Name and color")
-  tab.type("Name", name)
-  tab.click("Done")
 }
 
 fn press_newest_undo(tab: BrowserTab) {
@@ -307,4 +312,31 @@ test "setting a dancer free twice has one Undo, which offers back any newer work
   expect rig_words(tab, "Gus") == "Gus has 2 clips and 1 string."
   tab.click("Undo")
   expect rig_words(tab, "Hank") == "Hank has no clips or strings."
+}
+
+test "a first visit under 700 pixels wide has three dancers, and so does starting over once it's wider" {
+  set_time_limit(120s)
+  tab = open_lot(width: 699, height: 800)
+  expect names(tab) == "Gus Rita Otis"
+  tab.resize(1280, 800)
+  for button in ["Add a dancer", "Start over"] { tab.click(button) }
+  expect names(tab) == "Gus Rita Otis"
+  expect tab.is_visible("The row is back as it began.") and tab.count("Undo") == 1
+}
+
+test "a first visit at 700 pixels wide has five dancers" {
+  expect names(open_lot(width: 700, height: 800)) == "Gus Rita Otis Mabel Dot"
+}
+
+// The pointer and the focus stay on the row's buttons, since either would keep a notice open.
+test "starting the first row over offers no Undo, and a removal offers one for ten seconds" {
+  set_time_limit(120s)
+  tab = open_lot(width: 700, height: 800)
+  tab.click("Start over")
+  expect tab.is_visible("The row is back as it began.") and tab.count("Undo") == 0
+  tab.click("Remove the last dancer")
+  wait(9s)
+  expect tab.count("Undo") == 1
+  wait(2s)
+  expect tab.count("Undo") == 0 and names(tab) == "Gus Rita Otis Mabel"
 }

@@ -1,6 +1,9 @@
 import test_tabs { BrowserTab, TestColor, becomes_true, css, role, wait }
 import ./cast { Lineup }
-import ./helpers { activity, color_at, expect_apart, fill_row, has_bubble, open_lot, pixel, save_row, saved_rig, tally }
+import ./helpers {
+  activity, color_at, expect_apart, fill_row, has_bubble, open_lot, pixel, save_row, saved_rig,
+  tally,
+}
 import ./rules/rig { Place, Rig, Spot }
 
 with test_tabs

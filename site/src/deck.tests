@@ -1,6 +1,9 @@
 import test_tabs { BrowserTab, css, role, wait }
 import ./cast { Lineup }
-import ./helpers { chosen, color_at, expect_apart, fill_row, is_red, open_lot, pressed, readings, save_row, tab_in_view, touch }
+import ./helpers {
+  chosen, color_at, expect_apart, fill_row, is_red, open_lot, pressed, readings, save_row,
+  tab_in_view, touch,
+}
 
 with test_tabs
 

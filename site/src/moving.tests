@@ -1,7 +1,10 @@
 // Moving a dancer along the row, through the whole page.
 import test_tabs { BrowserTab, css, role, wait }
 import ./cast { Lineup, regulars }
-import ./helpers { activity, chosen, color_at, expect_apart, gauge, has_bubble, is_gus_up, only_text, open_lot, open_row, pixel, pressed, save_row, saved_rig, saved_row, tab_in_view, tally, touch }
+import ./helpers {
+  activity, chosen, color_at, expect_apart, gauge, has_bubble, is_gus_up, only_text, open_lot,
+  open_row, pixel, pressed, save_row, saved_rig, saved_row, tab_in_view, tally, touch,
+}
 import ./rules/rig { Rig, Spot }
 
 with test_tabs

@@ -1,23 +1,17 @@
 // One dancer: its air, its fabric, the hands and strings that hold it, and whether it's saying
 // hello.
 import random { Rng }
-import ../rules/air { Percent, firm, past }
-import ../rules/anatomy { Neck, Side, arm_of, cell_count, crown, shoulder, waist }
+import ../rules/air { firm, past }
+import ../rules/anatomy { Neck, Side, arm_of, cell_count, shoulder, waist }
 import ../rules/fold { Gust }
 import ../rules/rig { End, Spot, Strings }
 import ../rules/settings { Settings }
 import ../rules/tube { Conditions, Pinch, Tube, is_opening, push_of_fan }
 import ../rules/waves { Seat, after_swap }
-import ./body { Body, Pull, tick_seconds, ticks_per_second }
+import ./body { Body, tick_seconds, ticks_per_second }
 import ./dance { Cue }
-import ./tether
-import ./vector { Vector }
-
-pub const greeting_ticks = 2 * ticks_per_second + 30
-
-// A dancer gets its breath back after a greeting. Otherwise two who face each other would answer
-// each other's answers for ever.
-pub const resting_ticks = 5 * ticks_per_second
+import ./mood { Mood, greeting_ticks, resting_ticks }
+import ./pulling { Grip, Lead, is_below_a_pull, is_buckled }
 
 // A waiting hello gives the arms this long to come down, once the wave before it has finished.
 pub const lowering_ticks = ticks_per_second
@@ -37,19 +31,6 @@ const lifted_height = 45.0
 // A dancer bobs under its string for as long as it's left, and would soon bob across the usual gap.
 // So an arm that's been tied up stays up until it sinks below the shoulders.
 const tied_down_height = 0.0
-
-// In the same way, a held spine kinks at this many radians, and stays so until it's nearly
-// straight.
-const kinked_bend = 0.62
-const unkinked_bend = 0.4
-
-pub type Mood = idle | greeting(ticks_left: Int) | resting(ticks_left: Int)
-
-// A finger or a mouse that has hold of a neck.
-pub data Grip { pointer: Int, neck: Neck, at: Vector, tightness: Percent = 0 }
-
-// A string that a finger or a mouse is taking somewhere, and has yet to tie.
-pub data Lead { pointer: Int, spot: Spot }
 
 pub type Dancer {
   pub settings: Settings,
@@ -242,34 +223,6 @@ pub spec fn pinches_block(before: Dancer, after: Dancer) -> Bool {
   }
 }
 
-spec fn is_below(joint: Neck, neck: Neck) -> Bool {
-  joint < neck and (neck <= crown or joint <= shoulder)
-}
-
-// Whether a joint of the spine lies between the fan and some hand or string.
-pub spec fn is_below_a_pull(joint: Neck, grips: [Grip], strings: Strings) -> Bool {
-  (any grip in grips { is_below(joint, grip.neck) })
-    or (any end: End {
-      strings[Int(end)] is not none and is_below(joint, end.place.neck)
-    })
-}
-
-// Whether a joint is between the fan and a hand or a string, and is bent sharply enough to become
-// or stay a kink. No other joint has a say in it.
-pub spec fn is_buckled(
-  joint: Neck,
-  body: Body,
-  grips: [Grip],
-  strings: Strings,
-  was_kink: Bool,
-) -> Bool {
-  opaque
-
-  joint <= crown
-    and is_below_a_pull(joint, grips, strings)
-    and body.bend(joint).abs() > (if was_kink { unkinked_bend } else { kinked_bend })
-}
-
 // No air comes in while the fan is off, and it leaves only through openings.
 pub spec fn is_airtight(before: Dancer, after: Dancer) -> Bool {
   (was, now) = (before.tube.air, after.tube.air)
@@ -409,8 +362,9 @@ pub fn Dancer.tick(edit self) {
   prove pinches_block(old self, self)
 
   if @tube.fold is none { @lean = pick_side(edit @rng) }
-  @body.tick(dance.poses(@tube, @cue()), @pulls())
-  @kinks = @find_kinks()
+  strings = @strings()
+  @body.tick(dance.poses(@tube, @cue()), pulling.pulls_of(@grips, strings))
+  @kinks = pulling.find_kinks(@body, @grips, strings, @kinks)
   prove @kinks.is_empty() or is_below_a_pull(@kinks[0], @grips, @strings())
   was_waving = @raised_arm is not none
   @tied_up = @find_tied_up()
@@ -425,25 +379,8 @@ pub fn Dancer.tick(edit self) {
     is_waving and (@means_it or @is_greeting())
   }
 
-  @mood = mood_after_tick(@mood)
+  @mood = mood.after_tick(@mood)
   if @waiting_hello is some(wait) { @waiting_hello = max(wait - 1, 0) }
-}
-
-// A string pulls just as a hand does.
-fn Dancer.pulls(self) -> List<Pull> {
-  claim every joint: Neck {
-    (any pull in result { is_below(joint, pull.neck) })
-      == is_below_a_pull(joint, @grips, @strings())
-  }
-
-  var pulls = @grips.map(grip => Pull { neck: grip.neck, to: grip.at })
-  for end in End.all {
-    if @string(end) is some(spot) {
-      pulls.push(Pull { neck: end.place.neck, to: tether.point_of(spot) })
-    }
-  }
-
-  pulls
 }
 
 fn Dancer.next_gust(edit self) -> Gust? {
@@ -467,30 +404,6 @@ fn Dancer.cue(self) -> Cue {
     },
     has_hello_waiting: @waiting_hello is not none,
   }
-}
-
-fn Dancer.find_kinks(self) -> List<Neck> {
-  claim every joint in result { is_below_a_pull(joint, @grips, @strings()) }
-  claim every joint: Neck {
-    result.has(joint) == is_buckled(joint, @body, @grips, @strings(), @kinks.has(joint))
-  }
-
-  // An arm's number is higher than the head's, but it only pulls on the spine as far as the
-  // shoulders.
-  furthest = @pulls().map(pull => if pull.neck > crown { shoulder + 1 } else { pull.neck }).max()
-    else return []
-  var kinks = List<Neck>()
-  for joint in 1..furthest {
-    invariant every other: Neck {
-      kinks.has(other)
-        == (other < joint and is_buckled(other, @body, @grips, @strings(), @kinks.has(other)))
-    }
-
-    needed = if @kinks.has(Neck(joint)) { unkinked_bend } else { kinked_bend }
-    if @body.bend(joint).abs() > needed { kinks.push(joint) }
-  }
-
-  kinks
 }
 
 fn Dancer.find_tied_up(self) -> List<Side> {
@@ -526,11 +439,4 @@ fn Dancer.is_up(self, side: Side) -> Bool {
   }
 
   @tied_up.has(side) or @body.hand_lift(side) > needed
-}
-
-table mood_after_tick(mood: Mood) -> Mood {
-  :greeting(1)         => :resting(resting_ticks)
-  :greeting(left)      => :greeting(left - 1)
-  :resting(1) or :idle => :idle
-  :resting(left)       => :resting(left - 1)
 }

@@ -1,7 +1,10 @@
+import ../rules/air { Percent }
 import ../rules/anatomy { crown }
 import ../rules/rig { Place, Spot }
 import ../rules/settings { Vent }
 import ../rules/waves { ticks_to_notice }
+import ./tether
+import ./vector { Vector }
 
 fn run(edit dancer: Dancer, seconds: Int) {
   for _ in 0..seconds * ticks_per_second { dancer.tick() }

@@ -8,9 +8,10 @@ import ../rules/waves {
 }
 import ./body { tick_seconds }
 import ./dancer {
-  Dancer, Grip, Lead, carries_on, greeting_ticks, has_ticked, is_held_up, lowering_ticks,
-  resting_ticks, ticks_busy, wait_after_tick,
+  Dancer, carries_on, has_ticked, is_held_up, lowering_ticks, ticks_busy, wait_after_tick,
 }
+import ./mood { greeting_ticks, resting_ticks }
+import ./pulling { Grip, Lead }
 import ./tether
 import ./vector { Vector }
 

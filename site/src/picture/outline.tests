@@ -1,4 +1,4 @@
-import ../motion/dancer { Grip }
+import ../motion/pulling { Grip }
 import ../rules/anatomy { crown, waist }
 import ../rules/settings { Settings }
 

@@ -58,7 +58,8 @@ fn traps_air(dancer: Dancer) -> Bool {
 }
 
 fn answers_string(row: Lot, reply: Reply) -> Bool {
-  reply.cause == :held and not row.dancers[reply.to].tied_up.is_empty()
+  raised = row.dancers[reply.to].raised_arm else return false
+  reply.cause == :held and not raised.tied_up.is_empty()
 }
 
 fn ends_relay(row: Lot, reply: Reply) -> Bool {

@@ -1,4 +1,5 @@
 import ./cast { regulars }
+import ./motion/arms { Cause }
 import ./motion/vector { Vector }
 import ./rules/air { Percent }
 import ./rules/anatomy { Side, crown }
@@ -44,7 +45,7 @@ test "an arm that's lifted part of the way is enough to fool a neighbor" (side: 
 }
 
 test "an arm that flails while its dancer is only pinched isn't the person's doing" {
-  var row = standing([:right, :left]), causes = List<lot.Cause>()
+  var row = standing([:right, :left]), causes = List<Cause>()
   row.grab(1, 0, crown, Vector { y: -370.0 })
   for _ in 0..20 * 120 {
     events = row.tick()

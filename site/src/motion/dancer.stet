@@ -2,12 +2,13 @@
 // hello.
 import random { Rng }
 import ../rules/air { firm, past }
-import ../rules/anatomy { Neck, Side, arm_of, cell_count, shoulder, waist }
+import ../rules/anatomy { Neck, Side, cell_count, shoulder, waist }
 import ../rules/fold { Gust }
 import ../rules/rig { End, Spot, Strings }
 import ../rules/settings { Settings }
 import ../rules/tube { Conditions, Pinch, Tube, is_opening, push_of_fan }
 import ../rules/waves { Seat, after_swap }
+import ./arms { RaisedArm, is_tied_up }
 import ./body { Body, tick_seconds, ticks_per_second }
 import ./dance { Cue }
 import ./mood { Mood, greeting_ticks, resting_ticks }
@@ -20,18 +21,6 @@ const gusts_per_second = 3.0
 const strongest_gust = 5800
 const squeeze_per_tick = 4
 
-// An arm is up once its hand is this far above the shoulders, until it sinks below the second
-// height. The gap stops one wobbly wave from counting as several.
-const raised_height = 78.0
-const lowered_height = 30.0
-
-// A person who lifts an arm needn't get it as high.
-const lifted_height = 45.0
-
-// A dancer bobs under its string for as long as it's left, and would soon bob across the usual gap.
-// So an arm that's been tied up stays up until it sinks below the shoulders.
-const tied_down_height = 0.0
-
 pub type Dancer {
   pub settings: Settings,
   pub grips: List<Grip> = [],
@@ -42,14 +31,7 @@ pub type Dancer {
   pub readonly mood: Mood = :idle,
   // If a hello is waiting, this is the most ticks that it still has to wait.
   pub readonly waiting_hello: Int? = none,
-  // A dancer has one wave, however many arms are up.
-  pub readonly raised_arm: Side? = none,
-  // The arms that a string is holding up.
-  pub readonly tied_up: List<Side> = [],
-  // Whether the wave began during the greeting that's still going on.
-  pub readonly greeting_began_wave: Bool = false,
-  // Whether the raised arm is a real greeting.
-  pub readonly means_it: Bool = false,
+  pub readonly raised_arm: RaisedArm? = none,
   // If its latest greeting leads, reply by reply, to a hello that the person asked for, this is the
   // seat of the dancer that they asked.
   pub readonly asked_seat: Seat? = none,
@@ -121,10 +103,6 @@ pub fn Dancer.string(self, end: End) -> Spot? {
   if @leads[Int(end)] is some(lead) { lead.spot } else { @settings.rig.string(end) }
 }
 
-pub fn Dancer.has_arm_held_up(self) -> Bool {
-  not @tied_up.is_empty() or @grips.any(grip => arm_of(grip.neck) is some(side) and @is_up(side))
-}
-
 pub fn Dancer.can_answer(self) -> Bool {
   @mood == :idle and @settings.fan > 0 and @waiting_hello is none
 }
@@ -135,11 +113,10 @@ pub fn Dancer.can_greet(self) -> Bool {
 
 pub fn Dancer.greet(edit self, asked_seat: Seat? = none) {
   claim every before: Dancer { has_ticked(before, self) == has_ticked(before, old self) }
-  claim not @greeting_began_wave
+  claim @mood == :greeting(greeting_ticks)
 
   @mood = :greeting(greeting_ticks)
   @waiting_hello = none
-  @greeting_began_wave = false
   @asked_seat = asked_seat
 }
 
@@ -247,39 +224,6 @@ pub spec fn air_flows(before: Dancer, after: Dancer) -> Bool {
     }
 }
 
-// Whether a string holds an arm up. That begins at the same height as with a hand.
-pub spec fn is_tied_up(side: Side, body: Body, strings: Strings, was_tied_up: Bool) -> Bool {
-  opaque
-
-  strings[Int(rig.wrist(side))] is not none
-    and body.hand_lift(side) > (if was_tied_up { tied_down_height } else { lifted_height })
-}
-
-// A wave begins when either arm is raised, and lasts until both are down.
-pub spec fn shows_wave(body: Body, grips: [Grip], tied_up: [Side], was_waving: Bool) -> Bool {
-  opaque
-
-  any side: Side {
-    lift = body.hand_lift(side)
-    is_held = any grip in grips { side.upper_arm <= grip.neck <= side.hand }
-    tied_up.has(side)
-      or if was_waving {
-        lift > lowered_height
-      } else {
-        lift > raised_height or (is_held and lift > lifted_height)
-      }
-  }
-}
-
-// Whether a string has an arm up, or a hand is on an arm that's up.
-pub spec fn is_held_up(dancer: Dancer) -> Bool {
-  dancer.raised_arm is not none and any side: Side {
-    dancer.tied_up.has(side)
-      or (dancer.body.hand_lift(side) > lowered_height
-        and any grip in dancer.grips { side.upper_arm <= grip.neck <= side.hand })
-  }
-}
-
 // All that one tick has to do to a dancer, apart from its mood.
 pub spec fn has_ticked(before: Dancer, after: Dancer) -> Bool {
   opaque
@@ -295,12 +239,16 @@ pub spec fn has_ticked(before: Dancer, after: Dancer) -> Bool {
     and is_airtight(before, after)
     and air_flows(before, after)
     and fold.is_fair_move(before.tube.fold, after.tube.fold, after.tube.air.cells)
-    and (every side: Side {
-      after.tied_up.has(side)
-        == is_tied_up(side, after.body, after.strings(), before.tied_up.has(side))
-    })
-    and (after.raised_arm is not none)
-      == shows_wave(after.body, after.grips, after.tied_up, before.raised_arm is not none)
+    and arms.is_wave_right(
+      before.raised_arm,
+      after.raised_arm,
+      after.body,
+      after.grips,
+      after.strings(),
+    )
+    and arms.is_blame_right(
+      before.raised_arm, after.raised_arm, after.body, after.grips, before.mood,
+    )
 }
 
 pub fn Dancer.tick(edit self) {
@@ -311,18 +259,13 @@ pub fn Dancer.tick(edit self) {
 
   // However a dancer moves under its string, its wave can't end while that arm is above its
   // shoulders.
-  claim every side in old @tied_up {
-    if @string(rig.wrist(side)) is not none and @body.hand_lift(side) > 0.0 {
-      @tied_up.has(side) and @raised_arm is not none
+  claim every side: Side {
+    if is_tied_up(old @raised_arm, side)
+        and @string(rig.wrist(side)) is not none
+        and @body.hand_lift(side) > 0.0 {
+      is_tied_up(@raised_arm, side)
     }
   }
-
-  // A dancer whose arm is held up means it just while it's in the greeting that began the wave.
-  claim if is_held_up(self) { @means_it == @greeting_began_wave }
-  claim @greeting_began_wave
-    == (old @mood is :greeting(_)
-      and @raised_arm is not none
-      and (old @raised_arm is none or old @greeting_began_wave))
 
   // Clips can't buckle a dancer: only a hand or a string can.
   claim if @grips.is_empty() and (every end: End { @string(end) is none }) { @kinks.is_empty() }
@@ -366,19 +309,7 @@ pub fn Dancer.tick(edit self) {
   @body.tick(dance.poses(@tube, @cue()), pulling.pulls_of(@grips, strings))
   @kinks = pulling.find_kinks(@body, @grips, strings, @kinks)
   prove @kinks.is_empty() or is_below_a_pull(@kinks[0], @grips, @strings())
-  was_waving = @raised_arm is not none
-  @tied_up = @find_tied_up()
-  @raised_arm = @find_raised_arm()
-  is_waving = @raised_arm is not none
-  @greeting_began_wave = is_waving and @is_greeting() and (@greeting_began_wave or not was_waving)
-
-  // An arm that's held up is the person's doing, except during a greeting that began the wave.
-  @means_it = if @has_arm_held_up() {
-    @greeting_began_wave
-  } else {
-    is_waving and (@means_it or @is_greeting())
-  }
-
+  @raised_arm = arms.after_tick(@raised_arm, @body, @grips, strings, @mood)
   @mood = mood.after_tick(@mood)
   if @waiting_hello is some(wait) { @waiting_hello = max(wait - 1, 0) }
 }
@@ -404,39 +335,4 @@ fn Dancer.cue(self) -> Cue {
     },
     has_hello_waiting: @waiting_hello is not none,
   }
-}
-
-fn Dancer.find_tied_up(self) -> List<Side> {
-  claim every side: Side {
-    result.has(side) == is_tied_up(side, @body, @strings(), @tied_up.has(side))
-  }
-
-  Side.all.filter(side => {
-    needed = if @tied_up.has(side) { tied_down_height } else { lifted_height }
-    @string(rig.wrist(side)) is not none and @body.hand_lift(side) > needed
-  })
-}
-
-// If both arms are up, this is the higher one.
-fn Dancer.find_raised_arm(self) -> Side? {
-  claim (result is not none) == shows_wave(@body, @grips, @tied_up, @raised_arm is not none)
-
-  higher = if @body.hand_lift(:left) > @body.hand_lift(:right) { Side.left } else { Side.right }
-  if @is_up(higher) { return higher }
-
-  // The lower arm can be up when the higher one isn't, if a person is lifting it.
-  if @is_up(higher.opposite()) { higher.opposite() } else { none }
-}
-
-fn Dancer.is_up(self, side: Side) -> Bool {
-  is_held = @grips.any(grip => arm_of(grip.neck) == side)
-  needed = if @raised_arm is not none {
-    lowered_height
-  } else if is_held {
-    lifted_height
-  } else {
-    raised_height
-  }
-
-  @tied_up.has(side) or @body.hand_lift(side) > needed
 }

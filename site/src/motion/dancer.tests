@@ -229,7 +229,7 @@ test "a greeting raises the arm on the side that the dancer faces, and then it r
   dancer.settings.facing = facing
   dancer.greet()
   run(edit dancer, 1)
-  expect dancer.raised_arm == facing
+  expect dancer.raised_arm?.side == facing
   run(edit dancer, 2)
   expect not dancer.is_greeting() and not dancer.can_answer()
   run(edit dancer, 5)
@@ -364,11 +364,9 @@ test "an arm that a string lifts is a wave from the same height as one that a ha
 
     for _ in 0..4 {
       dancer.tick()
-      if dancer.body.hand_lift(side) > 45.0 {
-        expect dancer.has_arm_held_up() and dancer.raised_arm is not none
-      }
+      if dancer.body.hand_lift(side) > 45.0 { expect dancer.raised_arm?.cause == :held }
     }
   }
 
-  expect dancer.raised_arm == side
+  expect dancer.raised_arm?.side == side
 }

@@ -6,10 +6,9 @@ import ../rules/settings { Settings }
 import ../rules/waves {
   Seat, Waves, after_swap, has_answered, oldest, seat_count, ticks_to_notice, ticks_up,
 }
+import ./arms { Cause }
 import ./body { tick_seconds }
-import ./dancer {
-  Dancer, carries_on, has_ticked, is_held_up, lowering_ticks, ticks_busy, wait_after_tick,
-}
+import ./dancer { Dancer, carries_on, has_ticked, lowering_ticks, ticks_busy, wait_after_tick }
 import ./mood { greeting_ticks, resting_ticks }
 import ./pulling { Grip, Lead }
 import ./tether
@@ -18,9 +17,6 @@ import ./vector { Vector }
 part proofs/lot
 
 pub const seat_width = 230.0
-
-// Why an arm was really up.
-pub type Cause = flailing | held | greeting
 
 pub data Reply { from: Seat, to: Seat, cause: Cause }
 pub type Event = replied(Reply) | said_waiting_hello(Seat) | whipped_straight(Seat)
@@ -47,7 +43,6 @@ pub type Lot { pub readonly dancers: List<Dancer>, pub readonly seconds: F64 = 0
     every seat in 0..min(@dancers.size, old @dancers.size) {
       @dancers[seat].tube == old @dancers[seat].tube
         and @dancers[seat].kinks == old @dancers[seat].kinks
-        and @dancers[seat].tied_up == old @dancers[seat].tied_up
         and @dancers[seat].raised_arm == old @dancers[seat].raised_arm
         and @waves.by_seat[seat] == old @waves.by_seat[seat]
     }
@@ -396,7 +391,7 @@ pub fn Lot.tick(edit self) -> List<Event> {
 
     if not @dancers[seat].can_answer() { continue }
     waver = @waves.answer(seat, @dancers[seat].settings.facing) else continue
-    cause = cause_of_wave(@dancers[waver])
+    cause = @dancers[waver].raised_arm?.cause else panic("only a raised arm is answered")
     asked_seat = if cause == :greeting { @dancers[waver].asked_seat } else { none }
     @dancers[seat].greet(asked_seat: asked_seat)
     events.push(:replied(Reply { from: seat, to: waver, cause }))
@@ -413,13 +408,4 @@ pub fn Lot.tick(edit self) -> List<Event> {
   }
 
   events
-}
-
-fn cause_of_wave(dancer: Dancer) -> Cause {
-  claim if is_held_up(dancer) and not dancer.means_it { result == :held }
-
-  // Nobody is blamed for an arm that they aren't holding up.
-  claim if result == :held and dancer.raised_arm is not none { is_held_up(dancer) }
-
-  if dancer.means_it { :greeting } else if dancer.has_arm_held_up() { :held } else { :flailing }
 }

@@ -191,7 +191,7 @@ test "two arms up together are one wave, which lasts until both are down" {
   expect Side.all.all(side => lot.dancers[0].body.hand_lift(side) > 45.0)
   lot.release(1)
   expect run(edit lot, 1).is_empty() and lot.dancers[1].can_answer()
-  expect lot.dancers[0].body.hand_lift(:right) < 0.0 and lot.dancers[0].raised_arm == :left
+  expect lot.dancers[0].body.hand_lift(:right) < 0.0 and lot.dancers[0].raised_arm?.side == :left
 
   while lot.dancers[0].raised_arm is not none { expect replies_in(lot.tick()).is_empty() }
   lot.greet(0)

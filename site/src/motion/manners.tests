@@ -5,9 +5,10 @@ import ../rules/anatomy { Side }
 import ../rules/rig { End, Place, Rig, Spot }
 import ../rules/settings { Settings }
 import ../rules/waves { Seat }
+import ./arms { Cause }
 import ./body { ticks_per_second }
 import ./dancer { Dancer }
-import ./lot { Cause, Lot, Reply, position }
+import ./lot { Lot, Reply, position }
 import ./vector { Vector }
 
 data Watched {

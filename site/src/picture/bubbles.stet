@@ -63,7 +63,7 @@ pub fn draw(pen: Pen, camera: Camera, row: Lot, members: [Member], bubbles: [Bub
   for bubble in bubbles {
     age = row.seconds - bubble.remark.starts_at
     if bubble.remark.to is some(waver)
-        and row.dancers[waver].raised_arm is some(side)
+        and row.dancers[waver].raised_arm?.side is some(side)
         and age < glance_seconds {
       hand = lot.position(waver) + row.dancers[waver].body.tip(side.hand)
       draw_glance(pen, head_of(row, bubble.remark.seat), hand, age)

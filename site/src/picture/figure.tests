@@ -32,7 +32,7 @@ test "an arm that flails into a wave is in front too, and so is one with a clip,
   var dancer = Dancer(Settings {}, 1), raised = 0
   for _ in 0..3600 {
     dancer.tick()
-    if dancer.raised_arm is some(side) {
+    if dancer.raised_arm?.side is some(side) {
       raised += 1
       expect is_in_front(dancer, side)
     }

@@ -26,7 +26,7 @@ pub data RaisedArm {
   side: Side,
   // The arms that a string is holding up.
   tied_up: List<Side>,
-  // Whether the wave began during the greeting that's still going on.
+  // Whether it began during the greeting that was going on at the latest tick.
   began_in_greeting: Bool,
   cause: Cause,
 }

@@ -1,5 +1,5 @@
 // One dancer: its air, its fabric, the hands and strings that hold it, and whether it's saying
-// hello.
+// hello. The rules that its claims name are spelled out in dancer_rules.stet.
 import random { Rng }
 import ../rules/air { firm, past }
 import ../rules/anatomy { Neck, Side, cell_count, shoulder, waist }
@@ -13,6 +13,8 @@ import ./body { Body, tick_seconds, ticks_per_second }
 import ./dance { Cue }
 import ./mood { Mood, greeting_ticks, resting_ticks }
 import ./pulling { Grip, Lead, is_below_a_pull, is_buckled }
+
+part dancer_rules, proofs/dancer
 
 // A waiting hello gives the arms this long to come down, once the wave before it has finished.
 pub const lowering_ticks = ticks_per_second
@@ -54,7 +56,7 @@ pub type Dancer {
     }
   }
   // Air and folds move only with time.
-  claim every method except [tick] { @tube == old @tube }
+  claim every method except [tick, move_air] { @tube == old @tube }
 
 pub fn Dancer.new(settings: Settings, seed: Int) -> Dancer {
   var rng = random.new(seed)
@@ -66,18 +68,6 @@ pub fn Dancer.new(settings: Settings, seed: Int) -> Dancer {
 fn pick_side(edit rng: Rng) -> Side {
   if rng.chance(0.5) { :left } else { :right }
 }
-
-// How many ticks it is until a dancer has finished waving, and has had five seconds' rest.
-pub spec fn ticks_busy(dancer: Dancer) -> Int {
-  match dancer.mood {
-    :idle => 0
-    :greeting(left) => left + 5 * ticks_per_second
-    :resting(left) => left
-  }
-}
-
-// How long a waiting hello may still wait, once another tick has gone by.
-pub spec fn wait_after_tick(dancer: Dancer) -> Int? { max((try dancer.waiting_hello) - 1, 0) }
 
 pub fn Dancer.is_greeting(self) -> Bool { @mood is :greeting(_) }
 
@@ -140,25 +130,9 @@ pub fn Dancer.perk_up(edit self) {
   if @mood is :resting(_) { @mood = :idle }
 }
 
-// Nothing about a dancer has changed, but for its mood, the hands on it and the seat that was
-// asked.
-pub spec fn carries_on(before: Dancer, after: Dancer) -> Bool {
-  identical(after, Dancer {
-    ..before,
-    mood: after.mood,
-    grips: after.grips,
-    leads: after.leads,
-    asked_seat: after.asked_seat,
-  })
-}
-
 // The dancer that was asked to say hello may be one of two who have changed places.
 pub fn Dancer.see_swap(edit self, a: Seat, b: Seat) {
   if @asked_seat is some(seat) { @asked_seat = after_swap(seat, a, b) }
-}
-
-pub spec fn is_clipped(dancer: Dancer, neck: Neck) -> Bool {
-  any clip in dancer.settings.rig.clips { clip.neck == neck }
 }
 
 // A kink that a hand or a string has bent into the spine shuts it as surely as a pinch does.
@@ -177,78 +151,6 @@ pub fn Dancer.conditions(self) -> Conditions {
   for neck in @kinks { pinches.push(Pinch { neck, tightness: 100 }) }
   for clip in @settings.rig.clips { pinches.push(Pinch { neck: clip.neck, tightness: 100 }) }
   Conditions { settings: @settings, pinches, is_puffing: @is_greeting() }
-}
-
-// A hand squeezes harder at each tick, until it's a full pinch, and never slips.
-pub spec fn hands_squeeze(before: Dancer, after: Dancer) -> Bool {
-  after.grips.size == before.grips.size and every i, grip in before.grips {
-    after.grips[i].pointer == grip.pointer
-      and after.grips[i].neck == grip.neck
-      and after.grips[i].tightness == min(grip.tightness + squeeze_per_tick, 100)
-  }
-}
-
-// No air crosses a hand that's fully closed, a clip, a kink, a tight belt or a fold.
-pub spec fn pinches_block(before: Dancer, after: Dancer) -> Bool {
-  every neck in 1..cell_count {
-    is_shut = (any grip in after.grips { grip.neck == neck and grip.tightness == 100 })
-      or is_clipped(before, neck)
-      or before.kinks.has(neck)
-      or (neck == waist and before.settings.belt == 100)
-      or before.tube.fold == neck
-    not is_shut or past(after.tube.air, neck) == past(before.tube.air, neck)
-  }
-}
-
-// No air comes in while the fan is off, and it leaves only through openings.
-pub spec fn is_airtight(before: Dancer, after: Dancer) -> Bool {
-  (was, now) = (before.tube.air, after.tube.air)
-  now.blown_in >= was.blown_in
-    and (before.settings.fan > 0 or now.blown_in == was.blown_in)
-    and every cell in 0..cell_count {
-      now.let_out[cell] == was.let_out[cell]
-        or (now.let_out[cell] > was.let_out[cell] and is_opening(cell, before.settings))
-    }
-}
-
-// The fan does blow, and harder for a dancer who's waving, and the openings do let air out.
-pub spec fn air_flows(before: Dancer, after: Dancer) -> Bool {
-  (was, now) = (before.tube.air, after.tube.air)
-  push = push_of_fan(before.settings, before.mood is :greeting(_))
-  (was.cells[0] >= push or now.blown_in > was.blown_in)
-    and (was.cells[0] > push or now.let_out[0] == was.let_out[0])
-    and every cell in 1..cell_count {
-      not is_opening(cell, before.settings)
-        or now.cells[cell] == 0
-        or now.let_out[cell] > was.let_out[cell]
-    }
-}
-
-// All that one tick has to do to a dancer, apart from its mood.
-pub spec fn has_ticked(before: Dancer, after: Dancer) -> Bool {
-  opaque
-
-  after.settings == before.settings
-    and hands_squeeze(before, after)
-    and pinches_block(before, after)
-    and (every joint in after.kinks { is_below_a_pull(joint, after.grips, after.strings()) })
-    and (every joint: Neck {
-      after.kinks.has(joint)
-        == is_buckled(joint, after.body, after.grips, after.strings(), before.kinks.has(joint))
-    })
-    and is_airtight(before, after)
-    and air_flows(before, after)
-    and fold.is_fair_move(before.tube.fold, after.tube.fold, after.tube.air.cells)
-    and arms.is_wave_right(
-      before.raised_arm,
-      after.raised_arm,
-      after.body,
-      after.grips,
-      after.strings(),
-    )
-    and arms.is_blame_right(
-      before.raised_arm, after.raised_arm, after.body, after.grips, before.mood,
-    )
 }
 
 pub fn Dancer.tick(edit self) {
@@ -275,41 +177,33 @@ pub fn Dancer.tick(edit self) {
     @tube.fold is none
   }
 
-  @seconds += tick_seconds
+  @move_air()
+  @move_fabric()
+  @raised_arm = arms.after_tick(@raised_arm, @body, @grips, @strings(), @mood)
+  @count_down()
+}
+
+// The fan turns and the hands squeeze, and then the air goes wherever it can.
+fn Dancer.move_air(edit self) {
+  claim pinches_block(old self, self) and is_airtight(old self, self) and air_flows(old self, self)
+
   @fan_turns += F64(@settings.fan) * (if @is_greeting() { 0.0005 } else { 0.0003 })
   for edit grip in @grips { grip.tightness = min(grip.tightness + squeeze_per_tick, 100) }
   gust = @next_gust()
   conditions = Conditions { ..@conditions(), gust }
-
-  // The tube lets no air across a full pinch, and each kink, clip and closed hand is given to it as
-  // one.
-  prove every neck in @kinks { conditions.pinches.has(Pinch { neck, tightness: 100 }) }
-  prove every clip in @settings.rig.clips {
-    conditions.pinches.has(Pinch { neck: clip.neck, tightness: 100 })
-  }
-
-  prove every grip in @grips {
-    conditions.pinches.has(Pinch { neck: grip.neck, tightness: grip.tightness })
-  }
-
+  proof pinches_are_given(self)
   @tube.tick(conditions)
-  prove every neck in @kinks { past(@tube.air, neck) == past(old @tube.air, neck) }
-  prove every clip in @settings.rig.clips {
-    past(@tube.air, clip.neck) == past(old @tube.air, clip.neck)
-  }
+}
 
-  prove every grip in @grips {
-    grip.tightness < 100 or past(@tube.air, grip.neck) == past(old @tube.air, grip.neck)
-  }
-
-  prove pinches_block(old self, self)
-
+fn Dancer.move_fabric(edit self) {
+  @seconds += tick_seconds
   if @tube.fold is none { @lean = pick_side(edit @rng) }
   strings = @strings()
   @body.tick(dance.poses(@tube, @cue()), pulling.pulls_of(@grips, strings))
   @kinks = pulling.find_kinks(@body, @grips, strings, @kinks)
-  prove @kinks.is_empty() or is_below_a_pull(@kinks[0], @grips, @strings())
-  @raised_arm = arms.after_tick(@raised_arm, @body, @grips, strings, @mood)
+}
+
+fn Dancer.count_down(edit self) {
   @mood = mood.after_tick(@mood)
   if @waiting_hello is some(wait) { @waiting_hello = max(wait - 1, 0) }
 }

@@ -64,6 +64,7 @@ pub fn pulls_of(grips: [Grip], strings: Strings) -> List<Pull> {
 // The kinks in a body that has just moved, given those that it had `before`.
 pub fn find_kinks(body: Body, grips: [Grip], strings: Strings, before: [Neck]) -> List<Neck> {
   claim every joint in result { is_below_a_pull(joint, grips, strings) }
+  claim result.is_empty() or not grips.is_empty() or any end: End { strings[Int(end)] is not none }
   claim every joint: Neck {
     result.has(joint) == is_buckled(joint, body, grips, strings, before.has(joint))
   }

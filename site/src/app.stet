@@ -3,6 +3,8 @@ import widgets/toasts
 import widgets/tooltips
 import ./coach { Hint }
 import ./deck { Deck }
+import ./following  // This is here for its task.
+import ./frames
 import ./gauge { PressureKey }
 import ./hands
 import ./help { Help }
@@ -23,7 +25,7 @@ view Page() {
         on.pointermove={hands.move(event)}
         on.pointerup={hands.lift(event)}
         on.pointercancel={hands.let_go(event.id)}
-        on.mount={await stage.run(element)}
+        on.mount={await frames.run(element)}
       ></canvas>
       <header>
         <h1>"The Waving Tube People"</h1>

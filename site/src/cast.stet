@@ -95,6 +95,9 @@ pub fn Lineup.add(edit self) {
 
 fn Lineup.is_worn(self, color: Color) -> Bool { @members.any(member => member.color == color) }
 
+// The dancer who has this id. One who's away is the regular that it began as.
+pub fn Lineup.member(self, id: Id) -> Member { @members.get(@order.seat_of(id)) else regulars[id] }
+
 // The last dancer stays, so that there's always someone to play with.
 pub fn Lineup.remove_last(edit self) {
   if @members.size > 1 { _ = @members.pop() }

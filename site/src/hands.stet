@@ -1,5 +1,6 @@
 // What a mouse or fingers do on the canvas. Each finger acts by itself.
 import ./motion/vector { Vector }
+import ./painter
 import ./reach { Target }
 import ./roster
 import ./rules/air { Percent }
@@ -35,11 +36,18 @@ pub live cursor: Literal = match @hovered {
 
 fn pixel_of(event: PointerEvent) -> Vector { Vector { x: event.x, y: event.y } }
 fn size_of(event: PointerEvent) -> Vector { Vector { x: event.width, y: event.height } }
-fn point_of(event: PointerEvent) -> Vector { stage.camera(size_of(event)).to_lot(pixel_of(event)) }
+
+fn point_of(event: PointerEvent) -> Vector {
+  painter.camera(size_of(event)).to_lot(pixel_of(event))
+}
+
+fn target_under(event: PointerEvent) -> Target? {
+  reach.target_for(tools.tool, stage.row, painter.camera(size_of(event)), point_of(event))
+}
 
 pub fn press(event: PointerEvent) {
   if event.button != 0 { return }
-  target = stage.target_at(size_of(event), pixel_of(event)) else return
+  target = target_under(event) else return
   viewing.resume()
   @hovered = target.part
   roster.choose(target.seat)
@@ -61,7 +69,7 @@ pub fn press(event: PointerEvent) {
 
 pub fn move(event: PointerEvent) {
   edit held = @presses.get(event.id) else {
-    @hovered = stage.target_at(size_of(event), pixel_of(event))?.part
+    @hovered = target_under(event)?.part
     return
   }
 
@@ -84,7 +92,7 @@ pub fn move(event: PointerEvent) {
 pub fn lift(event: PointerEvent) {
   held = @presses.get(event.id) else return
   if held.target.part is :end(end) | :string(end)
-      and stage.led_to(event.id, held.target.seat, end) is some(spot) {
+      and stage.row.led_to(event.id, held.target.seat, end) is some(spot) {
     tools.set_string(held.target.seat, end, spot)
   }
 

@@ -41,6 +41,8 @@ task keep_choice {
   @last_chosen = @chosen_id
 }
 
+pub fn member(id: Id) -> Member { @saved.value.member(id) }
+
 pub fn choose(seat: Seat) {
   @last_chosen = @order.ids[seat]
   @times_chosen += 1

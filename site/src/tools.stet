@@ -69,11 +69,11 @@ pub fn switch() {
   match @tool {
     :hand => return
     :clip => set_clip(seat, @joint, not @is_on)
-    :string => set_string(
-      seat,
-      @end,
-      if @is_on { none } else { tether.spot_near(stage.position_of(seat, @end.place)) },
-    )
+    :string if @is_on => set_string(seat, @end, none)
+    :string => {
+      at = stage.row.dancers[seat].body.root(@end.place.neck)
+      set_string(seat, @end, tether.spot_near(at))
+    }
   }
 }
 

@@ -1,7 +1,7 @@
 // The row of dancers, and what passes between them.
 import ../rules/air { Percent }
 import ../rules/anatomy { Neck }
-import ../rules/rig { End }
+import ../rules/rig { End, Spot }
 import ../rules/settings { Settings }
 import ../rules/waves {
   Seat, Waves, after_swap, has_answered, oldest, seat_count, ticks_to_notice, ticks_up,
@@ -226,6 +226,12 @@ pub fn Lot.grab(edit self, pointer: Int, seat: Seat, neck: Neck, at: Vector) {
 // Has a pointer take a string, or take it over. Nothing is tied until the settings say so.
 pub fn Lot.lead(edit self, pointer: Int, seat: Seat, end: End, at: Vector) {
   @dancers[seat].leads[Int(end)] = Lead { pointer, spot: tether.spot_near(at - position(seat)) }
+}
+
+// Where a pointer has led a string, unless the dancer has gone or another pointer has taken over.
+pub fn Lot.led_to(self, pointer: Int, seat: Seat, end: End) -> Spot? {
+  lead = try (try @dancers.get(seat)).leads[Int(end)]
+  if lead.pointer == pointer { lead.spot } else { none }
 }
 
 pub fn Lot.drag(edit self, pointer: Int, to: Vector) {

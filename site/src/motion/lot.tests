@@ -1,5 +1,5 @@
 import ../rules/anatomy { Side, cell_count }
-import ../rules/rig { End, Spot }
+import ../rules/rig
 import ./body { ticks_per_second }
 
 fn row(facings: [Side], fan: Percent = 85) -> Lot {

@@ -2,7 +2,9 @@
 import browser
 import icons { Icon }
 import widgets/tabs
+import ./choice
 import ./gauge { Gauge }
+import ./moving { MoveStatus }
 import ./rig_bar { RigBar }
 import ./roster
 import ./rules/air { Percent }
@@ -10,13 +12,14 @@ import ./rules/anatomy { Side }
 import ./rules/settings { Vent }
 import ./rules/waves { seat_count }
 import ./stage
+import ./undo
 import ./wardrobe { Wardrobe }
 
 pub view Deck() {
   var is_dressing = false
 
   task keep_chosen_tab_in_view {
-    restart on roster.times_chosen, roster.members, roster.order
+    restart on choice.times_chosen, roster.members, roster.order
 
     loop {
       await next_draw()
@@ -41,8 +44,8 @@ pub view Deck() {
         id="dancers"
         aria-label="Dancers"
         items={List.filled_by(roster.members.size, seat => seat)}
-        selected={roster.chosen_seat}
-        on.select={roster.choose(value)}
+        selected={choice.seat}
+        on.select={choice.choose(value)}
       >
         view label(seat) {
           if roster.members.get(seat) is some(member) {
@@ -54,30 +57,28 @@ pub view Deck() {
       <RowButton
         label="Add a dancer"
         is_disabled={roster.members.size == seat_count}
-        on.use={roster.add()}
+        on.use={choice.add_newcomer()}
       >
         <Icon name={icons.plus}/>
       </RowButton>
       <RowButton
         label="Remove the last dancer"
         is_disabled={roster.members.size == 1}
-        on.use={roster.remove_last()}
+        on.use={undo.remove_last()}
       >
         <Icon name={icons.minus}/>
       </RowButton>
       <RowButton label="Name and color" on.use={@is_dressing = true}>
         <Icon name={icons.pencil}/>
       </RowButton>
-      <RowButton label="Start over" on.use={roster.start_over()}>
+      <RowButton label="Start over" on.use={undo.start_over()}>
         <Icon name={icons.rotate_ccw}/>
       </RowButton>
       for side in Side.all { <MoveButton side={side}/> }
       <Gauge/>
     </div>
     <tabs.Panel id="dancers" class="knobs"><Knobs/><RigBar/></tabs.Panel>
-    <p id="move-status" class="sr-only" role="status">
-      if roster.move_notice is some(notice) { <span key={roster.times_moved}>{notice}</span> }
-    </p>
+    <MoveStatus/>
     if @is_dressing { <Wardrobe on.close={@is_dressing = false}/> }
   </section>
 }
@@ -111,8 +112,8 @@ view MoveButton(side: Side) {
     class="icon mover mover-{side.name}"
     aria-label={label}
     data-tip={label}
-    aria-disabled={not roster.can_move(side)}
-    on.click={roster.move_chosen(side)}
+    aria-disabled={not moving.can_move(side)}
+    on.click={moving.move(side)}
   >
     <small>"Move"</small>
     <Icon name={if side == :left { icons.move_left } else { icons.move_right }}/>
@@ -120,25 +121,25 @@ view MoveButton(side: Side) {
 }
 
 view Knobs() {
-  live settings = roster.chosen.settings
+  live settings = choice.member.settings
 
   <Dial
     label="Fan"
     amount={@settings.fan}
     reading={fan_reading(@settings.fan)}
-    on.turn={roster.change_chosen((edit member) => member.settings.fan = value)}
+    on.turn={choice.change((edit member) => member.settings.fan = value)}
   />
   <Dial
     label="Belt"
     amount={@settings.belt}
     reading={belt_reading(@settings.belt)}
-    on.turn={roster.change_chosen((edit member) => member.settings.belt = value)}
+    on.turn={choice.change((edit member) => member.settings.belt = value)}
   />
   <Choices label="Open vents">
     for vent in Vent.all {
       <button
         aria-pressed={@settings.open_vents.has(vent)}
-        on.click={roster.change_chosen((edit member) => member.settings.toggle(vent))}
+        on.click={choice.change((edit member) => member.settings.toggle(vent))}
       >
         {vent.label}
       </button>
@@ -148,7 +149,7 @@ view Knobs() {
     for side in Side.all {
       <button
         aria-pressed={@settings.facing == side}
-        on.click={roster.change_chosen((edit member) => member.settings.facing = side)}
+        on.click={choice.change((edit member) => member.settings.facing = side)}
       >
         if side == :left { "Left" } else { "Right" }
       </button>
@@ -164,7 +165,7 @@ view Knobs() {
 
   // The button needn't have the focus, and a screen reader may not say that its name has changed.
   <p class="sr-only" role="status">
-    if stage.is_hello_waiting { "{roster.chosen.title()} has a hello waiting." }
+    if stage.is_hello_waiting { "{choice.member.title()} has a hello waiting." }
   </p>
 }
 

@@ -37,5 +37,7 @@ fn change_places() {
 
 // Fills the stage as far as this many seats.
 fn bring_on(seats: Int) {
-  for seat in stage.row.dancers.size..seats { stage.add(roster.member(@order.ids[seat]).settings) }
+  for seat in stage.row.dancers.size..seats {
+    stage.add(roster.lineup.member(@order.ids[seat]).settings)
+  }
 }

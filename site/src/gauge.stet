@@ -1,10 +1,10 @@
 // The readout of the chosen dancer's air.
+import ./choice
 import ./meter { Meter }
-import ./roster
 import ./stage
 
 pub view Gauge() {
-  live reading = (stage.meters.get(roster.chosen_seat) else Meter()).reading
+  live reading = (stage.meters.get(choice.seat) else Meter()).reading
 
   <dl class="gauge">
     <div><dt class="sr-only">"State"</dt><dd class="badge">{@reading.activity}</dd></div>

@@ -1,4 +1,5 @@
 // What a mouse or fingers do on the canvas. Each finger acts by itself.
+import ./choice
 import ./motion/vector { Vector }
 import ./painter
 import ./reach { Target }
@@ -50,8 +51,8 @@ pub fn press(event: PointerEvent) {
   target = target_under(event) else return
   viewing.resume()
   @hovered = target.part
-  roster.choose(target.seat)
-  fan_before = roster.chosen.settings.fan
+  choice.choose(target.seat)
+  fan_before = choice.member.settings.fan
   @presses[event.id] = Press {
     target,
     from: pixel_of(event),

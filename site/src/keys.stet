@@ -1,13 +1,15 @@
 // The keyboard's shortcuts.
 import browser
 import widgets/shortcuts { Command }
+import ./choice
+import ./moving
 import ./reach { Tool }
-import ./roster
 import ./rules/anatomy { Side }
 import ./rules/settings { Vent }
 import ./sound
 import ./stage
 import ./tools { Direction }
+import ./undo
 import ./viewing
 
 const fan_step = 10
@@ -76,18 +78,18 @@ pub fn press(event: KeyEvent) {
   // switch.
   if event.repeat and chosen is not :fan(_) | :place(_) | :move(_) | :move_dancer(_) { return }
   match chosen {
-    :next => roster.choose((roster.chosen_seat + 1) % roster.members.size)
-    :move_dancer(side) => roster.move_chosen(side)
+    :next => choice.choose_next()
+    :move_dancer(side) => moving.move(side)
     :wave => stage.greet()
-    :turn => roster.change_chosen((edit member) => member.settings.turn_round())
-    :pinch => roster.change_chosen((edit member) => member.settings.toggle_belt())
-    :fan(change) => roster.change_chosen((edit member) => member.settings.turn_fan(change))
-    :vent(vent) => roster.change_chosen((edit member) => member.settings.toggle(vent))
+    :turn => choice.change((edit member) => member.settings.turn_round())
+    :pinch => choice.change((edit member) => member.settings.toggle_belt())
+    :fan(change) => choice.change((edit member) => member.settings.turn_fan(change))
+    :vent(vent) => choice.change((edit member) => member.settings.toggle(vent))
     :tool(tool) => tools.choose(tool)
     :place(change) => tools.step_place(change)
     :switch => tools.switch()
     :move(direction) => tools.move_string(direction)
-    :set_free => roster.set_free()
+    :set_free => undo.set_free()
     :air => viewing.toggle_air()
     :slow => viewing.toggle_slow()
     :pause => viewing.toggle_pause()

@@ -1,5 +1,6 @@
 // Puts the show on the canvas, and says where the camera is.
 import browser
+import ./choice
 import ./motion/vector { Vector }
 import ./picture/bubbles
 import ./picture/camera { Camera }
@@ -38,7 +39,7 @@ pub fn paint(canvas: HTMLCanvasElement) {
   hour = if Window.matches_media("(prefers-color-scheme: dark)") { Hour.night } else { Hour.day }
   showing = Showing {
     hour,
-    chosen_seat: roster.chosen_seat,
+    chosen_seat: choice.seat,
     shows_air: viewing.shows_air,
     marked: tools.place,
   }

@@ -1,11 +1,12 @@
 // The controls for clips and strings.
 import icons { Icon }
+import ./choice
 import ./keys
 import ./reach { Tool }
 import ./rig_words
-import ./roster
 import ./rules/rig { End, Place }
 import ./tools { Direction }
+import ./undo
 
 pub view RigBar() {
   <div class="rig-bar">
@@ -20,12 +21,12 @@ pub view RigBar() {
       if tools.place is some(place) { <PlaceControls place={place}/> }
       <p id="rig-status" role="status">
         if tools.place is some(place) {
-          {rig_words.describe_place(roster.chosen.title(), roster.chosen.settings, place)}
+          {rig_words.describe_place(choice.member.title(), choice.member.settings, place)}
         } else {
-          {rig_words.describe_rig(roster.chosen.title(), roster.chosen.settings.rig)}
+          {rig_words.describe_rig(choice.member.title(), choice.member.settings.rig)}
         }
       </p>
-      <button on.click={roster.set_free()}>"Set free"</button>
+      <button on.click={undo.set_free()}>"Set free"</button>
     </div>
   </div>
 }
@@ -43,8 +44,8 @@ view PlaceControls(place: Place) {
     on.change={tools.choose_place(value)}
     on.keydown={press_in_list(event)}
   >
-    for choice in tools.places {
-      <option value={choice.name}>{rig_words.entry(roster.chosen.settings, choice)}</option>
+    for other in tools.places {
+      <option value={other.name}>{rig_words.entry(choice.member.settings, other)}</option>
     }
   </select>
   <button id="rig-switch" aria-describedby="rig-status" on.click={tools.switch()}>

@@ -1,5 +1,6 @@
 // The show as it stands: the dancers, their meters and what they're saying, all by seat.
 // following.stet keeps it in step with the saved row, so nothing else has to.
+import ./choice
 import ./coach
 import ./gossip { Gossip, Remark }
 import ./meter { Meter }
@@ -17,7 +18,7 @@ pub var row = Lot()
 pub var meters = List<Meter>()
 pub var chatter = Gossip()
 
-pub live is_hello_waiting = @row.dancers.get(roster.chosen_seat)?.waiting_hello is not none
+pub live is_hello_waiting = @row.dancers.get(choice.seat)?.waiting_hello is not none
 
 pub fn add(settings: Settings) {
   @row.add(settings, Random.below(1_000_000))
@@ -52,9 +53,9 @@ pub fn tick() {
 // Has the chosen dancer wave on purpose.
 pub fn greet() {
   viewing.resume()
-  if @row.greet(roster.chosen_seat) {
-    sound.hello(roster.chosen_seat)
-    show_hello(roster.chosen_seat)
+  if @row.greet(choice.seat) {
+    sound.hello(choice.seat)
+    show_hello(choice.seat)
   }
 }
 

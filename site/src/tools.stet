@@ -1,4 +1,5 @@
 // The tool that the person has chosen, and the place that they're working on.
+import ./choice
 import ./motion/tether
 import ./motion/vector { Vector }
 import ./reach { Tool }
@@ -38,8 +39,8 @@ pub live places: List<Place> = match @tool {
 // Whether the chosen dancer has this tool's clip or string at the place.
 pub live is_on = match @tool {
   :hand => false
-  :clip => roster.chosen.settings.rig.clips.has(@joint)
-  :string => roster.chosen.settings.rig.string(@end) is not none
+  :clip => choice.member.settings.rig.clips.has(@joint)
+  :string => choice.member.settings.rig.string(@end) is not none
 }
 
 pub fn choose(next: Tool) { @tool = next }
@@ -65,7 +66,7 @@ pub fn set_string(seat: Seat, tied: End, spot: Spot?) {
 
 // Puts a clip or a string on the place, or takes it off. A string starts where its end is.
 pub fn switch() {
-  seat = roster.chosen_seat
+  seat = choice.seat
   match @tool {
     :hand => return
     :clip => set_clip(seat, @joint, not @is_on)
@@ -79,7 +80,7 @@ pub fn switch() {
 
 pub fn move_string(direction: Direction) {
   (tied, step) = (@end, Vector { x: direction.x, y: direction.y } * step_length)
-  roster.change_chosen((edit member) => {
+  choice.change((edit member) => {
     spot = member.settings.rig.string(tied) else return
     member.settings.rig.set_string(tied, tether.spot_near(tether.point_of(spot) + step))
   })

@@ -1,7 +1,7 @@
 // The dialog for naming a dancer and choosing its color. Each change takes effect at once.
 import widgets/dialog
 import ./cast { Color }
-import ./roster
+import ./choice
 
 pub view Wardrobe(on.close) {
   <dialog.Dialog aria-label="Name and color" on.close={on.close()}>
@@ -13,8 +13,8 @@ pub view Wardrobe(on.close) {
           autofocus
           maxlength="12"
           autocomplete="off"
-          value={roster.chosen.name}
-          on.input={roster.change_chosen((edit member) => member.name = copy value)}
+          value={choice.member.name}
+          on.input={choice.change((edit member) => member.name = copy value)}
         />
       </label>
       <div class="swatches" role="group" aria-label="Color">
@@ -23,9 +23,9 @@ pub view Wardrobe(on.close) {
             type="button"
             class="plain"
             aria-label={color.label}
-            aria-pressed={roster.chosen.color == color}
+            aria-pressed={choice.member.color == color}
             style.background-color={color.swatch}
-            on.click={roster.change_chosen((edit member) => member.color = color)}
+            on.click={choice.change((edit member) => member.color = color)}
           ></button>
         }
       </div>

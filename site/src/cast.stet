@@ -74,23 +74,28 @@ pub fn Lineup.add(edit self) {
   }
 
   seat = Seat.of(@members.size) else return
-  own_id = regulars.find_where(regular => @members.all(member => member.title() != regular.title()))
+  namesake = @first_free_name()
+  regular = regulars[namesake]
+  @order.swap(seat, @order.seat_of(@free_id(namesake)))
+  @members.push(Member { ..regular, color: @free_color(regular.color) })
+}
+
+// The first regular whose name nobody in the row has.
+fn Lineup.first_free_name(self) -> Id {
+  regulars.find_where(regular => @members.all(member => member.title() != regular.title()))
     else panic("there are as many names as seats")
+}
 
-  // That regular may still be in the row under another name.
-  spare_ids = @order.ids[seat..]
-  id = if spare_ids.has(own_id) { own_id } else { spare_ids.max() else panic("a seat is free") }
-  @order.swap(seat, @order.seat_of(id))
+// The `wanted` regular may still be in the row under another name. Then it's the last who isn't.
+fn Lineup.free_id(self, wanted: Id) -> Id {
+  spare_ids = @order.ids[@members.size..]
+  if spare_ids.has(wanted) { wanted } else { spare_ids.max() else panic("a seat is free") }
+}
 
-  regular = regulars[own_id]
-  color = if @is_worn(regular.color) {
-    Color.all.first_where(color => not @is_worn(color))
-      else panic("there are as many colors as seats")
-  } else {
-    regular.color
-  }
-
-  @members.push(Member { ..regular, color })
+fn Lineup.free_color(self, wanted: Color) -> Color {
+  if not @is_worn(wanted) { return wanted }
+  Color.all.first_where(color => not @is_worn(color))
+    else panic("there are as many colors as seats")
 }
 
 fn Lineup.is_worn(self, color: Color) -> Bool { @members.any(member => member.color == color) }

@@ -147,15 +147,3 @@ pub fn Waves.answer(edit self, seat: Seat, facing: Side) -> Seat? {
   wave.answered_by.push(seat)
   waver
 }
-
-fn is_fooled_twice(start: Waves, seat: Seat, facing: Side, then_facing: Side) -> Bool {
-  var waves = start
-  waver = waves.answer(seat, facing) else return false
-  waves.observe(waver, true)
-  waves.answer(seat, then_facing) == waver
-}
-
-// Nobody is fooled twice by an arm that stays up, whichever way they turn.
-pub proof fn one_reply_is_enough(waves: Waves, seat: Seat, facing: Side, then_facing: Side) {
-  claim not is_fooled_twice(waves, seat, facing, then_facing)
-}

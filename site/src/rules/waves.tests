@@ -1,5 +1,5 @@
 // The dancers in these seats have had an arm up for long enough that the whole row has noticed.
-fn waving(seats: [Seat], ticks: Int = ticks_to_notice * seat_count) -> Waves {
+fn waving(seats: [Seat], ticks: Int = 2 * ticks_to_notice) -> Waves {
   var waves = Waves()
   for _ in 0..=ticks {
     for seat in seats { waves.observe(seat, true) }

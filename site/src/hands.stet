@@ -43,7 +43,7 @@ fn point_of(event: PointerEvent) -> Vector {
 }
 
 fn target_under(event: PointerEvent) -> Target? {
-  reach.target_for(tools.tool, stage.row, painter.camera(size_of(event)), point_of(event))
+  reach.target_at(tools.tool, stage.row, painter.camera(size_of(event)), point_of(event))
 }
 
 pub fn press(event: PointerEvent) {

@@ -3,12 +3,11 @@ import browser
 import widgets/shortcuts { Command }
 import ./choice
 import ./moving
-import ./reach { Tool }
 import ./rules/anatomy { Side }
 import ./rules/settings { Vent }
 import ./sound
 import ./stage
-import ./tools { Direction }
+import ./tools { Direction, Tool }
 import ./undo
 import ./viewing
 
@@ -25,7 +24,7 @@ pub type Action =
   | tool(Tool)
   | place(change: Int)
   | switch
-  | move(Direction)
+  | move_string(Direction)
   | set_free
   | air
   | slow
@@ -51,10 +50,10 @@ pub const commands: List<Command<Action>> = [
   Command { id: :place(-1), label: "Previous place", keys: "j" },
   Command { id: :place(1), label: "Next place", keys: "k" },
   Command { id: :switch, label: "Clip, unclip, tie or cut", keys: "x" },
-  Command { id: :move(:left), label: Direction.left.label, keys: "left" },
-  Command { id: :move(:right), label: Direction.right.label, keys: "right" },
-  Command { id: :move(:up), label: Direction.up.label, keys: "up" },
-  Command { id: :move(:down), label: Direction.down.label, keys: "down" },
+  Command { id: :move_string(:left), label: Direction.left.label, keys: "left" },
+  Command { id: :move_string(:right), label: Direction.right.label, keys: "right" },
+  Command { id: :move_string(:up), label: Direction.up.label, keys: "up" },
+  Command { id: :move_string(:down), label: Direction.down.label, keys: "down" },
   Command { id: :set_free, label: "Set free", keys: "u" },
   Command { id: :air, label: "Show the air", keys: "a" },
   Command { id: :slow, label: "Slow motion", keys: "s" },
@@ -71,12 +70,15 @@ pub fn press(event: KeyEvent) {
     tools.tool == :string and document.query_selector("input:focus, [role=tab]:focus") is none
   chosen = @listener.press(
     event,
-    commands.filter(command => has_arrows or command.id is not :move(_)),
+    commands.filter(command => has_arrows or command.id is not :move_string(_)),
   ) else return
 
   // A key that's held down keeps turning the fan or moving along, but doesn't keep flipping a
   // switch.
-  if event.repeat and chosen is not :fan(_) | :place(_) | :move(_) | :move_dancer(_) { return }
+  if event.repeat and chosen is not :fan(_) | :place(_) | :move_string(_) | :move_dancer(_) {
+    return
+  }
+
   match chosen {
     :next => choice.choose_next()
     :move_dancer(side) => moving.move(side)
@@ -88,7 +90,7 @@ pub fn press(event: KeyEvent) {
     :tool(tool) => tools.choose(tool)
     :place(change) => tools.step_place(change)
     :switch => tools.switch()
-    :move(direction) => tools.move_string(direction)
+    :move_string(direction) => tools.move_string(direction)
     :set_free => undo.set_free()
     :air => viewing.toggle_air()
     :slow => viewing.toggle_slow()

@@ -11,6 +11,7 @@ import ./rules/anatomy { Neck }
 import ./rules/rig { End, Place }
 import ./rules/settings { Vent }
 import ./rules/waves { Seat }
+import ./tools { Tool }
 
 // These are generous, since the dancers won't keep still.
 const fabric_reach = 62.0
@@ -18,12 +19,6 @@ const vent_reach = 30.0
 
 // A clip or a string can be missed by this much, however small the picture is.
 const tackle_reach_pixels = 16.0
-
-pub table Tool | label: Str {
-  hand         | "Hand"
-  clip         | "Clip"
-  string       | "String"
-}
 
 // Each tool finds its own kinds of part, and they all find fans and plates.
 pub type Part =
@@ -38,8 +33,8 @@ pub type Part =
 pub data Target { seat: Seat, part: Part }
 
 // What a finger would find with a tool.
-pub fn target_for(tool: Tool, row: Lot, camera: Camera, point: Vector) -> Target? {
-  found = target_at(row, point)
+pub fn target_at(tool: Tool, row: Lot, camera: Camera, point: Vector) -> Target? {
+  found = bare_hand_target(row, point)
   if tool == :hand { return found }
 
   reach = tackle_reach_pixels / camera.scale
@@ -107,8 +102,7 @@ fn nearest_place(body: Body, point: Vector) -> Place {
   Place.all.min_by(place => gap_to(body, place, point)) else panic("there are places")
 }
 
-// What a bare hand would find.
-fn target_at(row: Lot, point: Vector) -> Target? {
+fn bare_hand_target(row: Lot, point: Vector) -> Target? {
   for seat in 0..row.dancers.size {
     if fixture_at(point - lot.position(seat)) is some(part) { return Target { seat, part } }
   }

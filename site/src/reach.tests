@@ -12,20 +12,21 @@ fn pair() -> Lot {
 
 test "a finger finds the fan, the name plate, or nothing" {
   row = pair()
-  expect target_at(row, Vector { x: 240.0, y: 30.0 }) == Target { seat: 1, part: :fan }
-  expect target_at(row, Vector { x: -40.0, y: 100.0 }) == Target { seat: 0, part: :plate }
-  expect target_at(row, Vector { x: 115.0, y: 30.0 }) is none
-  expect target_at(row, Vector { y: -600.0 }) is none
+  expect bare_hand_target(row, Vector { x: 240.0, y: 30.0 }) == Target { seat: 1, part: :fan }
+  expect bare_hand_target(row, Vector { x: -40.0, y: 100.0 }) == Target { seat: 0, part: :plate }
+  expect bare_hand_target(row, Vector { x: 115.0, y: 30.0 }) is none
+  expect bare_hand_target(row, Vector { y: -600.0 }) is none
 }
 
 test "a finger finds the neck that it's on, and the vent if it's on one" {
   row = pair()
   body = row.dancers[1].body
-  expect target_at(row, lot.position(1) + body.root(12))
+  expect bare_hand_target(row, lot.position(1) + body.root(12))
     == Target { seat: 1, part: :fabric(12, none) }
-  expect target_at(row, lot.position(1) + body.tip(21))?.part == :fabric(21, none)
+  expect bare_hand_target(row, lot.position(1) + body.tip(21))?.part == :fabric(21, none)
   for vent in Vent.all {
-    expect target_at(row, lot.position(1) + body.middle(vent.cell))?.part is some(:fabric(_, found))
+    expect bare_hand_target(row, lot.position(1) + body.middle(vent.cell))?.part
+        is some(:fabric(_, found))
       and found == vent
   }
 }
@@ -35,7 +36,8 @@ test "a finger on the chest button of a fallen dancer finds that button" {
   for seed in 0..2 { row.add(Settings { fan: 0 }, seed) }
   for _ in 0..600 { _ = row.tick() }
   seat = each(0, 1)
-  target = target_at(row, lot.position(seat) + row.dancers[seat].body.middle(Vent.chest.cell))
+  target =
+    bare_hand_target(row, lot.position(seat) + row.dancers[seat].body.middle(Vent.chest.cell))
   expect target?.seat == seat
   expect target?.part is some(:fabric(_, vent)) and vent == :chest
 }
@@ -68,7 +70,7 @@ test "however the dancers stand or lie, a finger on a button finds it, unless an
     drawn = buttons(row)
     for button in drawn {
       if drawn.count(other => other.at.distance_to(button.at) < 16.0) > 1 { continue }
-      target = target_at(row, button.at) else panic("there's nothing under the finger")
+      target = bare_hand_target(row, button.at) else panic("there's nothing under the finger")
 
       // The fans are drawn in front.
       if target.part == :fan { continue }
@@ -92,7 +94,7 @@ fn rigged_pair(rig: Rig) -> Lot {
 }
 
 fn part_for(tool: Tool, row: Lot, camera: Camera, point: Vector) -> Part? {
-  target_for(tool, row, camera, lot.position(1) + point)?.part
+  target_at(tool, row, camera, lot.position(1) + point)?.part
 }
 
 test "Clip finds each joint, even next to a clip, and finds a clip by its joint or its handles" {

@@ -2,10 +2,9 @@
 import icons { Icon }
 import ./choice
 import ./keys
-import ./reach { Tool }
 import ./rig_words
-import ./rules/rig { End, Place }
-import ./tools { Direction }
+import ./rules/rig { Place }
+import ./tools { Direction, Tool }
 import ./undo
 
 pub view RigBar() {

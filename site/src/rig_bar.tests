@@ -1,6 +1,6 @@
 import test_tabs { BrowserTab, TestColor, role, wait }
 import ./helpers { color_at, open_lot, rig_status, saved_rig }
-import ./rules/rig { Rig, Spot }
+import ./rules/rig { End, Rig, Spot }
 
 with test_tabs
 

@@ -5,23 +5,23 @@ import ./viewing
 
 pub view Toolbar() {
   <div class="toolbar">
-    <Tool label="Show the air" is_on={viewing.shows_air} on.use={viewing.toggle_air()}>
+    <SkyButton label="Show the air" is_on={viewing.shows_air} on.use={viewing.toggle_air()}>
       <Icon name={icons.wind}/>
-    </Tool>
-    <Tool label="Slow motion" is_on={viewing.is_slow} on.use={viewing.toggle_slow()}>
+    </SkyButton>
+    <SkyButton label="Slow motion" is_on={viewing.is_slow} on.use={viewing.toggle_slow()}>
       <Icon name={icons.snail}/>
-    </Tool>
-    <Tool label="Pause" is_on={viewing.is_paused} on.use={viewing.toggle_pause()}>
+    </SkyButton>
+    <SkyButton label="Pause" is_on={viewing.is_paused} on.use={viewing.toggle_pause()}>
       <Icon name={icons.pause}/>
-    </Tool>
-    <Tool label="Sound" is_on={sound.is_on} on.use={sound.toggle()}>
+    </SkyButton>
+    <SkyButton label="Sound" is_on={sound.is_on} on.use={sound.toggle()}>
       <Icon name={if sound.is_on { icons.volume_2 } else { icons.volume_x }}/>
-    </Tool>
-    <Tool label="How to play" on.use={viewing.toggle_help()}><b>"?"</b></Tool>
+    </SkyButton>
+    <SkyButton label="How to play" on.use={viewing.toggle_help()}><b>"?"</b></SkyButton>
   </div>
 }
 
-view Tool(label: Str, is_on: Bool? = none, children: view(), on.use) {
+view SkyButton(label: Str, is_on: Bool? = none, children: view(), on.use) {
   <button class="icon" aria-label={label} data-tip={label} aria-pressed={is_on} on.click={on.use()}>
     children()
   </button>

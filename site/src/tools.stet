@@ -1,8 +1,7 @@
-// The tool that the person has chosen, and the place that they're working on.
+// Hand, Clip and String: which of them the person has chosen, and the place that they're working on.
 import ./choice
 import ./motion/tether
 import ./motion/vector { Vector }
-import ./reach { Tool }
 import ./roster
 import ./rules/rig { End, Place, Spot }
 import ./rules/waves { Seat }
@@ -10,6 +9,12 @@ import ./stage
 
 // How far a button or a key moves a string.
 const step_length = 20.0
+
+pub table Tool | label: Str {
+  hand         | "Hand"
+  clip         | "Clip"
+  string       | "String"
+}
 
 pub table Direction | label: Str              | x: F64 | y: F64 {
   left              | "Move the string left"  | -1.0   | 0.0

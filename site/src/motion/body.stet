@@ -33,7 +33,7 @@ pub data Pose {
   is_limp: Bool = false,
 }
 
-// A hand that holds a neck, and pulls it toward a point.
+// A hand or a string that has a neck, and pulls it toward a point.
 pub data Pull { neck: Neck, to: Vector }
 
 pub type Body { tips: [Vector; cell_count], last_tips: [Vector; cell_count] }
@@ -138,7 +138,7 @@ fn Body.coast(edit self, forces: [Vector; cell_count]) {
   for cell, step in steps { @tips[cell] += step.at_most(top_speed) }
 }
 
-// A hand can't stretch the fabric, so it pulls toward the nearest point that's in reach.
+// No hand or string can stretch the fabric, so it goes toward the nearest point that's in reach.
 fn Body.follow(edit self, pull: Pull) {
   held = cell_before(pull.neck)
   goal = pull.to.at_most(F64(cells_from_fan(held)) * cell_length)

@@ -123,19 +123,24 @@ view MoveButton(side: Side) {
 view Knobs() {
   live settings = choice.member.settings
 
+  // On a phone, the Move buttons stand at the start of this.
+  <div class="movers-and-fan">
+    <Dial
+      kind="fan"
+      label="Fan"
+      amount={@settings.fan}
+      reading={fan_reading(@settings.fan)}
+      on.turn={choice.change((edit member) => member.settings.fan = value)}
+    />
+  </div>
   <Dial
-    label="Fan"
-    amount={@settings.fan}
-    reading={fan_reading(@settings.fan)}
-    on.turn={choice.change((edit member) => member.settings.fan = value)}
-  />
-  <Dial
+    kind="belt"
     label="Belt"
     amount={@settings.belt}
     reading={belt_reading(@settings.belt)}
     on.turn={choice.change((edit member) => member.settings.belt = value)}
   />
-  <Choices label="Open vents">
+  <Choices kind="vents" label="Open vents">
     for vent in Vent.all {
       <button
         aria-pressed={@settings.open_vents.has(vent)}
@@ -145,7 +150,7 @@ view Knobs() {
       </button>
     }
   </Choices>
-  <Choices label="Facing">
+  <Choices kind="facing" label="Facing">
     for side in Side.all {
       <button
         aria-pressed={@settings.facing == side}
@@ -180,8 +185,8 @@ table belt_reading(belt: Percent) -> Text {
   else => "{belt}% tight"
 }
 
-view Dial(label: Str, amount: Percent, reading: Str, on.turn: Percent) {
-  <label class="knob">
+view Dial(kind: Literal, label: Str, amount: Percent, reading: Str, on.turn: Percent) {
+  <label class="knob {kind}">
     <span>{label} <span class="reading">{reading}</span></span>
     <input
       type="range"
@@ -195,8 +200,8 @@ view Dial(label: Str, amount: Percent, reading: Str, on.turn: Percent) {
   </label>
 }
 
-view Choices(label: Str, children: view()) {
-  <div class="knob" role="group" aria-label={label}>
+view Choices(kind: Literal, label: Str, children: view()) {
+  <div class="knob {kind}" role="group" aria-label={label}>
     <span>{label}</span>
     <div class="segmented">children()</div>
   </div>

@@ -25,7 +25,7 @@ pub view RigBar() {
           {rig_words.describe_rig(choice.member.title(), choice.member.settings.rig)}
         }
       </p>
-      <button on.click={undo.set_free()}>"Set free"</button>
+      <button class="set-free" on.click={undo.set_free()}>"Set free"</button>
     </div>
   </div>
 }

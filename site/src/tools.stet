@@ -1,4 +1,4 @@
-// Hand, Clip and String: which of them the person has chosen, and the place that they're working on.
+// Hand, Clip and String: which of them is chosen, and the place that it works on.
 import ./choice
 import ./motion/tether
 import ./motion/vector { Vector }

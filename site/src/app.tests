@@ -1,8 +1,8 @@
 import test_tabs { BrowserTab, TestColor, becomes_true, css, role, wait }
 import ./cast { Lineup }
 import ./helpers {
-  activity, color_at, expect_apart, fill_row, has_bubble, open_lot, pixel, save_row, saved_rig,
-  tally,
+  activity, color_at, expect_apart, fill_row, has_bubble, is_gus_up, open_lot, pixel, save_row,
+  saved_rig, tally,
 }
 import ./rules/rig { Place, Rig, Spot }
 
@@ -13,6 +13,20 @@ test "the middle dancer's tube comes out of its fan" {
   wait(500ms)
   expect tab.is_visible("The Waving Tube People")
   expect color_at(tab, 2, 0.0, -3.0) == TestColor { r: 26, g: 79, b: 180, a: 255 }
+}
+
+test "README.md's first thing to try works as it's shown" {
+  set_time_limit(120s)
+  tab = open_lot()
+  tab.type("Fan", "100")
+  wait(3s)
+  expect is_gus_up(tab)
+  tab.type("Belt", "100")
+  wait(3s)
+  expect not is_gus_up(tab) and activity(tab) == "Pinched"
+  tab.type("Belt", "0")
+  wait(3s)
+  expect is_gus_up(tab) and activity(tab) != "Pinched"
 }
 
 test "it's night on the lot when the device is in dark mode" {

@@ -101,7 +101,7 @@ table height_needed(was_waving: Bool, is_held: Bool) -> F64 {
 
 fn is_in_hand(side: Side, grips: [Grip]) -> Bool { grips.any(grip => arm_of(grip.neck) == side) }
 
-// The rules, as the claims state them. They share no code with the functions above, on purpose.
+// What follows are the rules that the claims name. Keep them apart from the code that they check.
 
 // A wave goes on just while a string holds an arm up, or an arm is high enough by itself.
 pub spec fn is_wave_right(
